@@ -1,0 +1,55 @@
+// Each ";" stands for a line break.
+fn mistake_in(text: Str) -> Text {
+  _ = assemble(text.replace(";", "\n")) catch e { return "{e.line}: {e.message}" }
+  "none"
+}
+
+test "a small program, worked by hand" {
+  program = assemble("""
+    routine twice(n)
+      n = n * 2
+      return n
+    end
+    routine main()
+    again:
+      x = call twice(7)
+      if x < 7 goto again
+    end
+    """)
+  expect program.code == [
+    Instruction { opcode: :multiply, a: 0, b: 0, c: 1 },
+    Instruction { opcode: :leave, a: 0 },
+    Instruction { opcode: :leave, a: 2 },
+    Instruction { opcode: :call, a: 0, b: 0, c: 0 },
+    Instruction { opcode: :if_less, a: 3, b: 0, c: 1 },
+    Instruction { opcode: :leave, a: 2 },
+  ]
+  expect program.lines == [2, 3, 4, 7, 8, 9]
+  expect program.arguments == [1] and program.main == 1
+  expect program.routines == [
+    Routine { name: "twice", line: 1, entry: 0, parameter_count: 1, registers: [0, 2, 0] },
+    Routine { name: "main", line: 5, entry: 3, parameter_count: 0, registers: [0, 7, 0] },
+  ]
+}
+
+test "routines have to be whole and have different names" {
+  expect mistake_in("") == "1: there's no routine main"
+  expect mistake_in("routine main();end;x = 1") == "3: this is outside any routine"
+  expect mistake_in("routine main();x = 1") == "1: main has no end"
+  expect mistake_in("routine f();routine main();end") == "1: f has no end"
+  expect mistake_in("routine main();end;routine main();end") == "3: there's already a routine main"
+  expect mistake_in("routine main(a, a);end") == "1: two parameters are named a"
+}
+
+test "every name has to refer to something" {
+  expect mistake_in("routine main();x = y;end") == "2: y is never given a value"
+  expect mistake_in("routine main();call f();end") == "2: there's no routine f"
+  expect mistake_in("routine main(n);call main();end") == "2: main takes 1 argument, not 0"
+  expect mistake_in("routine main();a:;a:;end") == "3: there's already a label a"
+  expect mistake_in("routine f();a:;end;routine main();goto a;end")
+    == "5: there's no label a in this routine"
+}
+
+test "a name may be used above the line that defines it" {
+  expect mistake_in("routine main();goto a;print x;a:;x = call f();end;routine f();end") == "none"
+}
