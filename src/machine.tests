@@ -119,3 +119,74 @@ test "the step limit is exact" {
   expect ending_of("p = alloc 3", Limits { steps: 3 }) == :stopped(2, :out_of_steps)
   expect run_text("routine main();a:;goto a;end", limits: Limits { steps: 50 }).outcome.steps == 50
 }
+
+// Generated programs have these two routines besides main. Both take (p, depth), where p is the
+// address of some cells, and do nothing at depth 0, so that they can call each other freely.
+type Callee = f | g
+type Slot = Int where 0 <= it < 4
+type Action = load(Slot) | store(Slot) | invoke(Callee) | invoke_on_new_cells(Callee) | work
+
+const first_depth = 3
+const max_actions = 8
+
+fn routine_text(callee: Callee, actions: [Action]) -> Text {
+  lines = actions.map(action => match action {
+    :load(slot) => "x = [p + {slot}]"
+    :store(slot) => "[p + {slot}] = depth"
+    :invoke(other) => "call {other.name}(p, depth)"
+    :invoke_on_new_cells(other) => "q = alloc 4;call {other.name}(q, depth)"
+    :work => "x = 1"
+  })
+
+  "routine {callee.name}(p, depth);if depth == 0 goto done;depth = depth - 1;{lines.join(";")};"
+    + "done:;end;"
+}
+
+// The plain version writes down every step, and then measures a call from its part of that record.
+type Step = read_of(Int) | write_of(Int) | other
+type Model { trace: List<Step> = [], calls: List<(Text, Int, Int)> = [], cells: Int = 4 }
+
+fn Model.invoke(edit self, bodies: [List<Action>], callee: Callee, p: Int, depth: Int) {
+  start = @trace.size
+  @trace.push(:other)  // the test of depth
+  if depth > 0 {
+    @trace.push(:other)  // the subtraction
+    for action in bodies[Int(callee)] {
+      @trace.push(match action {
+        :load(slot) => :read_of(p + slot)
+        :store(slot) => :write_of(p + slot)
+        else => :other
+      })
+
+      if action is :invoke(other) { @invoke(bodies, other, p, depth - 1) }
+      if action is :invoke_on_new_cells(other) {
+        q = @cells
+        @cells += 4
+        for cell in q..@cells { @trace.push(:write_of(cell)) }
+        @trace.push(:other)  // the call
+        @invoke(bodies, other, q, depth - 1)
+      }
+    }
+  }
+
+  @trace.push(:other)  // the return
+  var inputs = Set<Int>(), written = Set<Int>()
+  for step in @trace[start..] {
+    if step is :write_of(cell) { written.add(cell) }
+    if step is :read_of(cell) and not written.has(cell) { inputs.add(cell) }
+  }
+
+  @calls.push((callee.name, inputs.size, @trace.size - start))
+}
+
+test "every call measures the same as in a full trace" (in_f: List<Action>, in_g: List<Action>) {
+  bodies: List<List<Action>> = [in_f.first_items(max_actions), in_g.first_items(max_actions)]
+  var model = Model {}
+  model.invoke(bodies, :f, 0, first_depth)
+  main_steps = 7
+  model.calls.push(("main", 0, model.trace.size + main_steps))
+
+  main = "routine main();p = alloc 4;call f(p, {first_depth});end"
+  expect run_text(routine_text(:f, bodies[0]) + routine_text(:g, bodies[1]) + main).calls
+    == model.calls
+}
