@@ -1,0 +1,83 @@
+const threshold = 1.5
+
+fn samples_of(sizes: [Int], cost: fn(Int) -> Int) -> List<Sample> {
+  Set.of(sizes)
+    .keys()
+    .sorted()
+    .map(size => Sample { size, calls: 1, least_cost: 1, worst_cost: cost(size) })
+}
+
+fn exponent_of(sizes: [Int], cost: fn(Int) -> Int) -> F64? {
+  fit(samples_of(sizes, cost))?.exponent
+}
+
+fn is_flagged(sizes: [Int], cost: fn(Int) -> Int) -> Bool? {
+  (try fit(samples_of(sizes, cost))).is_steep(threshold)
+}
+
+fn up_to(largest: Int) -> List<Int> { List.filled_by(largest, i => i + 1) }
+
+fn doubling(largest: Int) -> List<Int> { up_to(largest).filter(size => size.is_power_of_two()) }
+
+test "a pure power is found exactly" {
+  power = each(0..4)
+  sizes = if each(true, false) { up_to(256) } else { doubling(256) }
+  found = fit(samples_of(sizes, n => 7 * n.pow(power))) else panic("there are enough sizes")
+  expect found.exponent == F64(power) and found.scale == 7.0
+}
+
+test "too few sizes give no verdict, however steep they look" {
+  expect exponent_of([], n => n * n) is none
+  expect exponent_of([10, 100, 1000, 10_000], n => n * n) is none
+  expect exponent_of([0, 1, 2, 3, 10, 100, 1000, 10_000], n => n * n + 1) is none
+}
+
+test "sizes that are close together give no verdict" {
+  expect exponent_of([10, 1000, 1001, 1002, 1003, 1004], n => n * n) is none
+  expect exponent_of([100, 150, 200, 300, 399], n => n * n) is none
+  expect exponent_of([100, 150, 200, 300, 400], n => n * n) == 2.0
+  expect exponent_of([4, 6, 8, 91, 100], n => n * n) is none
+  expect exponent_of([4, 6, 8, 90, 100], n => n * n) == 2.0
+}
+
+test "a fit rests on the largest sizes" {
+  found = fit(samples_of(doubling(1024), n => n)) else panic("there are enough sizes")
+  expect found.points.map(point => point.size) == [1024, 512, 256, 128, 64]
+}
+
+test "a square shows through large fixed and linear costs" {
+  expect is_flagged(up_to(1000), n => 10_000 + 100 * n + n * n) == true
+  expect is_flagged(doubling(2048), n => 10_000 + 100 * n + n * n) == true
+}
+
+test "a good sort isn't flagged at any size" {
+  for largest in 16..300 {
+    expect is_flagged(up_to(largest), n => n + n * (n - 1).bit_width()) == false
+  }
+}
+
+test "an exponential is flagged" { expect is_flagged(up_to(20), n => 1 << n) == true }
+
+test "one odd call doesn't change the verdict" {
+  sizes = doubling(1024)
+  odd = each(sizes)
+  odd_cost = each(1, 1 << 40)
+  expect is_flagged(sizes, n => if n == odd { odd_cost } else { 9 * n }) == false
+  expect is_flagged(sizes, n => if n == odd { odd_cost } else { n * n }) == true
+}
+
+test "easy inputs don't hide hard ones" {
+  expect is_flagged(up_to(500), n => if n % 5 == 0 { n * n } else { n }) == true
+  expect is_flagged(doubling(16_384), n => if n <= 512 { n * n } else { n }) == true
+}
+
+test "a linear cost is never flagged, and a square always is" (sizes: List<u16>, fixed: u16) {
+  all = sizes.map(size => Int(size))
+  expect is_flagged(all, n => 1 + fixed + 6 * n) != true
+  expect is_flagged(all, n => 1 + n * (n + 1) / 2) != false
+}
+
+test "the threshold itself counts as steep" {
+  found = fit(samples_of(doubling(64), n => n * n)) else panic("there are enough sizes")
+  expect found.is_steep(2.0) and not found.is_steep(2.01)
+}
