@@ -8,7 +8,9 @@ const cells_per_call = 8
 pub type Cells = Int where 1 <= it <= 1 << 40
 pub type Steps = Int where it >= 1
 
-pub data Limits { memory: Cells = 1 << 26, steps: Steps = Int.max_value() }
+pub const default_memory = 1 << 26
+
+pub data Limits { memory: Cells = default_memory, steps: Steps = Int.max_value() }
 
 pub type Problem =
   | division_by_zero

@@ -1,0 +1,113 @@
+// Writes up a profile for a person to read.
+import unicode
+import ./growth { Fit }
+import ./machine { Outcome, Problem }
+import ./profile { Profile, RoutineProfile }
+
+type Verdict = steep(Fit) | fine(Fit) | too_few_sizes
+
+type Finding { routine: RoutineProfile, verdict: Verdict }
+
+pub type Report { outcome: Outcome, findings: List<Finding> }
+
+// The steep routines come first, and then those that took the most steps themselves.
+pub fn Report.new(profile: Profile, threshold: F64) -> Report {
+  var findings =
+    profile.routines.map(routine => Finding { routine, verdict: judge(routine, threshold) })
+  findings.sort_by(finding => (not finding.is_steep(), -finding.routine.own_cost))
+  Report { outcome: profile.outcome, findings }
+}
+
+fn judge(routine: RoutineProfile, threshold: F64) -> Verdict {
+  fit = growth.fit(routine.samples) else return :too_few_sizes
+  if fit.is_steep(threshold) { :steep(fit) } else { :fine(fit) }
+}
+
+fn Finding.is_steep(self) -> Bool { @verdict is :steep(_) }
+
+pub fn Report.has_steep_routine(self) -> Bool { @findings.any(finding => finding.is_steep()) }
+
+pub fn Report.text(self) -> Text { "{ending_line(@outcome)}\n\n{@overview()}\n{@conclusion()}" }
+
+fn ending_line(outcome: Outcome) -> Text {
+  steps = counted(outcome.steps, "step")
+  match outcome.ending {
+    :returned(value) => "main returned {value} after {steps}."
+    :stopped(_, _) => "The program stopped after {steps}. Only its finished calls are counted."
+  }
+}
+
+fn Report.overview(self) -> Text {
+  heading: List<Text> = [
+    "routine", "calls", "own steps", "sizes", "largest", "its cost", "growth", "verdict",
+  ]
+  unicode.format_table([heading] + @findings.map(finding => finding.row()), [
+    :left,
+    :right,
+    :right,
+    :right,
+    :right,
+    :right,
+    :left,
+    :left,
+  ])
+}
+
+fn Finding.row(self) -> List<Text> {
+  samples = @routine.samples
+  largest =
+    samples.last() else return [@routine.name, "0", "-", "-", "-", "-", "-", "no finished calls"]
+  measured: List<Text> = [
+    @routine.name,
+    samples.sum(sample => sample.calls).with_commas(),
+    @routine.own_cost.with_commas(),
+    samples.size.with_commas(),
+    largest.size.with_commas(),
+    largest.worst_cost.with_commas(),
+  ]
+  judged: List<Text> = match @verdict {
+    :steep(fit) => [formula(fit), "STEEP"]
+    :fine(fit) => [formula(fit), "fine"]
+    :too_few_sizes => ["-", "too few sizes"]
+  }
+
+  measured + judged
+}
+
+fn formula(fit: Fit) -> Text { "n^{fit.exponent.to_fixed(2)}" }
+
+fn Report.conclusion(self) -> Text {
+  var text = ""
+  for finding in @findings {
+    if finding.verdict is :steep(fit) {
+      factor = F64(2).pow(fit.exponent).to_fixed(1)
+      text.add("{finding.routine.name} (line {finding.routine.line}) is steep: ")
+      text.add("twice the input costs about {factor} times as much.\n")
+    }
+  }
+
+  if not text.is_empty() { return text }
+  judged = @findings.count(finding => finding.verdict is :fine(_))
+  if judged > 0 {
+    return "Nothing is steep in the {counted(judged, "routine")} that could be judged.\n"
+  }
+
+  "Nothing could be judged. A routine needs {growth.min_sizes} clearly different input sizes of "
+    + "{growth.min_size} cells or more,\nand the largest has to be {growth.min_span} times the smallest.\n"
+}
+
+fn counted(count: Int, noun: Str) -> Text {
+  "{count.with_commas()} {noun}{if count == 1 { "" } else { "s" }}"
+}
+
+pub fn describe(problem: Problem) -> Text {
+  match problem {
+    :division_by_zero => "division by zero"
+    :bad_shift(count) => "a shift by {count}, which isn't from 0 to 63"
+    :bad_address(address) => "address {address} hasn't been allocated"
+    :negative_allocation(count) => "can't allocate {count} cells"
+    :out_of_memory => "the machine has no room for this allocation (see --memory)"
+    :out_of_stack => "the machine has no room for another call (see --memory)"
+    :out_of_steps => "the step limit was reached (see --max-steps)"
+  }
+}
