@@ -17,6 +17,7 @@ data Options {
   threshold: Threshold = 1.5,              // flag a cost that grows like size^EXPONENT or faster
   max_steps: Steps?,                       // stop the program after this many steps
   memory: Cells = machine.default_memory,  // the size of the machine
+  no_plots: Bool,                          // leave the plots out of the report
   csv: Bool,                               // print the measurements in place of the report
 }
 
@@ -57,7 +58,14 @@ fn run(options: Options) -> Exit {
   limits = Limits { memory: options.memory, steps: options.max_steps else Int.max_value() }
   measured = profile.measure(program, options.arguments, limits, n => io.print_error("{n}"))
   findings = Report.new(measured, options.threshold)
-  output = if options.csv { measured.csv() } else { findings.text() }
+  output = if options.csv {
+    measured.csv()
+  } else if options.no_plots {
+    findings.text()
+  } else {
+    findings.text() + findings.plots()
+  }
+
   io.with_stdout(add => add(output)) catch e {
     fail Failure { exit: :output_lost, message: "the output is incomplete: {e}" }
   }

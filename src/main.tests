@@ -91,3 +91,19 @@ test "bad input is refused before anything runs" with scenarios {
     }
   })
 }
+
+test "each routine with several sizes is plotted, unless that's turned off" with scenarios {
+  with_program(mailing_list, () => {
+    brief = run_command("p 200 --no-plots").stdout
+    expect brief.ends_with("as much.\n")
+    full = run_command("p 200").stdout
+    plots = full.strip_prefix(brief) else panic("the plots come last")
+    expect plots.lines().filter(line => line.has(':')).join("\n") == """
+      Worst cost in steps, by input size in cells: * is measured and . is fitted.
+      dedupe: n^1.93, steep
+      contains: n^0.99
+      dedupe_hashed: n^1.00
+      set_add: too few sizes
+      """
+  })
+}

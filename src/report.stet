@@ -2,6 +2,7 @@
 import unicode
 import ./growth { Fit }
 import ./machine { Outcome, Problem }
+import ./plot
 import ./profile { Profile, RoutineProfile }
 
 type Verdict = steep(Fit) | fine(Fit) | too_few_sizes
@@ -98,6 +99,24 @@ fn Report.conclusion(self) -> Text {
 
 fn counted(count: Int, noun: Str) -> Text {
   "{count.with_commas()} {noun}{if count == 1 { "" } else { "s" }}"
+}
+
+// A routine that had only one size has no growth to show.
+pub fn Report.plots(self) -> Text {
+  var text = ""
+  for finding in @findings {
+    if finding.routine.samples.size < 2 { continue }
+    if text.is_empty() { text.add("\n{plot.legend}\n") }
+    (fit, title): (Fit?, Text) = match finding.verdict {
+      :steep(fit) => (fit, "{formula(fit)}, steep")
+      :fine(fit) => (fit, formula(fit))
+      :too_few_sizes => (none, "too few sizes")
+    }
+
+    text.add("\n{finding.routine.name}: {title}\n{plot.draw(finding.routine.samples, fit)}")
+  }
+
+  text
 }
 
 pub fn describe(problem: Problem) -> Text {
