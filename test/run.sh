@@ -29,6 +29,14 @@ expect_exit 1 "$examples/mailing_list.asm" 5000
 expect_text out 'main returned 0'
 expect_steep dedupe
 
+expect_exit 1 "$examples/sorts.asm" 4096
+expect_text out 'main returned 0'
+expect_steep 'insertion_sort quicksort'
+
+expect_exit 1 "$examples/linked_list.asm" 4096
+expect_text out 'main returned 0'
+expect_steep sum_by_index
+
 expect_exit 2 missing
 expect_text err 'no such file or folder'
 
