@@ -19,7 +19,12 @@ pub data Measurement {
 
 type Frame { stamp: Int, share: Int = 0, started_at: Int, callee_cost: Int = 0 }
 
-pub type Meter { stamps: List<Int> = [], frames: List<Frame> = [], last_stamp: Int = 0 }
+pub type Meter {
+  stamps: List<Int> = [],
+  frames: List<Frame> = [],
+  last_stamp: Int = 0,
+  last_touchers: Size = 0,  // only a guess at what `count_touchers` will find next
+}
 
 pub fn Meter.new() -> Meter { Meter {} }
 
@@ -57,6 +62,17 @@ pub fn Meter.read(edit self, cell: Int) {
 
   @stamps[cell] = @frames[top].stamp
   @frames[top].share += 1
-  touchers = @frames.partition_point(frame => frame.stamp <= touched_at)
+  touchers = count_touchers(@frames, touched_at, @last_touchers)
+  @last_touchers = touchers
   if touchers > 0 { @frames[touchers - 1].share -= 1 }
+}
+
+// Returns how many of the open calls have touched a cell with this stamp. The cells of one list
+// tend to have the same answer, so a guess usually saves the search.
+fn count_touchers(frames: [Frame], stamp: Int, guess: Size) -> Size {
+  if 0 < guess < frames.size and frames[guess - 1].stamp <= stamp < frames[guess].stamp {
+    return guess
+  }
+
+  frames.partition_point(frame => frame.stamp <= stamp)
 }
