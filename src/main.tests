@@ -107,3 +107,26 @@ test "each routine with several sizes is plotted, unless that's turned off" with
       """
   })
 }
+
+// Changes one byte of a valid program to another of its own, or cuts the program short there.
+test "a damaged program never crashes the detector" (position: u16, source: u16?) {
+  var damaged = copy mailing_list
+  index = Int(position) * 61 % damaged.size
+  if source is some(from) {
+    damaged[index] = damaged[Int(from) * 67 % damaged.size]
+  } else {
+    damaged.truncate(index)
+  }
+
+  text = damaged.utf8_lossy()
+  program = assembler.assemble(text) catch mistake {
+    expect 1 <= mistake.line <= max(text.lines().size, 1)
+    return
+  }
+
+  arguments = List.filled(program.routines[program.main].parameter_count, 60)
+  measured = profile.measure(program, arguments, Limits { memory: 10_000, steps: 20_000 }, _ => {})
+  findings = Report.new(measured, 1.5)
+  expect measured.outcome.steps <= 20_000
+  expect (findings.text() + findings.plots()).ends_with("\n")
+}

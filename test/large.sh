@@ -1,0 +1,60 @@
+#!/bin/sh
+# Runs the built program, $PROGRAM, on programs that fill the machine or are very long.
+set -eu
+
+# Runs the program, and checks its exit code and that it printed a text on either stream.
+expect() {
+  expected_code=$1
+  text=$2
+  shift 2
+  code=0
+  "$PROGRAM" "$@" > out 2>&1 || code=$?
+  if [ "$code" != "$expected_code" ] || ! grep -qF -- "$text" out; then
+    echo "$*: expected exit code $expected_code and '$text', but got $code: $(head -20 out)"
+    exit 1
+  fi
+}
+
+# Each read here is new input for every open call. A meter that visited them all would take hours.
+cat > deep <<'END'
+routine sum(p, n)
+  if n == 0 goto done
+  n = n - 1
+  x = [p + n]
+  call sum(p, n)
+done:
+end
+routine main(n)
+  p = alloc n
+  call sum(p, n)
+end
+END
+expect 0 'sum,1000000,1,5000002,5000002' deep 1000000 --csv
+
+# This reads nearly all of the default memory twice.
+cat > wide <<'END'
+routine scan(p, n)
+next:
+  x = [p + i]
+  x = [p + i]
+  i = i + 1
+  if i < n goto next
+end
+routine main(n)
+  p = alloc n
+  call scan(p, n)
+end
+END
+expect 0 'scan,67108800,1,268435201,268435201' wide 67108800 --csv
+expect 3 'wide:9: the machine has no room for this allocation' wide 67108864
+
+printf 'routine main()\n  call main()\nend\n' > runaway
+expect 3 'runaway:2: the machine has no room for another call' runaway
+
+awk 'BEGIN {
+  for (i = 0; i < 100000; i++) printf "routine r%d()\nend\n", i
+  print "routine main()"
+  for (i = 0; i < 100000; i++) printf "l%d:\nx%d = call r%d()\ny = %d\n", i, i, i, i
+  print "end"
+}' > long
+expect 0 'main returned 0 after 300,001 steps.' long
