@@ -25,17 +25,78 @@ pub type Meter {
   last_stamp: Int = 0,
   last_touchers: Size = 0,  // only a guess at what `count_touchers` will find next
 }
+  claim is_rising(@frames)
+  claim every frame in @frames { frame.stamp <= @last_stamp }
+  claim every stamp in @stamps { stamp <= @last_stamp }
 
-pub fn Meter.new() -> Meter { Meter {} }
+  // A share can be negative, but a size can't.
+  claim every call in 0..@frames.size { @size_of(call) >= 0 }
+
+spec fn is_rising(frames: [Frame]) -> Bool {
+  every j in 0..frames.size {
+    every i in 0..j { frames[i].stamp < frames[j].stamp }
+  }
+}
+
+// The claims below say that the meter acts as if each open call had a count and a set of the cells
+// that it has touched. These are that count and that set, for the call at a depth.
+spec fn Meter.size_of(self, call: Int) -> Int { @frames[call..].sum(frame => frame.share) }
+
+spec fn Meter.has_touched(self, call: Int, cell: Int) -> Bool {
+  0 <= cell < @stamps.size and @stamps[cell] >= @frames[call].stamp
+}
+
+// Whether an open call has the same size, start and touched cells in both meters.
+spec fn is_unchanged(before: Meter, after: Meter, call: Int) -> Bool {
+  after.size_of(call) == before.size_of(call)
+    and after.frames[call].started_at == before.frames[call].started_at
+    and every cell: Int {
+      after.has_touched(call, cell) == before.has_touched(call, cell)
+    }
+}
+
+// Whether the same calls are open, with the same costs, and each has now also touched these cells.
+spec fn all_touch(before: Meter, after: Meter, cells_from: Int, cells_to: Int) -> Bool {
+  after.frames.size == before.frames.size and every call in 0..after.frames.size {
+    after.frames[call].started_at == before.frames[call].started_at
+      and after.frames[call].callee_cost == before.frames[call].callee_cost
+      and every cell: Int {
+        after.has_touched(call, cell)
+          == (before.has_touched(call, cell) or cells_from <= cell < cells_to)
+      }
+  }
+}
+
+pub fn Meter.new() -> Meter {
+  claim result.frames.is_empty() and result.stamps.is_empty()
+
+  Meter {}
+}
 
 // Begins a call, when the machine has run `now` steps.
 pub fn Meter.enter(edit self, now: Int) {
+  spec call = old @frames.size
+  claim @frames.size == call + 1
+  claim @size_of(call) == 0 and every cell: Int { not @has_touched(call, cell) }
+  claim @frames[call].started_at == now
+  claim every caller in 0..call { is_unchanged(old self, self, caller) }
+
   @last_stamp += 1
   @frames.push(Frame { stamp: @last_stamp, started_at: now })
 }
 
 // Ends the innermost call, when the machine has run `now` steps.
 pub fn Meter.leave(edit self, now: Int) -> Measurement {
+  spec call = old @frames.size - 1
+  claim @frames.size == call
+  claim result.size == (old self).size_of(call)
+
+  // The cost is the steps from the call's start to its end, so each step in a callee counts once.
+  claim result.cost == now - (old self).frames[call].started_at
+
+  // A callee's reads have already reached its callers, and don't count for them again.
+  claim every caller in 0..call { is_unchanged(old self, self, caller) }
+
   frame = @frames.pop() else panic("no call is open")
   cost = now - frame.started_at
   if not @frames.is_empty() {
@@ -50,12 +111,29 @@ pub fn Meter.leave(edit self, now: Int) -> Measurement {
 // Adds cells after the existing ones. They count as written by the innermost call, so that a table
 // which a call makes for itself isn't mistaken for its input.
 pub fn Meter.allocate(edit self, count: Size) {
+  claim @stamps.size == old @stamps.size + count
+  claim all_touch(old self, self, old @stamps.size, @stamps.size)
+  claim every call in 0..@frames.size { @size_of(call) == (old self).size_of(call) }
+
   @stamps.grow_by(count, @frames[@frames.size - 1].stamp)
 }
 
-pub fn Meter.write(edit self, cell: Int) { @stamps[cell] = @frames[@frames.size - 1].stamp }
+pub fn Meter.write(edit self, cell: Int) {
+  claim all_touch(old self, self, cell, cell + 1)
+  claim every call in 0..@frames.size { @size_of(call) == (old self).size_of(call) }
+
+  @stamps[cell] = @frames[@frames.size - 1].stamp
+}
 
 pub fn Meter.read(edit self, cell: Int) {
+  claim all_touch(old self, self, cell, cell + 1)
+
+  // The cell is one more input for just those calls that hadn't read or written it.
+  claim every call in 0..@frames.size {
+    @size_of(call)
+      == (old self).size_of(call) + if (old self).has_touched(call, cell) { 0 } else { 1 }
+  }
+
   top = @frames.size - 1
   touched_at = @stamps[cell]
   if touched_at >= @frames[top].stamp { return }
@@ -70,6 +148,10 @@ pub fn Meter.read(edit self, cell: Int) {
 // Returns how many of the open calls have touched a cell with this stamp. The cells of one list
 // tend to have the same answer, so a guess usually saves the search.
 fn count_touchers(frames: [Frame], stamp: Int, guess: Size) -> Size {
+  proved require is_rising(frames)
+  claim result <= frames.size
+  claim every call in 0..frames.size { (frames[call].stamp <= stamp) == (call < result) }
+
   if 0 < guess < frames.size and frames[guess - 1].stamp <= stamp < frames[guess].stamp {
     return guess
   }
