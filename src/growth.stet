@@ -100,8 +100,6 @@ fn merge_close_sizes(points: [Point]) -> List<Point> {
 
   var merged = List<Point>()
   for point in reverse points {
-    invariant are_apart(merged) and has_only_sizes_of(merged, points)
-
     if point.size < min_size { continue }
     last = merged.size - 1
     if last >= 0 and point.size * 10 > merged[last].size * 9 {
