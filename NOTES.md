@@ -17,3 +17,19 @@
 5. No growth verdict is given without enough different input sizes.
 6. A routine that's plainly quadratic is flagged, and one that's linear or sorts well isn't.
 7. A mistake in the measured program is reported with its line, and never crashes the detector.
+
+## Other rules
+- Large but cheap calls don't hide how the costly ones grow. There's a second fit of only the sizes
+  that cost more than every smaller one, and the steeper fit counts.
+- The exponent is rounded to hundredths before it's compared with the threshold.
+- The report lists steep routines first, and then goes by own steps. A routine with a single size
+  has no plot.
+- A call that hadn't finished when the program was stopped counts for nothing, even in own steps.
+- A stopped program exits with 3 even if a routine was flagged.
+- The `call` instruction is the caller's step, and the `return` is the callee's.
+- An open call takes 8 cells of the machine's memory, and one for each of its routine's registers
+  and different numbers.
+- A program is refused if a routine reads a register that none of its lines sets, or if a name is one
+  of the words that the statements use.
+- If `--memory` is more than the computer has and a program fills it, the command ends with 102 and
+  no report.
