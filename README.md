@@ -44,8 +44,8 @@ The other routines' plots follow. `sizes` counts the different input sizes that 
 `its cost` is the worst cost at the largest of them. `own steps` leaves out callees. Here `contains`
 takes the most steps, but it's linear, and the routine to mend is `dedupe`.
 
-Try `examples/sorts.asm 4096` and `examples/linked_list.asm 4096` too. The numbers after the file go
-to the program's `main`.
+Try the other programs in examples/ too, each with 4096. The numbers after the file go to the
+program's `main`.
 
 | Option | What it does |
 |-|-|

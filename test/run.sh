@@ -37,6 +37,14 @@ expect_exit 1 "$examples/linked_list.asm" 4096
 expect_text out 'main returned 0'
 expect_steep sum_by_index
 
+expect_exit 0 "$examples/search_tree.asm" 65536
+expect_text out 'main returned 0'
+expect_steep ''
+
+expect_exit 1 "$examples/join.asm" 2000
+expect_text out 'main returned 0'
+expect_steep join
+
 expect_exit 2 missing
 expect_text err 'no such file or folder'
 
