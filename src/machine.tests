@@ -1,4 +1,6 @@
 import ./assembler
+import ./plain
+import ./random_programs
 
 type Run { outcome: Outcome, printed: List<Int>, calls: List<(Text, Int, Int)> }
 
@@ -189,4 +191,38 @@ test "every call measures the same as in a full trace" (in_f: List<Action>, in_g
   main = "routine main();p = alloc 4;call f(p, {first_depth});end"
   expect run_text(routine_text(:f, bodies[0]) + routine_text(:g, bodies[1]) + main).calls
     == model.calls
+}
+
+fn expect_plain_results(text: Str, arguments: [Int], limits: Limits) {
+  program = assembler.assemble(text)
+  var printed = List<Int>(), calls = List<(Int, Measurement)>()
+  outcome = run(
+    program,
+    arguments,
+    limits,
+    n => printed.push(n),
+    (routine, call) => { calls.push((routine, call)) },
+  )
+
+  expect plain.Run { outcome, printed, calls } == plain.run(program, arguments, limits)
+}
+
+const examples = embed "../examples/"
+
+test "the examples run as on the plain machine" {
+  (_, bytes) = examples[each(0..examples.size)]
+  expect_plain_results(bytes.utf8_lossy(), [each(40, 300)], Limits {})
+}
+
+test "an example that's cut short stops where it does on the plain machine" (steps: u16) {
+  for (_, bytes) in examples {
+    expect_plain_results(bytes.utf8_lossy(), [300], Limits { steps: 1 + Int(steps) })
+    expect_plain_results(bytes.utf8_lossy(), [100], Limits { memory: 1 + Int(steps) % 1000 })
+  }
+}
+
+test "random programs run as on the plain machine" (seed: u32) {
+  text = random_programs.program(seed)
+  expect_plain_results(text, [], Limits { memory: 5000, steps: 50_000 })
+  expect_plain_results(text, [], Limits { steps: 1500 + Int(seed) % 10_000 })
 }

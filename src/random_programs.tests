@@ -1,0 +1,131 @@
+// Makes programs for comparing the two machines. Their loops step through memory in both
+// directions, over ranges that overlap, and some of them overflow or run off the end.
+import random { Rng }
+
+// Memory has this many cells, and the routines are pointed at its middle.
+const cell_count = 1500
+const routine_count = 3
+
+const small = [0, 1, 1, 1, 1, -1, -1, 2, -2, 3, 4]
+const edges = [127, -128, 32_767, -32_768, 2_147_483_647, -2_147_483_648, 1 << 62, Int.max_value()]
+
+fn one_of<T: Copy>(edit rng: Rng, choices: [T]) -> T { choices[rng.below(choices.size)] }
+
+fn number(edit rng: Rng) -> Int {
+  match rng.below(8) {
+    0 => one_of(edit rng, edges) -% rng.below(200) *% one_of(edit rng, small)
+    1 | 2 => rng.below(cell_count)
+    3 | 4 => rng.below(120)
+    else => one_of(edit rng, small)
+  }
+}
+
+fn value(edit rng: Rng) -> Text {
+  if rng.below(4) == 0 { "{number(edit rng)}" } else { register(edit rng) }
+}
+
+fn register(edit rng: Rng) -> Text { one_of(edit rng, ["x", "x", "y", "y", "i", "n", "p", "q"]) }
+
+fn address(edit rng: Rng) -> Text {
+  "[{one_of(edit rng, ["p", "q"])} + {one_of(edit rng, ["i", "i", "i", "0", "1", "-1"])}]"
+}
+
+fn condition(edit rng: Rng) -> Text {
+  "{register(edit rng)} {one_of(edit rng, ["==", "!=", "<", "<=", ">", ">="])} {value(edit rng)}"
+}
+
+// A routine only calls those after it, so that most programs end.
+fn statement(edit rng: Rng, routine: Int, skip: Str) -> Text {
+  target = one_of(edit rng, ["x", "y"])
+  stepped = one_of(edit rng, ["p", "q", "x"])
+  operator = one_of(edit rng, ["+", "+", "-", "-", "*", "*", "/", "%", "&", "|", "^", "<<", ">>"])
+  match rng.below(24) {
+    0..=6 => "{target} = {address(edit rng)}"
+    7..=10 => "{address(edit rng)} = {value(edit rng)}"
+    11..=13 => "{stepped} = {stepped} {one_of(edit rng, ["+", "-"])} {one_of(edit rng, small)}"
+    14..=16 => "if {condition(edit rng)} goto {one_of(edit rng, [skip, "done"])}"
+    17 => "p = [p + {rng.below(2)}]"
+    18 => "{target} = {value(edit rng)}"
+    19 | 20 => "{target} = {register(edit rng)} {operator} {value(edit rng)}"
+    21 => one_of(edit rng, ["print x", "y = alloc 2", "y = alloc x", "return y"])
+    else => if routine + 1 < routine_count { "y = call f{routine + 1}(q, p, 3)" } else { "x = y" }
+  }
+}
+
+fn counted_loop(edit rng: Rng, routine: Int, label: Str) -> Text {
+  var body = List.filled_by(1 + rng.below(5), _ => statement(edit rng, routine, "{label}_skip"))
+  body.insert(rng.below(body.size + 1), "{label}_skip:")
+  step = one_of(edit rng, [1, 1, 1, 1, -1, -1, 2, -2, 3, 4])
+  body.insert(rng.below(body.size + 1), "i = i + {step}")
+  (end, before, past) = if step > 0 { ("n", "<", ">=") } else { ("back", ">", "<=") }
+  lines = body.join("\n")
+  "i = 0\n{label}:\n"
+    + if rng.below(2) == 0 {
+      "{lines}\nif i {before} {end} goto {label}\n"
+    } else {
+      "if i {past} {end} goto {label}_end\n{lines}\ngoto {label}\n{label}_end:\n"
+    }
+}
+
+fn routine_text(edit rng: Rng, routine: Int) -> Text {
+  var text = "routine f{routine}(p, q, n)\nback = 0 - n\nx = {number(edit rng)}\ny = 0\n"
+
+  // Some routines have more registers than a byte can number.
+  if rng.below(20) == 0 {
+    text.add("goto after_spares\n")
+    for spare in 0..235 + rng.below(30) { text.add("spare{spare} = 0\n") }
+    text.add("after_spares:\n")
+  }
+
+  for i in 0..1 + rng.below(2) { text.add(counted_loop(edit rng, routine, "loop{i}")) }
+  text + "done:\nreturn {register(edit rng)}\nend\n"
+}
+
+// `fill` makes cells equal, rising or linked. `show` prints a hash of them all.
+const helpers = """
+  routine fill(p, n, x, step)
+  next:
+    [p + i] = x
+    x = x + step
+    i = i + 1
+    if i < n goto next
+  end
+  routine show(n)
+  next:
+    x = [i + 1]
+    hash = hash * 1000003
+    hash = hash + x
+    i = i + 1
+    if i < n goto next
+    print hash
+  end
+  """
+
+pub fn program(seed: Int) -> Text {
+  var rng = random.new(seed), text = "{helpers}\n"
+  for routine in 0..routine_count { text.add(routine_text(edit rng, routine)) }
+
+  // The calls are made from two depths, so that the cells' timestamps belong to different calls.
+  for name in ["inner", "main"] {
+    text.add("routine {name}()\n")
+    if name == "main" { text.add("p = alloc {cell_count}\n") }
+    for _ in 0..1 + rng.below(4) {
+      p = cell_count / 2 - rng.below(300)
+      start = one_of(edit rng, [p + one_of(edit rng, small), number(edit rng)])
+      step = one_of(edit rng, [0, 0, 1, 1, 1, -1])
+      text.add("call fill({p}, {1 + rng.below(700)}, {start}, {step})\n")
+      if name == "main" and rng.below(2) == 0 { text.add("call inner()\n") }
+
+      first = p + rng.below(400)
+      second = first + one_of(edit rng, [one_of(edit rng, small), rng.below(600) - 300])
+      text.add(
+        "x = call f{rng.below(routine_count)}({first}, {second}, {rng.below(300)})\nprint x\n"
+      )
+    }
+
+    if name == "main" { text.add("call show({cell_count})\n") }
+    text.add("end\n")
+  }
+
+  text
+}
