@@ -44,6 +44,7 @@ pub data Routine {
 pub type Program {
   pub readonly code: List<Instruction> = [],
   pub readonly lines: List<Int> = [],      // the line that each instruction came from
+  pub readonly owners: List<u32> = [],     // the routine that each instruction is in
   pub readonly arguments: List<u32> = [],  // the registers that calls pass
   pub readonly routines: List<Routine> = [],
   pub readonly main: Int,
@@ -71,6 +72,7 @@ pub fn assemble(source: Str) -> Program {
       if translate(line, edit scope, definitions, edit program.arguments) is some(instruction) {
         program.code.push(instruction)
         program.lines.push(line.number)
+        program.owners.push(u32(definition.index))
       }
     }
 

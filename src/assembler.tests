@@ -25,6 +25,7 @@ test "a small program, worked by hand" {
     Instruction { opcode: :leave, a: 2 },
   ]
   expect program.lines == [2, 3, 4, 7, 8, 9]
+  expect program.owners == [0, 0, 0, 1, 1, 1]
   expect program.arguments == [1] and program.main == 1
   expect program.routines == [
     Routine { name: "twice", line: 1, entry: 0, parameter_count: 1, registers: [0, 2, 0] },

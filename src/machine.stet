@@ -1,6 +1,12 @@
 // The invented machine. It runs a program, and tells the meter of each call and each memory access.
+// This file has the outer loop, which can run any instruction, and hands over to the inner loop
+// whenever it can.
+part inner_loop
+
+import hint
 import ./assembler { Instruction, Program }
 import ./meter { Measurement, Meter }
+import ./quick_code { Op, QuickCode }
 
 // An open call takes up this many cells besides its registers, for the records that are kept of it.
 const cells_per_call = 8
@@ -25,20 +31,16 @@ pub type Ending = returned(Int) | stopped(line: Int, problem: Problem)
 
 pub data Outcome { steps: Int, ending: Ending }
 
-// Where a caller goes on when its callee returns.
-type Resume { routine: Int, position: Int, base: Int, target: u32 }
-
 type Machine {
-  routine: Int,
-  position: Int,  // the next instruction
+  position: Size,  // the next instruction
   steps: Int = 0,
   max_steps: Int,
   free_cells: Int,
 
-  // The open calls' registers lie end to end, and the innermost call's begin at `base`.
+  // The open calls' registers lie end to end, and the innermost call's begin at `base`. After each
+  // caller's comes the position of its call. What lies past the innermost call's means nothing.
   registers: List<Int>,
-  base: Int = 0,
-  callers: List<Resume> = [],
+  base: Size = 0,
   memory: List<Int> = [],
   meter: Meter = Meter.new(),
 }
@@ -56,11 +58,10 @@ pub fn run(
 
   main = program.routines[program.main]
   var machine = Machine {
-    routine: program.main,
     position: main.entry,
     max_steps: limits.steps,
     free_cells: limits.memory - main.registers.size - cells_per_call,
-    registers: arguments + main.registers[arguments.size..],
+    registers: arguments + main.registers[arguments.size..] + [0; window_size],
   }
 
   if machine.free_cells < 0 {
@@ -81,68 +82,77 @@ fn Machine.run_to_end(
   on_print: fn(Int),
   on_return: fn(Int, Measurement),
 ) -> Int {
+  code = quick_code.prepare(program)
   @meter.enter(@steps)
   loop {
-    match @run_within_call(program.code) {
-      :allocate(target, count) => @allocate(target, count)
-      :print(value) => on_print(value)
-      :call(instruction) => @call(program, instruction)
-      :leave(value) => {
-        on_return(@routine, @meter.leave(@steps))
-        caller = @callers.pop() else return value
-        @resume(caller, value)
-      }
+    // The inner loop can overrun its allowance, so the last steps before the limit are taken here.
+    allowance = min(@max_steps - @steps - program.code.size, max_allowance)
+    if allowance > 0 and code.ops[@position].kind is not :slow {
+      @run_quickly(program, code, allowance, on_return)
     }
+
+    if @step(program, on_print, on_return) is some(value) { return value }
   }
 }
 
-// An instruction that the inner loop has counted, but leaves for its caller to carry out.
-type Request = allocate(target: u32, count: Int) | print(Int) | call(Instruction) | leave(Int)
+const max_allowance = 1 << 16
 
-// This is the inner loop. It stays in one call, so it only has to find that call's registers once.
-inline fn Machine.run_within_call(edit self, code: [Instruction]) -> Request {
+// Runs one instruction. Returns main's result if that was its last.
+inline fn Machine.step(
+  edit self,
+  program: Program,
+  on_print: fn(Int),
+  on_return: fn(Int, Measurement),
+) -> Int? {
+  instruction = program.code[@position]
+  @position += 1
+  if @steps >= @max_steps { fail Problem.out_of_steps }
+  @steps += 1
+  Instruction { opcode, a, b, c } = instruction
   edit registers = @registers[@base..]
-  loop {
-    instruction = code[@position]
-    @position += 1
-    if @steps >= @max_steps { fail Problem.out_of_steps }
-    @steps += 1
-    Instruction { opcode, a, b, c } = instruction
-    match opcode {
-      :move => registers[a] = registers[b]
-      :add => registers[a] = registers[b] +% registers[c]
-      :subtract => registers[a] = registers[b] -% registers[c]
-      :multiply => registers[a] = registers[b] *% registers[c]
-      :divide => registers[a] = quotient(registers[b], registers[c])
-      :remainder => registers[a] = remainder(registers[b], registers[c])
-      :bit_and => registers[a] = registers[b] & registers[c]
-      :bit_or => registers[a] = registers[b] | registers[c]
-      :bit_xor => registers[a] = registers[b] ^ registers[c]
-      :shift_left => registers[a] = registers[b] <<% shift_count(registers[c])
-      :shift_right => registers[a] = registers[b] >> shift_count(registers[c])
-      :load => {
-        cell = cell_at(registers[b], registers[c], @memory.size)
-        @meter.read(cell)
-        registers[a] = @memory[cell]
-      }
-      :store => {
-        cell = cell_at(registers[b], registers[c], @memory.size)
-        @meter.write(cell)
-        @memory[cell] = registers[a]
-      }
-      :jump => @position = a
-      :if_equal => if registers[b] == registers[c] { @position = a }
-      :if_unequal => if registers[b] != registers[c] { @position = a }
-      :if_at_most => if registers[b] <= registers[c] { @position = a }
-      :if_at_least => if registers[b] >= registers[c] { @position = a }
-      :if_less => if registers[b] < registers[c] { @position = a }
-      :if_greater => if registers[b] > registers[c] { @position = a }
-      :allocate => return :allocate(a, registers[b])
-      :print => return :print(registers[a])
-      :call => return :call(instruction)
-      :leave => return :leave(registers[a])
+  match opcode {
+    :move => registers[a] = registers[b]
+    :add => registers[a] = registers[b] +% registers[c]
+    :subtract => registers[a] = registers[b] -% registers[c]
+    :multiply => registers[a] = registers[b] *% registers[c]
+    :divide => registers[a] = quotient(registers[b], registers[c])
+    :remainder => registers[a] = remainder(registers[b], registers[c])
+    :bit_and => registers[a] = registers[b] & registers[c]
+    :bit_or => registers[a] = registers[b] | registers[c]
+    :bit_xor => registers[a] = registers[b] ^ registers[c]
+    :shift_left => registers[a] = registers[b] <<% shift_count(registers[c])
+    :shift_right => registers[a] = registers[b] >> shift_count(registers[c])
+    :load => {
+      cell = cell_at(registers[b], registers[c], @memory.size)
+      @meter.read(cell)
+      registers[a] = @memory[cell]
+    }
+    :store => {
+      cell = cell_at(registers[b], registers[c], @memory.size)
+      @meter.write(cell)
+      @memory[cell] = registers[a]
+    }
+    :jump => @position = a
+    :if_equal => if registers[b] == registers[c] { @position = a }
+    :if_unequal => if registers[b] != registers[c] { @position = a }
+    :if_at_most => if registers[b] <= registers[c] { @position = a }
+    :if_at_least => if registers[b] >= registers[c] { @position = a }
+    :if_less => if registers[b] < registers[c] { @position = a }
+    :if_greater => if registers[b] > registers[c] { @position = a }
+    :allocate => @allocate(a, registers[b])
+    :print => on_print(registers[a])
+    :call => @call(program, instruction)
+    :leave => {
+      value = registers[a]
+      routine = program.owners[@position - 1]
+      on_return(routine, @meter.leave(@steps))
+      if @base == 0 { return value }
+      @free_cells += program.routines[routine].registers.size + cells_per_call
+      @resume(program, value)
     }
   }
+
+  none
 }
 
 fn Machine.allocate(edit self, target: u32, count: Int) {
@@ -161,32 +171,31 @@ fn Machine.call(edit self, program: Program, instruction: Instruction) {
   cells = callee.registers.size + cells_per_call
   if cells > @free_cells { fail Problem.out_of_stack }
   @free_cells -= cells
-  @callers.push(Resume {
-    routine: @routine,
-    position: @position,
-    base: @base,
-    target: instruction.a,
-  })
-
-  callee_base = @registers.size
-  @registers.extend(callee.registers)
-  for i, source in program.arguments[instruction.c..][..callee.parameter_count] {
-    @registers[callee_base + i] = @registers[@base + source]
-  }
-
-  @routine = instruction.b
+  called_at = @position - 1
+  offset = program.routines[program.owners[called_at]].registers.size + 1
+  @registers.grow_to(@base + offset + max(callee.registers.size, window_size), 0)
+  set_up_registers(edit @registers[@base..], offset, program, instruction)
+  @base += offset
+  @registers[@base - 1] = called_at
   @position = callee.entry
-  @base = callee_base
   @meter.enter(@steps)
 }
 
-fn Machine.resume(edit self, caller: Resume, value: Int) {
-  @free_cells += @registers.size - @base + cells_per_call
-  @registers.truncate(@base)
-  @routine = caller.routine
-  @position = caller.position
-  @base = caller.base
-  @registers[@base + caller.target] = value
+// The caller's registers come first, and the callee's begin at `offset`.
+fn set_up_registers(edit registers: [Int], offset: Size, program: Program, call: Instruction) {
+  hint.no_inline()
+  callee = program.routines[call.b]
+  registers[offset..][..callee.registers.size].copy_from(callee.registers)
+  for i, source in program.arguments[call.c..][..callee.parameter_count] {
+    registers[offset + i] = registers[source]
+  }
+}
+
+fn Machine.resume(edit self, program: Program, value: Int) {
+  called_at = @registers[@base - 1]
+  @position = called_at + 1
+  @base -= program.routines[program.owners[called_at]].registers.size + 1
+  @registers[@base + program.code[called_at].a] = value
 }
 
 // Addresses begin at 1, so that a program can use 0 for the end of a linked list.
