@@ -66,7 +66,7 @@ inline fn Machine.run_calls(
         :call => {
           site = code.sites[op.target]
           cells = Int(site.register_count) + cells_per_call
-          if cells > @free_cells { return }
+          if cells > @free_cells or not @meter.can_enter() { return }
           @free_cells -= cells
           callee = Int(op.b) + 1
           if site.is_short {
@@ -110,17 +110,29 @@ inline fn Cursor.set(edit self, edit registers: [Int], op: Op, value: Int) {
   @position += 1
 }
 
-inline fn Cursor.load(edit self, edit registers: [Int], op: Op, memory: [Int], edit meter: Meter) {
+inline fn Cursor.load<C: Word, S: Word>(
+  edit self,
+  edit registers: [Int],
+  op: Op,
+  memory: [C],
+  edit meter: Meter<S>,
+) {
   cell = registers[op.b] +% registers[op.c] -% 1
   if not 0 <= cell < memory.size { fail Stop {} }
-  @set(edit registers, op, memory[cell])
+  @set(edit registers, op, memory[cell].value())
   meter.read(cell)
 }
 
-inline fn Cursor.store(edit self, registers: [Int], op: Op, edit memory: [Int], edit meter: Meter) {
+inline fn Cursor.store<C: Word, S: Word>(
+  edit self,
+  registers: [Int],
+  op: Op,
+  edit memory: [C],
+  edit meter: Meter<S>,
+) {
   cell = registers[op.b] +% registers[op.c] -% 1
-  if not 0 <= cell < memory.size { fail Stop {} }
-  memory[cell] = registers[op.a]
+  if not 0 <= cell < memory.size or not word.fits<C>(registers[op.a]) { fail Stop {} }
+  memory[cell] = C.from_int(registers[op.a])
   meter.write(cell)
   @position += 1
 }

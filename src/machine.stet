@@ -7,6 +7,7 @@ import hint
 import ./assembler { Instruction, Program }
 import ./meter { Measurement, Meter }
 import ./quick_code { Op, QuickCode }
+import ./word { Word }
 
 // An open call takes up this many cells besides its registers, for the records that are kept of it.
 const cells_per_call = 8
@@ -31,7 +32,8 @@ pub type Ending = returned(Int) | stopped(line: Int, problem: Problem)
 
 pub data Outcome { steps: Int, ending: Ending }
 
-type Machine {
+// Its cells are Cs, and their timestamps are Ss.
+type Machine<C: Word, S: Word> {
   position: Size,  // the next instruction
   steps: Int = 0,
   max_steps: Int,
@@ -41,8 +43,8 @@ type Machine {
   // caller's comes the position of its call. What lies past the innermost call's means nothing.
   registers: List<Int>,
   base: Size = 0,
-  memory: List<Int> = [],
-  meter: Meter = Meter.new(),
+  memory: List<C>,
+  meter: Meter<S>,
 }
 
 // Runs main with the given arguments. Each instruction is one step, and an allocation takes one
@@ -57,33 +59,77 @@ pub fn run(
   require arguments.size == program.routines[program.main].parameter_count
 
   main = program.routines[program.main]
-  var machine = Machine {
+  var machine = Machine<i8, u16> {
     position: main.entry,
     max_steps: limits.steps,
     free_cells: limits.memory - main.registers.size - cells_per_call,
     registers: arguments + main.registers[arguments.size..] + [0; window_size],
+    memory: [],
+    meter: Meter.new(),
   }
 
   if machine.free_cells < 0 {
     return Outcome { steps: 0, ending: :stopped(main.line, :out_of_stack) }
   }
 
-  value = machine.run_to_end(program, on_print, on_return) catch problem {
-    line = program.lines[machine.position - 1]
-    return Outcome { steps: machine.steps, ending: :stopped(line, problem) }
-  }
-
-  Outcome { steps: machine.steps, ending: :returned(value) }
+  machine.meter.enter(0)
+  machine.run_to_end(program, quick_code.prepare(program), on_print, on_return)
 }
 
+// Why the machine can't go on as it is.
+type Pause = ended(Ending) | narrow_cells | narrow_stamps
+
 fn Machine.run_to_end(
-  edit self,
+  take self,
   program: Program,
+  code: QuickCode,
   on_print: fn(Int),
   on_return: fn(Int, Measurement),
-) -> Int {
-  code = quick_code.prepare(program)
-  @meter.enter(@steps)
+) -> Outcome {
+  var machine = take self
+  pause = machine.run_until_pause(program, code, on_print, on_return) catch problem {
+    :ended(:stopped(program.lines[machine.position - 1], problem))
+  }
+
+  Machine { position, steps, max_steps, free_cells, registers, base, memory, meter } = take machine
+  match pause {
+    :ended(ending) => Outcome { steps, ending }
+    :narrow_cells => {
+      wider = word.widened(memory)
+      Machine {
+        position,
+        steps,
+        max_steps,
+        free_cells,
+        registers,
+        base,
+        memory: wider,
+        meter,
+      }.run_to_end(program, code, on_print, on_return)
+    }
+    :narrow_stamps => {
+      wider = meter.widened()
+      Machine {
+        position,
+        steps,
+        max_steps,
+        free_cells,
+        registers,
+        base,
+        memory,
+        meter: wider,
+      }.run_to_end(program, code, on_print, on_return)
+    }
+  }
+}
+
+fn Machine.run_until_pause(
+  edit self,
+  program: Program,
+  code: QuickCode,
+  on_print: fn(Int),
+  on_return: fn(Int, Measurement),
+) -> Pause {
   loop {
     // The inner loop can overrun its allowance, so the last steps before the limit are taken here.
     allowance = min(@max_steps - @steps - program.code.size, max_allowance)
@@ -91,7 +137,10 @@ fn Machine.run_to_end(
       @run_quickly(program, code, allowance, on_return)
     }
 
-    if @step(program, on_print, on_return) is some(value) { return value }
+    Instruction { opcode, a, .. } = program.code[@position]
+    if opcode is :store and not word.fits<C>(@registers[@base + a]) { return :narrow_cells }
+    if opcode is :call and not @meter.can_enter() { return :narrow_stamps }
+    if @step(program, on_print, on_return) is some(value) { return :ended(:returned(value)) }
   }
 }
 
@@ -125,12 +174,12 @@ inline fn Machine.step(
     :load => {
       cell = cell_at(registers[b], registers[c], @memory.size)
       @meter.read(cell)
-      registers[a] = @memory[cell]
+      registers[a] = @memory[cell].value()
     }
     :store => {
       cell = cell_at(registers[b], registers[c], @memory.size)
       @meter.write(cell)
-      @memory[cell] = registers[a]
+      @memory[cell] = C.from_int(registers[a])
     }
     :jump => @position = a
     :if_equal => if registers[b] == registers[c] { @position = a }
@@ -162,7 +211,7 @@ fn Machine.allocate(edit self, target: u32, count: Int) {
   @free_cells -= count
   @steps += count
   @registers[@base + target] = @memory.size + 1
-  @memory.grow_by(count, 0)
+  @memory.grow_by(count, C.from_int(0))
   @meter.allocate(count)
 }
 

@@ -226,3 +226,17 @@ test "random programs run as on the plain machine" (seed: u32) {
   expect_plain_results(text, [], Limits { memory: 5000, steps: 50_000 })
   expect_plain_results(text, [], Limits { steps: 1500 + Int(seed) % 10_000 })
 }
+
+test "a cell keeps any number, and so do the cells that were written before it" {
+  bits = each(7, 15, 31, 62)
+  number = each((1 << bits) - 1, 1 << bits, -(1 << bits), -(1 << bits) - 1)
+  text = "routine main(n);p = alloc 2;[p] = -5;[p + 1] = n;x = [p];y = [p + 1];print x;print y;end"
+  expect run_text(text, [number]).printed == [-5, number]
+}
+
+test "sizes stay right when there are more calls than a narrow timestamp can number" {
+  text = "routine get(p);x = [p];end;"
+    + "routine many(p, n);a:;q = n % 3;q = q + p;call get(q);n = n - 1;if n > 0 goto a;x = [p + 3];end;"
+    + "routine main(n);p = alloc 4;call many(p, n);call many(p, 2);end"
+  expect_plain_results(text.replace(";", "\n"), [70_000], Limits {})
+}

@@ -9,6 +9,7 @@
 // ones. To avoid visiting them all, a frame holds only a share, and a call's size is the sum of the
 // shares from its frame to the top. A read adds 1 to the top share, and takes 1 from the innermost
 // call that has already touched the cell, which cancels it for that call and all of its callers.
+import ./word { Word }
 
 // What one finished call did.
 pub data Measurement {
@@ -19,18 +20,18 @@ pub data Measurement {
 
 type Frame { stamp: Int, share: Int = 0, started_at: Int, callee_cost: Int = 0 }
 
-pub type Meter {
-  stamps: List<Int> = [],
+pub type Meter<S: Word> {
+  stamps: List<S> = [],
   frames: List<Frame> = [],
   last_stamp: Int = 0,
   last_touchers: Size = 0,  // only a guess at what `count_touchers` will find next
 }
-  claim is_rising(@frames)
-  claim every frame in @frames { frame.stamp <= @last_stamp }
-  claim every stamp in @stamps { stamp <= @last_stamp }
+  tested claim is_rising(@frames)
+  tested claim every frame in @frames { frame.stamp <= @last_stamp }
+  tested claim every stamp in @stamps { stamp.value() <= @last_stamp }
 
   // A share can be negative, but a size can't.
-  claim every call in 0..@frames.size { @size_of(call) >= 0 }
+  tested claim every call in 0..@frames.size { @size_of(call) >= 0 }
 
 spec fn is_rising(frames: [Frame]) -> Bool {
   every j in 0..frames.size {
@@ -43,11 +44,11 @@ spec fn is_rising(frames: [Frame]) -> Bool {
 spec fn Meter.size_of(self, call: Int) -> Int { @frames[call..].sum(frame => frame.share) }
 
 spec fn Meter.has_touched(self, call: Int, cell: Int) -> Bool {
-  0 <= cell < @stamps.size and @stamps[cell] >= @frames[call].stamp
+  0 <= cell < @stamps.size and @stamps[cell].value() >= @frames[call].stamp
 }
 
 // Whether an open call has the same size, start and touched cells in both meters.
-spec fn is_unchanged(before: Meter, after: Meter, call: Int) -> Bool {
+spec fn is_unchanged<S: Word>(before: Meter<S>, after: Meter<S>, call: Int) -> Bool {
   after.size_of(call) == before.size_of(call)
     and after.frames[call].started_at == before.frames[call].started_at
     and every cell: Int {
@@ -56,7 +57,12 @@ spec fn is_unchanged(before: Meter, after: Meter, call: Int) -> Bool {
 }
 
 // Whether the same calls are open, with the same costs, and each has now also touched these cells.
-spec fn all_touch(before: Meter, after: Meter, cells_from: Int, cells_to: Int) -> Bool {
+spec fn all_touch<S: Word>(
+  before: Meter<S>,
+  after: Meter<S>,
+  cells_from: Int,
+  cells_to: Int,
+) -> Bool {
   after.frames.size == before.frames.size and every call in 0..after.frames.size {
     after.frames[call].started_at == before.frames[call].started_at
       and after.frames[call].callee_cost == before.frames[call].callee_cost
@@ -67,19 +73,32 @@ spec fn all_touch(before: Meter, after: Meter, cells_from: Int, cells_to: Int) -
   }
 }
 
-pub fn Meter.new() -> Meter {
-  claim result.frames.is_empty() and result.stamps.is_empty()
+pub fn Meter.new() -> Meter<S> {
+  tested claim result.frames.is_empty() and result.stamps.is_empty()
 
   Meter {}
 }
 
+// Whether there's a stamp left for another call.
+pub fn Meter.can_enter(self) -> Bool { @last_stamp < S.most }
+
+pub fn Meter.widened(take self) -> Meter<S.Wider> {
+  Meter {
+    stamps: word.widened(@stamps),
+    frames: take @frames,
+    last_stamp: @last_stamp,
+    last_touchers: @last_touchers,
+  }
+}
+
 // Begins a call, when the machine has run `now` steps.
 pub fn Meter.enter(edit self, now: Int) {
+  require @can_enter()
   spec call = old @frames.size
-  claim @frames.size == call + 1
-  claim @size_of(call) == 0 and every cell: Int { not @has_touched(call, cell) }
-  claim @frames[call].started_at == now
-  claim every caller in 0..call { is_unchanged(old self, self, caller) }
+  tested claim @frames.size == call + 1
+  tested claim @size_of(call) == 0 and every cell: Int { not @has_touched(call, cell) }
+  tested claim @frames[call].started_at == now
+  tested claim every caller in 0..call { is_unchanged(old self, self, caller) }
 
   @last_stamp += 1
   @frames.push(Frame { stamp: @last_stamp, started_at: now })
@@ -88,14 +107,14 @@ pub fn Meter.enter(edit self, now: Int) {
 // Ends the innermost call, when the machine has run `now` steps.
 pub fn Meter.leave(edit self, now: Int) -> Measurement {
   spec call = old @frames.size - 1
-  claim @frames.size == call
-  claim result.size == (old self).size_of(call)
+  tested claim @frames.size == call
+  tested claim result.size == (old self).size_of(call)
 
   // The cost is the steps from the call's start to its end, so each step in a callee counts once.
-  claim result.cost == now - (old self).frames[call].started_at
+  tested claim result.cost == now - (old self).frames[call].started_at
 
   // A callee's reads have already reached its callers, and don't count for them again.
-  claim every caller in 0..call { is_unchanged(old self, self, caller) }
+  tested claim every caller in 0..call { is_unchanged(old self, self, caller) }
 
   frame = @frames.pop() else panic("no call is open")
   cost = now - frame.started_at
@@ -111,34 +130,34 @@ pub fn Meter.leave(edit self, now: Int) -> Measurement {
 // Adds cells after the existing ones. They count as written by the innermost call, so that a table
 // which a call makes for itself isn't mistaken for its input.
 pub fn Meter.allocate(edit self, count: Size) {
-  claim @stamps.size == old @stamps.size + count
-  claim all_touch(old self, self, old @stamps.size, @stamps.size)
-  claim every call in 0..@frames.size { @size_of(call) == (old self).size_of(call) }
+  tested claim @stamps.size == old @stamps.size + count
+  tested claim all_touch(old self, self, old @stamps.size, @stamps.size)
+  tested claim every call in 0..@frames.size { @size_of(call) == (old self).size_of(call) }
 
-  @stamps.grow_by(count, @frames[@frames.size - 1].stamp)
+  @stamps.grow_by(count, S.from_int(@frames[@frames.size - 1].stamp))
 }
 
 pub fn Meter.write(edit self, cell: Int) {
-  claim all_touch(old self, self, cell, cell + 1)
-  claim every call in 0..@frames.size { @size_of(call) == (old self).size_of(call) }
+  tested claim all_touch(old self, self, cell, cell + 1)
+  tested claim every call in 0..@frames.size { @size_of(call) == (old self).size_of(call) }
 
-  @stamps[cell] = @frames[@frames.size - 1].stamp
+  @stamps[cell] = S.from_int(@frames[@frames.size - 1].stamp)
 }
 
 pub fn Meter.read(edit self, cell: Int) {
-  claim all_touch(old self, self, cell, cell + 1)
+  tested claim all_touch(old self, self, cell, cell + 1)
 
   // The cell is one more input for just those calls that hadn't read or written it.
-  claim every call in 0..@frames.size {
+  tested claim every call in 0..@frames.size {
     @size_of(call)
       == (old self).size_of(call) + if (old self).has_touched(call, cell) { 0 } else { 1 }
   }
 
   top = @frames.size - 1
-  touched_at = @stamps[cell]
+  touched_at = @stamps[cell].value()
   if touched_at >= @frames[top].stamp { return }
 
-  @stamps[cell] = @frames[top].stamp
+  @stamps[cell] = S.from_int(@frames[top].stamp)
   @frames[top].share += 1
   touchers = count_touchers(@frames, touched_at, @last_touchers)
   @last_touchers = touchers
@@ -149,8 +168,8 @@ pub fn Meter.read(edit self, cell: Int) {
 // tend to have the same answer, so a guess usually saves the search.
 fn count_touchers(frames: [Frame], stamp: Int, guess: Size) -> Size {
   proved require is_rising(frames)
-  claim result <= frames.size
-  claim every call in 0..frames.size { (frames[call].stamp <= stamp) == (call < result) }
+  tested claim result <= frames.size
+  tested claim every call in 0..frames.size { (frames[call].stamp <= stamp) == (call < result) }
 
   if 0 < guess < frames.size and frames[guess - 1].stamp <= stamp < frames[guess].stamp {
     return guess

@@ -4,8 +4,8 @@ type Cell = Int where 0 <= it < cell_count
 type Event = enter | leave | load(Cell) | store(Cell) | allocate | load_newest | work(u8)
 
 // Returns a meter whose cells were made by a call that has ended.
-fn meter_with_cells() -> Meter {
-  var meter = Meter.new()
+fn meter_with_cells() -> Meter<u16> {
+  var meter = Meter<u16>.new()
   meter.enter(0)
   meter.allocate(cell_count)
   _ = meter.leave(0)
@@ -55,7 +55,7 @@ test "what a callee wrote isn't input to its caller" {
 }
 
 test "a caller's cost has its callees' once" {
-  var meter = Meter.new()
+  var meter = Meter<u16>.new()
   meter.enter(0)
   meter.enter(1)
   meter.enter(11)

@@ -1,0 +1,66 @@
+// The integer types that cells and timestamps are kept in. A run starts with narrow ones, which are
+// quicker to scan and to allocate, and changes to a wider one when a number doesn't fit.
+pub trait Word: Plain + Ordered {
+  type Wider: Word
+  const least: Int
+  const most: Int
+  value(self) -> Int
+  from_int(n: Int) -> Self
+    require Self.least <= n <= Self.most
+    claim result.value() == n
+}
+
+pub inline fn fits<W: Word>(n: Int) -> Bool { W.least <= n <= W.most }
+
+// This takes the narrow list so as to free it.
+pub fn widened<W: Word>(take words: List<W>) -> List<W.Wider> {
+  words.map(word => W.Wider.from_int(word.value()))
+}
+
+pub i8 is Word {
+  Wider = i16
+  least = -128
+  most = 127
+  fn value(self) -> Int { self }
+  fn from_int(n: Int) -> i8 { i8(n) }
+}
+
+pub i16 is Word {
+  Wider = i32
+  least = -32_768
+  most = 32_767
+  fn value(self) -> Int { self }
+  fn from_int(n: Int) -> i16 { i16(n) }
+}
+
+pub u16 is Word {
+  Wider = u32
+  least = 0
+  most = 65_535
+  fn value(self) -> Int { self }
+  fn from_int(n: Int) -> u16 { u16(n) }
+}
+
+pub i32 is Word {
+  Wider = Int
+  least = -2_147_483_648
+  most = 2_147_483_647
+  fn value(self) -> Int { self }
+  fn from_int(n: Int) -> i32 { i32(n) }
+}
+
+pub u32 is Word {
+  Wider = Int
+  least = 0
+  most = 4_294_967_295
+  fn value(self) -> Int { self }
+  fn from_int(n: Int) -> u32 { u32(n) }
+}
+
+pub Int is Word {
+  Wider = Int
+  least = Int.min_value()
+  most = Int.max_value()
+  fn value(self) -> Int { self }
+  fn from_int(n: Int) -> Int { n }
+}
