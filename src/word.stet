@@ -5,9 +5,14 @@ pub trait Word: Plain + Ordered {
   const least: Int
   const most: Int
   value(self) -> Int
+
   from_int(n: Int) -> Self
     require Self.least <= n <= Self.most
     claim result.value() == n
+
+  // These two wrap around.
+  wrap(n: Int) -> Self
+  minus(self, other: Self) -> Self
 }
 
 pub inline fn fits<W: Word>(n: Int) -> Bool { W.least <= n <= W.most }
@@ -23,6 +28,8 @@ pub i8 is Word {
   most = 127
   fn value(self) -> Int { self }
   fn from_int(n: Int) -> i8 { i8(n) }
+  fn wrap(n: Int) -> i8 { i8.wrap(n) }
+  fn minus(self, other: i8) -> i8 { self -% other }
 }
 
 pub i16 is Word {
@@ -31,6 +38,8 @@ pub i16 is Word {
   most = 32_767
   fn value(self) -> Int { self }
   fn from_int(n: Int) -> i16 { i16(n) }
+  fn wrap(n: Int) -> i16 { i16.wrap(n) }
+  fn minus(self, other: i16) -> i16 { self -% other }
 }
 
 pub u16 is Word {
@@ -39,6 +48,8 @@ pub u16 is Word {
   most = 65_535
   fn value(self) -> Int { self }
   fn from_int(n: Int) -> u16 { u16(n) }
+  fn wrap(n: Int) -> u16 { u16.wrap(n) }
+  fn minus(self, other: u16) -> u16 { self -% other }
 }
 
 pub i32 is Word {
@@ -47,6 +58,8 @@ pub i32 is Word {
   most = 2_147_483_647
   fn value(self) -> Int { self }
   fn from_int(n: Int) -> i32 { i32(n) }
+  fn wrap(n: Int) -> i32 { i32.wrap(n) }
+  fn minus(self, other: i32) -> i32 { self -% other }
 }
 
 pub u32 is Word {
@@ -55,6 +68,8 @@ pub u32 is Word {
   most = 4_294_967_295
   fn value(self) -> Int { self }
   fn from_int(n: Int) -> u32 { u32(n) }
+  fn wrap(n: Int) -> u32 { u32.wrap(n) }
+  fn minus(self, other: u32) -> u32 { self -% other }
 }
 
 pub Int is Word {
@@ -63,4 +78,6 @@ pub Int is Word {
   most = Int.max_value()
   fn value(self) -> Int { self }
   fn from_int(n: Int) -> Int { n }
+  fn wrap(n: Int) -> Int { n }
+  fn minus(self, other: Int) -> Int { self -% other }
 }
