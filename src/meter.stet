@@ -9,6 +9,8 @@
 // ones. To avoid visiting them all, a frame holds only a share, and a call's size is the sum of the
 // shares from its frame to the top. A read adds 1 to the top share, and takes 1 from the innermost
 // call that has already touched the cell, which cancels it for that call and all of its callers.
+import ./line { Line }
+import ./sweep
 import ./word { Word }
 
 // What one finished call did.
@@ -162,6 +164,48 @@ pub fn Meter.read(edit self, cell: Int) {
   touchers = count_touchers(@frames, touched_at, @last_touchers)
   @last_touchers = touchers
   if touchers > 0 { @frames[touchers - 1].share -= 1 }
+}
+
+// Does what `write` would do to each of the cells.
+pub fn Meter.write_all(edit self, cells: Line, count: Int) {
+  sweep.fill(edit @stamps, cells, count, Line { start: @frames[@frames.size - 1].stamp })
+}
+
+// Does what `read` would do to each of the cells, which are all different. It takes them in runs
+// that the same open calls have touched.
+pub fn Meter.read_all(edit self, cells: Line, count: Int) {
+  var done = 0
+  while done < count {
+    run = @read_run(cells.after(done), count - done)
+    done += run
+
+    // Where the runs are short, it's quicker not to look for them.
+    if run < short_run {
+      end = min(done + 8 * short_run, count)
+      for pass in done..end { @read(cells.at(pass)) }
+      done = end
+    }
+  }
+}
+
+const short_run = 8
+
+// Returns the length of the first run.
+fn Meter.read_run(edit self, cells: Line, count: Int) -> Int {
+  top = @frames.size - 1
+  stamp = @frames[top].stamp
+  touched_at = @stamps[cells.start].value()
+  if touched_at >= stamp {
+    return sweep.count_between(@stamps, cells, count, stamp, S.most)
+  }
+
+  touchers = count_touchers(@frames, touched_at, @last_touchers)
+  low = if touchers > 0 { @frames[touchers - 1].stamp } else { S.least }
+  high = @frames[touchers].stamp - 1
+  run = sweep.replace_between(edit @stamps, cells, count, low, high, S.from_int(stamp))
+  @frames[top].share += run
+  if touchers > 0 { @frames[touchers - 1].share -= run }
+  run
 }
 
 // Returns how many of the open calls have touched a cell with this stamp. The cells of one list

@@ -121,3 +121,39 @@ test "the meter agrees with sets on every short run over one cell" {
     expect_plain_results([Event.enter] + List.filled_by(7, i => choices[(run >> (2 * i)) & 3]))
   }
 }
+
+type Span = Int where 1 <= it <= 200
+type Sweep = enter | leave | load(u8, Span) | store(u8, Span)
+
+test "a sweep measures the same as its cells do one at a time" (sweeps: List<Sweep>) {
+  var swept = Meter<u16>.new(), depth = 1
+  swept.enter(0)
+  swept.allocate(1500)
+  var single = copy swept
+  for sweep in [Sweep.enter, :enter] + sweeps + List.filled(sweeps.size + 3, Sweep.leave) {
+    match sweep {
+      :enter => {
+        swept.enter(0)
+        single.enter(0)
+        depth += 1
+      }
+      :leave => {
+        expect swept.leave(0) == single.leave(0)
+        depth -= 1
+        if depth == 0 { return }
+      }
+      :load(choice, count) | :store(choice, count) => {
+        cells = Line { start: 600 + Int(choice), step: [1, -1, 2, -3][choice % 4] }
+        if sweep is :load(_, _) {
+          swept.read_all(cells, count)
+          for pass in 0..count { single.read(cells.at(pass)) }
+        } else {
+          swept.write_all(cells, count)
+          for pass in 0..count { single.write(cells.at(pass)) }
+        }
+
+        expect swept.stamps == single.stamps
+      }
+    }
+  }
+}
