@@ -1,0 +1,212 @@
+// Describes one pass around a loop, in terms that also hold for the passes after it, for as long as
+// they take the same branches. It changes nothing in the machine.
+//
+// It follows the pass twice. The first time shows how much each register changes. The second time
+// assumes that every pass changes them by that much, and checks that this agrees with itself.
+import ./assembler { Instruction, Opcode }
+import ./line { Line }
+import ./word { Word }
+
+const max_length = 48
+
+// What a register holds in each pass: a line, or what's in a line of cells, beginning with `first`.
+pub type Value = line(Line) | loaded(cells: Line, first: Int)
+
+pub type Relation = equal | unequal | at_most | less
+
+// What has to hold for a pass to go the same way as the first.
+pub data Test { left: Value, relation: Relation, right: Value }
+
+pub data Store { cells: Line, value: Value, earlier_loads: Size }
+
+type Register {
+  step: Int = 0,
+  value: Value,
+  is_set: Bool = false,
+  is_carried: Bool = false,  // whether it's read before it's set
+}
+
+// One of these is used over and over, to keep its lists.
+pub type Pass {
+  pub readonly length: Size = 0,  // in steps
+  pub readonly loads: List<Line> = [],
+  pub readonly stores: List<Store> = [],
+  pub readonly tests: List<Test> = [],
+  registers: List<Register> = [],
+}
+
+// The code doesn't come back soon, or does something that lines can't describe.
+pub type Irregular {}
+
+pub fn Pass.new() -> Pass { Pass {} }
+
+pub fn Pass.describe<C: Word>(
+  edit self,
+  code: [Instruction],
+  start: Size,
+  registers: [Int],
+  memory: [C],
+) {
+  @registers.clear()
+  for value in registers {
+    @registers.push(Register { value: :line(Line { start: value }) })
+  }
+
+  @follow(code, start, memory)
+  for i, value in registers {
+    step = @registers[i].value.first() -% value
+    @registers[i] = Register { step, value: :line(Line { start: value, step }) }
+  }
+
+  @follow(code, start, memory)
+  for i, register in @registers {
+    if not register.is_carried { continue }
+    assumed = Line { start: registers[i], step: register.step }.after(1)
+    match register.value {
+      :line(line) => if line != assumed { fail Irregular {} }
+
+      // This is a linked list's pointer, if the guess is right that its nodes are evenly spaced.
+      :loaded(_, _) =>
+        @tests.push(Test { left: register.value, relation: :equal, right: :line(assumed) })
+    }
+  }
+}
+
+// Gives the registers the values that they have at the end of a pass, counting from 0.
+pub fn Pass.set_registers<C: Word>(self, edit registers: [Int], pass: Int, memory: [C]) {
+  for i, register in @registers {
+    if register.is_set { registers[i] = register.value.at(pass, memory) }
+  }
+}
+
+pub inline fn Value.at<C: Word>(self, pass: Int, memory: [C]) -> Int {
+  match self {
+    :line(line) => line.at(pass)
+    :loaded(cells, _) => memory[cells.at(pass)].value()
+  }
+}
+
+fn Value.first(self) -> Int {
+  match self {
+    :line(line) => line.start
+    :loaded(_, first) => first
+  }
+}
+
+pub inline fn Relation.holds(self, left: Int, right: Int) -> Bool {
+  match self {
+    :equal => left == right
+    :unequal => left != right
+    :at_most => left <= right
+    :less => left < right
+  }
+}
+
+// Loads don't see the pass's own stores, so the caller has to rule out any that would.
+fn Pass.follow<C: Word>(edit self, code: [Instruction], start: Size, memory: [C]) {
+  @loads.clear()
+  @stores.clear()
+  @tests.clear()
+  var position = start
+  for length in 1..=max_length {
+    instruction = code[position]
+    position = if @run(instruction, memory) { instruction.a } else { position + 1 }
+    if position == start {
+      @length = length
+      return
+    }
+  }
+
+  fail Irregular {}
+}
+
+// Returns whether the instruction jumps.
+inline fn Pass.run<C: Word>(edit self, instruction: Instruction, memory: [C]) -> Bool {
+  Instruction { opcode, a, b, c } = instruction
+  match opcode {
+    :move => @set(a, @get(b))
+    :add | :subtract | :multiply | :shift_left =>
+      @set(a, :line(compute(opcode, @line_in(b), @line_in(c))))
+    :load => {
+      cells = @cells_at(b, c)
+      first = (memory.get(cells.start) else fail Irregular {}).value()
+      @loads.push(cells)
+      @set(a, if cells.step == 0 { :line(Line { start: first }) } else { :loaded(cells, first) })
+    }
+    :store => {
+      store = Store { cells: @cells_at(b, c), value: @get(a), earlier_loads: @loads.size }
+      @stores.push(store)
+    }
+    :jump => return true
+    :if_equal => return @branch(b, :equal, c)
+    :if_unequal => return @branch(b, :unequal, c)
+    :if_at_most => return @branch(b, :at_most, c)
+    :if_at_least => return @branch(c, :at_most, b)
+    :if_less => return @branch(b, :less, c)
+    :if_greater => return @branch(c, :less, b)
+    :divide | :remainder | :bit_and | :bit_or | :bit_xor | :shift_right => fail Irregular {}
+    :allocate | :call | :leave | :print => fail Irregular {}
+  }
+
+  false
+}
+
+inline fn Pass.get(edit self, register: u32) -> Value {
+  edit known = @registers[register]
+  known.is_carried |= not known.is_set
+  known.value
+}
+
+inline fn Pass.set(edit self, register: u32, value: Value) {
+  edit known = @registers[register]
+  known.value = value
+  known.is_set = true
+}
+
+inline fn Pass.line_in(edit self, register: u32) -> Line {
+  :line(line) = @get(register) else fail Irregular {}
+  line
+}
+
+inline fn Pass.cells_at(edit self, base: u32, offset: u32) -> Line {
+  addresses = compute(:add, @line_in(base), @line_in(offset))
+  Line { ..addresses, start: addresses.start -% 1 }
+}
+
+inline fn Pass.branch(edit self, b: u32, relation: Relation, c: u32) -> Bool {
+  (left, right) = (@get(b), @get(c))
+  jumps = relation.holds(left.first(), right.first())
+  @tests.push(
+    if jumps {
+      Test { left, relation, right }
+    } else {
+      Test { left: right, relation: negated_and_swapped(relation), right: left }
+    }
+  )
+
+  jumps
+}
+
+table negated_and_swapped(relation: Relation) -> Relation {
+  :equal   => :unequal
+  :unequal => :equal
+  :at_most => :less
+  :less    => :at_most
+}
+
+// These are exact even where the machine's arithmetic wraps.
+inline fn compute(opcode: Opcode, x: Line, y: Line) -> Line {
+  match opcode {
+    :add => Line { start: x.start +% y.start, step: x.step +% y.step }
+    :subtract => Line { start: x.start -% y.start, step: x.step -% y.step }
+    :multiply if x.step == 0 or y.step == 0 => Line {
+      start: x.start *% y.start,
+      step: x.step *% y.start +% y.step *% x.start,
+    }
+    :shift_left if y.step == 0 and 0 <= y.start <= 63 => Line {
+      start: x.start <<% y.start,
+      step: x.step <<% y.start,
+    }
+    else => fail Irregular {}
+  }
+}
