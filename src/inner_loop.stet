@@ -13,19 +13,22 @@ type Cursor { position: Size, fuel: Int }
 type Stop {}
 
 // Takes about `allowance` steps at most, and never more than the program's length over that.
+// Returns whether it stopped because the allowance was spent.
 fn Machine.run_quickly(
   edit self,
   program: Program,
   code: QuickCode,
   allowance: Int,
   on_return: fn(Int, Measurement),
-) {
+) -> Bool {
   hint.no_inline()
+  if @base + window_size > @registers.size { @registers.grow_to(@base + 2 * window_size, 0) }
   var cursor = Cursor { position: @position, fuel: allowance }
   origin = @steps - cursor.position + cursor.fuel
   @run_calls(edit cursor, origin, program, code, on_return) catch Stop {} {}
   @position = cursor.position
   @steps = cursor.steps(origin)
+  cursor.fuel < 0
 }
 
 inline fn Cursor.steps(self, origin: Int) -> Int { origin - @fuel + @position }

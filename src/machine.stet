@@ -5,7 +5,9 @@ part inner_loop
 
 import hint
 import ./assembler { Instruction, Program }
+import ./batch
 import ./meter { Measurement, Meter }
+import ./pass { Irregular, Pass }
 import ./quick_code { Op, QuickCode }
 import ./word { Word }
 
@@ -63,7 +65,7 @@ pub fn run(
     position: main.entry,
     max_steps: limits.steps,
     free_cells: limits.memory - main.registers.size - cells_per_call,
-    registers: arguments + main.registers[arguments.size..] + [0; window_size],
+    registers: arguments + main.registers[arguments.size..],
     memory: [],
     meter: Meter.new(),
   }
@@ -130,11 +132,20 @@ fn Machine.run_until_pause(
   on_print: fn(Int),
   on_return: fn(Int, Measurement),
 ) -> Pause {
+  var pass = Pass.new(), wait = min_wait, until_batch = wait
   loop {
     // The inner loop can overrun its allowance, so the last steps before the limit are taken here.
-    allowance = min(@max_steps - @steps - program.code.size, max_allowance)
+    allowance = min(@max_steps - @steps - program.code.size, until_batch)
     if allowance > 0 and code.ops[@position].kind is not :slow {
-      @run_quickly(program, code, allowance, on_return)
+      before = @steps
+      is_spent = @run_quickly(program, code, allowance, on_return)
+      until_batch = max(until_batch - (@steps - before), 1)
+      if is_spent {
+        paid_off = @run_batch(edit pass, program) >= min_useful_batch
+        wait = if paid_off { max(wait / 4, min_wait) } else { min(wait * 2, max_wait) }
+        until_batch = wait
+        continue
+      }
     }
 
     Instruction { opcode, a, .. } = program.code[@position]
@@ -144,7 +155,22 @@ fn Machine.run_until_pause(
   }
 }
 
-const max_allowance = 1 << 16
+// The machine tries a batch every so many steps. It waits longer while they don't pay off, so code
+// that has no use for them loses almost nothing.
+const min_wait = 16
+const max_wait = 1 << 16
+const min_useful_batch = 200
+
+// Returns the steps that it took, which are 0 unless the machine is in a suitable loop.
+fn Machine.run_batch(edit self, edit pass: Pass, program: Program) -> Int {
+  register_count = program.routines[program.owners[@position]].registers.size
+  edit registers = @registers[@base..][..register_count]
+  pass.describe(program.code, @position, registers, @memory) catch Irregular {} { return 0 }
+  limit = (@max_steps - @steps) / pass.length
+  steps = pass.length * batch.run(pass, limit, edit registers, edit @memory, edit @meter)
+  @steps += steps
+  steps
+}
 
 // Runs one instruction. Returns main's result if that was its last.
 inline fn Machine.step(
@@ -222,7 +248,7 @@ fn Machine.call(edit self, program: Program, instruction: Instruction) {
   @free_cells -= cells
   called_at = @position - 1
   offset = program.routines[program.owners[called_at]].registers.size + 1
-  @registers.grow_to(@base + offset + max(callee.registers.size, window_size), 0)
+  @registers.grow_to(@base + offset + callee.registers.size, 0)
   set_up_registers(edit @registers[@base..], offset, program, instruction)
   @base += offset
   @registers[@base - 1] = called_at

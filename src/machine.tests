@@ -1,5 +1,5 @@
 import ./assembler
-import ./plain
+import ./plain { expect_plain_results }
 import ./random_programs
 
 type Run { outcome: Outcome, printed: List<Int>, calls: List<(Text, Int, Int)> }
@@ -193,20 +193,6 @@ test "every call measures the same as in a full trace" (in_f: List<Action>, in_g
     == model.calls
 }
 
-fn expect_plain_results(text: Str, arguments: [Int], limits: Limits) {
-  program = assembler.assemble(text)
-  var printed = List<Int>(), calls = List<(Int, Measurement)>()
-  outcome = run(
-    program,
-    arguments,
-    limits,
-    n => printed.push(n),
-    (routine, call) => { calls.push((routine, call)) },
-  )
-
-  expect plain.Run { outcome, printed, calls } == plain.run(program, arguments, limits)
-}
-
 const examples = embed "../examples/"
 
 test "the examples run as on the plain machine" {
@@ -238,5 +224,5 @@ test "sizes stay right when there are more calls than a narrow timestamp can num
   text = "routine get(p);x = [p];end;"
     + "routine many(p, n);a:;q = n % 3;q = q + p;call get(q);n = n - 1;if n > 0 goto a;x = [p + 3];end;"
     + "routine main(n);p = alloc 4;call many(p, n);call many(p, 2);end"
-  expect_plain_results(text.replace(";", "\n"), [70_000], Limits {})
+  expect_plain_results(text, [70_000], Limits {})
 }

@@ -5,7 +5,7 @@ import ./machine { Limits, Outcome, Problem }
 import ./meter { Measurement }
 
 // All that a run shows. A call is listed with its routine's index, in the order that they finished.
-pub data Run { outcome: Outcome, printed: List<Int>, calls: List<(Int, Measurement)> }
+data Run { outcome: Outcome, printed: List<Int>, calls: List<(Int, Measurement)> }
 
 type Call {
   routine: Int,
@@ -30,7 +30,22 @@ type Machine {
   calls: List<(Int, Measurement)> = [],
 }
 
-pub fn run(program: Program, arguments: [Int], limits: Limits) -> Run {
+// Runs a program on both machines. Each ";" stands for a line break.
+pub fn expect_plain_results(text: Str, arguments: [Int], limits: Limits) {
+  program = assembler.assemble(text.replace(";", "\n"))
+  var printed = List<Int>(), calls = List<(Int, Measurement)>()
+  outcome = machine.run(
+    program,
+    arguments,
+    limits,
+    n => printed.push(n),
+    (routine, call) => { calls.push((routine, call)) },
+  )
+
+  expect Run { outcome, printed, calls } == run(program, arguments, limits)
+}
+
+fn run(program: Program, arguments: [Int], limits: Limits) -> Run {
   var plain = Machine { limits, line: program.routines[program.main].line }
   ending = plain.run_main(program, arguments) catch problem { :stopped(plain.line, problem) }
   Run {
