@@ -1,5 +1,5 @@
 // Fits cost = scale * size^exponent to a routine's worst costs.
-import ./profile { Sample }
+import ./tally { Sample }
 
 // A fit needs this many sizes, of which the largest is at least `min_span` times the smallest.
 pub const min_sizes = 5

@@ -1,7 +1,7 @@
 // Draws a routine's worst costs against their sizes, in plain text. Both axes are linear and begin
 // at 0, so a linear cost is a straight line and a square bends upward.
 import ./growth { Fit }
-import ./profile { Sample }
+import ./tally { Sample }
 
 const columns = 61
 const rows = 13  // This is odd, so that there's a middle row to label.

@@ -1,10 +1,7 @@
 // Sums up a run's calls, by routine and by input size.
 import ./assembler { Program }
 import ./machine { Limits, Outcome }
-import ./meter { Measurement }
-
-// The calls of one routine that had the same input size.
-pub data Sample { size: Int, calls: Int, least_cost: Int, worst_cost: Int }
+import ./tally { Sample, Tally }
 
 pub data RoutineProfile {
   name: Text,
@@ -16,31 +13,21 @@ pub data RoutineProfile {
 // Only finished calls are counted, since one that was cut short has no true size or cost.
 pub data Profile { outcome: Outcome, routines: List<RoutineProfile> }
 
-type Tally { own_cost: Int = 0, by_size: Map<Int, Sample> = Map() }
-
-fn Tally.record(edit self, call: Measurement) {
-  @own_cost += call.own_cost
-  first = Sample { size: call.size, calls: 0, least_cost: call.cost, worst_cost: call.cost }
-  edit sample = @by_size.get_or_insert(call.size, first)
-  sample.calls += 1
-  sample.least_cost = min(sample.least_cost, call.cost)
-  sample.worst_cost = max(sample.worst_cost, call.cost)
-}
-
-fn Tally.samples(self) -> List<Sample> { @by_size.values().sorted_by(sample => sample.size) }
-
 pub fn measure(program: Program, arguments: [Int], limits: Limits, on_print: fn(Int)) -> Profile {
-  var tallies = List.filled(program.routines.size, Tally {})
+  var tallies = List.filled(program.routines.size, Tally.new())
   outcome = machine.run(program, arguments, limits, on_print, (routine, call) => {
     tallies[routine].record(call)
   })
 
-  routines = List.filled_by(tallies.size, i => RoutineProfile {
-    name: program.routines[i].name,
-    line: program.routines[i].line,
-    own_cost: tallies[i].own_cost,
-    samples: tallies[i].samples(),
-  })
+  var routines = List<RoutineProfile>()
+  for i, tally in take tallies {
+    routines.push(RoutineProfile {
+      name: program.routines[i].name,
+      line: program.routines[i].line,
+      own_cost: tally.own_cost,
+      samples: tally.into_samples(),
+    })
+  }
 
   Profile { outcome, routines }
 }

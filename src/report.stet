@@ -7,7 +7,7 @@ import ./profile { Profile, RoutineProfile }
 
 type Verdict = steep(Fit) | fine(Fit) | too_few_sizes
 
-type Finding { routine: RoutineProfile, verdict: Verdict }
+type Finding { routine: read RoutineProfile, verdict: Verdict }
 
 pub type Report { outcome: Outcome, findings: List<Finding> }
 
