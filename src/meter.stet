@@ -6,9 +6,10 @@
 // exactly when the cell's stamp is at least its own.
 //
 // A read is new input for the calls that haven't touched the cell, which are always the innermost
-// ones. To avoid visiting them all, a frame holds only a share, and a call's size is the sum of the
-// shares from its frame to the top. A read adds 1 to the top share, and takes 1 from the innermost
-// call that has already touched the cell, which cancels it for that call and all of its callers.
+// ones. To avoid visiting them all, the meter has one running count of reads, and a call's size is
+// how much that grew while it was open. The innermost call that had already touched the cell gets a
+// refund, which comes off the count when it ends. That cancels the read for it and all its callers.
+import hint
 import ./line { Line }
 import ./sweep
 import ./word { Word }
@@ -20,19 +21,40 @@ pub data Measurement {
   own_cost: Int,  // its steps, without those of its callees
 }
 
-type Frame { stamp: Int, share: Int = 0, started_at: Int, callee_cost: Int = 0 }
+type Frame { stamp: Int, reads_before: Int, refund: Int = 0, started_at: Int, callee_cost: Int = 0 }
+
+// The cells of one list tend to have been touched by the same calls, so the meter remembers its
+// last search. The outermost `touchers` calls have touched a cell whose stamp is in `low..high`.
+// The latest `reads` were all of such cells, and aren't yet in the meter's count or in a refund.
+type Streak { touchers: Size = 0, low: Int = 0, high: Int = 0, reads: Int = 0 }
 
 pub type Meter<S: Word> {
   stamps: List<S> = [],
   frames: List<Frame> = [],
+  stamp: S,  // the innermost call's
   last_stamp: Int = 0,
-  last_touchers: Size = 0,  // only a guess at what `count_touchers` will find next
+  reads: Int = 0,
+  streak: Streak = Streak {},
 }
   tested claim is_rising(@frames)
   tested claim every frame in @frames { frame.stamp <= @last_stamp }
   tested claim every stamp in @stamps { stamp.value() <= @last_stamp }
 
-  // A share can be negative, but a size can't.
+  tested claim 0 <= @stamp.value() <= @last_stamp
+  tested claim @frames.is_empty() or @stamp.value() == @frames[@frames.size - 1].stamp
+  tested claim @streak.touchers <= @frames.size
+  tested claim @streak.high <= @last_stamp + 1
+  tested claim if @streak.low < @streak.high {
+    every call in 0..@frames.size {
+      if call < @streak.touchers {
+        @frames[call].stamp <= @streak.low
+      } else {
+        @streak.high <= @frames[call].stamp
+      }
+    }
+  }
+
+  // A size is never negative.
   tested claim every call in 0..@frames.size { @size_of(call) >= 0 }
 
 spec fn is_rising(frames: [Frame]) -> Bool {
@@ -43,7 +65,10 @@ spec fn is_rising(frames: [Frame]) -> Bool {
 
 // The claims below say that the meter acts as if each open call had a count and a set of the cells
 // that it has touched. These are that count and that set, for the call at a depth.
-spec fn Meter.size_of(self, call: Int) -> Int { @frames[call..].sum(frame => frame.share) }
+spec fn Meter.size_of(self, call: Int) -> Int {
+  reads = @reads + if call < @streak.touchers { 0 } else { @streak.reads }
+  reads - @frames[call].reads_before - @frames[call..].sum(frame => frame.refund)
+}
 
 spec fn Meter.has_touched(self, call: Int, cell: Int) -> Bool {
   0 <= cell < @stamps.size and @stamps[cell].value() >= @frames[call].stamp
@@ -78,7 +103,7 @@ spec fn all_touch<S: Word>(
 pub fn Meter.new() -> Meter<S> {
   tested claim result.frames.is_empty() and result.stamps.is_empty()
 
-  Meter {}
+  Meter { stamp: S.from_int(0) }
 }
 
 // Whether there's a stamp left for another call.
@@ -88,13 +113,15 @@ pub fn Meter.widened(take self) -> Meter<S.Wider> {
   Meter {
     stamps: word.widened(@stamps),
     frames: take @frames,
+    stamp: S.Wider.from_int(@stamp.value()),
     last_stamp: @last_stamp,
-    last_touchers: @last_touchers,
+    reads: @reads,
+    streak: @streak,
   }
 }
 
 // Begins a call, when the machine has run `now` steps.
-pub fn Meter.enter(edit self, now: Int) {
+pub inline fn Meter.enter(edit self, now: Int) {
   require @can_enter()
   spec call = old @frames.size
   tested claim @frames.size == call + 1
@@ -103,11 +130,12 @@ pub fn Meter.enter(edit self, now: Int) {
   tested claim every caller in 0..call { is_unchanged(old self, self, caller) }
 
   @last_stamp += 1
-  @frames.push(Frame { stamp: @last_stamp, started_at: now })
+  @stamp = S.from_int(@last_stamp)
+  @frames.push(Frame { stamp: @last_stamp, reads_before: @reads + @streak.reads, started_at: now })
 }
 
 // Ends the innermost call, when the machine has run `now` steps.
-pub fn Meter.leave(edit self, now: Int) -> Measurement {
+pub inline fn Meter.leave(edit self, now: Int) -> Measurement {
   spec call = old @frames.size - 1
   tested claim @frames.size == call
   tested claim result.size == (old self).size_of(call)
@@ -118,15 +146,21 @@ pub fn Meter.leave(edit self, now: Int) -> Measurement {
   // A callee's reads have already reached its callers, and don't count for them again.
   tested claim every caller in 0..call { is_unchanged(old self, self, caller) }
 
+  if @streak.touchers == @frames.size { @end_streak() }
   frame = @frames.pop() else panic("no call is open")
+  @reads -= frame.refund
   cost = now - frame.started_at
   if not @frames.is_empty() {
     edit caller = @frames[@frames.size - 1]
-    caller.share += frame.share
+    @stamp = S.from_int(caller.stamp)
     caller.callee_cost += cost
   }
 
-  Measurement { size: frame.share, cost, own_cost: cost - frame.callee_cost }
+  Measurement {
+    size: @reads + @streak.reads - frame.reads_before,
+    cost,
+    own_cost: cost - frame.callee_cost,
+  }
 }
 
 // Adds cells after the existing ones. They count as written by the innermost call, so that a table
@@ -136,17 +170,17 @@ pub fn Meter.allocate(edit self, count: Size) {
   tested claim all_touch(old self, self, old @stamps.size, @stamps.size)
   tested claim every call in 0..@frames.size { @size_of(call) == (old self).size_of(call) }
 
-  @stamps.grow_by(count, S.from_int(@frames[@frames.size - 1].stamp))
+  @stamps.grow_by(count, @stamp)
 }
 
-pub fn Meter.write(edit self, cell: Int) {
+pub inline fn Meter.write(edit self, cell: Int) {
   tested claim all_touch(old self, self, cell, cell + 1)
   tested claim every call in 0..@frames.size { @size_of(call) == (old self).size_of(call) }
 
-  @stamps[cell] = S.from_int(@frames[@frames.size - 1].stamp)
+  @stamps[cell] = @stamp
 }
 
-pub fn Meter.read(edit self, cell: Int) {
+pub inline fn Meter.read(edit self, cell: Int) {
   tested claim all_touch(old self, self, cell, cell + 1)
 
   // The cell is one more input for just those calls that hadn't read or written it.
@@ -155,20 +189,35 @@ pub fn Meter.read(edit self, cell: Int) {
       == (old self).size_of(call) + if (old self).has_touched(call, cell) { 0 } else { 1 }
   }
 
-  top = @frames.size - 1
-  touched_at = @stamps[cell].value()
-  if touched_at >= @frames[top].stamp { return }
+  touched_at = @stamps[cell]
+  if touched_at >= @stamp { return }
 
-  @stamps[cell] = S.from_int(@frames[top].stamp)
-  @frames[top].share += 1
-  touchers = count_touchers(@frames, touched_at, @last_touchers)
-  @last_touchers = touchers
-  if touchers > 0 { @frames[touchers - 1].share -= 1 }
+  @stamps[cell] = @stamp
+  if not @streak.low <= touched_at.value() < @streak.high { @start_streak(touched_at.value()) }
+  @streak.reads += 1
+}
+
+// The stamp is below the innermost call's.
+fn Meter.start_streak(edit self, stamp: Int) {
+  hint.no_inline()
+  touchers = count_touchers(@frames, stamp, @streak.touchers)
+  @end_streak()
+  @streak = Streak {
+    touchers,
+    low: if touchers > 0 { @frames[touchers - 1].stamp } else { S.least },
+    high: @frames[touchers].stamp,
+  }
+}
+
+inline fn Meter.end_streak(edit self) {
+  if @streak.touchers > 0 { @frames[@streak.touchers - 1].refund += @streak.reads }
+  @reads += @streak.reads
+  @streak = Streak {}
 }
 
 // Does what `write` would do to each of the cells.
 pub fn Meter.write_all(edit self, cells: Line, count: Int) {
-  sweep.fill(edit @stamps, cells, count, Line { start: @frames[@frames.size - 1].stamp })
+  sweep.fill(edit @stamps, cells, count, Line { start: @stamp.value() })
 }
 
 // Does what `read` would do to each of the cells, which are all different. It takes them in runs
@@ -192,24 +241,19 @@ const short_run = 8
 
 // Returns the length of the first run.
 fn Meter.read_run(edit self, cells: Line, count: Int) -> Int {
-  top = @frames.size - 1
-  stamp = @frames[top].stamp
-  touched_at = @stamps[cells.start].value()
-  if touched_at >= stamp {
-    return sweep.count_between(@stamps, cells, count, stamp, S.most)
+  touched_at = @stamps[cells.start]
+  if touched_at >= @stamp {
+    return sweep.count_between(@stamps, cells, count, @stamp.value(), S.most)
   }
 
-  touchers = count_touchers(@frames, touched_at, @last_touchers)
-  low = if touchers > 0 { @frames[touchers - 1].stamp } else { S.least }
-  high = @frames[touchers].stamp - 1
-  run = sweep.replace_between(edit @stamps, cells, count, low, high, S.from_int(stamp))
-  @frames[top].share += run
-  if touchers > 0 { @frames[touchers - 1].share -= run }
+  @start_streak(touched_at.value())
+  run = sweep.replace_between(edit @stamps, cells, count, @streak.low, @streak.high - 1, @stamp)
+  @streak.reads += run
   run
 }
 
-// Returns how many of the open calls have touched a cell with this stamp. The cells of one list
-// tend to have the same answer, so a guess usually saves the search.
+// Returns how many of the open calls have touched a cell with this stamp. A good guess saves the
+// search.
 fn count_touchers(frames: [Frame], stamp: Int, guess: Size) -> Size {
   proved require is_rising(frames)
   tested claim result <= frames.size
