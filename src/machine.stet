@@ -7,8 +7,8 @@ import hint
 import ./assembler { Instruction, Program }
 import ./batch
 import ./meter { Measurement, Meter }
-import ./pass { Irregular, Pass }
-import ./quick_code { Op, QuickCode }
+import ./pass { Irregular, Pass, Relation }
+import ./quick_code { Op, QuickCode, Site }
 import ./word { Word }
 
 // An open call takes up this many cells besides its registers, for the records that are kept of it.

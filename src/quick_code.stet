@@ -24,16 +24,36 @@ pub type Kind =
   | shift_right
   | load
   | store
-  | jump
+  | jump  // This and the ifs skip `operand` ops, which is negative in a loop.
   | if_equal
   | if_unequal
   | if_at_most
   | if_less
-  | call   // a = the call that `target` is the site of, from a routine with b registers
-  | leave  // return a from the routine `target`, which has b registers
+  | call   // a = the call that `operand` is the site of, from a routine with b registers
+  | leave  // return a from the routine `operand`, which has b registers
+  // Each of the rest also runs the op after it, unless it jumps, which saves a dispatch.
+  | if_equal_load
+  | if_unequal_load
+  | if_at_most_load
+  | if_less_load
+  | load_if_equal
+  | load_if_unequal
+  | load_if_at_most
+  | load_if_less
+  | load_add
+  | load_store
+  | load_call
+  | store_add
+  | store_leave
+  | add_if_equal
+  | add_if_unequal
+  | add_if_at_most
+  | add_if_less
+  | add_add
+  | add_jump
 
 // Unless a kind says otherwise, a, b and c are the instruction's registers.
-pub data Op { kind: Kind, a: u8 = 0, b: u8 = 0, c: u8 = 0, target: u32 = 0 }
+pub data Op { kind: Kind, a: u8 = 0, b: u8 = 0, c: u8 = 0, operand: i32 = 0 }
 
 // What a call instruction needs to know of its callee.
 pub data Site {
@@ -49,9 +69,15 @@ pub type QuickCode { pub readonly ops: List<Op> = [], pub readonly sites: List<S
 
 pub fn prepare(program: Program) -> QuickCode {
   var code = QuickCode {}
-  for position, instruction in program.code {
-    op = code.translate(program, program.owners[position], instruction)
+  for position in 0..program.code.size {
+    op = code.translate(program, position) else slow
     code.ops.push(op)
+  }
+
+  for position in 1..code.ops.size {
+    if pair_of(code.ops[position - 1].kind, code.ops[position].kind) is some(pair) {
+      code.ops[position - 1].kind = pair
+    }
   }
 
   code
@@ -61,26 +87,32 @@ const slow = Op { kind: :slow }
 
 fn is_small(routine: Routine) -> Bool { routine.registers.size <= max_registers }
 
-fn QuickCode.translate(edit self, program: Program, routine: Int, instruction: Instruction) -> Op {
-  if not is_small(program.routines[routine]) { return slow }
-  Instruction { opcode, a, b, c } = instruction
-  kind = kind_of(opcode)
+// Returns none if the instruction doesn't fit in an op.
+fn QuickCode.translate(edit self, program: Program, position: Int) -> Op? {
+  routine = program.owners[position]
+  if not is_small(program.routines[routine]) { return none }
   register_count = u8(program.routines[routine].registers.size)
+  Instruction { opcode, a, b, c } = program.code[position]
+  kind = kind_of(opcode)
   match opcode {
-    :allocate | :print => slow
     :jump | :if_equal | :if_unequal | :if_at_most | :if_less => Op {
       kind,
       b: u8(b),
       c: u8(c),
-      target: a,
+      operand: try i32.of(a - position - 1),
     }
-    :if_at_least | :if_greater => Op { kind, b: u8(c), c: u8(b), target: a }
-    :leave => Op { kind, a: u8(a), b: register_count, target: u32(routine) }
+    :if_at_least | :if_greater => Op {
+      kind,
+      b: u8(c),
+      c: u8(b),
+      operand: try i32.of(a - position - 1),
+    }
+    :leave => Op { kind, a: u8(a), b: register_count, operand: try i32.of(routine) }
     :call => {
       callee = program.routines[b]
-      if not is_small(callee) { return slow }
+      if not is_small(callee) { return none }
       @sites.push(site_of(callee, program.arguments[c..][..callee.parameter_count]))
-      Op { kind, a: u8(a), b: register_count, target: u32(@sites.size - 1) }
+      Op { kind, a: u8(a), b: register_count, operand: try i32.of(@sites.size - 1) }
     }
     else => Op { kind, a: u8(a), b: u8(b), c: u8(c) }
   }
@@ -124,4 +156,27 @@ table kind_of(opcode: Opcode) -> Kind {
   :call                       => :call
   :leave                      => :leave
   :allocate or :print         => :slow
+}
+
+table pair_of(first: Kind, second: Kind) -> Kind? {
+  :if_equal   | :load       => :if_equal_load
+  :if_unequal | :load       => :if_unequal_load
+  :if_at_most | :load       => :if_at_most_load
+  :if_less    | :load       => :if_less_load
+  :load       | :if_equal   => :load_if_equal
+  :load       | :if_unequal => :load_if_unequal
+  :load       | :if_at_most => :load_if_at_most
+  :load       | :if_less    => :load_if_less
+  :load       | :add        => :load_add
+  :load       | :store      => :load_store
+  :load       | :call       => :load_call
+  :store      | :add        => :store_add
+  :store      | :leave      => :store_leave
+  :add        | :if_equal   => :add_if_equal
+  :add        | :if_unequal => :add_if_unequal
+  :add        | :if_at_most => :add_if_at_most
+  :add        | :if_less    => :add_if_less
+  :add        | :add        => :add_add
+  :add        | :jump       => :add_jump
+  _           | _           => none
 }
