@@ -11,22 +11,27 @@ const empty = -1
 pub type Tally {
   pub readonly own_cost: Int = 0,
   samples: List<Sample> = [],
-  slots: List<Int> = [],  // positions in `samples`, by linear probing, and at most half full
+  // positions in `samples`. Its size is a power of two, and a third is empty.
+  slots: List<Int> = [],
 }
 
 pub fn Tally.new() -> Tally { Tally {} }
 
 pub inline fn Tally.record(edit self, call: Measurement) {
   @own_cost += call.own_cost
-  var position = @slots.get(@home_of(call.size)) else empty
-  if not (0 <= position < @samples.size and @samples[position].size == call.size) {
-    position = @find_or_add(call.size)
+  if @slots.get(call.size & (@slots.size - 1)) is some(position)
+      and edit @samples.get(position) is some(sample)
+      and sample.size == call.size {
+    sample.add(call.cost)
+  } else {
+    @record_by_probing(call.size, call.cost)
   }
+}
 
-  edit sample = @samples[position]
-  sample.calls += 1
-  sample.least_cost = min(sample.least_cost, call.cost)
-  sample.worst_cost = max(sample.worst_cost, call.cost)
+inline fn Sample.add(edit self, cost: Int) {
+  @calls += 1
+  if cost < @least_cost { @least_cost = cost }
+  if cost > @worst_cost { @worst_cost = cost }
 }
 
 // Returns the samples in order of size.
@@ -36,14 +41,9 @@ pub fn Tally.into_samples(take self) -> List<Sample> {
   samples
 }
 
-// This is Fibonacci hashing, which spreads out evenly spaced sizes.
-inline fn Tally.home_of(self, size: Int) -> Int {
-  Int.wrap((u64.wrap(size) *% 0x9e37_79b9_7f4a_7c15).mul_high(u64(@slots.size)))
-}
-
-fn Tally.find_or_add(edit self, size: Int) -> Int {
+fn Tally.record_by_probing(edit self, size: Int, cost: Int) {
   hint.no_inline()
-  if 2 * @samples.size >= @slots.size {
+  if 3 * (@samples.size + 1) > 2 * @slots.size {
     @slots = List.filled(max(2 * @slots.size, 4), empty)
     for position in 0..@samples.size { @slots[@slot_of(@samples[position].size)] = position }
   }
@@ -51,17 +51,20 @@ fn Tally.find_or_add(edit self, size: Int) -> Int {
   slot = @slot_of(size)
   if @slots[slot] == empty {
     @slots[slot] = @samples.size
-    @samples.push(Sample { size, calls: 0, least_cost: Int.max_value(), worst_cost: 0 })
+    @samples.push(Sample { size, calls: 0, least_cost: cost, worst_cost: cost })
   }
 
-  @slots[slot]
+  @samples[@slots[slot]].add(cost)
 }
 
-// Returns the slot that has this size, or else the empty one where it belongs.
+// Returns the slot that has this size, or else the empty one where it belongs. As in Python's dict,
+// the probes bring in the size's higher bits, and in the end visit every slot.
 fn Tally.slot_of(self, size: Int) -> Int {
-  var slot = @home_of(size)
+  mask = @slots.size - 1
+  var slot = size & mask, higher_bits = size
   while @slots[slot] != empty and @samples[@slots[slot]].size != size {
-    slot = if slot + 1 < @slots.size { slot + 1 } else { 0 }
+    higher_bits >>= 5
+    slot = (5 * slot + higher_bits + 1) & mask
   }
 
   slot
