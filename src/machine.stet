@@ -150,9 +150,24 @@ fn Machine.run_until_pause(
 
     Instruction { opcode, a, .. } = program.code[@position]
     if opcode is :store and not word.fits<C>(@registers[@base + a]) { return :narrow_cells }
-    if opcode is :call and not @meter.can_enter() { return :narrow_stamps }
+    if opcode is :call and not @meter.can_enter() and not @try_renumbering() {
+      return :narrow_stamps
+    }
+
     if @step(program, on_print, on_return) is some(value) { return :ended(:returned(value)) }
   }
+}
+
+// Renumbering the timestamps keeps them narrow, but visits them all. So it's only done while that's
+// a small part of the run's work.
+const steps_per_renumbered_stamp = 256
+
+// Returns whether there's now a stamp for another call.
+fn Machine.try_renumbering(edit self) -> Bool {
+  total = @meter.renumbered + @memory.size + @meter.depth()
+  if @meter.depth() >= S.most or total > @steps / steps_per_renumbered_stamp { return false }
+  @meter.renumber()
+  true
 }
 
 // The machine tries a batch every so many steps. It waits longer while they don't pay off, so code

@@ -220,9 +220,11 @@ test "a cell keeps any number, and so do the cells that were written before it" 
   expect run_text(text, [number]).printed == [-5, number]
 }
 
+// The timestamps are renumbered if the memory is small, and widened if it's large.
 test "sizes stay right when there are more calls than a narrow timestamp can number" {
   text = "routine get(p);x = [p];end;"
-    + "routine many(p, n);a:;q = n % 3;q = q + p;call get(q);n = n - 1;if n > 0 goto a;x = [p + 3];end;"
-    + "routine main(n);p = alloc 4;call many(p, n);call many(p, 2);end"
-  expect_plain_results(text, [70_000], Limits {})
+    + "routine many(p, n);a:;q = n % 3;q = q + p;call get(q);n = n - 1;if n > 0 goto a;"
+    + "x = [p + 3];end;"
+    + "routine main(n, cells);p = alloc cells;call many(p, n);call many(p, 2);end"
+  expect_plain_results(text, [70_000, each(4, 10_000)], Limits {})
 }

@@ -35,6 +35,7 @@ pub type Meter<S: Word> {
   last_stamp: Int = 0,
   reads: Int = 0,
   streak: Streak = Streak {},
+  pub readonly renumbered: Int = 0,  // how many stamps `renumber` has visited
 }
   tested claim is_rising(@frames)
   tested claim every frame in @frames { frame.stamp <= @last_stamp }
@@ -109,6 +110,28 @@ pub fn Meter.new() -> Meter<S> {
 // Whether there's a stamp left for another call.
 pub fn Meter.can_enter(self) -> Bool { @last_stamp < S.most }
 
+pub fn Meter.depth(self) -> Size { @frames.size }
+
+// Frees the stamps of the calls that have ended. Each open call is stamped with its depth, and each
+// cell with the depth of the innermost open call that has touched it.
+pub fn Meter.renumber(edit self) {
+  require @frames.size <= S.most
+  tested claim @frames.size == old @frames.size and @last_stamp == @frames.size
+  tested claim every call in 0..@frames.size { is_unchanged(old self, self, call) }
+
+  @end_streak()
+  var touchers: Size = 0
+  for edit stamp in @stamps {
+    touchers = count_touchers(@frames, stamp.value(), touchers)
+    stamp = S.from_int(touchers)
+  }
+
+  for depth, edit frame in @frames { frame.stamp = depth + 1 }
+  @renumbered += @stamps.size + @frames.size
+  @last_stamp = @frames.size
+  @stamp = S.from_int(@last_stamp)
+}
+
 pub fn Meter.widened(take self) -> Meter<S.Wider> {
   Meter {
     stamps: word.widened(@stamps),
@@ -117,6 +140,7 @@ pub fn Meter.widened(take self) -> Meter<S.Wider> {
     last_stamp: @last_stamp,
     reads: @reads,
     streak: @streak,
+    renumbered: @renumbered,
   }
 }
 

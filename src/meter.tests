@@ -1,7 +1,7 @@
 const cell_count = 4  // With so few, random accesses often meet at one cell.
 
 type Cell = Int where 0 <= it < cell_count
-type Event = enter | leave | load(Cell) | store(Cell) | allocate | load_newest | work(u8)
+type Event = enter | leave | load(Cell) | store(Cell) | allocate | load_newest | work(u8) | renumber
 
 // Returns a meter whose cells were made by a call that has ended.
 fn meter_with_cells() -> Meter<u16> {
@@ -102,6 +102,7 @@ fn expect_plain_results(events: [Event]) {
         for edit call in open { call.written.add(cells) }
         cells += 1
       }
+      :renumber => meter.renumber()
       :work(steps) => {
         now += steps
         for edit call in open { call.cost += steps }
