@@ -1,5 +1,6 @@
 // Tests or changes many evenly spaced words at once, with vector instructions where it can. Each
 // function visits the words at `cells.at(0)` to `cells.at(count - 1)`, in that order.
+import masks
 import cpu/simd512
 import ./line { Line }
 import ./word { Word }
@@ -32,15 +33,14 @@ pub fn replace_between<W: Word>(
   replacement: W,
 ) -> Int {
   band = between<W>(low, high) else return 0
-  var done = if suits_vectors(cells, count) {
-    replace_blocks(edit words, cells, count, band, replacement)
-  } else {
-    0
-  }
-
+  var done = 0
   while done < count and band.has(words[cells.at(done)], done) {
-    words[cells.at(done)] = replacement
-    done += 1
+    if suits_vectors(cells.after(done), count - done, words.size) {
+      done += replace_blocks(edit words, cells.after(done), count - done, band, replacement)
+    } else {
+      words[cells.at(done)] = replacement
+      done += 1
+    }
   }
 
   done
@@ -52,10 +52,15 @@ pub fn fill<W: Word>(edit words: [W], cells: Line, count: Int, values: Line) {
   if values.step != 0 {
     for pass in 0..count { words[cells.at(pass)] = W.from_int(values.at(pass)) }
   } else if cells.step is 1 | -1 {
-    words[lowest(cells, count)..][..count].fill(W.from_int(values.start))
+    fill_slice(edit words[lowest(cells, count)..][..count], W.from_int(values.start))
   } else {
     _ = replace_between(edit words, cells, count, W.least, W.most, W.from_int(values.start))
   }
+}
+
+simd fn fill_slice<W: Word>(edit words: [W], value: W) {
+  simd512.enable()
+  for edit item in words { item = value }
 }
 
 // No word may be written before it's read.
@@ -86,77 +91,119 @@ inline fn Band.slide(self, pass: Int) -> W { W.wrap(@low.at(pass) -% W.least) }
 inline fn Band.has(self, value: W, pass: Int) -> Bool { value.minus(@slide(pass)) <= @top }
 
 fn count_in<W: Word>(words: [W], cells: Line, count: Int, band: Band<W>) -> Int {
-  var done = if suits_vectors(cells, count) { count_blocks(words, cells, count, band) } else { 0 }
-  while done < count and band.has(words[cells.at(done)], done) { done += 1 }
+  var done = 0
+  while done < count and band.has(words[cells.at(done)], done) {
+    if suits_vectors(cells.after(done), count - done, words.size) {
+      rest = Band { ..band, low: band.low.after(done) }
+      done += count_blocks(words, cells.after(done), count - done, rest)
+    } else {
+      done += 1
+    }
+  }
+
   done
 }
 
-// The vector code takes blocks of this many neighboring words, and skips those between the cells.
+// The vector code takes the words in blocks of this many, and masks out those that aren't among the
+// cells. Blocks begin at its multiples, since a load that crosses cache lines is much slower.
 const lanes = 64
 
-fn suits_vectors(cells: Line, count: Int) -> Bool {
-  count > lanes and cells.step is 1 | -1 | 2 | -2 | 4 | -4 | 8 | -8
+inline fn suits_vectors(cells: Line, count: Int, word_count: Size) -> Bool {
+  count > 8
+    and cells.step is 1 | -1 | 2 | -2 | 4 | -4 | 8 | -8
+    and (cells.start | (lanes - 1)) < word_count
 }
 
-// What to do in each lane of the next block.
-type Lanes<W: Word> {
-  first: Int,   // where the block begins
-  stride: Int,  // how far it is to the one after
-  passes: Int,  // how many of the cells it has
+// The block that a sweep has reached.
+type Block<W: Word> {
+  cells: Line,
+  shift: Int,    // The cells are 2^shift apart.
+  first: Int,    // where it begins
+  last: Int,     // where the last block that can be taken begins
+  mask: u64,     // the lanes that have cells
+  pattern: u64,  // the mask of each later block
   slides: [W; lanes],
-  tops: [W; lanes],  // A skipped lane's is the greatest word, so that anything passes.
-  are_skipped: [W; lanes],
   drift: W,  // what each block takes from the slides
+  top: W,
 }
 
-inline fn Lanes.new(cells: Line, band: Band<W>) -> Lanes<W> {
-  gap = cells.step.abs()
-  shift = gap.trailing_zeros() & 3
-  passes = lanes >> shift
-  zeros = [W.wrap(0); lanes]
-  var slides = [band.slide(0); lanes], tops = zeros, are_skipped = zeros
-
-  // A sweep that goes down meets a block's last lane first.
-  flip = if cells.step < 0 { lanes - 1 } else { 0 }
-  for lane in 0..lanes {
-    is_skipped = (u8(lane) ^ u8(flip)) & u8(gap - 1) != 0
-    tops[lane] = if is_skipped { W.wrap(W.most) } else { band.top }
-    are_skipped[lane] = W.wrap(Int(is_skipped))
+inline fn Block.new(cells: Line, count: Int, band: Band<W>, word_count: Size) -> Block<W> {
+  shift = cells.step.abs().trailing_zeros() & 3
+  lane = cells.start & (lanes - 1)
+  pattern = every_nth_lane[shift] <<% (lane & ((1 << shift) - 1))
+  var block = Block {
+    cells,
+    shift,
+    first: cells.start - lane,
+    last: min(cells.at(count - 1) & -lanes, (word_count & -lanes) - lanes),
+    mask: pattern & ~lanes_before(cells, lane),
+    pattern,
+    slides: [band.slide(0); lanes],
+    drift: W.wrap(0 -% band.low.step *% (lanes >> shift)),
+    top: band.top,
   }
 
   if band.low.step != 0 {
-    for lane in 0..lanes { slides[lane] = band.slide((lane ^ flip) >> shift) }
+    for i in 0..lanes { block.slides[i] = band.slide(block.pass_at(i)) }
   }
 
-  Lanes {
-    first: cells.start - flip,
-    stride: cells.step * passes,
-    passes,
-    slides,
-    tops,
-    are_skipped,
-    drift: W.wrap(0 -% band.low.step *% passes),
+  block
+}
+
+const every_nth_lane: [u64; 4] = [
+  0xffff_ffff_ffff_ffff, 0x5555_5555_5555_5555, 0x1111_1111_1111_1111, 0x0101_0101_0101_0101,
+]
+
+// Returns the lanes that a sweep meets before this one.
+inline fn lanes_before(cells: Line, lane: Int) -> u64 {
+  if cells.step > 0 { ~(~u64(0) <<% lane) } else { ~u64(1) <<% lane }
+}
+
+inline fn Block.pass_at(self, lane: Int) -> Int {
+  ((@first + lane - @cells.start) * @cells.step.sign()) >> @shift
+}
+
+inline fn Block.outside(self, words: [W]) -> u64 {
+  block = words[@first..][..lanes]
+  if W.most <= 0xffff {
+    return @mask & masks.bitmask_x64(lane => block[lane].minus(@slides[lane]) > @top)
+  }
+
+  // For wider words, one mask of 64 lanes takes three times the instructions.
+  var outside: u64 = 0
+  for at in 0..lanes by 16 {
+    quarter = masks.bitmask_x16(lane => block[at + lane].minus(@slides[at + lane]) > @top)
+    outside |= u64(quarter) << at
+  }
+
+  @mask & outside
+}
+
+inline fn Block.advance(edit self) {
+  @first += lanes * @cells.step.sign()
+  @mask = @pattern
+}
+
+// Returns the number of cells that come before the first lane in `outside`, or the block's end.
+inline fn Block.cells_before(self, outside: u64) -> Int {
+  goes_up = @cells.step > 0
+  if outside != 0 {
+    @pass_at(if goes_up { outside.trailing_zeros() } else { 63 - outside.leading_zeros() })
+  } else {
+    @pass_at(if goes_up { lanes - 1 } else { 0 }) + 1
   }
 }
 
-inline fn Lanes.accept(self, block: [W]) -> Bool {
-  var is_outside = false
-  for lane in 0..lanes { is_outside |= block[lane].minus(@slides[lane]) > @tops[lane] }
-  not is_outside
-}
-
-// These two stop at a block that has a word outside the band. They also leave the last cell, since
-// its block might run past the end of the words.
+// These two may stop early, where the words end in part of a block.
 simd fn count_blocks<W: Word>(words: [W], cells: Line, count: Int, band: Band<W>) -> Int {
   simd512.enable()
-  var next = Lanes<W>.new(cells, band), done = 0
-  while done + next.passes < count and next.accept(words[next.first..][..lanes]) {
-    for lane in 0..lanes { next.slides[lane] = next.slides[lane].minus(next.drift) }
-    next.first += next.stride
-    done += next.passes
+  var block = Block<W>.new(cells, count, band, words.size)
+  loop {
+    outside = block.outside(words)
+    if outside != 0 or block.first == block.last { return min(block.cells_before(outside), count) }
+    for lane in 0..lanes { block.slides[lane] = block.slides[lane].minus(block.drift) }
+    block.advance()
   }
-
-  done
 }
 
 simd fn replace_blocks<W: Word>(
@@ -169,17 +216,24 @@ simd fn replace_blocks<W: Word>(
   require band.low.step == 0
 
   simd512.enable()
-  var next = Lanes<W>.new(cells, band), done = 0
-  while done + next.passes < count {
-    edit block = words[next.first..][..lanes]
-    if not next.accept(block) { break }
-    for lane in 0..lanes {
-      block[lane] = if next.are_skipped[lane] == W.wrap(0) { replacement } else { block[lane] }
+  var block = Block<W>.new(cells, count, band, words.size)
+  loop {
+    outside = block.outside(words)
+    if outside != 0 or block.first == block.last {
+      done = min(block.cells_before(outside), count)
+      end = cells.at(done) - block.first
+      mask = if 0 <= end < lanes { block.mask & lanes_before(cells, end) } else { block.mask }
+      replace_lanes(edit words[block.first..][..lanes], mask, replacement)
+      return done
     }
 
-    next.first += next.stride
-    done += next.passes
+    replace_lanes(edit words[block.first..][..lanes], block.mask, replacement)
+    block.advance()
   }
+}
 
-  done
+inline fn replace_lanes<W: Word>(edit block: [W], mask: u64, replacement: W) {
+  for lane in 0..lanes {
+    block[lane] = if (mask >> lane) & 1 != 0 { replacement } else { block[lane] }
+  }
 }
