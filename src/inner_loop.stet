@@ -6,13 +6,14 @@ part of machine
 // a callee's.
 const window_size = 2 * (quick_code.max_registers + 1) + quick_code.short_locals
 
-// The inner loop doesn't count each step. The machine has taken `origin + position - fuel` steps,
-// so only a jump changes the fuel. The loop stops at the first jump that leaves none.
-type Cursor { ops: [Op], origin: Int, position: Int, fuel: Int }
+// The inner loop doesn't count each step, since only a jump breaks the tie between steps and
+// positions. The machine has taken `deadline - fuel` steps, and one more for each op from `anchor`
+// to `position`. The loop stops at the first jump that leaves no fuel.
+type Cursor { ops: [Op], position: Int, anchor: Int, deadline: Int, fuel: Int }
 
 type Stop {}
 
-type Transfer = call | leave
+type Break = call | leave | allocate
 
 // Takes about `allowance` steps at most, and never more than the program's length over that.
 // Returns whether it stopped because the allowance was spent.
@@ -25,13 +26,20 @@ fn Machine.run_quickly(
 ) -> Bool {
   hint.no_inline()
   if @base + window_size > @registers.size { @registers.grow_to(@base + 2 * window_size, 0) }
-  origin = @steps - @position + allowance
-  var cursor = Cursor { ops: code.ops, origin, position: @position, fuel: allowance }
+  var cursor = Cursor {
+    ops: code.ops,
+    position: @position,
+    anchor: @position,
+    deadline: @steps + allowance,
+    fuel: allowance,
+  }
+
   {
     while cursor.fuel >= 0 and @base + window_size <= @registers.size {
       edit registers = @registers[@base..][..window_size]
       match cursor.run_within_call(edit registers, edit @memory, edit @meter) {
         :call => @call_quickly(edit cursor, program, code.sites)
+        :allocate => @allocate_quickly(edit cursor)
         :leave => @leave_quickly(edit cursor, on_return)
       }
     }
@@ -42,13 +50,14 @@ fn Machine.run_quickly(
   cursor.fuel < 0
 }
 
-// Runs up to the next call or return.
+// Runs up to the next call, return or allocation, any of which may move the registers or the
+// memory.
 inline fn Cursor.run_within_call<C: Word, S: Word>(
   edit self,
   edit r: [Int],
   edit memory: [C],
   edit meter: Meter<S>,
-) -> Transfer {
+) -> Break {
   loop {
     op = @op()
     match op.kind {
@@ -73,6 +82,7 @@ inline fn Cursor.run_within_call<C: Word, S: Word>(
       :if_less => _ = @branch(r, :less)
       :call => return :call
       :leave => return :leave
+      :allocate => return :allocate
       :if_equal_load => if not @branch(r, :equal) { @load(edit r, memory, edit meter) }
       :if_unequal_load => if not @branch(r, :unequal) { @load(edit r, memory, edit meter) }
       :if_at_most_load => if not @branch(r, :at_most) { @load(edit r, memory, edit meter) }
@@ -143,7 +153,7 @@ inline fn Cursor.run_within_call<C: Word, S: Word>(
 
 inline fn Cursor.op(self) -> read Op { @ops[@position] }
 
-inline fn Cursor.steps(self) -> Int { @origin - @fuel + @position }
+inline fn Cursor.steps(self) -> Int { @deadline - @fuel + (@position - @anchor) }
 
 inline fn Cursor.set(edit self, edit registers: [Int], value: Int) {
   registers[@op().a] = value
@@ -209,8 +219,9 @@ inline fn Cursor.jump(edit self) {
 
 // Takes one step, which ends at the target.
 inline fn Cursor.move_to(edit self, target: Int) {
-  @fuel += target - @position - 1
+  @fuel -= @position + 1 - @anchor
   @position = target
+  @anchor = target
 }
 
 inline fn usual_divisor(divisor: Int) -> Int {
@@ -259,4 +270,13 @@ inline fn Machine.leave_quickly(edit self, edit cursor: Cursor, on_return: fn(In
   @registers[@base + call.a] = value
   cursor.move_to(called_at + 1)
   on_return(routine, @meter.leave(cursor.steps()))
+}
+
+inline fn Machine.allocate_quickly(edit self, edit cursor: Cursor) {
+  op = cursor.op()
+  count = @registers[@base + op.b]
+  if not 0 <= count <= min(@free_cells, cursor.fuel) { fail Stop {} }
+  cursor.fuel -= count
+  cursor.position += 1
+  @add_cells(op.a, count)
 }

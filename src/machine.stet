@@ -136,25 +136,34 @@ fn Machine.run_until_pause(
   loop {
     // The inner loop can overrun its allowance, so the last steps before the limit are taken here.
     allowance = min(@max_steps - @steps - program.code.size, until_batch)
-    if allowance > 0 and code.ops[@position].kind is not :slow {
+    is_quick = allowance > 0 and code.ops[@position].kind is not :slow
+    if is_quick {
       before = @steps
       is_spent = @run_quickly(program, code, allowance, on_return)
       until_batch = max(until_batch - (@steps - before), 1)
       if is_spent {
         paid_off = @run_batch(edit pass, program) >= min_useful_batch
-        wait = if paid_off { max(wait / 4, min_wait) } else { min(wait * 2, max_wait) }
+        wait = if paid_off { max(wait / 16, min_wait) } else { min(wait * 2, max_wait) }
         until_batch = wait
         continue
       }
     }
 
-    Instruction { opcode, a, .. } = program.code[@position]
-    if opcode is :store and not word.fits<C>(@registers[@base + a]) { return :narrow_cells }
-    if opcode is :call and not @meter.can_enter() and not @try_renumbering() {
-      return :narrow_stamps
+    match @run_plainly(program.code, just_one: is_quick) {
+      :resume_quickly => {}
+      :allocate(target, count) => @allocate(target, count)
+      :print(value) => on_print(value)
+      :call(instruction) => @call(program, instruction)
+      :leave(value) => {
+        routine = program.owners[@position - 1]
+        on_return(routine, @meter.leave(@steps))
+        if @base == 0 { return :ended(:returned(value)) }
+        @free_cells += program.routines[routine].registers.size + cells_per_call
+        @resume(program, value)
+      }
+      :widen_cells => return :narrow_cells
+      :free_a_stamp => if not @try_renumbering() { return :narrow_stamps }
     }
-
-    if @step(program, on_print, on_return) is some(value) { return :ended(:returned(value)) }
   }
 }
 
@@ -174,7 +183,7 @@ fn Machine.try_renumbering(edit self) -> Bool {
 // that has no use for them loses almost nothing.
 const min_wait = 16
 const max_wait = 1 << 16
-const min_useful_batch = 200
+const min_useful_batch = 128
 
 // Returns the steps that it took, which are 0 unless the machine is in a suitable loop.
 fn Machine.run_batch(edit self, edit pass: Pass, program: Program) -> Int {
@@ -187,70 +196,83 @@ fn Machine.run_batch(edit self, edit pass: Pass, program: Program) -> Int {
   steps
 }
 
-// Runs one instruction. Returns main's result if that was its last.
-inline fn Machine.step(
-  edit self,
-  program: Program,
-  on_print: fn(Int),
-  on_return: fn(Int, Measurement),
-) -> Int? {
-  instruction = program.code[@position]
-  @position += 1
-  if @steps >= @max_steps { fail Problem.out_of_steps }
-  @steps += 1
-  Instruction { opcode, a, b, c } = instruction
+// What `run_plainly` leaves to its caller. The first four are instructions that it has counted. The
+// next two have to be done before the next instruction can run.
+type Request =
+  | allocate(target: u32, count: Int)
+  | print(Int)
+  | call(Instruction)
+  | leave(Int)
+  | widen_cells
+  | free_a_stamp
+  | resume_quickly
+
+// Runs instructions in their original form, up to the first that needs a request.
+fn Machine.run_plainly(edit self, code: [Instruction], just_one: Bool) -> Request {
+  hint.no_inline()
   edit registers = @registers[@base..]
-  match opcode {
-    :move => registers[a] = registers[b]
-    :add => registers[a] = registers[b] +% registers[c]
-    :subtract => registers[a] = registers[b] -% registers[c]
-    :multiply => registers[a] = registers[b] *% registers[c]
-    :divide => registers[a] = quotient(registers[b], registers[c])
-    :remainder => registers[a] = remainder(registers[b], registers[c])
-    :bit_and => registers[a] = registers[b] & registers[c]
-    :bit_or => registers[a] = registers[b] | registers[c]
-    :bit_xor => registers[a] = registers[b] ^ registers[c]
-    :shift_left => registers[a] = registers[b] <<% shift_count(registers[c])
-    :shift_right => registers[a] = registers[b] >> shift_count(registers[c])
-    :load => {
-      cell = cell_at(registers[b], registers[c], @memory.size)
-      @meter.read(cell)
-      registers[a] = @memory[cell].value()
+  loop {
+    instruction = code[@position]
+    @position += 1
+    if @steps >= @max_steps { fail Problem.out_of_steps }
+    @steps += 1
+    Instruction { opcode, a, b, c } = instruction
+    match opcode {
+      :move => registers[a] = registers[b]
+      :add => registers[a] = registers[b] +% registers[c]
+      :subtract => registers[a] = registers[b] -% registers[c]
+      :multiply => registers[a] = registers[b] *% registers[c]
+      :divide => registers[a] = quotient(registers[b], registers[c])
+      :remainder => registers[a] = remainder(registers[b], registers[c])
+      :bit_and => registers[a] = registers[b] & registers[c]
+      :bit_or => registers[a] = registers[b] | registers[c]
+      :bit_xor => registers[a] = registers[b] ^ registers[c]
+      :shift_left => registers[a] = registers[b] <<% shift_count(registers[c])
+      :shift_right => registers[a] = registers[b] >> shift_count(registers[c])
+      :load => {
+        cell = cell_at(registers[b], registers[c], @memory.size)
+        @meter.read(cell)
+        registers[a] = @memory[cell].value()
+      }
+      :store => {
+        cell = cell_at(registers[b], registers[c], @memory.size)
+        if not word.fits<C>(registers[a]) { break }
+        @meter.write(cell)
+        @memory[cell] = C.from_int(registers[a])
+      }
+      :jump => @position = a
+      :if_equal => if registers[b] == registers[c] { @position = a }
+      :if_unequal => if registers[b] != registers[c] { @position = a }
+      :if_at_most => if registers[b] <= registers[c] { @position = a }
+      :if_at_least => if registers[b] >= registers[c] { @position = a }
+      :if_less => if registers[b] < registers[c] { @position = a }
+      :if_greater => if registers[b] > registers[c] { @position = a }
+      :allocate => return :allocate(a, registers[b])
+      :print => return :print(registers[a])
+      :call => if @meter.can_enter() { return :call(instruction) } else { break }
+      :leave => return :leave(registers[a])
     }
-    :store => {
-      cell = cell_at(registers[b], registers[c], @memory.size)
-      @meter.write(cell)
-      @memory[cell] = C.from_int(registers[a])
-    }
-    :jump => @position = a
-    :if_equal => if registers[b] == registers[c] { @position = a }
-    :if_unequal => if registers[b] != registers[c] { @position = a }
-    :if_at_most => if registers[b] <= registers[c] { @position = a }
-    :if_at_least => if registers[b] >= registers[c] { @position = a }
-    :if_less => if registers[b] < registers[c] { @position = a }
-    :if_greater => if registers[b] > registers[c] { @position = a }
-    :allocate => @allocate(a, registers[b])
-    :print => on_print(registers[a])
-    :call => @call(program, instruction)
-    :leave => {
-      value = registers[a]
-      routine = program.owners[@position - 1]
-      on_return(routine, @meter.leave(@steps))
-      if @base == 0 { return value }
-      @free_cells += program.routines[routine].registers.size + cells_per_call
-      @resume(program, value)
-    }
+
+    if just_one { return :resume_quickly }
   }
 
-  none
+  // The instruction will be tried again.
+  @position -= 1
+  @steps -= 1
+  if code[@position].opcode is :call { :free_a_stamp } else { :widen_cells }
 }
 
 fn Machine.allocate(edit self, target: u32, count: Int) {
   if count < 0 { fail Problem.negative_allocation(count) }
   if count > @free_cells { fail Problem.out_of_memory }
   if count > @max_steps - @steps { fail Problem.out_of_steps }
-  @free_cells -= count
   @steps += count
+  @add_cells(target, count)
+}
+
+fn Machine.add_cells(edit self, target: u32, count: Size) {
+  hint.no_inline()
+  @free_cells -= count
   @registers[@base + target] = @memory.size + 1
   @memory.grow_by(count, C.from_int(0))
   @meter.allocate(count)

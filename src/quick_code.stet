@@ -24,6 +24,7 @@ pub type Kind =
   | shift_right
   | load
   | store
+  | allocate
   | jump  // This and the ifs skip `operand` ops, which is negative in a loop.
   | if_equal
   | if_unequal
@@ -155,7 +156,8 @@ table kind_of(opcode: Opcode) -> Kind {
   :if_less or :if_greater     => :if_less
   :call                       => :call
   :leave                      => :leave
-  :allocate or :print         => :slow
+  :allocate                   => :allocate
+  :print                      => :slow
 }
 
 table pair_of(first: Kind, second: Kind) -> Kind? {

@@ -19,7 +19,16 @@ pub inline fn fits<W: Word>(n: Int) -> Bool { W.least <= n <= W.most }
 
 // This takes the narrow list so as to free it.
 pub fn widened<W: Word>(take words: List<W>) -> List<W.Wider> {
-  words.map(word => W.Wider.from_int(word.value()))
+  var wider = List.filled(words.size, W.Wider.from_int(0))
+
+  // Zeros are skipped, since a page of them takes no memory until it's written.
+  for start in 0..words.size by 4096 {
+    end = min(start + 4096, words.size)
+    if words[start..end].all(word => word.value() == 0) { continue }
+    for i in start..end { wider[i] = W.Wider.from_int(words[i].value()) }
+  }
+
+  wider
 }
 
 pub i8 is Word {
