@@ -37,15 +37,15 @@ pub type Meter<S: Word> {
   streak: Streak = Streak {},
   pub readonly renumbered: Int = 0,  // how many stamps `renumber` has visited
 }
-  tested claim is_rising(@frames)
-  tested claim every frame in @frames { frame.stamp <= @last_stamp }
-  tested claim every stamp in @stamps { stamp.value() <= @last_stamp }
+  claim is_rising(@frames)
+  claim every frame in @frames { 1 <= frame.stamp <= @last_stamp }
+  claim every stamp in @stamps { stamp.value() <= @last_stamp }
 
-  tested claim 0 <= @stamp.value() <= @last_stamp
-  tested claim @frames.is_empty() or @stamp.value() == @frames[@frames.size - 1].stamp
-  tested claim @streak.touchers <= @frames.size
-  tested claim @streak.high <= @last_stamp + 1
-  tested claim if @streak.low < @streak.high {
+  claim 0 <= @stamp.value() <= @last_stamp
+  claim @frames.is_empty() or @stamp.value() == @frames[@frames.size - 1].stamp
+  claim @streak.touchers <= @frames.size
+  claim @streak.high <= @last_stamp + 1
+  claim if @streak.low < @streak.high {
     every call in 0..@frames.size {
       if call < @streak.touchers {
         @frames[call].stamp <= @streak.low
@@ -56,7 +56,7 @@ pub type Meter<S: Word> {
   }
 
   // A size is never negative.
-  tested claim every call in 0..@frames.size { @size_of(call) >= 0 }
+  claim every call in 0..@frames.size { @size_of(call) >= 0 }
 
 spec fn is_rising(frames: [Frame]) -> Bool {
   every j in 0..frames.size {
@@ -102,7 +102,7 @@ spec fn all_touch<S: Word>(
 }
 
 pub fn Meter.new() -> Meter<S> {
-  tested claim result.frames.is_empty() and result.stamps.is_empty()
+  claim result.frames.is_empty() and result.stamps.is_empty()
 
   Meter { stamp: S.from_int(0) }
 }
@@ -116,14 +116,23 @@ pub fn Meter.depth(self) -> Size { @frames.size }
 // cell with the depth of the innermost open call that has touched it.
 pub fn Meter.renumber(edit self) {
   require @frames.size <= S.most
-  tested claim @frames.size == old @frames.size and @last_stamp == @frames.size
-  tested claim every call in 0..@frames.size { is_unchanged(old self, self, call) }
+  claim @frames.size == old @frames.size and @last_stamp == @frames.size
+  claim every call in 0..@frames.size { is_unchanged(old self, self, call) }
 
   @end_streak()
+  spec before = self
   var touchers: Size = 0
-  for edit stamp in @stamps {
-    touchers = count_touchers(@frames, stamp.value(), touchers)
-    stamp = S.from_int(touchers)
+  for cell in 0..@stamps.size {
+    invariant @stamps.size == before.stamps.size
+    invariant every later in cell..@stamps.size { @stamps[later] == before.stamps[later] }
+    invariant every done in 0..cell {
+      @stamps[done].value() <= @frames.size and every call in 0..@frames.size {
+        (call < @stamps[done].value()) == before.has_touched(call, done)
+      }
+    }
+
+    touchers = count_touchers(@frames, @stamps[cell].value(), touchers)
+    @stamps[cell] = S.from_int(touchers)
   }
 
   for depth, edit frame in @frames { frame.stamp = depth + 1 }
@@ -133,6 +142,13 @@ pub fn Meter.renumber(edit self) {
 }
 
 pub fn Meter.widened(take self) -> Meter<S.Wider> {
+  claim result.frames == old @frames
+  claim every call in 0..result.frames.size {
+    result.size_of(call) == (old self).size_of(call) and every cell: Int {
+      result.has_touched(call, cell) == (old self).has_touched(call, cell)
+    }
+  }
+
   Meter {
     stamps: word.widened(@stamps),
     frames: take @frames,
@@ -148,10 +164,10 @@ pub fn Meter.widened(take self) -> Meter<S.Wider> {
 pub inline fn Meter.enter(edit self, now: Int) {
   require @can_enter()
   spec call = old @frames.size
-  tested claim @frames.size == call + 1
-  tested claim @size_of(call) == 0 and every cell: Int { not @has_touched(call, cell) }
-  tested claim @frames[call].started_at == now
-  tested claim every caller in 0..call { is_unchanged(old self, self, caller) }
+  claim @frames.size == call + 1
+  claim @size_of(call) == 0 and every cell: Int { not @has_touched(call, cell) }
+  claim @frames[call].started_at == now
+  claim every caller in 0..call { is_unchanged(old self, self, caller) }
 
   @last_stamp += 1
   @stamp = S.from_int(@last_stamp)
@@ -161,14 +177,14 @@ pub inline fn Meter.enter(edit self, now: Int) {
 // Ends the innermost call, when the machine has run `now` steps.
 pub inline fn Meter.leave(edit self, now: Int) -> Measurement {
   spec call = old @frames.size - 1
-  tested claim @frames.size == call
-  tested claim result.size == (old self).size_of(call)
+  claim @frames.size == call
+  claim result.size == (old self).size_of(call)
 
   // The cost is the steps from the call's start to its end, so each step in a callee counts once.
-  tested claim result.cost == now - (old self).frames[call].started_at
+  claim result.cost == now - (old self).frames[call].started_at
 
   // A callee's reads have already reached its callers, and don't count for them again.
-  tested claim every caller in 0..call { is_unchanged(old self, self, caller) }
+  claim every caller in 0..call { is_unchanged(old self, self, caller) }
 
   if @streak.touchers == @frames.size { @end_streak() }
   frame = @frames.pop() else panic("no call is open")
@@ -190,25 +206,25 @@ pub inline fn Meter.leave(edit self, now: Int) -> Measurement {
 // Adds cells after the existing ones. They count as written by the innermost call, so that a table
 // which a call makes for itself isn't mistaken for its input.
 pub fn Meter.allocate(edit self, count: Size) {
-  tested claim @stamps.size == old @stamps.size + count
-  tested claim all_touch(old self, self, old @stamps.size, @stamps.size)
-  tested claim every call in 0..@frames.size { @size_of(call) == (old self).size_of(call) }
+  claim @stamps.size == old @stamps.size + count
+  claim all_touch(old self, self, old @stamps.size, @stamps.size)
+  claim every call in 0..@frames.size { @size_of(call) == (old self).size_of(call) }
 
   @stamps.grow_by(count, @stamp)
 }
 
 pub inline fn Meter.write(edit self, cell: Int) {
-  tested claim all_touch(old self, self, cell, cell + 1)
-  tested claim every call in 0..@frames.size { @size_of(call) == (old self).size_of(call) }
+  claim all_touch(old self, self, cell, cell + 1)
+  claim every call in 0..@frames.size { @size_of(call) == (old self).size_of(call) }
 
   @stamps[cell] = @stamp
 }
 
 pub inline fn Meter.read(edit self, cell: Int) {
-  tested claim all_touch(old self, self, cell, cell + 1)
+  claim all_touch(old self, self, cell, cell + 1)
 
   // The cell is one more input for just those calls that hadn't read or written it.
-  tested claim every call in 0..@frames.size {
+  claim every call in 0..@frames.size {
     @size_of(call)
       == (old self).size_of(call) + if (old self).has_touched(call, cell) { 0 } else { 1 }
   }
@@ -280,8 +296,8 @@ fn Meter.read_run(edit self, cells: Line, count: Int) -> Int {
 // search.
 fn count_touchers(frames: [Frame], stamp: Int, guess: Size) -> Size {
   proved require is_rising(frames)
-  tested claim result <= frames.size
-  tested claim every call in 0..frames.size { (frames[call].stamp <= stamp) == (call < result) }
+  claim result <= frames.size
+  claim every call in 0..frames.size { (frames[call].stamp <= stamp) == (call < result) }
 
   if 0 < guess < frames.size and frames[guess - 1].stamp <= stamp < frames[guess].stamp {
     return guess

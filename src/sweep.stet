@@ -32,9 +32,14 @@ pub fn replace_between<W: Word>(
   high: Int,
   replacement: W,
 ) -> Int {
+  claim result >= 0
+  claim is_only_replaced(old words, words, replacement)
+
   band = between<W>(low, high) else return 0
   var done = 0
   while done < count and band.has(words[cells.at(done)], done) {
+    invariant done >= 0 and is_only_replaced(old words, words, replacement)
+
     if suits_vectors(cells.after(done), count - done, words.size) {
       done += replace_blocks(edit words, cells.after(done), count - done, band, replacement)
     } else {
@@ -44,6 +49,11 @@ pub fn replace_between<W: Word>(
   }
 
   done
+}
+
+spec fn is_only_replaced<W: Word>(before: [W], after: [W], replacement: W) -> Bool {
+  after.size == before.size
+    and every i in 0..after.size { after[i] == before[i] or after[i] == replacement }
 }
 
 pub fn fill<W: Word>(edit words: [W], cells: Line, count: Int, values: Line) {
@@ -212,12 +222,15 @@ simd fn replace_blocks<W: Word>(
   count: Int,
   band: Band<W>,
   replacement: W,
-) -> Int {
+) -> Size {
   require band.low.step == 0
+  claim is_only_replaced(old words, words, replacement)
 
   simd512.enable()
   var block = Block<W>.new(cells, count, band, words.size)
   loop {
+    invariant is_only_replaced(old words, words, replacement)
+
     outside = block.outside(words)
     if outside != 0 or block.first == block.last {
       done = min(block.cells_before(outside), count)
@@ -233,6 +246,8 @@ simd fn replace_blocks<W: Word>(
 }
 
 inline fn replace_lanes<W: Word>(edit block: [W], mask: u64, replacement: W) {
+  claim is_only_replaced(old block, block, replacement)
+
   for lane in 0..lanes {
     block[lane] = if (mask >> lane) & 1 != 0 { replacement } else { block[lane] }
   }

@@ -19,6 +19,9 @@ pub inline fn fits<W: Word>(n: Int) -> Bool { W.least <= n <= W.most }
 
 // This takes the narrow list so as to free it.
 pub fn widened<W: Word>(take words: List<W>) -> List<W.Wider> {
+  claim result.size == old words.size
+  claim every i in 0..result.size { result[i].value() == (old words)[i].value() }
+
   var wider = List.filled(words.size, W.Wider.from_int(0))
 
   // Zeros are skipped, since a page of them takes no memory until it's written.
