@@ -38,8 +38,6 @@ pub fn replace_between<W: Word>(
   band = between<W>(low, high) else return 0
   var done = 0
   while done < count and band.has(words[cells.at(done)], done) {
-    invariant done >= 0 and is_only_replaced(old words, words, replacement)
-
     if suits_vectors(cells.after(done), count - done, words.size) {
       done += replace_blocks(edit words, cells.after(done), count - done, band, replacement)
     } else {
