@@ -24,7 +24,6 @@ fn Machine.run_quickly(
   allowance: Int,
   on_return: fn(Int, Measurement),
 ) -> Bool {
-  hint.no_inline()
   if @base + window_size > @registers.size { @registers.grow_to(@base + 2 * window_size, 0) }
   var cursor = Cursor {
     ops: code.ops,

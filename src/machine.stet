@@ -3,7 +3,6 @@
 // whenever it can.
 part inner_loop
 
-import hint
 import ./assembler { Instruction, Program }
 import ./batch
 import ./meter { Measurement, Meter }
@@ -209,7 +208,6 @@ type Request =
 
 // Runs instructions in their original form, up to the first that needs a request.
 fn Machine.run_plainly(edit self, code: [Instruction], just_one: Bool) -> Request {
-  hint.no_inline()
   edit registers = @registers[@base..]
   loop {
     instruction = code[@position]
@@ -271,7 +269,6 @@ fn Machine.allocate(edit self, target: u32, count: Int) {
 }
 
 fn Machine.add_cells(edit self, target: u32, count: Size) {
-  hint.no_inline()
   @free_cells -= count
   @registers[@base + target] = @memory.size + 1
   @memory.grow_by(count, C.from_int(0))
@@ -295,7 +292,6 @@ fn Machine.call(edit self, program: Program, instruction: Instruction) {
 
 // The caller's registers come first, and the callee's begin at `offset`.
 fn set_up_registers(edit registers: [Int], offset: Size, program: Program, call: Instruction) {
-  hint.no_inline()
   callee = program.routines[call.b]
   registers[offset..][..callee.registers.size].copy_from(callee.registers)
   for i, source in program.arguments[call.c..][..callee.parameter_count] {

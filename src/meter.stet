@@ -9,7 +9,6 @@
 // ones. To avoid visiting them all, the meter has one running count of reads, and a call's size is
 // how much that grew while it was open. The innermost call that had already touched the cell gets a
 // refund, which comes off the count when it ends. That cancels the read for it and all its callers.
-import hint
 import ./line { Line }
 import ./sweep
 import ./word { Word }
@@ -239,7 +238,6 @@ pub inline fn Meter.read(edit self, cell: Int) {
 
 // The stamp is below the innermost call's.
 fn Meter.start_streak(edit self, stamp: Int) {
-  hint.no_inline()
   touchers = count_touchers(@frames, stamp, @streak.touchers)
   @end_streak()
   @streak = Streak {

@@ -68,7 +68,7 @@ pub fn fill<W: Word>(edit words: [W], cells: Line, count: Int, values: Line) {
 
 simd fn fill_slice<W: Word>(edit words: [W], value: W) {
   simd512.enable()
-  for edit item in words { item = value }
+  words.fill(value)
 }
 
 // No word may be written before it's read.
@@ -245,6 +245,11 @@ simd fn replace_blocks<W: Word>(
 
 inline fn replace_lanes<W: Word>(edit block: [W], mask: u64, replacement: W) {
   claim is_only_replaced(old block, block, replacement)
+
+  if mask == every_nth_lane[0] {
+    for lane in 0..lanes { block[lane] = replacement }
+    return
+  }
 
   for lane in 0..lanes {
     block[lane] = if (mask >> lane) & 1 != 0 { replacement } else { block[lane] }

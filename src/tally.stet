@@ -1,6 +1,5 @@
 // Sums up one routine's calls by input size. It's told of every call, so it has a hash table of its
 // own, which is quicker than a Map and about half the size.
-import hint
 import ./meter { Measurement }
 
 // The calls of one routine that had the same input size.
@@ -42,7 +41,6 @@ pub fn Tally.into_samples(take self) -> List<Sample> {
 }
 
 fn Tally.record_by_probing(edit self, size: Int, cost: Int) {
-  hint.no_inline()
   if 3 * (@samples.size + 1) > 2 * @slots.size {
     @slots = List.filled(max(2 * @slots.size, 4), empty)
     for position in 0..@samples.size { @slots[@slot_of(@samples[position].size)] = position }
