@@ -43,6 +43,7 @@ test "a loop stops at the first cell that's outside the memory" {
 test "a count that outgrows its cells, or wraps, stays exact" {
   expect_plain_loop("x = q + i;[p + i] = x", 1, each(32_700, 2_147_483_600), 1)
   expect_plain_loop("x = q + i;if x < p goto done", each(0, -5), Int.max_value() - 70, 1)
+  expect_plain_loop("x = q + i;y = p + i;if x < y goto done", 0, Int.max_value() - 70, 1)
 }
 
 test "a linked list is followed past a node that's out of line" {

@@ -228,3 +228,17 @@ test "sizes stay right when there are more calls than a narrow timestamp can num
     + "routine main(n, cells);p = alloc cells;call many(p, n);call many(p, 2);end"
   expect_plain_results(text, [70_000, each(4, 10_000)], Limits {})
 }
+
+// Returns lines that give a routine this many more registers, and prints the last of them.
+fn spare_registers(count: Int) -> Text {
+  "{List.filled_by(count, i => "r{i} = r{i} + a").join(";")};print r{count - 1}"
+}
+
+test "calls work between routines with few registers and with many" {
+  (in_caller, in_callee) = (each(1, 7, 248, 249, 250, 300), each(1, 8, 9, 252, 253, 300))
+  (parameters, arguments) = each(("a, b", "i, a"), ("a, c, d, e, b", "i, 1, 1, i, a"))
+  text = "routine f({parameters});{spare_registers(in_callee)};return b;end;"
+    + "routine main(a);again:;x = call f({arguments});print x;{spare_registers(in_caller)};"
+    + "i = i + 1;if i < 3 goto again;end"
+  expect_plain_results(text, [7], Limits {})
+}
