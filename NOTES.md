@@ -17,6 +17,8 @@
 5. No growth verdict is given without enough different input sizes.
 6. A routine that's plainly quadratic is flagged, and one that's linear or sorts well isn't.
 7. A mistake in the measured program is reported with its line, and never crashes the detector.
+8. Batches and narrow cells only save time and memory. Every result, count and fault is the same as
+   if the machine took one instruction at a time, on 64-bit cells.
 
 ## Other rules
 - Large but cheap calls don't hide how the costly ones grow. There's a second fit of only the sizes
@@ -25,6 +27,8 @@
 - The report lists steep routines first, and then goes by own steps. A routine with a single size
   has no plot.
 - A call that hadn't finished when the program was stopped counts for nothing, even in own steps.
+- Without `--max-steps` the limit is 2^63 - 1 steps. An endless loop that only counts reaches that at
+  once, and is stopped with the step limit's message.
 - A stopped program exits with 3 even if a routine was flagged.
 - The `call` instruction is the caller's step, and the `return` is the callee's.
 - An open call takes 8 cells of the machine's memory, and one for each of its routine's registers

@@ -51,7 +51,7 @@ program's `main`.
 |-|-|
 | `--threshold EXPONENT` | Flags growth from size^EXPONENT up. The default is 1.5. |
 | `--max-steps N` | Stops the program after N steps, and reports the calls that had finished. |
-| `--memory CELLS` | Sets the machine's size. The default is 67,108,864 cells, at 16 bytes each. |
+| `--memory CELLS` | Sets the machine's size. The default is 67,108,864 cells. An allocated one takes 3 to 16 bytes. |
 | `--no-plots` | Leaves out the plots. |
 | `--csv` | Prints each routine's calls and costs for each size, in place of the report. |
 
@@ -96,14 +96,37 @@ allocated, divides by 0, shifts by a count outside 0 to 63, or runs out of memor
 
 A verdict only describes the inputs that were run, so have `main` try a range of sizes, and go well
 past the small ones. Build the data outside the routine that you want judged, since what a routine
-writes itself isn't its input. The machine runs a few hundred million steps a second.
+writes itself isn't its input.
+
+## Speed
+
+The machine runs a few hundred million steps a second, or fewer while it waits for memory. Simple
+loops run at over ten billion, because it takes many of their passes at once, with vector
+instructions. Those are loops that search, fill or copy evenly spaced cells, or follow a list whose
+nodes are evenly spaced, for as long as they keep taking the same branches. A loop that makes a call,
+or computes with what it has read, runs a step at a time. The results are the same either way.
+
+Cells start at one byte and timestamps at two, and all of them are widened when a number doesn't fit.
+
+| Run | Steps | Time | Memory | Before tuning |
+|-|-|-|-|-|
+| `mailing_list.asm 50000` | 4.7 billion | 0.22 s | 6 MB | 16 s, 10 MB |
+| `sorts.asm 32768` | 7.9 billion | 0.27 s | 9 MB | 27 s, 12 MB |
+| `linked_list.asm 32768` | 2.9 billion | 0.23 s | 8 MB | 8.9 s, 10 MB |
+| `search_tree.asm 1048576` | 0.9 billion | 7.2 s | 84 MB | 10 s, 165 MB |
+| `join.asm 8000` | 0.3 billion | 0.04 s | 129 MB | 1.6 s, 672 MB |
+
+Those were timed together on a busy server with AVX-512, whose speed varies twofold. With only AVX2,
+the first three take 1.3 to 2.3 times as long.
 
 ## What's proved
 
 These are about the meter in src/meter.stet, at any depth of calls.
-- A call starts with size 0, having touched no cell. A read adds 1 to just those open calls that
-  hadn't read or written that cell, and nothing else changes a size. So rereading a cell never
-  increases a call's size, and neither does reading its own earlier writes.
+- A call starts with size 0, having touched no cell. A single read adds 1 to just those open calls
+  that hadn't read or written that cell, and a single write, an allocation, a call or a return
+  changes no open call's size. So rereading a cell never increases a call's size, and neither does
+  reading its own earlier writes. That a batch of reads or writes does the same is only tested.
+- Renumbering or widening the timestamps changes no call's size, nor which cells it has touched.
 - A call's cost is the step count at its end less the count at its start, so it has its callees'
   steps exactly once.
 
@@ -115,6 +138,9 @@ And of src/growth.stet:
 
 - That the machine counts its steps and tells the meter of every call and access. Generated programs
   are compared with a model that keeps a full trace.
+- That the inner loop and the batches give the same results, sizes, costs and faults as taking one
+  instruction at a time. The examples, random programs and overlapping loops are compared with the
+  plain machine in src/plain.tests.
 - The assembler, the instructions, own steps, the grouping of calls into samples, and the report and
   plots.
 - That enough sizes do get a verdict, and the exponent itself.

@@ -1,5 +1,5 @@
 // Sums up one routine's calls by input size. It's told of every call, so it has a hash table of its
-// own, which is quicker than a Map and about half the size.
+// own, which is quicker than a Map.
 import ./meter { Measurement }
 
 // The calls of one routine that had the same input size.
