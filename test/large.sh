@@ -66,5 +66,5 @@ expect 1 'dedupe,39226,1,2621523566,2621523566' "$examples/mailing_list.asm" 500
 expect 1 'insertion_sort,32768,1,1608672314,1608672314' "$examples/sorts.asm" 32768 --csv
 expect 1 'quicksort,32768,1,4295557100,4295557100' "$examples/sorts.asm" 32768 --csv
 expect 1 'sum_by_index,65536,1,2147811333,2147811333' "$examples/linked_list.asm" 32768 --csv
-expect 0 'merge_sort,65536,1,11928417,11928417' "$examples/search_tree.asm" 65536 --csv
+expect 0 'merge_sort,1048576,1,237029351,237029351' "$examples/search_tree.asm" 1048576 --csv
 expect 1 'append,7999,1,48002,48002' "$examples/join.asm" 8000 --csv
