@@ -59,8 +59,22 @@ pub fn run(
 ) -> Outcome {
   require arguments.size == program.routines[program.main].parameter_count
 
+  var machine = Machine<i8, u16>.new(program, arguments, limits)
+  if machine.free_cells < 0 {
+    return Outcome {
+      steps: 0,
+      ending: :stopped(program.routines[program.main].line, :out_of_stack),
+    }
+  }
+
+  machine.meter.enter(0)
+  machine.run_to_end(program, quick_code.prepare(program), on_print, on_return)
+}
+
+// Returns a machine that's about to call main.
+fn Machine.new(program: Program, arguments: [Int], limits: Limits) -> Machine<C, S> {
   main = program.routines[program.main]
-  var machine = Machine<i8, u16> {
+  Machine {
     position: main.entry,
     max_steps: limits.steps,
     free_cells: limits.memory - main.registers.size - cells_per_call,
@@ -68,13 +82,6 @@ pub fn run(
     memory: [],
     meter: Meter.new(),
   }
-
-  if machine.free_cells < 0 {
-    return Outcome { steps: 0, ending: :stopped(main.line, :out_of_stack) }
-  }
-
-  machine.meter.enter(0)
-  machine.run_to_end(program, quick_code.prepare(program), on_print, on_return)
 }
 
 // Why the machine can't go on as it is.

@@ -213,6 +213,43 @@ test "random programs run as on the plain machine" (seed: u32) {
   expect_plain_results(text, [], Limits { steps: 1500 + Int(seed) % 10_000 })
 }
 
+// Runs a program with 8-bit timestamps, which run out every hundred calls or so. The machine only
+// renumbers them if it has taken many steps, so it starts with `idle_steps` that aren't reported.
+fn run_with_tiny_stamps(program: Program, idle_steps: Int) -> plain.Run {
+  var machine = Machine<i8, i8>.new(program, [], Limits {})
+  machine.steps = idle_steps
+  machine.meter.enter(idle_steps)
+  var calls = List<(Int, Measurement)>(), printed = List<Int>()
+  outcome = machine.run_to_end(
+    program,
+    quick_code.prepare(program),
+    n => printed.push(n),
+    (routine, call) => { calls.push((routine, call)) },
+  )
+
+  plain.Run { outcome: Outcome { ..outcome, steps: outcome.steps - idle_steps }, printed, calls }
+}
+
+test "long recursive programs run as on the plain machine, as timestamps run out" (seed: u32) {
+  set_time_limit(120s)
+  program = assembler.assemble(random_programs.long_program(seed, first_calls: 0))
+  expected = plain.run(program, [], Limits {})
+  expect expected.outcome.ending is :returned(_) and expected.calls.size > 300
+
+  // The timestamps are widened at once, or renumbered once and then widened, or never widened.
+  for idle_steps in [0, 400_000, 1 << 40] {
+    expect run_with_tiny_stamps(program, idle_steps) == expected
+  }
+}
+
+// They're renumbered if the memory is small, and widened if it's large.
+test "batches stay right when the machine's own 16-bit timestamps run out" {
+  set_time_limit(120s)
+  text =
+    random_programs.long_program(each(1, 2, 3), first_calls: 65_400, spare_cells: each(0, 9000))
+  expect_plain_results(text, [], Limits {})
+}
+
 test "a cell keeps any number, and so do the cells that were written before it" {
   bits = each(7, 15, 31, 62)
   number = each((1 << bits) - 1, 1 << bits, -(1 << bits), -(1 << bits) - 1)

@@ -5,7 +5,7 @@ import ./machine { Limits, Outcome, Problem }
 import ./meter { Measurement }
 
 // All that a run shows. A call is listed with its routine's index, in the order that they finished.
-data Run { outcome: Outcome, printed: List<Int>, calls: List<(Int, Measurement)> }
+pub data Run { outcome: Outcome, printed: List<Int>, calls: List<(Int, Measurement)> }
 
 type Call {
   routine: Int,
@@ -45,7 +45,7 @@ pub fn expect_plain_results(text: Str, arguments: [Int], limits: Limits) {
   expect Run { outcome, printed, calls } == run(program, arguments, limits)
 }
 
-fn run(program: Program, arguments: [Int], limits: Limits) -> Run {
+pub fn run(program: Program, arguments: [Int], limits: Limits) -> Run {
   var plain = Machine { limits, line: program.routines[program.main].line }
   ending = plain.run_main(program, arguments) catch problem { :stopped(plain.line, problem) }
   Run {

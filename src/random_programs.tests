@@ -129,3 +129,73 @@ pub fn program(seed: Int) -> Text {
 
   text
 }
+
+// The programs above are short, and many end in a fault. Those below always run to their end. Their
+// routines call each other and themselves, and nearly all of their loops can be batched.
+const long_cell_count = 900
+const strides = [1, 1, 1, -1, -1, 2, -2, 3, 4, 0]
+
+// Its cells are at most 4 * 60 + 20 from p.
+fn batchable_loop(edit rng: Rng, label: Str) -> Text {
+  var text = "i = 0\nj = {rng.below(41) - 20}\nk = {rng.below(41) - 20}\n{label}:\n"
+  for _ in 0..1 + rng.below(3) {
+    cell = "[p + {one_of(edit rng, ["j", "k"])}]"
+    comparison = one_of(edit rng, ["==", "<", ">="])
+    text.add(match rng.below(8) {
+      0..=4 => "{one_of(edit rng, ["x", "y"])} = {cell}\n"
+      5 | 6 => "{cell} = {one_of(edit rng, ["x", "y", "i", "depth", "{number(edit rng)}"])}\n"
+      else => "x = {cell}\nif x {comparison} {one_of(edit rng, ["y", "i", "50"])} goto {label}_end\n"
+    })
+  }
+
+  text.add("j = j + {one_of(edit rng, strides)}\nk = k + {one_of(edit rng, strides)}\ni = i + 1\n")
+  text + "if i < {10 + rng.below(51)} goto {label}\n{label}_end:\n"
+}
+
+// Each call moves p by at most 30, and they go 4 deep.
+fn recursive_routine(edit rng: Rng, routine: Int) -> Text {
+  var parts = List.filled_by(1 + rng.below(3), i => batchable_loop(edit rng, "loop{i}"))
+  parts.insert(rng.below(parts.size + 1), "q = p + {rng.below(40)}\ncall peek(q, {8 + rng.below(8)})\n")
+  for i in 0..1 + rng.below(2) {
+    call = "q = p + {rng.below(61) - 30}\ncall g{rng.below(routine_count)}(q, depth)\n"
+    parts.insert(rng.below(parts.size + 1), "if depth == 0 goto skip{i}\n{call}skip{i}:\n")
+  }
+
+  "routine g{routine}(p, depth)\ndepth = depth - 1\nx = 0\ny = 0\n{parts.join("")}end\n"
+}
+
+// These two use up timestamps. `peek` also leaves a different one on every third cell.
+const callers = """
+  routine pause(n)
+    if n == 0 goto done
+  next:
+    call nothing()
+    n = n - 1
+    if n > 0 goto next
+  done:
+  end
+  routine nothing()
+  end
+  routine peek(p, n)
+  next:
+    call get(p)
+    p = p + 3
+    n = n - 1
+    if n > 0 goto next
+  end
+  routine get(p)
+    x = [p]
+  end
+  """
+
+// It makes `first_calls` that do nothing, and then over 300 more.
+pub fn long_program(seed: Int, first_calls: Int, spare_cells: Int = 0) -> Text {
+  var rng = random.new(seed), text = "{helpers}\n{callers}\n"
+  for routine in 0..routine_count { text.add(recursive_routine(edit rng, routine)) }
+  text.add("routine outer(p)\n")
+  for _ in 0..8 { text.add("call g{rng.below(routine_count)}(p, 4)\n") }
+  text.add("end\nroutine main()\np = alloc {long_cell_count + spare_cells}\n")
+  text.add("call fill(1, {long_cell_count}, {rng.below(50)}, {rng.below(2)})\n")
+  text.add("call pause({first_calls})\ncall outer({long_cell_count / 2})\n")
+  text + "call show({long_cell_count})\nend\n"
+}
