@@ -34,6 +34,48 @@ spec fn has_only_sizes_of(part: [Point], whole: [Point]) -> Bool {
   }
 }
 
+// Five of the samples have sizes of 4 or more, each at least a tenth below the next, and the last
+// is at least `span_tenths` / 10 times the first.
+pub spec fn has_five_sizes(samples: [Sample], span_tenths: Int) -> Bool {
+  any a in samples {
+    any b in samples {
+      any c in samples {
+        any d in samples {
+          any e in samples {
+            are_five_sizes(a.size, b.size, c.size, d.size, e.size, span_tenths)
+          }
+        }
+      }
+    }
+  }
+}
+
+spec fn are_five_sizes(a: Int, b: Int, c: Int, d: Int, e: Int, span_tenths: Int) -> Bool {
+  a >= 4
+    and a * 10 <= b * 9
+    and b * 10 <= c * 9
+    and c * 10 <= d * 9
+    and d * 10 <= e * 9
+    and e * 10 >= a * span_tenths
+}
+
+// These sizes always get a fit. A span of 4 may not, since the smallest size can be merged with one
+// that's up to a ninth larger.
+pub spec fn has_plenty_of_sizes(samples: [Sample]) -> Bool {
+  tally.is_in_order(samples) and has_five_sizes(samples, 45)
+}
+
+// The size is the same as one of the merged points', or less than a tenth below it.
+spec fn is_merged_into(size: Int, merged: [Point]) -> Bool {
+  any point in merged { size <= point.size and size * 10 > point.size * 9 }
+}
+
+spec fn is_ascending(points: [Point]) -> Bool {
+  every j in 0..points.size {
+    every i in 0..j { points[i].size <= points[j].size }
+  }
+}
+
 pub fn Fit.cost_at(self, size: F64) -> F64 { @scale * size.pow(@exponent) }
 
 pub fn Fit.is_steep(self, threshold: F64) -> Bool { @exponent >= threshold }
@@ -50,8 +92,13 @@ pub fn fit(samples: [Sample]) -> Fit? {
     }
   }
 
+  claim if result is not none { has_five_sizes(samples, 40) }
+  claim if has_plenty_of_sizes(samples) { result is not none }
+
   points = samples.map(sample => Point { size: sample.size, cost: sample.worst_cost })
+  proof plenty_stays_enough(samples, points)
   of_all = try fit_points(points)
+  proof enough_has_five(of_all.points, samples)
   if fit_points(record_costs(points)) is some(of_records)
       and of_records.exponent > of_all.exponent {
     return of_records
@@ -79,6 +126,7 @@ fn record_costs(points: [Point]) -> List<Point> {
 // squares, it isn't thrown by one odd point.
 fn fit_points(all: [Point]) -> Fit? {
   claim if result is some(found) { has_only_sizes_of(found.points, all) }
+  claim (result is not none) == is_enough(merge_close_sizes(all))
 
   points = try largest_enough(merge_close_sizes(all))
   var slopes = List<F64>()
@@ -97,9 +145,17 @@ fn fit_points(all: [Point]) -> Fit? {
 // gets the worst of their costs.
 fn merge_close_sizes(points: [Point]) -> List<Point> {
   claim are_apart(result) and has_only_sizes_of(result, points)
+  claim if is_ascending(points) {
+    every point in points { point.size < 4 or is_merged_into(point.size, result) }
+  }
 
   var merged = List<Point>()
-  for point in reverse points {
+  for at, point in reverse points {
+    invariant are_apart(merged) and has_only_sizes_of(merged, points[at..])
+    invariant if is_ascending(points) {
+      every i in at..points.size { points[i].size < 4 or is_merged_into(points[i].size, merged) }
+    }
+
     if point.size < min_size { continue }
     last = merged.size - 1
     if last >= 0 and point.size * 10 > merged[last].size * 9 {
@@ -117,7 +173,9 @@ fn merge_close_sizes(points: [Point]) -> List<Point> {
 fn largest_enough(descending: [Point]) -> List<Point>? {
   proved require are_apart(descending)
   claim if result is some(points) { is_enough(points) and has_only_sizes_of(points, descending) }
+  claim (result is not none) == is_enough(descending)
 
+  proof apart_is_descending(descending)
   for count in min_sizes..=descending.size {
     if descending[0].size >= min_span * descending[count - 1].size { return descending[..count] }
   }
@@ -130,4 +188,46 @@ fn log_ratio(a: Int, b: Int) -> F64 { (F64(a) / F64(b)).ln() }
 fn median(take numbers: List<F64>) -> F64 {
   numbers.sort_by(number => number)
   (numbers[(numbers.size - 1) / 2] + numbers[numbers.size / 2]) / 2.0
+}
+
+proof fn apart_is_descending(points: [Point]) {
+  require are_apart(points)
+  claim every j in 0..points.size {
+    every i in 0..j { points[j].size * 10 <= points[i].size * 9 }
+  }
+
+  if points.size > 0 { apart_is_descending(points[..points.size - 1]) }
+}
+
+proof fn enough_has_five(points: [Point], samples: [Sample]) {
+  require is_enough(points)
+  require every point in points {
+    any sample in samples { sample.size == point.size }
+  }
+
+  claim has_five_sizes(samples, 40)
+
+  apart_is_descending(points)
+  prove are_five_sizes(
+    points[points.size - 1].size,
+    points[3].size,
+    points[2].size,
+    points[1].size,
+    points[0].size,
+    40,
+  )
+}
+
+// Sizes that are a tenth apart are merged into different points.
+proof fn plenty_stays_enough(samples: [Sample], points: [Point]) {
+  require points.size == samples.size,
+    every i in 0..points.size { points[i].size == samples[i].size }
+  claim if has_plenty_of_sizes(samples) { is_enough(merge_close_sizes(points)) }
+
+  merged = merge_close_sizes(points)
+  apart_is_descending(merged)
+  if has_plenty_of_sizes(samples) {
+    prove is_ascending(points)
+    prove every sample in samples { sample.size < 4 or is_merged_into(sample.size, merged) }
+  }
 }

@@ -46,6 +46,10 @@ fn load(file: cli.File) -> assembler.Program {
 }
 
 fn run(options: Options) -> Exit {
+  claim if succeeds {
+    (result is :steep) == (Report.has_steep_routine returned true)
+  }
+
   program = load(options.file)
   wanted = program.routines[program.main].parameter_count
   if options.arguments.size != wanted {

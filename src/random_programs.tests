@@ -144,7 +144,8 @@ fn batchable_loop(edit rng: Rng, label: Str) -> Text {
     text.add(match rng.below(8) {
       0..=4 => "{one_of(edit rng, ["x", "y"])} = {cell}\n"
       5 | 6 => "{cell} = {one_of(edit rng, ["x", "y", "i", "depth", "{number(edit rng)}"])}\n"
-      else => "x = {cell}\nif x {comparison} {one_of(edit rng, ["y", "i", "50"])} goto {label}_end\n"
+      else =>
+        "x = {cell}\nif x {comparison} {one_of(edit rng, ["y", "i", "50"])} goto {label}_end\n"
     })
   }
 
@@ -155,7 +156,10 @@ fn batchable_loop(edit rng: Rng, label: Str) -> Text {
 // Each call moves p by at most 30, and they go 4 deep.
 fn recursive_routine(edit rng: Rng, routine: Int) -> Text {
   var parts = List.filled_by(1 + rng.below(3), i => batchable_loop(edit rng, "loop{i}"))
-  parts.insert(rng.below(parts.size + 1), "q = p + {rng.below(40)}\ncall peek(q, {8 + rng.below(8)})\n")
+  parts.insert(
+    rng.below(parts.size + 1),
+    "q = p + {rng.below(40)}\ncall peek(q, {8 + rng.below(8)})\n",
+  )
   for i in 0..1 + rng.below(2) {
     call = "q = p + {rng.below(61) - 30}\ncall g{rng.below(routine_count)}(q, depth)\n"
     parts.insert(rng.below(parts.size + 1), "if depth == 0 goto skip{i}\n{call}skip{i}:\n")

@@ -8,18 +8,37 @@ import ./profile { Profile, RoutineProfile }
 type Verdict = steep(Fit) | fine(Fit) | too_few_sizes
 
 type Finding { routine: read RoutineProfile, verdict: Verdict }
+  // A routine is only judged if its own samples have enough sizes, and always is if they have
+  // plenty.
+  claim if @verdict is not :too_few_sizes { growth.has_five_sizes(@routine.samples, 40) }
+  claim if growth.has_plenty_of_sizes(@routine.samples) { @verdict is not :too_few_sizes }
 
 pub type Report { outcome: Outcome, findings: List<Finding> }
 
 // The steep routines come first, and then those that took the most steps themselves.
 pub fn Report.new(profile: Profile, threshold: F64) -> Report {
+  claim result.findings.size == profile.routines.size
+  claim result.has_steep_routine()
+    == any routine in profile.routines { is_steep(routine, threshold) }
+
   var findings =
     profile.routines.map(routine => Finding { routine, verdict: judge(routine, threshold) })
   findings.sort_by(finding => (not finding.is_steep(), -finding.routine.own_cost))
   Report { outcome: profile.outcome, findings }
 }
 
+spec fn is_steep(routine: RoutineProfile, threshold: F64) -> Bool {
+  growth.fit(routine.samples) is some(fit) and fit.exponent >= threshold
+}
+
 fn judge(routine: RoutineProfile, threshold: F64) -> Verdict {
+  claim match result {
+    :steep(fit) | :fine(fit) => identical(growth.fit(routine.samples), fit)
+    :too_few_sizes => growth.fit(routine.samples) is none
+  }
+
+  claim (result is :steep(_)) == is_steep(routine, threshold)
+
   fit = growth.fit(routine.samples) else return :too_few_sizes
   if fit.is_steep(threshold) { :steep(fit) } else { :fine(fit) }
 }
@@ -55,6 +74,12 @@ fn Report.overview(self) -> Text {
 }
 
 fn Finding.row(self) -> List<Text> {
+  // The last two columns are the growth and the verdict.
+  claim result.size == 8
+  claim (result[7] == "STEEP") == (@verdict is :steep(_))
+  claim (result[7] == "fine") == (@verdict is :fine(_))
+  claim if @verdict is :too_few_sizes { result[6] == "-" }
+
   samples = @routine.samples
   largest =
     samples.last() else return [@routine.name, "0", "-", "-", "-", "-", "-", "no finished calls"]

@@ -5,6 +5,12 @@ import ./meter { Measurement }
 // The calls of one routine that had the same input size.
 pub data Sample { size: Int, calls: Int, least_cost: Int, worst_cost: Int }
 
+pub spec fn is_in_order(samples: [Sample]) -> Bool {
+  every j in 0..samples.size {
+    every i in 0..j { samples[i].size <= samples[j].size }
+  }
+}
+
 const empty = -1
 
 pub type Tally {
@@ -35,6 +41,8 @@ inline fn Sample.add(edit self, cost: Int) {
 
 // Returns the samples in order of size.
 pub fn Tally.into_samples(take self) -> List<Sample> {
+  claim is_in_order(result)
+
   var samples = take @samples
   if not samples.is_sorted_by(sample => sample.size) { samples.sort_by(sample => sample.size) }
   samples
