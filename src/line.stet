@@ -14,6 +14,11 @@ pub spec fn Line.visits(self, number: Int, count: Int) -> Bool {
   any pass in 0..count { @exact(pass) == number }
 }
 
+// Whether no later one of the first `count` passes has the same number.
+pub spec fn Line.is_last_visit(self, pass: Int, count: Int) -> Bool {
+  @step != 0 or pass == count - 1
+}
+
 pub spec fn is_int(number: Int) -> Bool { Int.min_value() <= number <= Int.max_value() }
 
 pub fn Line.at(self, pass: Int) -> Int {
@@ -36,6 +41,47 @@ pub fn Line.after(self, passes: Int) -> Line {
 pub proof fn after_at(line: Line, passes: Int, pass: Int) {
   require is_int(passes), is_int(pass), is_int(passes + pass)
   claim line.after(passes).at(pass) == line.at(passes + pass)
+}
+
+pub proof fn at_adds(line: Line, pass: Int, passes: Int) {
+  require is_int(passes), is_int(pass), is_int(passes + pass)
+  claim line.at(pass + passes) == line.at(pass) +% line.step *% passes
+}
+
+pub proof fn Line.after_stays_between(self, passes: Int, low: Int, high: Int, count: Int) {
+  require 0 <= passes < count,
+    is_int(count),
+    is_int(low),
+    is_int(high),
+    @stays_between(low, high, count)
+  claim low <= @exact(passes) <= high and @after(passes).stays_between(low, high, count - passes)
+}
+
+pub proof fn Line.visits_join(self, done: Int, count: Int) {
+  require 0 <= done <= count, is_int(count), is_int(@exact(done))
+  claim every number: Int {
+    @visits(number, count) == (@visits(number, done) or @after(done).visits(number, count - done))
+  }
+
+  prove every pass in done..count { @after(done).visits(@exact(pass), count - done) } by {
+    prove @after(done).exact(pass - done) == @exact(pass)
+  }
+}
+
+pub proof fn Line.visits_one_more(self, pass: Int) {
+  require pass >= 0
+  claim every number: Int {
+    @visits(number, pass + 1) == (@visits(number, pass) or number == @exact(pass))
+  }
+
+  claim if @step != 0 {
+    every done in 0..pass { @exact(done) != @exact(pass) }
+  }
+}
+
+pub proof fn Line.visits_once(self, pass: Int, count: Int) {
+  require @step != 0, count <= pass
+  claim not @visits(@exact(pass), count)
 }
 
 // Returns how many of the first `count` passes come before the line leaves a range, or wraps.
