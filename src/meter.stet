@@ -9,6 +9,7 @@
 // ones. To avoid visiting them all, the meter has one running count of reads, and a call's size is
 // how much that grew while it was open. The innermost call that had already touched the cell gets a
 // refund, which comes off the count when it ends. That cancels the read for it and all its callers.
+import ./first_use { Use }
 import ./line { Line }
 import ./sweep
 import ./word { Word }
@@ -35,7 +36,19 @@ pub type Meter<S: Word> {
   reads: Int = 0,
   streak: Streak = Streak {},
   pub readonly renumbered: Int = 0,  // how many stamps `renumber` has visited
+
+  // What a plain meter would keep. It only exists in proofs.
+  pub readonly records: ProofOnly<List<List<Use>>> = proof_only([]),
 }
+  // Each open call's size is the number of distinct cells that it read before it had written them.
+  claim @records.size == @frames.size and first_use.have_cells(@records, @stamps.size)
+  claim every call in 0..@frames.size { @size_of(call) == first_use.size_of(@records[call]) }
+  claim every call in 0..@frames.size {
+    every cell in 0..@stamps.size {
+      @has_touched(call, cell) == (@records[call][cell] is not :unused)
+    }
+  }
+
   claim is_rising(@frames)
   claim every frame in @frames { 1 <= frame.stamp <= @last_stamp }
   claim every stamp in @stamps { stamp.value() <= @last_stamp }
@@ -100,6 +113,8 @@ spec fn all_touch<S: Word>(
   }
 }
 
+pub spec fn Meter.cell_count(self) -> Int { @stamps.size }
+
 pub fn Meter.new() -> Meter<S> {
   claim result.frames.is_empty() and result.stamps.is_empty()
 
@@ -117,6 +132,7 @@ pub fn Meter.renumber(edit self) {
   require @frames.size <= S.most
   claim @frames.size == old @frames.size and @last_stamp == @frames.size
   claim every call in 0..@frames.size { is_unchanged(old self, self, call) }
+  claim @records == old @records
 
   @end_streak()
   spec before = self
@@ -141,7 +157,7 @@ pub fn Meter.renumber(edit self) {
 }
 
 pub fn Meter.widened(take self) -> Meter<S.Wider> {
-  claim result.frames == old @frames
+  claim result.frames == old @frames and result.records == old @records
   claim every call in 0..result.frames.size {
     result.size_of(call) == (old self).size_of(call) and every cell: Int {
       result.has_touched(call, cell) == (old self).has_touched(call, cell)
@@ -156,6 +172,7 @@ pub fn Meter.widened(take self) -> Meter<S.Wider> {
     reads: @reads,
     streak: @streak,
     renumbered: @renumbered,
+    records: @records,
   }
 }
 
@@ -167,7 +184,9 @@ pub inline fn Meter.enter(edit self, now: Int) {
   claim @size_of(call) == 0 and every cell: Int { not @has_touched(call, cell) }
   claim @frames[call].started_at == now
   claim every caller in 0..call { is_unchanged(old self, self, caller) }
+  claim @records == old @records + [first_use.unused_cells(@stamps.size)]
 
+  @records = proof_only(@records + [first_use.unused_cells(@stamps.size)])
   @last_stamp += 1
   @stamp = S.from_int(@last_stamp)
   @frames.push(Frame { stamp: @last_stamp, reads_before: @reads + @streak.reads, started_at: now })
@@ -178,6 +197,8 @@ pub inline fn Meter.leave(edit self, now: Int) -> Measurement {
   spec call = old @frames.size - 1
   claim @frames.size == call
   claim result.size == (old self).size_of(call)
+  claim result.size == first_use.size_of((old @records)[call])
+    and @records == (old @records)[..call]
 
   // The cost is the steps from the call's start to its end, so each step in a callee counts once.
   claim result.cost == now - (old self).frames[call].started_at
@@ -187,6 +208,7 @@ pub inline fn Meter.leave(edit self, now: Int) -> Measurement {
 
   if @streak.touchers == @frames.size { @end_streak() }
   frame = @frames.pop() else panic("no call is open")
+  @records = proof_only(@records[..@frames.size])
   @reads -= frame.refund
   cost = now - frame.started_at
   if not @frames.is_empty() {
@@ -208,14 +230,18 @@ pub fn Meter.allocate(edit self, count: Size) {
   claim @stamps.size == old @stamps.size + count
   claim all_touch(old self, self, old @stamps.size, @stamps.size)
   claim every call in 0..@frames.size { @size_of(call) == (old self).size_of(call) }
+  claim @records == first_use.with_new_cells(old @records, count)
 
+  @records = proof_only(first_use.with_new_cells(@records, count))
   @stamps.grow_by(count, @stamp)
 }
 
 pub inline fn Meter.write(edit self, cell: Int) {
   claim all_touch(old self, self, cell, cell + 1)
   claim every call in 0..@frames.size { @size_of(call) == (old self).size_of(call) }
+  claim @records == first_use.noted(old @records, :stored, cell)
 
+  @records = proof_only(first_use.noted(@records, :stored, cell))
   @stamps[cell] = @stamp
 }
 
@@ -228,12 +254,16 @@ pub inline fn Meter.read(edit self, cell: Int) {
       == (old self).size_of(call) + if (old self).has_touched(call, cell) { 0 } else { 1 }
   }
 
-  touched_at = @stamps[cell]
-  if touched_at >= @stamp { return }
+  claim @records == first_use.noted(old @records, :loaded, cell)
 
-  @stamps[cell] = @stamp
-  if not @streak.low <= touched_at.value() < @streak.high { @start_streak(touched_at.value()) }
-  @streak.reads += 1
+  touched_at = @stamps[cell]
+  if touched_at < @stamp {
+    if not @streak.low <= touched_at.value() < @streak.high { @start_streak(touched_at.value()) }
+    @stamps[cell] = @stamp
+    @streak.reads += 1
+  }
+
+  @records = proof_only(first_use.noted(@records, :loaded, cell))
 }
 
 // The stamp is below the innermost call's.
@@ -255,21 +285,47 @@ inline fn Meter.end_streak(edit self) {
 
 // Does what `write` would do to each of the cells.
 pub fn Meter.write_all(edit self, cells: Line, count: Int) {
+  proved require sweep.are_inside(cells, count, @cell_count())
+  claim @records == first_use.all_noted(old @records, :stored, cells, count)
+  claim every call in 0..@frames.size { @size_of(call) == (old self).size_of(call) }
+
+  @records = proof_only(first_use.all_noted(@records, :stored, cells, count))
   sweep.fill(edit @stamps, cells, count, Line { start: @stamp.value() })
+  prove every cell in 0..@stamps.size {
+    not cells.visits(cell, count) or @stamps[cell].value() == @stamp.value()
+  } by {
+    prove if cells.step == 0 { cells.exact(count - 1) == cell }
+  }
 }
 
 // Does what `read` would do to each of the cells, which are all different. It takes them in runs
 // that the same open calls have touched.
 pub fn Meter.read_all(edit self, cells: Line, count: Int) {
+  proved require sweep.are_inside(cells, count, @cell_count()) and (cells.step != 0 or count <= 1)
+  claim @records == first_use.all_noted(old @records, :loaded, cells, count)
+  claim @cell_count() == (old self).cell_count()
+
   var done = 0
   while done < count {
+    invariant 0 <= done <= count and @cell_count() == (old self).cell_count()
+    invariant @records == first_use.all_noted(old @records, :loaded, cells, done)
+
+    proof cells.after_stays_between(done, 0, @stamps.size - 1, count)
     run = @read_run(cells.after(done), count - done)
+    proof first_use.all_noted_joins(old @records, :loaded, cells, done, run)
     done += run
 
     // Where the runs are short, it's quicker not to look for them.
     if run < short_run {
       end = min(done + 8 * short_run, count)
-      for pass in done..end { @read(cells.at(pass)) }
+      for pass in done..end {
+        invariant @records == first_use.all_noted(old @records, :loaded, cells, pass)
+        invariant @cell_count() == (old self).cell_count()
+
+        proof unfold first_use.all_noted(old @records, :loaded, cells, pass + 1)
+        @read(cells.at(pass))
+      }
+
       done = end
     }
   }
@@ -279,13 +335,33 @@ const short_run = 8
 
 // Returns the length of the first run.
 fn Meter.read_run(edit self, cells: Line, count: Int) -> Int {
+  proved require sweep.are_inside(cells, count, @cell_count()) and (cells.step != 0 or count <= 1)
+  claim 0 <= result <= count and @cell_count() == (old self).cell_count()
+  claim @records == first_use.all_noted(old @records, :loaded, cells, result)
+
   touched_at = @stamps[cells.start]
   if touched_at >= @stamp {
-    return sweep.count_between(@stamps, cells, count, @stamp.value(), S.most)
+    run = sweep.count_between(@stamps, cells, count, @stamp.value(), S.most)
+    prove every call in 0..@frames.size {
+      first_use.size_of(first_use.all_noted(@records, :loaded, cells, run)[call]) == @size_of(call)
+    } by {
+      first_use.size_after_run(@records, call, cells, run, false)
+    }
+
+    @records = proof_only(first_use.all_noted(@records, :loaded, cells, run))
+    return run
   }
 
   @start_streak(touched_at.value())
   run = sweep.replace_between(edit @stamps, cells, count, @streak.low, @streak.high - 1, @stamp)
+  prove every call in 0..@frames.size {
+    first_use.size_of(first_use.all_noted(@records, :loaded, cells, run)[call])
+      == first_use.size_of(@records[call]) + if call < @streak.touchers { 0 } else { run }
+  } by {
+    first_use.size_after_run(@records, call, cells, run, call >= @streak.touchers)
+  }
+
+  @records = proof_only(first_use.all_noted(@records, :loaded, cells, run))
   @streak.reads += run
   run
 }
