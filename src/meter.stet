@@ -9,6 +9,7 @@
 // ones. To avoid visiting them all, the meter has one running count of reads, and a call's size is
 // how much that grew while it was open. The innermost call that had already touched the cell gets a
 // refund, which comes off the count when it ends. That cancels the read for it and all its callers.
+import ./cost { Cost, Ledger }
 import ./first_use { Use }
 import ./line { Line }
 import ./sweep
@@ -37,9 +38,13 @@ pub type Meter<S: Word> {
   streak: Streak = Streak {},
   pub readonly renumbered: Int = 0,  // how many stamps `renumber` has visited
 
-  // What a plain meter would keep. It only exists in proofs.
+  // What a plain meter would keep. These only exist in proofs.
   pub readonly records: ProofOnly<List<List<Use>>> = proof_only([]),
+  pub readonly ledger: ProofOnly<Ledger> = proof_only(Ledger {}),
 }
+  claim @ledger.costs.size == @frames.size
+  claim every call in 0..@frames.size { @ledger.costs[call] == @cost_of(call, @ledger.now) }
+
   // Each open call's size is the number of distinct cells that it read before it had written them.
   claim @records.size == @frames.size and first_use.have_cells(@records, @stamps.size)
   claim every call in 0..@frames.size { @size_of(call) == first_use.size_of(@records[call]) }
@@ -87,6 +92,13 @@ spec fn Meter.has_touched(self, call: Int, cell: Int) -> Bool {
   0 <= cell < @stamps.size and @stamps[cell].value() >= @frames[call].stamp
 }
 
+// A call's own steps stop counting while it has a callee.
+spec fn Meter.cost_of(self, call: Int, now: Int) -> Cost {
+  frame = @frames[call]
+  paused_at = if call + 1 < @frames.size { @frames[call + 1].started_at } else { now }
+  Cost { total: now - frame.started_at, own: paused_at - frame.started_at - frame.callee_cost }
+}
+
 // Whether an open call has the same size, start and touched cells in both meters.
 spec fn is_unchanged<S: Word>(before: Meter<S>, after: Meter<S>, call: Int) -> Bool {
   after.size_of(call) == before.size_of(call)
@@ -132,7 +144,7 @@ pub fn Meter.renumber(edit self) {
   require @frames.size <= S.most
   claim @frames.size == old @frames.size and @last_stamp == @frames.size
   claim every call in 0..@frames.size { is_unchanged(old self, self, call) }
-  claim @records == old @records
+  claim @records == old @records and @ledger == old @ledger
 
   @end_streak()
   spec before = self
@@ -157,7 +169,9 @@ pub fn Meter.renumber(edit self) {
 }
 
 pub fn Meter.widened(take self) -> Meter<S.Wider> {
-  claim result.frames == old @frames and result.records == old @records
+  claim result.frames == old @frames
+    and result.records == old @records
+    and result.ledger == old @ledger
   claim every call in 0..result.frames.size {
     result.size_of(call) == (old self).size_of(call) and every cell: Int {
       result.has_touched(call, cell) == (old self).has_touched(call, cell)
@@ -173,6 +187,7 @@ pub fn Meter.widened(take self) -> Meter<S.Wider> {
     streak: @streak,
     renumbered: @renumbered,
     records: @records,
+    ledger: @ledger,
   }
 }
 
@@ -185,7 +200,9 @@ pub inline fn Meter.enter(edit self, now: Int) {
   claim @frames[call].started_at == now
   claim every caller in 0..call { is_unchanged(old self, self, caller) }
   claim @records == old @records + [first_use.unused_cells(@stamps.size)]
+  claim @ledger == Ledger { now, costs: (old @ledger).at(now) + [Cost {}] }
 
+  @ledger = proof_only(Ledger { now, costs: @ledger.at(now) + [Cost {}] })
   @records = proof_only(@records + [first_use.unused_cells(@stamps.size)])
   @last_stamp += 1
   @stamp = S.from_int(@last_stamp)
@@ -202,6 +219,8 @@ pub inline fn Meter.leave(edit self, now: Int) -> Measurement {
 
   // The cost is the steps from the call's start to its end, so each step in a callee counts once.
   claim result.cost == now - (old self).frames[call].started_at
+  claim Cost { total: result.cost, own: result.own_cost } == (old @ledger).at(now)[call]
+  claim @ledger == Ledger { now, costs: (old @ledger).at(now)[..call] }
 
   // A callee's reads have already reached its callers, and don't count for them again.
   claim every caller in 0..call { is_unchanged(old self, self, caller) }
@@ -209,6 +228,7 @@ pub inline fn Meter.leave(edit self, now: Int) -> Measurement {
   if @streak.touchers == @frames.size { @end_streak() }
   frame = @frames.pop() else panic("no call is open")
   @records = proof_only(@records[..@frames.size])
+  @ledger = proof_only(Ledger { now, costs: @ledger.at(now)[..@frames.size] })
   @reads -= frame.refund
   cost = now - frame.started_at
   if not @frames.is_empty() {
