@@ -4,6 +4,8 @@ pub data Line { start: Int, step: Int = 0 }
 // What it would be if it never wrapped.
 pub spec fn Line.exact(self, pass: Int) -> Int { @start + @step * pass }
 
+pub spec fn Line.wrapped(self, pass: Int) -> Int { Int.wrap(@exact(pass)) }
+
 // Whether it's in a range for the first `count` passes, without wrapping.
 pub spec fn Line.stays_between(self, low: Int, high: Int, count: Int) -> Bool {
   every pass in 0..count { low <= @exact(pass) <= high }
@@ -14,6 +16,13 @@ pub spec fn Line.visits(self, number: Int, count: Int) -> Bool {
   any pass in 0..count { @exact(pass) == number }
 }
 
+// Whether the two have no number in common in the first `count` passes.
+pub spec fn Line.is_apart_from(self, other: Line, count: Int) -> Bool {
+  every i in 0..count {
+    every j in 0..count { @exact(i) != other.exact(j) }
+  }
+}
+
 // Whether no later one of the first `count` passes has the same number.
 pub spec fn Line.is_last_visit(self, pass: Int, count: Int) -> Bool {
   @step != 0 or pass == count - 1
@@ -22,7 +31,7 @@ pub spec fn Line.is_last_visit(self, pass: Int, count: Int) -> Bool {
 pub spec fn is_int(number: Int) -> Bool { Int.min_value() <= number <= Int.max_value() }
 
 pub fn Line.at(self, pass: Int) -> Int {
-  claim (result - @exact(pass)) % (1 << 64) == 0
+  claim result == @wrapped(pass)
   claim if is_int(@exact(pass)) { result == @exact(pass) }
 
   @start +% @step *% pass

@@ -3,7 +3,10 @@
 //
 // It follows the pass twice. The first time shows how much each register changes. The second time
 // assumes that every pass changes them by that much, and checks that this agrees with itself.
+part pass_meaning
+
 import ./assembler { Instruction, Opcode }
+import ./first_use { Use }
 import ./line { Line }
 import ./word { Word }
 
@@ -72,14 +75,31 @@ pub fn Pass.describe<C: Word>(
   }
 }
 
+// Such a store changes neither the cell nor its timestamp, since the pass has just read it.
+pub fn Store.puts_back(self) -> Bool { @value is :loaded(cells, _) and cells == @cells }
+
 // Gives the registers the values that they have at the end of a pass, counting from 0.
 pub fn Pass.set_registers<C: Word>(self, edit registers: [Int], pass: Int, memory: [C]) {
+  proved require @is_consistent() and @is_inside(memory.size, pass + 1) and pass >= 0
+  proved require registers.size == @register_count()
+  claim @are_set(pass + 1, word.values(memory), old registers, registers)
+
+  proof unfold @is_consistent()
   for i, register in @registers {
+    invariant registers[i..] == (old registers)[i..]
+    invariant every done in 0..i {
+      registers[done]
+        == @registers[done].after(pass + 1, word.values(memory), (old registers)[done])
+    }
+
     if register.is_set { registers[i] = register.value.at(pass, memory) }
   }
 }
 
 pub inline fn Value.at<C: Word>(self, pass: Int, memory: [C]) -> Int {
+  proved require pass >= 0 and @is_inside(memory.size, pass + 1)
+  claim result == @in_pass(pass, word.values(memory))
+
   match self {
     :line(line) => line.at(pass)
     :loaded(cells, _) => memory[cells.at(pass)].value()

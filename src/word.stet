@@ -17,6 +17,15 @@ pub trait Word: Plain + Ordered {
 
 pub inline fn fits<W: Word>(n: Int) -> Bool { W.least <= n <= W.most }
 
+// What the words would be as 64-bit cells.
+pub spec fn values<W: Word>(words: [W]) -> [Int] {
+  opaque
+
+  claim result.size == words.size and every i in 0..words.size { result[i] == words[i].value() }
+
+  words.map(word => word.value())
+}
+
 // This takes the narrow list so as to free it.
 pub fn widened<W: Word>(take words: List<W>) -> List<W.Wider> {
   claim result.size == old words.size
