@@ -3,9 +3,10 @@
 //
 // It follows the pass twice. The first time shows how much each register changes. The second time
 // assumes that every pass changes them by that much, and checks that this agrees with itself.
-part pass_meaning
+part pass_meaning, proofs/pass
 
 import ./assembler { Instruction, Opcode }
+import ./core { Core }
 import ./first_use { Use }
 import ./line { Line }
 import ./word { Word }
@@ -50,19 +51,63 @@ pub fn Pass.describe<C: Word>(
   registers: [Int],
   memory: [C],
 ) {
+  claim if succeeds {
+    @is_consistent()
+      and @length > 0
+      and @register_count() == registers.size
+      and @describes(code, start, registers, word.values(memory))
+  }
+
   @registers.clear()
-  for value in registers {
-    @registers.push(Register { value: :line(Line { start: value }) })
-  }
-
-  @follow(code, start, memory)
   for i, value in registers {
-    step = @registers[i].value.first() -% value
-    @registers[i] = Register { step, value: :line(Line { start: value, step }) }
+    invariant @registers.size == i
+      and every done in 0..i { @registers[done] == fresh(registers[done], 0) }
+
+    @registers.push(fresh(value, 0))
   }
 
-  @follow(code, start, memory)
+  @follow(code, start, proof_only(registers), memory)
+  for i, value in registers {
+    invariant @registers.size == registers.size
+    invariant every done in 0..i {
+      @registers[done] == fresh(registers[done], @registers[done].step)
+    }
+
+    @registers[i] = fresh(value, @registers[i].value.first() -% value)
+  }
+
+  @follow(code, start, proof_only(registers), memory)
+  spec followed = self
+  @check_carried(registers)
+  proof predicts_with_more_tests(
+    followed,
+    self,
+    code,
+    Path { start, position: start, length: @length },
+    registers,
+    word.values(memory),
+  )
+  proof unfold @describes(code, start, registers, word.values(memory))
+}
+
+inline fn fresh(start: Int, step: Int) -> Register {
+  Register { step, value: :line(Line { start, step }) }
+}
+
+// Checks that what's carried into the next pass has changed by as much as was assumed.
+fn Pass.check_carried(edit self, registers: [Int]) {
+  proved require @is_consistent() and registers.size == @registers.size
+  claim (old @tests).is_prefix_of(@tests)
+  claim if succeeds {
+    @is_consistent() and every i in 0..@registers.size { @carries(registers, i) }
+  }
+
+  proof unfold @is_consistent()
   for i, register in @registers {
+    invariant (old @tests).is_prefix_of(@tests)
+      and @is_consistent()
+      and every done in 0..i { @carries(registers, done) }
+
     if not register.is_carried { continue }
     assumed = Line { start: registers[i], step: register.step }.after(1)
     match register.value {
@@ -123,16 +168,48 @@ pub inline fn Relation.holds(self, left: Int, right: Int) -> Bool {
 }
 
 // Loads don't see the pass's own stores, so the caller has to rule out any that would.
-fn Pass.follow<C: Word>(edit self, code: [Instruction], start: Size, memory: [C]) {
+fn Pass.follow<C: Word>(
+  edit self,
+  code: [Instruction],
+  start: Size,
+  starts: ProofOnly<[Int]>,
+  memory: [C],
+) {
+  spec cells = word.values(memory)
+  proved require @starts_from(starts) and every register in @registers { not register.is_set }
+  claim if succeeds {
+    @starts_from(starts)
+      and @is_consistent()
+      and @length > 0
+      and @predicts(code, Path { start, position: start, length: @length }, starts, cells)
+  }
+
   @loads.clear()
   @stores.clear()
   @tests.clear()
   var position = start
-  for length in 1..=max_length {
+  proof predicts_nothing(self, code, start, starts, cells)
+  for length in 0..max_length {
+    spec path = Path { start, position, length }
+
+    invariant @starts_from(starts) and @is_consistent() and @predicts(code, path, starts, cells)
+
+    spec before = self
     instruction = code[position]
-    position = if @run(instruction, memory) { instruction.a } else { position + 1 }
+    jumps = @run(instruction, memory)
+    proof one_more_instruction(before, self, code, path, jumps, starts, cells)
+    position = if jumps { instruction.a } else { position + 1 }
     if position == start {
-      @length = length
+      spec whole = self
+      @length = length + 1
+      proof predicts_with_more_tests(
+        whole,
+        self,
+        code,
+        Path { start, position, length: @length },
+        starts,
+        cells,
+      )
       return
     }
   }
@@ -142,6 +219,10 @@ fn Pass.follow<C: Word>(edit self, code: [Instruction], start: Size, memory: [C]
 
 // Returns whether the instruction jumps.
 inline fn Pass.run<C: Word>(edit self, instruction: Instruction, memory: [C]) -> Bool {
+  claim if succeeds {
+    @has_followed(old self, instruction, result, word.values(memory))
+  }
+
   Instruction { opcode, a, b, c } = instruction
   match opcode {
     :move => @set(a, @get(b))
@@ -189,8 +270,15 @@ inline fn Pass.line_in(edit self, register: u32) -> Line {
 }
 
 inline fn Pass.cells_at(edit self, base: u32, offset: u32) -> Line {
-  addresses = compute(:add, @line_in(base), @line_in(offset))
-  Line { ..addresses, start: addresses.start -% 1 }
+  cells_of(@line_in(base), @line_in(offset))
+}
+
+inline fn cells_of(bases: Line, offsets: Line) -> Line {
+  claim every pass: Int {
+    is_cell_at(result, pass, bases.wrapped(pass), offsets.wrapped(pass))
+  }
+
+  Line { start: bases.start +% offsets.start -% 1, step: bases.step +% offsets.step }
 }
 
 inline fn Pass.branch(edit self, b: u32, relation: Relation, c: u32) -> Bool {
@@ -216,6 +304,12 @@ table negated_and_swapped(relation: Relation) -> Relation {
 
 // These are exact even where the machine's arithmetic wraps.
 inline fn compute(opcode: Opcode, x: Line, y: Line) -> Line {
+  claim if succeeds {
+    every pass: Int {
+      core.computed(opcode, x.wrapped(pass), y.wrapped(pass)) == result.wrapped(pass)
+    }
+  }
+
   match opcode {
     :add => Line { start: x.start +% y.start, step: x.step +% y.step }
     :subtract => Line { start: x.start -% y.start, step: x.step -% y.step }

@@ -150,3 +150,44 @@ pub spec fn use_of(loads: [Line], stores: [Store], count: Int, cell: Int) -> Use
     :unused
   }
 }
+
+// Whether this describes the loop at `start`, in a machine that has these registers and cells.
+pub spec fn Pass.describes(
+  self,
+  code: [Instruction],
+  start: Int,
+  registers: [Int],
+  memory: [Int],
+) -> Bool {
+  opaque
+  @starts_from(registers)
+    and (every value in registers { line.is_int(value) })
+    and @predicts(code, Path { start, position: start, length: @length }, registers, memory)
+    and every i in 0..@registers.size { @carries(registers, i) }
+}
+
+// What the claims of a batch add up to: running the instructions one at a time does the same.
+pub proof fn Pass.is_its_steps(self, code: [Instruction], count: Int, from: Core, to: Core) {
+  require @is_ready(code, count, from), @runs(count, from, to)
+  require to.position == from.position, to.steps == from.steps + count * @length
+  claim core.reaches(code, from, to)
+
+  @runs_passes(code, count, from, count)
+  stepped = core.after(code, from, count * @length) else from
+  @has_one_effect(count, from, to, stepped)
+  unfold core.reaches(code, from, to)
+}
+
+pub spec fn Pass.is_ready(self, code: [Instruction], count: Int, from: Core) -> Bool {
+  @is_consistent()
+    and @describes(code, from.position, from.registers, from.cells)
+    and 0 <= count <= Int.max_value()
+    and @is_regular(from.cells, count)
+    and from.cells.size <= 1 << 56
+}
+
+pub spec fn Pass.runs(self, count: Int, from: Core, to: Core) -> Bool {
+  @are_set(count, from.cells, from.registers, to.registers)
+    and are_stored(@stores, count, from.cells, to.cells)
+    and are_noted(@loads, @stores, count, from.records, to.records)
+}
