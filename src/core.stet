@@ -118,15 +118,16 @@ pub proof fn reaches_itself(code: [Instruction], core: Core) {
   unfold after(code, core, 0)
 }
 
-pub proof fn reaches_next(code: [Instruction], from: Core, middle: Core, to: Core) {
-  require reaches(code, from, middle), step(code, middle) == to
-  claim reaches(code, from, to)
+pub proof fn reaches_next(code: [Instruction], from: Core, middle: Core) {
+  require reaches(code, from, middle)
+  claim if step(code, middle) is some(to) { reaches(code, from, to) }
 
-  prove to.steps == middle.steps + 1 by { unfold step(code, middle) }
-
-  unfold reaches(code, from, middle)
-  unfold reaches(code, from, to)
-  unfold after(code, from, to.steps - from.steps)
+  if step(code, middle) is some(to) {
+    prove to.steps == middle.steps + 1 by { unfold step(code, middle) }
+    unfold reaches(code, from, middle)
+    unfold reaches(code, from, to)
+    unfold after(code, from, to.steps - from.steps)
+  }
 }
 
 // Returns the core that's one step before `to`.
@@ -144,16 +145,6 @@ pub spec fn last_before(code: [Instruction], from: Core, to: Core) -> Core {
   proof unfold after(code, from, to.steps - from.steps)
 
   after(code, from, to.steps - from.steps - 1) else from
-}
-
-pub proof fn reaches_joins(code: [Instruction], from: Core, middle: Core, to: Core) {
-  require reaches(code, from, middle), reaches(code, middle, to)
-  claim reaches(code, from, to)
-
-  unfold reaches(code, from, middle)
-  unfold reaches(code, middle, to)
-  unfold reaches(code, from, to)
-  after_joins(code, from, middle, middle.steps - from.steps, to.steps - middle.steps)
 }
 
 pub proof fn after_joins(code: [Instruction], from: Core, middle: Core, first: Int, second: Int) {

@@ -24,6 +24,11 @@ fn Machine.run_quickly(
   allowance: Int,
   on_return: fn(Int, Measurement),
 ) -> Bool {
+  spec first = (old self).view()
+  proved require first.is_sound(program) and code.is_for(program)
+  proved require 0 < allowance <= @max_steps - @steps - program.code.size
+  claim first.leads_to(program, @view())
+
   if @base + window_size > @registers.size { @registers.grow_to(@base + 2 * window_size, 0) }
   var cursor = Cursor {
     ops: code.ops,
@@ -268,7 +273,7 @@ inline fn Machine.leave_quickly(edit self, edit cursor: Cursor, on_return: fn(In
   @base -= Int(call.b) + 1
   @registers[@base + call.a] = value
   cursor.move_to(called_at + 1)
-  on_return(routine, @meter.leave(cursor.steps()))
+  @finish_call(routine, cursor.steps(), on_return)
 }
 
 inline fn Machine.allocate_quickly(edit self, edit cursor: Cursor) {

@@ -1,11 +1,15 @@
 // The invented machine. It runs a program, and tells the meter of each call and each memory access.
 // This file has the outer loop, which can run any instruction, and hands over to the inner loop
 // whenever it can.
-part inner_loop
+part inner_loop, machine_meaning, proofs/machine
 
 import ./assembler { Instruction, Program }
 import ./batch
+import ./core { Core }
+import ./cost { Cost, Ledger }
+import ./first_use { Use }
 import ./meter { Measurement, Meter }
+import ./model { End, Event, State, Status }
 import ./pass { Irregular, Pass, Relation }
 import ./quick_code { Op, QuickCode, Site }
 import ./word { Word }
@@ -46,7 +50,11 @@ type Machine<C: Word, S: Word> {
   base: Size = 0,
   memory: List<C>,
   meter: Meter<S>,
+
+  // What `on_print` and `on_return` have been given. It only exists in proofs.
+  shown: ProofOnly<List<Event>> = proof_only([]),
 }
+  claim @meter.cell_count() == @memory.size
 
 // Runs main with the given arguments. Each instruction is one step, and an allocation takes one
 // more for each cell. `on_return` gets the routine and the measurement of each call that finishes.
@@ -58,7 +66,16 @@ pub fn run(
   on_return: fn(Int, Measurement),
 ) -> Outcome {
   require arguments.size == program.routines[program.main].parameter_count
+  proved require program.is_well_formed()
+  claim any end: End {
+    model.start(program, arguments, limits).ends_in(program, limits.steps, end)
+      and end.steps == result.steps
+      and end.status == result.status()
+  }
 
+  spec start = model.start(program, arguments, limits)
+  proof unfold program.is_well_formed()
+  proof start.takes_a_step(program, limits.steps)
   var machine = Machine<i8, u16>.new(program, arguments, limits)
   if machine.free_cells < 0 {
     return Outcome {
@@ -68,7 +85,8 @@ pub fn run(
   }
 
   machine.meter.enter(0)
-  machine.run_to_end(program, quick_code.prepare(program), on_print, on_return)
+  proof machine.view().starts(program, arguments, limits)
+  machine.run_to_end(program, quick_code.prepare(program), on_print, on_return).outcome
 }
 
 // Returns a machine that's about to call main.
@@ -87,23 +105,39 @@ fn Machine.new(program: Program, arguments: [Int], limits: Limits) -> Machine<C,
 // Why the machine can't go on as it is.
 type Pause = ended(Ending) | narrow_cells | narrow_stamps
 
+type Finish { outcome: Outcome, shown: ProofOnly<List<Event>> }
+
+spec fn Finish.end(self) -> End {
+  End { steps: @outcome.steps, status: @outcome.status(), shown: @shown }
+}
+
 fn Machine.run_to_end(
   take self,
   program: Program,
   code: QuickCode,
   on_print: fn(Int),
   on_return: fn(Int, Measurement),
-) -> Outcome {
+) -> Finish {
+  proved require @view().is_sound(program) and code.is_for(program)
+
+  // The model takes as many steps, ends in the same way, and prints and measures the same.
+  claim (old self).view().ends_in(program, result.end())
+
   var machine = take self
+  spec first = machine.view()
   pause = machine.run_until_pause(program, code, on_print, on_return) catch problem {
     :ended(:stopped(program.lines[machine.position - 1], problem))
   }
 
-  Machine { position, steps, max_steps, free_cells, registers, base, memory, meter } = take machine
+  spec paused = machine.view()
+  proof if pause is not :ended(_) { first.goes_through(program, paused) }
+  Machine { position, steps, max_steps, free_cells, registers, base, memory, meter, shown } =
+    take machine
   match pause {
-    :ended(ending) => Outcome { steps, ending }
+    :ended(ending) => Finish { outcome: Outcome { steps, ending }, shown }
     :narrow_cells => {
       wider = word.widened(memory)
+      prove word.values(wider) == paused.cells
       Machine {
         position,
         steps,
@@ -113,6 +147,7 @@ fn Machine.run_to_end(
         base,
         memory: wider,
         meter,
+        shown,
       }.run_to_end(program, code, on_print, on_return)
     }
     :narrow_stamps => {
@@ -126,8 +161,17 @@ fn Machine.run_to_end(
         base,
         memory,
         meter: wider,
+        shown,
       }.run_to_end(program, code, on_print, on_return)
     }
+  }
+}
+
+// Whether the model does what has happened between two views.
+spec fn View.pauses_at(self, program: Program, later: View, pause: Pause?) -> Bool {
+  match pause {
+    some(:ended(ending)) => ending is :returned(value) and @ends_in(program, later.returned(value))
+    else => @leads_to(program, later)
   }
 }
 
@@ -138,14 +182,25 @@ fn Machine.run_until_pause(
   on_print: fn(Int),
   on_return: fn(Int, Measurement),
 ) -> Pause {
+  spec first = (old self).view()
+  proved require first.is_sound(program) and code.is_for(program)
+  claim if succeeds { first.pauses_at(program, @view(), result) }
+  claim if fails Problem(problem) { first.ends_in(program, @view().stopped(program, problem)) }
+
+  proof first.leads_to_itself(program)
   var pass = Pass.new(), wait = min_wait, until_batch = wait
   loop {
+    invariant first.leads_to(program, @view())
+
+    proof first.goes_through(program, @view())
+
     // The inner loop can overrun its allowance, so the last steps before the limit are taken here.
     allowance = min(@max_steps - @steps - program.code.size, until_batch)
     is_quick = allowance > 0 and code.ops[@position].kind is not :slow
     if is_quick {
       before = @steps
       is_spent = @run_quickly(program, code, allowance, on_return)
+      proof first.goes_through(program, @view())
       until_batch = max(until_batch - (@steps - before), 1)
       if is_spent {
         paid_off = @run_batch(edit pass, program) >= min_useful_batch
@@ -155,22 +210,74 @@ fn Machine.run_until_pause(
       }
     }
 
-    match @run_plainly(program.code, just_one: is_quick) {
-      :resume_quickly => {}
-      :allocate(target, count) => @allocate(target, count)
-      :print(value) => on_print(value)
-      :call(instruction) => @call(program, instruction)
-      :leave(value) => {
-        routine = program.owners[@position - 1]
-        on_return(routine, @meter.leave(@steps))
-        if @base == 0 { return :ended(:returned(value)) }
-        @free_cells += program.routines[routine].registers.size + cells_per_call
-        @resume(program, value)
-      }
-      :widen_cells => return :narrow_cells
-      :free_a_stamp => if not @try_renumbering() { return :narrow_stamps }
-    }
+    if @run_slowly(program, is_quick, on_print, on_return) is some(pause) { return pause }
   }
+}
+
+// Runs up to the first request, and carries that out.
+inline fn Machine.run_slowly(
+  edit self,
+  program: Program,
+  just_one: Bool,
+  on_print: fn(Int),
+  on_return: fn(Int, Measurement),
+) -> Pause? {
+  spec first = (old self).view()
+  spec width = first.registers.size - first.base
+  proved require first.is_sound(program)
+  claim if succeeds { first.pauses_at(program, @view(), result) }
+  claim if fails Problem(problem) { first.ends_in(program, @view().stopped(program, problem)) }
+
+  request = @run_plainly(program.code, just_one) catch problem {
+    proof first.fails_with(program, @view(), problem)
+    fail problem
+  }
+
+  spec at = if request.is_counted() { @view().uncounted() } else { @view() }
+  proof first.runs(program, width, at)
+  proof first.goes_through(program, at)
+  match request {
+    :resume_quickly => {}
+    :allocate(target, count) => @allocate(proof_only(program), target, count)
+    :print(value) => {
+      @print(value, on_print)
+      proof at.prints(program, program.code[at.position])
+    }
+    :call(instruction) => @call(program, instruction)
+    :leave(value) => {
+      routine = program.owners[@position - 1]
+      @finish_call(routine, @steps, on_return)
+      proof at.returns(program, program.code[at.position], @view())
+      if @base == 0 { return :ended(:returned(value)) }
+      @resume(program, routine, value)
+    }
+    :widen_cells => return :narrow_cells
+    :free_a_stamp => if not @try_renumbering() { return :narrow_stamps }
+  }
+
+  none
+}
+
+// These two are the only callers of `on_print` and `on_return`.
+inline fn Machine.print(edit self, value: Int, on_print: fn(Int)) {
+  claim @view() == View { ..(old self).view(), shown: old @shown + [Event.printed(value)] }
+
+  on_print(value)
+  @shown = proof_only(@shown + [Event.printed(value)])
+}
+
+inline fn Machine.finish_call(edit self, routine: Int, now: Int, on_return: fn(Int, Measurement)) {
+  claim View { ..@view(), steps: now }.has_finished(
+    View { ..(old self).view(), steps: now },
+    routine,
+  )
+  claim @steps == old @steps
+
+  call = @meter.leave(now)
+  on_return(routine, call)
+  @shown = proof_only(
+    @shown + [Event.finished(routine, call.size, Cost { total: call.cost, own: call.own_cost })]
+  )
 }
 
 // Renumbering the timestamps keeps them narrow, but visits them all. So it's only done while that's
@@ -179,6 +286,8 @@ const steps_per_renumbered_stamp = 256
 
 // Returns whether there's now a stamp for another call.
 fn Machine.try_renumbering(edit self) -> Bool {
+  claim @view() == (old self).view()
+
   total = @meter.renumbered + @memory.size + @meter.depth()
   if @meter.depth() >= S.most or total > @steps / steps_per_renumbered_stamp { return false }
   @meter.renumber()
@@ -193,12 +302,30 @@ const min_useful_batch = 128
 
 // Returns the steps that it took, which are 0 unless the machine is in a suitable loop.
 fn Machine.run_batch(edit self, edit pass: Pass, program: Program) -> Int {
+  spec first = (old self).view()
+  proved require first.is_sound(program)
+  claim first.leads_to(program, @view()) and @steps == old @steps + result
+
+  proof first.leads_to_itself(program)
+  proof instruction_is_sound(program, @position)
   register_count = program.routines[program.owners[@position]].registers.size
   edit registers = @registers[@base..][..register_count]
+  prove first.core(register_count).registers == registers
   pass.describe(program.code, @position, registers, @memory) catch Irregular {} { return 0 }
   limit = (@max_steps - @steps) / pass.length
-  steps = pass.length * batch.run(pass, limit, edit registers, edit @memory, edit @meter)
+  count = batch.run(pass, limit, edit registers, edit @memory, edit @meter)
+  steps = pass.length * count
+  prove steps <= pass.length * limit <= @max_steps - @steps
+  spec after = registers
   @steps += steps
+  prove @view().core(register_count).registers == after
+  proof pass.is_its_steps(
+    program.code,
+    count,
+    first.core(register_count),
+    @view().core(register_count),
+  )
+  proof first.runs(program, register_count, @view())
   steps
 }
 
@@ -213,10 +340,52 @@ type Request =
   | free_a_stamp
   | resume_quickly
 
+spec fn Request.is_counted(self) -> Bool {
+  self is not :widen_cells | :free_a_stamp | :resume_quickly
+}
+
+// Whether a request is what the instruction at a view's position needs.
+spec fn Request.is_for(self, code: [Instruction], at: View) -> Bool {
+  instruction = code.get(at.position) else return false
+  at.steps < at.max_steps and match self {
+    :allocate(target, count) => instruction.opcode is :allocate
+      and target == instruction.a
+      and count == at.register(instruction.b)
+    :print(value) => instruction.opcode is :print and value == at.register(instruction.a)
+    :call(call) => instruction.opcode is :call and call == instruction
+    :leave(value) => instruction.opcode is :leave and value == at.register(instruction.a)
+    else => false
+  }
+}
+
 // Runs instructions in their original form, up to the first that needs a request.
 fn Machine.run_plainly(edit self, code: [Instruction], just_one: Bool) -> Request {
+  spec first = (old self).view()
+  spec width = first.registers.size - first.base
+  proved require @steps <= @max_steps
+  claim if succeeds and not result.is_counted() { first.runs_to(code, width, @view()) }
+  claim if succeeds and result.is_counted() {
+    first.runs_to(code, width, @view().uncounted()) and result.is_for(code, @view().uncounted())
+  }
+
+  claim if fails Problem(problem) { first.runs_into(code, @view(), problem) }
+
   edit registers = @registers[@base..]
+  proof core.reaches_itself(code, first.core(width))
   loop {
+    spec at = Core {
+      position: @position,
+      steps: @steps,
+      registers,
+      cells: word.values(@memory),
+      records: @meter.records,
+    }
+
+    invariant core.reaches(code, first.core(width), at) and @steps <= @max_steps
+    invariant @meter.cell_count() == @memory.size and @meter.ledger == first.ledger
+
+    proof core.reaches_next(code, first.core(width), at)
+    proof unfold core.step(code, at)
     instruction = code[@position]
     @position += 1
     if @steps >= @max_steps { fail Problem.out_of_steps }
@@ -244,6 +413,7 @@ fn Machine.run_plainly(edit self, code: [Instruction], just_one: Bool) -> Reques
         if not word.fits<C>(registers[a]) { break }
         @meter.write(cell)
         @memory[cell] = C.from_int(registers[a])
+        prove word.values(@memory) == at.cells.with_item_at(cell, registers[a])
       }
       :jump => @position = a
       :if_equal => if registers[b] == registers[c] { @position = a }
@@ -267,22 +437,39 @@ fn Machine.run_plainly(edit self, code: [Instruction], just_one: Bool) -> Reques
   if code[@position].opcode is :call { :free_a_stamp } else { :widen_cells }
 }
 
-fn Machine.allocate(edit self, target: u32, count: Int) {
+fn Machine.allocate(edit self, program: ProofOnly<Program>, target: u32, count: Int) {
+  spec at = (old self).view().uncounted()
+  proved require at.is_sound(program) and Request.allocate(target, count).is_for(program.code, at)
+  claim if succeeds { at.leads_to(program, @view()) }
+  claim if fails Problem(problem) { at.ends_in(program, @view().stopped(program, problem)) }
+
+  proof at.stops(program, program.register_count(at.position))
   if count < 0 { fail Problem.negative_allocation(count) }
   if count > @free_cells { fail Problem.out_of_memory }
   if count > @max_steps - @steps { fail Problem.out_of_steps }
   @steps += count
   @add_cells(target, count)
+  proof at.allocates(program, program.code[at.position])
 }
 
 fn Machine.add_cells(edit self, target: u32, count: Size) {
+  claim @view() == (old self).view().with_cells(target, count)
+
   @free_cells -= count
   @registers[@base + target] = @memory.size + 1
   @memory.grow_by(count, C.from_int(0))
   @meter.allocate(count)
+  prove word.values(@memory) == word.values(old @memory) + model.zeros(count)
 }
 
 fn Machine.call(edit self, program: Program, instruction: Instruction) {
+  spec at = (old self).view().uncounted()
+  proved require at.is_at(program, instruction) and instruction.opcode is :call
+  claim if succeeds { at.leads_to(program, @view()) }
+  claim if fails Problem(problem) { at.ends_in(program, @view().stopped(program, problem)) }
+
+  proof at.stops(program, program.register_count(at.position))
+  proof instruction_is_sound(program, at.position)
   callee = program.routines[instruction.b]
   cells = callee.registers.size + cells_per_call
   if cells > @free_cells { fail Problem.out_of_stack }
@@ -295,18 +482,34 @@ fn Machine.call(edit self, program: Program, instruction: Instruction) {
   @registers[@base - 1] = called_at
   @position = callee.entry
   @meter.enter(@steps)
+  proof at.calls(program, instruction, @view())
 }
 
 // The caller's registers come first, and the callee's begin at `offset`.
 fn set_up_registers(edit registers: [Int], offset: Size, program: Program, call: Instruction) {
+  proved require passes_own_registers(program, call, offset - 1)
+  claim are_set_up(old registers, registers, offset, program, call)
+    and registers[offset - 1] == (old registers)[offset - 1]
+
   callee = program.routines[call.b]
   registers[offset..][..callee.registers.size].copy_from(callee.registers)
   for i, source in program.arguments[call.c..][..callee.parameter_count] {
+    invariant every j in 0..offset { registers[j] == (old registers)[j] }
+    invariant every j in 0..callee.registers.size {
+      registers[offset + j]
+        == if j < i { (old registers)[program.arguments[call.c + j]] } else { callee.registers[j] }
+    }
+
     registers[offset + i] = registers[source]
   }
 }
 
-fn Machine.resume(edit self, program: Program, value: Int) {
+// Goes back to the caller of a routine.
+fn Machine.resume(edit self, program: Program, routine: Int, value: Int) {
+  claim @view()
+    == (old self).view().resumed(program, value, program.routines[routine].registers.size)
+
+  @free_cells += program.routines[routine].registers.size + cells_per_call
   called_at = @registers[@base - 1]
   @position = called_at + 1
   @base -= program.routines[program.owners[called_at]].registers.size + 1

@@ -225,7 +225,7 @@ fn run_with_tiny_stamps(program: Program, idle_steps: Int) -> plain.Run {
     quick_code.prepare(program),
     n => printed.push(n),
     (routine, call) => { calls.push((routine, call)) },
-  )
+  ).outcome
 
   plain.Run { outcome: Outcome { ..outcome, steps: outcome.steps - idle_steps }, printed, calls }
 }

@@ -128,7 +128,10 @@ spec fn all_touch<S: Word>(
 pub spec fn Meter.cell_count(self) -> Int { @stamps.size }
 
 pub fn Meter.new() -> Meter<S> {
-  claim result.frames.is_empty() and result.stamps.is_empty()
+  claim result.frames.is_empty()
+    and result.stamps.is_empty()
+    and result.records.is_empty()
+    and result.ledger == Ledger {}
 
   Meter { stamp: S.from_int(0) }
 }
@@ -169,6 +172,7 @@ pub fn Meter.renumber(edit self) {
 }
 
 pub fn Meter.widened(take self) -> Meter<S.Wider> {
+  claim result.cell_count() == (old self).cell_count()
   claim result.frames == old @frames
     and result.records == old @records
     and result.ledger == old @ledger

@@ -14,6 +14,8 @@ pub data RoutineProfile {
 pub data Profile { outcome: Outcome, routines: List<RoutineProfile> }
 
 pub fn measure(program: Program, arguments: [Int], limits: Limits, on_print: fn(Int)) -> Profile {
+  proved require program.is_well_formed()
+
   var tallies = List.filled(program.routines.size, Tally.new())
   outcome = machine.run(program, arguments, limits, on_print, (routine, call) => {
     tallies[routine].record(call)

@@ -68,6 +68,8 @@ pub data Site {
 
 pub type QuickCode { pub readonly ops: List<Op> = [], pub readonly sites: List<Site> = [] }
 
+pub spec fn QuickCode.is_for(self, program: Program) -> Bool { @ops.size == program.code.size }
+
 pub fn prepare(program: Program) -> QuickCode {
   var code = QuickCode {}
   for position in 0..program.code.size {
