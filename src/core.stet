@@ -158,3 +158,28 @@ pub proof fn after_joins(code: [Instruction], from: Core, middle: Core, first: I
     unfold after(code, from, first + second)
   }
 }
+
+// A run that a fast loop carries along, in proofs only, to show that it's taking these steps.
+pub spec type Trail {
+  pub readonly code: List<Instruction>,
+  pub readonly from: Core,
+  pub readonly to: Core,
+}
+  claim reaches(@code, @from, @to)
+
+pub spec fn Trail.new(code: [Instruction], from: Core) -> Trail {
+  proof reaches_itself(code, from)
+
+  Trail { code, from, to: from }
+}
+
+pub spec fn Trail.next(self) -> Trail {
+  opaque
+
+  claim result.code == @code and result.from == @from
+  claim if step(@code, @to) is some(to) { result.to == to }
+
+  proof reaches_next(@code, @from, @to)
+
+  Trail { ..self, to: step(@code, @to) else @to }
+}

@@ -9,7 +9,14 @@ const window_size = 2 * (quick_code.max_registers + 1) + quick_code.short_locals
 // The inner loop doesn't count each step, since only a jump breaks the tie between steps and
 // positions. The machine has taken `deadline - fuel` steps, and one more for each op from `anchor`
 // to `position`. The loop stops at the first jump that leaves no fuel.
-type Cursor { ops: [Op], position: Int, anchor: Int, deadline: Int, fuel: Int }
+type Cursor {
+  ops: [Op],
+  position: Int,
+  anchor: Int,
+  deadline: Int,
+  fuel: Int,
+  trail: ProofOnly<Trail>,  // the instructions' steps since the last call, return or allocation
+}
 
 type Stop {}
 
@@ -25,26 +32,40 @@ fn Machine.run_quickly(
   on_return: fn(Int, Measurement),
 ) -> Bool {
   spec first = (old self).view()
-  proved require first.is_sound(program) and code.is_for(program)
+  proved require first.is_sound(program)
+    and code.is_for(program)
+    and not quick_code.begins_with(code.ops, @position, :slow)
   proved require 0 < allowance <= @max_steps - @steps - program.code.size
   claim first.leads_to(program, @view())
 
   if @base + window_size > @registers.size { @registers.grow_to(@base + 2 * window_size, 0) }
+  proof first.has_more_registers(program, @view())
+  proof quick_code.op_is_sound(code.ops, program.code, @position)
+  proof quick_code.op_has_routines(code.ops, code.sites, program, @position)
   var cursor = Cursor {
     ops: code.ops,
     position: @position,
     anchor: @position,
     deadline: @steps + allowance,
     fuel: allowance,
+    trail: proof_only(Trail.new(program.code, first.core(0))),
   }
 
   {
     while cursor.fuel >= 0 and @base + window_size <= @registers.size {
-      edit registers = @registers[@base..][..window_size]
-      match cursor.run_within_call(edit registers, edit @memory, edit @meter) {
+      invariant cursor.ops == code.ops
+        and cursor.ends_by(@max_steps)
+        and first.leads_to(program, @view_at(cursor))
+      invariant cursor.is_in_small_routine(program)
+
+      proof first.goes_through(program, @view_at(cursor))
+      reached = @run_to_break(edit cursor, proof_only(program), proof_only(code.sites))
+      proof first.goes_through(program, @view_at(cursor))
+      match reached {
         :call => @call_quickly(edit cursor, program, code.sites)
-        :allocate => @allocate_quickly(edit cursor)
-        :leave => @leave_quickly(edit cursor, on_return)
+        :allocate => @allocate_quickly(edit cursor, proof_only(program), proof_only(code.sites))
+        :leave =>
+          @leave_quickly(edit cursor, proof_only(program), proof_only(code.sites), on_return)
       }
     }
   } catch Stop {} {}
@@ -52,6 +73,32 @@ fn Machine.run_quickly(
   @position = cursor.position
   @steps = cursor.steps()
   cursor.fuel < 0
+}
+
+inline fn Machine.run_to_break(
+  edit self,
+  edit cursor: Cursor,
+  program: ProofOnly<Program>,
+  sites: ProofOnly<[Site]>,
+) -> Break {
+  spec first = (old self).view_at(old cursor)
+  proved require first.is_sound(program)
+    and cursor.can_run(program, sites, @max_steps)
+    and cursor.is_in_small_routine(program)
+  claim first.leads_to(program, @view_at(cursor)) and cursor.goes_on_from(old cursor)
+  claim if succeeds { cursor.fuel >= 0 and cursor.is_at(result.kind()) }
+
+  proof quick_code.op_is_sound(cursor.ops, program.code, cursor.position)
+  cursor.trail = proof_only(Trail.new(program.code, first.core(window_size)))
+  edit registers = @registers[@base..][..window_size]
+  prove registers == first.core(window_size).registers
+  reached = cursor.run_within_call(edit registers, edit @memory, edit @meter) catch Stop {} {
+    proof first.runs(program, window_size, @view_at(cursor))
+    fail Stop {}
+  }
+
+  proof first.runs(program, window_size, @view_at(cursor))
+  reached
 }
 
 // Runs up to the next call, return or allocation, any of which may move the registers or the
@@ -62,7 +109,17 @@ inline fn Cursor.run_within_call<C: Word, S: Word>(
   edit memory: [C],
   edit meter: Meter<S>,
 ) -> Break {
+  proved require @fuel >= 0 and @is_on_all(r, memory, meter)
+  claim @keeps_to(old self, fails) and @is_on_all(r, memory, meter)
+  claim meter.ledger == (old meter).ledger
+  claim if succeeds { @is_at(result.kind()) }
+
   loop {
+    invariant @keeps_to(old self, false)
+      and @is_on_all(r, memory, meter)
+      and meter.ledger == (old meter).ledger
+
+    proof quick_code.op_is_sound(@ops, @trail.code, @position)
     op = @op()
     match op.kind {
       :slow => fail Stop {}
@@ -160,15 +217,29 @@ inline fn Cursor.op(self) -> read Op { @ops[@position] }
 inline fn Cursor.steps(self) -> Int { @deadline - @fuel + (@position - @anchor) }
 
 inline fn Cursor.set(edit self, edit registers: [Int], value: Int) {
+  proved require @fuel >= 0 and @is_on(registers) and @computes(registers, value)
+  claim @keeps_to(old self, false) and @is_on(registers) and @keeps_memory(old self)
+  claim @position == old @position + 1
+
+  proof @is_about_to_step()
   registers[@op().a] = value
+  @trail = proof_only(@trail.next())
   @position += 1
 }
 
 inline fn Cursor.add(edit self, edit registers: [Int]) {
+  proved require @fuel >= 0 and @is_on(registers) and @is_at(:add)
+  claim @keeps_to(old self, false) and @is_on(registers) and @keeps_memory(old self)
+  claim @position == old @position + 1
+
   @set(edit registers, registers[@op().b] +% registers[@op().c])
 }
 
 inline fn Cursor.cell(self, registers: [Int], cell_count: Size) -> Int {
+  claim if succeeds {
+    result == core.cell_at(registers[@op().b], registers[@op().c])
+  }
+
   cell = registers[@op().b] +% registers[@op().c] -% 1
   if not 0 <= cell < cell_count { fail Stop {} }
   cell
@@ -180,9 +251,18 @@ inline fn Cursor.load<C: Word, S: Word>(
   memory: [C],
   edit meter: Meter<S>,
 ) {
+  proved require @fuel >= 0 and @is_on_all(registers, memory, meter) and @is_at(:load)
+  claim @keeps_to(old self, false)
+    and @is_on_all(registers, memory, meter)
+    and meter.ledger == (old meter).ledger
+  claim if succeeds { @position == old @position + 1 }
+
+  proof @is_about_to_step()
   cell = @cell(registers, memory.size)
-  @set(edit registers, memory[cell].value())
+  registers[@op().a] = memory[cell].value()
+  @position += 1
   meter.read(cell)
+  @trail = proof_only(@trail.next())
 }
 
 inline fn Cursor.store<C: Word, S: Word>(
@@ -191,26 +271,48 @@ inline fn Cursor.store<C: Word, S: Word>(
   edit memory: [C],
   edit meter: Meter<S>,
 ) {
+  proved require @fuel >= 0 and @is_on_all(registers, memory, meter) and @is_at(:store)
+  claim @keeps_to(old self, false)
+    and @is_on_all(registers, memory, meter)
+    and meter.ledger == (old meter).ledger
+  claim if succeeds { @position == old @position + 1 }
+
+  proof @is_about_to_step()
   cell = @cell(registers, memory.size)
   value = registers[@op().a]
   if not word.fits<C>(value) { fail Stop {} }
   memory[cell] = C.from_int(value)
   meter.write(cell)
   @position += 1
+  prove word.values(memory) == word.values(old memory).with_item_at(cell, value)
+  @trail = proof_only(@trail.next())
 }
 
 // Returns whether it jumped.
 inline fn Cursor.branch(edit self, registers: [Int], relation: Relation) -> Bool {
+  proved require @fuel >= 0 and @is_on(registers) and @is_at(kind_of_branch(relation))
+  claim @keeps_to(old self, fails) and @is_on(registers) and @keeps_memory(old self)
+  claim if succeeds and not result { @position == old @position + 1 }
+
+  proof @is_about_to_step()
   if relation.holds(registers[@op().b], registers[@op().c]) {
     @jump()
     return true
   }
 
   @position += 1
+  @trail = proof_only(@trail.next())
   false
 }
 
 inline fn Cursor.jump(edit self) {
+  proved require @fuel >= 0 and @is_on(@trail.to.registers) and @is_jumping()
+  claim @keeps_to(old self, fails)
+    and @is_on((old self).trail.to.registers)
+    and @keeps_memory(old self)
+
+  proof @is_about_to_step()
+  @trail = proof_only(@trail.next())
   skipped = @op().operand
   @fuel += skipped
   if @fuel < 0 {
@@ -239,6 +341,15 @@ inline fn usual_shift(count: Int) -> Int {
 }
 
 inline fn Machine.call_quickly(edit self, edit cursor: Cursor, program: Program, sites: [Site]) {
+  spec at = (old self).view_at(old cursor)
+  proved require at.is_sound(program)
+    and cursor.can_run(program, sites, @max_steps)
+    and cursor.is_at(:call)
+  claim at.leads_to(program, @view_at(cursor)) and cursor.goes_on_from(old cursor)
+  claim if succeeds { cursor.is_in_small_routine(program) }
+
+  proof at.is_at_op(program, cursor, sites)
+  proof instruction_is_sound(program, at.position)
   op = cursor.op()
   site = sites[op.operand]
   cells = Int(site.register_count) + cells_per_call
@@ -249,9 +360,7 @@ inline fn Machine.call_quickly(edit self, edit cursor: Cursor, program: Program,
   offset = Int(op.b) + 1
   registers[op.b] = cursor.position
   if site.is_short {
-    // Any arguments past the callee's last are overwritten by its other registers.
-    for i in 0..quick_code.short_arguments { registers[offset + i] = registers[site.arguments[i]] }
-    registers[offset + site.parameter_count..][..quick_code.short_locals].copy_from(site.locals)
+    set_up_short_call(edit registers, offset, site)
   } else {
     set_up_registers(edit registers, offset, program, program.code[cursor.position])
   }
@@ -259,28 +368,85 @@ inline fn Machine.call_quickly(edit self, edit cursor: Cursor, program: Program,
   @base += offset
   cursor.move_to(site.entry)
   @meter.enter(cursor.steps())
+  proof at.calls(program, program.code[at.position], @view_at(cursor))
 }
 
-inline fn Machine.leave_quickly(edit self, edit cursor: Cursor, on_return: fn(Int, Measurement)) {
+// Any arguments past the callee's last are overwritten by its other registers.
+inline fn set_up_short_call(edit registers: [Int], offset: Int, site: Site) {
+  claim every i in 0..offset { registers[i] == (old registers)[i] }
+  claim every i in 0..min(site.parameter_count, quick_code.short_arguments) {
+    site.arguments[i] >= offset or registers[offset + i] == (old registers)[site.arguments[i]]
+  }
+
+  claim every i in 0..quick_code.short_locals {
+    registers[offset + site.parameter_count + i] == site.locals[i]
+  }
+
+  for i in 0..quick_code.short_arguments { registers[offset + i] = registers[site.arguments[i]] }
+  registers[offset + site.parameter_count..][..quick_code.short_locals].copy_from(site.locals)
+}
+
+inline fn Machine.leave_quickly(
+  edit self,
+  edit cursor: Cursor,
+  program: ProofOnly<Program>,
+  sites: ProofOnly<[Site]>,
+  on_return: fn(Int, Measurement),
+) {
+  spec at = (old self).view_at(old cursor)
+  proved require at.is_sound(program)
+    and cursor.can_run(program, sites, @max_steps)
+    and cursor.is_at(:leave)
+  claim at.leads_to(program, @view_at(cursor)) and cursor.goes_on_from(old cursor)
+  claim if succeeds { cursor.is_in_small_routine(program) }
+
+  proof at.is_at_op(program, cursor, sites)
+  proof instruction_is_sound(program, at.position)
   if @base == 0 { fail Stop {} }
   Op { a: result, b: register_count, operand: routine, .. } = cursor.op()
   called_at = @registers[@base - 1]
   call = cursor.ops[called_at]
   if call.kind is not :call { fail Stop {} }
 
+  proof at.has_a_caller(program)
+  proof instruction_is_sound(program, called_at)
+  proof quick_code.op_is_sound(cursor.ops, program.code, called_at)
+  proof quick_code.op_has_routines(cursor.ops, sites, program, called_at)
   value = @registers[@base + result]
   @free_cells += Int(register_count) + cells_per_call
   @base -= Int(call.b) + 1
   @registers[@base + call.a] = value
   cursor.move_to(called_at + 1)
   @finish_call(routine, cursor.steps(), on_return)
+  proof at.returns(program, program.code[at.position], View {
+    ..at,
+    steps: at.steps + 1,
+    records: @meter.records,
+    ledger: @meter.ledger,
+    shown: @shown,
+  })
 }
 
-inline fn Machine.allocate_quickly(edit self, edit cursor: Cursor) {
+inline fn Machine.allocate_quickly(
+  edit self,
+  edit cursor: Cursor,
+  program: ProofOnly<Program>,
+  sites: ProofOnly<[Site]>,
+) {
+  spec at = (old self).view_at(old cursor)
+  proved require at.is_sound(program)
+    and cursor.can_run(program, sites, @max_steps)
+    and cursor.is_at(:allocate)
+  claim at.leads_to(program, @view_at(cursor)) and cursor.goes_on_from(old cursor)
+  claim if succeeds { cursor.is_in_small_routine(program) }
+
+  proof at.is_at_op(program, cursor, sites)
+  proof instruction_is_sound(program, at.position)
   op = cursor.op()
   count = @registers[@base + op.b]
   if not 0 <= count <= min(@free_cells, cursor.fuel) { fail Stop {} }
   cursor.fuel -= count
   cursor.position += 1
   @add_cells(op.a, count)
+  proof at.allocates(program, program.code[at.position])
 }

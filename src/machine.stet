@@ -1,17 +1,17 @@
 // The invented machine. It runs a program, and tells the meter of each call and each memory access.
 // This file has the outer loop, which can run any instruction, and hands over to the inner loop
 // whenever it can.
-part inner_loop, machine_meaning, proofs/machine
+part inner_loop, machine_meaning, proofs/inner_loop, proofs/machine
 
-import ./assembler { Instruction, Program }
+import ./assembler { Instruction, Opcode, Program }
 import ./batch
-import ./core { Core }
+import ./core { Core, Trail }
 import ./cost { Cost, Ledger }
 import ./first_use { Use }
 import ./meter { Measurement, Meter }
 import ./model { End, Event, State, Status }
 import ./pass { Irregular, Pass, Relation }
-import ./quick_code { Op, QuickCode, Site }
+import ./quick_code { Kind, Op, QuickCode, Site }
 import ./word { Word }
 
 // An open call takes up this many cells besides its registers, for the records that are kept of it.

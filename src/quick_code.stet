@@ -1,5 +1,7 @@
 // Prepares a program for the machine's inner loop. There's an op for each instruction, at the same
 // position, so the machine can change between the two forms anywhere.
+part quick_code_meaning
+
 import ./assembler { Instruction, Opcode, Program, Routine }
 
 // An op names a register by a byte, so that the inner loop needs no bounds checks on them.
@@ -68,22 +70,45 @@ pub data Site {
 
 pub type QuickCode { pub readonly ops: List<Op> = [], pub readonly sites: List<Site> = [] }
 
-pub spec fn QuickCode.is_for(self, program: Program) -> Bool { @ops.size == program.code.size }
-
 pub fn prepare(program: Program) -> QuickCode {
+  claim result.is_for(program)
+
   var code = QuickCode {}
   for position in 0..program.code.size {
+    invariant code.ops.size == position
+    invariant every done in 0..position {
+      is_translation(code.ops[done], code.sites, program, done)
+    }
+
     op = code.translate(program, position) else slow
     code.ops.push(op)
   }
 
+  spec single = code.ops
   for position in 1..code.ops.size {
+    invariant code.ops.size == single.size and every i in 0..single.size {
+      Op { ..code.ops[i], kind: code.ops[i].kind.first() } == single[i]
+    }
+
+    invariant every i in 0..single.size {
+      if i < position - 1 { is_paired(code.ops, i) } else { code.ops[i] == single[i] }
+    }
+
     if pair_of(code.ops[position - 1].kind, code.ops[position].kind) is some(pair) {
       code.ops[position - 1].kind = pair
     }
   }
 
+  proof unfold are_for(code.ops, program.code)
+  proof unfold have_routines(code.ops, code.sites, program)
   code
+}
+
+spec fn is_translation(op: Op, sites: [Site], program: Program, position: Int) -> Bool {
+  program.code.get(position) is some(instruction)
+    and op.kind.halves() is none
+    and op.stands_for(op.kind, instruction, position)
+    and op.has_routines(op.kind, sites, program, position)
 }
 
 const slow = Op { kind: :slow }
@@ -92,6 +117,9 @@ fn is_small(routine: Routine) -> Bool { routine.registers.size <= max_registers 
 
 // Returns none if the instruction doesn't fit in an op.
 fn QuickCode.translate(edit self, program: Program, position: Int) -> Op? {
+  claim (old @sites).is_prefix_of(@sites) and @ops == old @ops
+  claim if result is some(op) { is_translation(op, @sites, program, position) }
+
   routine = program.owners[position]
   if not is_small(program.routines[routine]) { return none }
   register_count = u8(program.routines[routine].registers.size)
