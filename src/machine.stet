@@ -215,7 +215,7 @@ fn Machine.run_until_pause(
 }
 
 // Runs up to the first request, and carries that out.
-inline fn Machine.run_slowly(
+fn Machine.run_slowly(
   edit self,
   program: Program,
   just_one: Bool,
@@ -426,6 +426,14 @@ fn Machine.run_plainly(edit self, code: [Instruction], just_one: Bool) -> Reques
       :print => return :print(registers[a])
       :call => if @meter.can_enter() { return :call(instruction) } else { break }
       :leave => return :leave(registers[a])
+    }
+
+    prove core.step(code, at) == Core {
+      position: @position,
+      steps: @steps,
+      registers,
+      cells: word.values(@memory),
+      records: @meter.records,
     }
 
     if just_one { return :resume_quickly }

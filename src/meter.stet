@@ -149,7 +149,7 @@ pub fn Meter.renumber(edit self) {
   claim every call in 0..@frames.size { is_unchanged(old self, self, call) }
   claim @records == old @records and @ledger == old @ledger
 
-  @end_streak()
+  @streak.end(edit @frames, edit @reads)
   spec before = self
   var touchers: Size = 0
   for cell in 0..@stamps.size {
@@ -229,7 +229,7 @@ pub inline fn Meter.leave(edit self, now: Int) -> Measurement {
   // A callee's reads have already reached its callers, and don't count for them again.
   claim every caller in 0..call { is_unchanged(old self, self, caller) }
 
-  if @streak.touchers == @frames.size { @end_streak() }
+  if @streak.touchers == @frames.size { @streak.end(edit @frames, edit @reads) }
   frame = @frames.pop() else panic("no call is open")
   @records = proof_only(@records[..@frames.size])
   @ledger = proof_only(Ledger { now, costs: @ledger.at(now)[..@frames.size] })
@@ -280,31 +280,36 @@ pub inline fn Meter.read(edit self, cell: Int) {
 
   claim @records == first_use.noted(old @records, :loaded, cell)
 
-  touched_at = @stamps[cell]
-  if touched_at < @stamp {
-    if not @streak.low <= touched_at.value() < @streak.high { @start_streak(touched_at.value()) }
-    @stamps[cell] = @stamp
-    @streak.reads += 1
-  }
-
   @records = proof_only(first_use.noted(@records, :loaded, cell))
+  touched_at = @stamps[cell]
+  if touched_at >= @stamp { return }
+
+  @stamps[cell] = @stamp
+  if not @streak.low <= touched_at.value() < @streak.high {
+    @streak.start<S>(touched_at.value(), edit @frames, edit @reads)
+  }
+
+  @streak.reads += 1
 }
 
-// The stamp is below the innermost call's.
-fn Meter.start_streak(edit self, stamp: Int) {
-  touchers = count_touchers(@frames, stamp, @streak.touchers)
-  @end_streak()
-  @streak = Streak {
+// The stamp is below the innermost call's. These two take the meter's fields and not the meter,
+// since they're called partway through a change to it.
+fn Streak.start<S: Word>(edit self, stamp: Int, edit frames: [Frame], edit reads: Int) {
+  proved require is_rising(frames)
+
+  touchers = count_touchers(frames, stamp, @touchers)
+  @end(edit frames, edit reads)
+  self = Streak {
     touchers,
-    low: if touchers > 0 { @frames[touchers - 1].stamp } else { S.least },
-    high: @frames[touchers].stamp,
+    low: if touchers > 0 { frames[touchers - 1].stamp } else { S.least },
+    high: frames[touchers].stamp,
   }
 }
 
-inline fn Meter.end_streak(edit self) {
-  if @streak.touchers > 0 { @frames[@streak.touchers - 1].refund += @streak.reads }
-  @reads += @streak.reads
-  @streak = Streak {}
+inline fn Streak.end(edit self, edit frames: [Frame], edit reads: Int) {
+  if @touchers > 0 { frames[@touchers - 1].refund += @reads }
+  reads += @reads
+  self = Streak {}
 }
 
 // Does what `write` would do to each of the cells.
@@ -376,7 +381,7 @@ fn Meter.read_run(edit self, cells: Line, count: Int) -> Int {
     return run
   }
 
-  @start_streak(touched_at.value())
+  @streak.start<S>(touched_at.value(), edit @frames, edit @reads)
   run = sweep.replace_between(edit @stamps, cells, count, @streak.low, @streak.high - 1, @stamp)
   prove every call in 0..@frames.size {
     first_use.size_of(first_use.all_noted(@records, :loaded, cells, run)[call])
