@@ -80,6 +80,21 @@ test "a fault is reported with its line" with scenarios {
   })
 }
 
+test "every other kind of fault has its own message" with scenarios {
+  (statement, message) = each(
+    ("x = 1 / 0", "division by zero"),
+    ("x = 1 << 64", "a shift by 64, which isn't from 0 to 63"),
+    ("x = alloc -2", "can't allocate -2 cells"),
+    ("call main()", "the machine has no room for another call (see --memory)"),
+  )
+
+  // The blank line and the comment count as lines, though they aren't instructions.
+  with_program("routine main()\n\n# fails\n{statement}\nend", () => {
+    result = run_command("p --memory 99")
+    expect result.exit_code == 3 and result.stderr == "quadratic: p:4: {message}\n"
+  })
+}
+
 test "bad input is refused before anything runs" with scenarios {
   with_program("routine main(n)\nend", () => {
     expect run_command("p") == refusal(2, "main takes 1 number after the file's name, not 0")

@@ -15,6 +15,7 @@ pub data Profile { outcome: Outcome, routines: List<RoutineProfile> }
 
 pub fn measure(program: Program, arguments: [Int], limits: Limits, on_print: fn(Int)) -> Profile {
   proved require program.is_well_formed()
+  claim every routine in result.routines { tally.is_in_order(routine.samples) }
 
   var tallies = List.filled(program.routines.size, Tally.new())
   outcome = machine.run(program, arguments, limits, on_print, (routine, call) => {
@@ -22,12 +23,12 @@ pub fn measure(program: Program, arguments: [Int], limits: Limits, on_print: fn(
   })
 
   var routines = List<RoutineProfile>()
-  for i, tally in take tallies {
+  for i, tallied in take tallies {
     routines.push(RoutineProfile {
       name: program.routines[i].name,
       line: program.routines[i].line,
-      own_cost: tally.own_cost,
-      samples: tally.into_samples(),
+      own_cost: tallied.own_cost,
+      samples: tallied.into_samples(),
     })
   }
 
