@@ -50,3 +50,11 @@ expect_text err 'no such file or folder'
 
 expect_exit 0 --help
 expect_text out usage
+
+# A report that can't be written has its own exit code, even though a routine was flagged.
+if [ -w /dev/full ]; then
+  code=0
+  "$PROGRAM" "$examples/join.asm" 2000 > /dev/full 2> err || code=$?
+  [ "$code" = 4 ] || { echo "expected exit code 4 for a full disk, but got $code"; exit 1; }
+  expect_text err 'the output is incomplete'
+fi
