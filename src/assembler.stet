@@ -135,17 +135,13 @@ pub fn assemble(source: Str) -> Program {
   main = definitions.get("main") else fail Mistake { line: 1, message: "there's no routine main" }
   var program = Program { main: main.index }
   spec counts = parameter_counts(definitions)
-  proof unfold program.is_sound_so_far(counts)
   for name, definition in definitions {
-    invariant program.is_sound_so_far(counts) and program.main == main.index
     invariant program.routines.size == definitions.size - _rest.size()
 
     program.add_routine(name, definition, definitions)
   }
 
-  prove program.parameter_counts() == counts by { unfold program.is_sound_so_far(counts) }
-  proof unfold program.is_sound_so_far(counts)
-  proof unfold program.is_well_formed()
+  prove program.parameter_counts() == counts
   program
 }
 
@@ -165,24 +161,19 @@ fn Program.add_routine(
     @is_sound_so_far(counts) and @routines.size == old @routines.size + 1
   }
 
-  proof unfold @is_sound_so_far(counts)
   entry = @code.size
   spec end = entry + instruction_count(definition.body)
   var scope = scope_of(definition, entry)
   for i, line in definition.body {
     invariant @extends(old self) and @code.size == entry + instruction_count(definition.body[..i])
-    invariant scope.has_labels_in(entry, end) and scope.registers.size >= definition.parameters.size
     invariant @has_body(entry, end, definition.index, scope.registers.size, counts)
     invariant if i == definition.body.size {
       @code.size > entry and @code[@code.size - 1].opcode is :leave
     }
 
-    spec (fewer, arguments) = (scope.registers.size, @arguments)
     translated = translate(line, edit scope, definitions, edit @arguments)
     prove every position in entry..@code.size {
       @code[position].has_operands(scope.registers.size, @arguments, counts)
-    } by {
-      operands_stay(@code[position], fewer, scope.registers.size, arguments, @arguments, counts)
     }
 
     if translated is some(instruction) {
@@ -210,7 +201,6 @@ fn find_definitions(take lines: List<Line>) -> Map<Text, Definition> {
 
   var definitions = Map<Text, Definition>(), open: (Str, Definition)? = none
   for line in take lines {
-    invariant are_numbered(definitions)
     invariant if open is some((name, definition)) {
       not definitions.has(name)
         and definition.index == definitions.size
@@ -258,10 +248,8 @@ fn scope_of(definition: Definition, entry: Size) -> Scope {
   for i, line in definition.body {
     invariant position == entry + instruction_count(definition.body[..i])
       and scope.registers.size >= definition.parameters.size
-    invariant scope.has_labels_in(entry, entry + instruction_count(definition.body))
 
     if line.statement is :label(name) {
-      prove instruction_count(definition.body[i..]) > 0
       if scope.labels.has(name) { fail mistake(line.number, "there's already a label {name}") }
       scope.labels[name] = u32(position)
     } else {
@@ -358,8 +346,6 @@ fn translate(
 
       first_argument = u32(arguments.size)
       for i, value in values {
-        invariant scope.registers.size >= (old scope).registers.size
-          and (old arguments).is_prefix_of(arguments)
         invariant arguments.size == first_argument + i
           and every j in first_argument..arguments.size { arguments[j] < scope.registers.size }
 
@@ -382,7 +368,6 @@ fn Scope.on_registers(edit self, opcode: Opcode, operands: [Value], line: Int) -
 
   var fields = [u32(0); 3]
   for i, operand in operands {
-    invariant @registers.size >= old @registers.size
     invariant every field in fields {
       if i == 0 { field == 0 } else { field < @registers.size }
     }

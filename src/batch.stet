@@ -43,9 +43,6 @@ fn tell_meter<S: Word>(pass: Pass, count: Int, edit meter: Meter<S>) {
   claim meter.cell_count() == (old meter).cell_count() and meter.ledger == (old meter).ledger
 
   for i, cells in pass.loads {
-    invariant are_noted(pass.loads[..i], [], count, (old meter).records, meter.records)
-    invariant meter.cell_count() == (old meter).cell_count() and meter.ledger == (old meter).ledger
-
     spec records = meter.records
     if not pass.loads[..i].has(cells) {
       meter.read_all(cells, if cells.step == 0 { 1 } else { count })
@@ -56,7 +53,6 @@ fn tell_meter<S: Word>(pass: Pass, count: Int, edit meter: Meter<S>) {
 
   for i, store in pass.stores {
     invariant are_noted(pass.loads, pass.stores[..i], count, (old meter).records, meter.records)
-    invariant meter.cell_count() == (old meter).cell_count() and meter.ledger == (old meter).ledger
 
     spec records = meter.records
     if not store.puts_back() { meter.write_all(store.cells, count) }
@@ -71,6 +67,7 @@ fn sweep_stores<C: Word>(pass: Pass, count: Int, edit memory: [C]) {
   claim are_stored(pass.stores, count, first, word.values(memory))
 
   for i, store in pass.stores {
+    // The stores before this one have been done for all the passes, and the rest for none.
     invariant are_stored(pass.stores[..i], count, first, word.values(memory))
 
     spec before = word.values(memory)
@@ -95,6 +92,7 @@ spec fn stored_values_fit(pass: Pass, least: Int, most: Int, count: Int) -> Bool
 // The functions below each return how many of the first `count` passes meet some condition. They
 // may return too few, which only ends a batch early.
 
+// Those passes meet all the conditions, and so can be run as a batch.
 fn regular_passes<C: Word>(pass: Pass, limit: Int, memory: [C]) -> Int {
   proved require pass.is_consistent() and limit >= 0
   claim 0 <= result <= limit and pass.is_inside(memory.size, result)
@@ -104,21 +102,15 @@ fn regular_passes<C: Word>(pass: Pass, limit: Int, memory: [C]) -> Int {
   by_lines = passes_of_line_tests(pass, limit)
   inside = passes_inside(pass, memory.size, C.least, C.most, by_lines)
   apart = passes_without_conflict(pass, inside)
-  proof unfold pass.is_consistent()
-  count = passes_of_cells(pass.tests, memory, apart)
-  proof unfold pass.is_regular(word.values(memory), count)
-  count
+  passes_of_cells(pass.tests, memory, apart)
 }
 
 fn passes_of_line_tests(pass: Pass, limit: Int) -> Int {
   proved require pass.is_consistent() and limit >= 0
   claim 0 <= result <= limit and line_tests_hold(pass.tests, result)
 
-  proof unfold pass.is_consistent()
   var count = limit
-  for i, test in pass.tests {
-    invariant 0 <= count <= limit and line_tests_hold(pass.tests[..i], count)
-
+  for test in pass.tests {
     if (test.left, test.right) is (:line(left), :line(right)) {
       count = passes_of_lines(left, test.relation, right, count)
     }
@@ -162,10 +154,6 @@ fn passes_of_lines(left: Line, relation: Relation, right: Line, count: Int) -> I
 
   (least, most) = (Int.min_value(), Int.max_value())
   unwrapped = right.passes_between(least, most, left.passes_between(least, most, count))
-  prove every pass in 0..unwrapped {
-    left.wrapped(pass) == left.exact(pass) and right.wrapped(pass) == right.exact(pass)
-  }
-
   if left.step == right.step { return unwrapped }
 
   start = left.start.checked_sub(right.start) else return min(unwrapped, 1)
@@ -177,7 +165,6 @@ fn passes_of_lines(left: Line, relation: Relation, right: Line, count: Int) -> I
     :less => (least, -1)
   }
 
-  proof difference_is_exact(left, right, Line { start, step }, unwrapped)
   Line { start, step }.passes_between(low, high, unwrapped)
 }
 
@@ -185,7 +172,6 @@ fn passes_without_conflict(pass: Pass, limit: Int) -> Int {
   proved require limit >= 0 and pass.is_consistent() and pass.is_inside(1 << 56, limit)
   claim 0 <= result <= limit and pass.has_no_conflict(result)
 
-  proof unfold pass.is_consistent()
   var count = limit
   for i, store in pass.stores {
     invariant 0 <= count <= limit and every done in 0..i { pass.store_has_no_conflict(done, count) }
@@ -249,11 +235,6 @@ fn passes_apart(x: Line, y: Line, limit: Int) -> Int {
 
   var count = limit
   while count > 0 and spans_overlap(x, y, count - 1) { count /= 2 }
-  proof {
-    lies_between_its_ends(x, count)
-    lies_between_its_ends(y, count)
-  }
-
   count
 }
 
@@ -274,14 +255,10 @@ fn passes_of_cells<C: Word>(tests: [Test], memory: [C], count: Int) -> Int {
   var done = 0, reach = if tests.count(test => reads_cells(test)) > 1 { 32 } else { count }
   while done < count {
     invariant 0 <= done <= count and reach >= 0
-    invariant every test in tests {
-      not reads_cells(test) or test.holds_in(0, done, word.values(memory))
-    }
 
     wanted = min(reach, count - done)
     var found = wanted
     for i, test in tests {
-      invariant 0 <= found <= wanted
       invariant every tried in tests[..i] {
         not reads_cells(tried) or tried.holds_in(done, done + found, word.values(memory))
       }
@@ -328,8 +305,6 @@ fn passes_of_test<C: Word>(test: Test, memory: [C], first: Int, count: Int) -> I
     (left, relation, right) => {
       var pass = first
       while pass < first + count and relation.holds(left.at(pass, memory), right.at(pass, memory)) {
-        invariant first <= pass <= first + count and test.holds_in(first, pass, word.values(memory))
-
         pass += 1
       }
 

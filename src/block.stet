@@ -84,10 +84,6 @@ pub proof fn Block.mask_has_its_passes(self) {
       @begin() <= @pass_at(lane) < @end() and @lane_of(@pass_at(lane)) == lane
     }
   }
-
-  unfold @end()
-  unfold @begin()
-  cases @shift, @cells.step > 0
 }
 
 // What the passes up to `done` add to the cells that have been visited.
@@ -110,7 +106,6 @@ pub inline fn Block.new(cells: Line, count: Int, word_count: Size) -> Block {
 
   prove 0 <= cells.exact(0) < word_count and 0 <= cells.exact(count - 1) < word_count
   shift = cells.step.abs().trailing_zeros() & 3
-  prove cells.step.abs() == 1 << shift by { cases cells.step }
   lane = cells.start & (lanes - 1)
   pattern = pattern_of(cells.start, shift)
   prove (cells.start | (lanes - 1)) == cells.start - lane + 63
@@ -128,7 +123,7 @@ pub inline fn Block.new(cells: Line, count: Int, word_count: Size) -> Block {
 
 inline fn pattern_of(start: Int, shift: Int) -> u64 {
   proved require 0 <= shift <= 3 and start >= 0
-  claim is_pattern(result, start, shift) by { cases shift }
+  claim is_pattern(result, start, shift)
 
   every_nth_lane[shift] <<% (start & ((1 << shift) - 1))
 }
@@ -178,15 +173,8 @@ pub inline fn Block.advance(edit self) {
     }
   }
 
-  spec before = self
   @first += lanes * @cells.step.sign()
   @mask = @pattern
-  proof {
-    unfold @end()
-    unfold @begin()
-    unfold before.end()
-    cases @shift, @cells.step > 0
-  }
 }
 
 // Returns the number of cells that come before the first lane in `outside`, or the block's end.

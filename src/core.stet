@@ -111,23 +111,11 @@ pub spec fn reaches(code: [Instruction], from: Core, to: Core) -> Bool {
   to.steps >= from.steps and after(code, from, to.steps - from.steps) == to
 }
 
-pub proof fn reaches_itself(code: [Instruction], core: Core) {
-  claim reaches(code, core, core)
-
-  unfold reaches(code, core, core)
-  unfold after(code, core, 0)
-}
+pub proof fn reaches_itself(code: [Instruction], core: Core) { claim reaches(code, core, core) }
 
 pub proof fn reaches_next(code: [Instruction], from: Core, middle: Core) {
   require reaches(code, from, middle)
   claim if step(code, middle) is some(to) { reaches(code, from, to) }
-
-  if step(code, middle) is some(to) {
-    prove to.steps == middle.steps + 1 by { unfold step(code, middle) }
-    unfold reaches(code, from, middle)
-    unfold reaches(code, from, to)
-    unfold after(code, from, to.steps - from.steps)
-  }
 }
 
 // Returns the core that's one step before `to`.
@@ -152,11 +140,7 @@ pub proof fn after_joins(code: [Instruction], from: Core, middle: Core, first: I
   decreases second
   claim after(code, from, first + second) == after(code, middle, second)
 
-  unfold after(code, middle, second)
-  if second > 0 {
-    after_joins(code, from, middle, first, second - 1)
-    unfold after(code, from, first + second)
-  }
+  if second > 0 { after_joins(code, from, middle, first, second - 1) }
 }
 
 // A run that a fast loop carries along, in proofs only, to show that it's taking these steps.

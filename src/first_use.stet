@@ -3,7 +3,7 @@
 // read.
 import ./line { Line }
 
-pub type Use = unused | loaded | stored
+pub spec type Use = unused | loaded | stored
 
 pub spec fn size_of(record: [Use]) -> Int { record.count(use => use is :loaded) }
 
@@ -94,11 +94,7 @@ pub proof fn all_noted_joins(records: [[Use]], use: Use, cells: Line, done: Int,
   claim all_noted(all_noted(records, use, cells, done), use, cells.after(done), more)
     == all_noted(records, use, cells, done + more)
 
-  unfold all_noted(all_noted(records, use, cells, done), use, cells.after(done), more)
-  if more > 0 {
-    all_noted_joins(records, use, cells, done, more - 1)
-    unfold all_noted(records, use, cells, done + more)
-  }
+  if more > 0 { all_noted_joins(records, use, cells, done, more - 1) }
 }
 
 // Reading different cells adds them all to the size of a call that had used none, and none to one
@@ -112,10 +108,5 @@ pub proof fn size_after_run(records: [[Use]], call: Int, cells: Line, count: Int
   claim size_of(all_noted(records, :loaded, cells, count)[call])
     == size_of(records[call]) + if is_new { count } else { 0 }
 
-  unfold all_noted(records, :loaded, cells, count)
-  if count > 0 {
-    size_after_run(records, call, cells, count - 1, is_new)
-    cells.visits_one_more(count - 1)
-    prove not cells.visits(cells.exact(count - 1), count - 1)
-  }
+  if count > 0 { size_after_run(records, call, cells, count - 1, is_new) }
 }

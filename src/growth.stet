@@ -152,6 +152,8 @@ fn merge_close_sizes(points: [Point]) -> List<Point> {
   var merged = List<Point>()
   for at, point in reverse points {
     invariant are_apart(merged) and has_only_sizes_of(merged, points[at..])
+
+    // No size is dropped unless it's too small.
     invariant if is_ascending(points) {
       every i in at..points.size { points[i].size < 4 or is_merged_into(points[i].size, merged) }
     }
@@ -208,14 +210,6 @@ proof fn enough_has_five(points: [Point], samples: [Sample]) {
   claim has_five_sizes(samples, 40)
 
   apart_is_descending(points)
-  prove are_five_sizes(
-    points[points.size - 1].size,
-    points[3].size,
-    points[2].size,
-    points[1].size,
-    points[0].size,
-    40,
-  )
 }
 
 // Sizes that are a tenth apart are merged into different points.
@@ -226,8 +220,4 @@ proof fn plenty_stays_enough(samples: [Sample], points: [Point]) {
 
   merged = merge_close_sizes(points)
   apart_is_descending(merged)
-  if has_plenty_of_sizes(samples) {
-    prove is_ascending(points)
-    prove every sample in samples { sample.size < 4 or is_merged_into(sample.size, merged) }
-  }
 }

@@ -40,8 +40,6 @@ fn Machine.run_quickly(
 
   if @base + window_size > @registers.size { @registers.grow_to(@base + 2 * window_size, 0) }
   proof first.has_more_registers(program, @view())
-  proof quick_code.op_is_sound(code.ops, program.code, @position)
-  proof quick_code.op_has_routines(code.ops, code.sites, program, @position)
   var cursor = Cursor {
     ops: code.ops,
     position: @position,
@@ -56,9 +54,7 @@ fn Machine.run_quickly(
       invariant cursor.ops == code.ops
         and cursor.ends_by(@max_steps)
         and first.leads_to(program, @view_at(cursor))
-      invariant cursor.is_in_small_routine(program)
 
-      proof first.goes_through(program, @view_at(cursor))
       reached = @run_to_break(edit cursor, proof_only(program), proof_only(code.sites))
       proof first.goes_through(program, @view_at(cursor))
       match reached {
@@ -75,6 +71,7 @@ fn Machine.run_quickly(
   cursor.fuel < 0
 }
 
+// Runs `run_within_call` on the innermost call's window.
 inline fn Machine.run_to_break(
   edit self,
   edit cursor: Cursor,
@@ -88,10 +85,8 @@ inline fn Machine.run_to_break(
   claim first.leads_to(program, @view_at(cursor)) and cursor.goes_on_from(old cursor)
   claim if succeeds { cursor.fuel >= 0 and cursor.is_at(result.kind()) }
 
-  proof quick_code.op_is_sound(cursor.ops, program.code, cursor.position)
   cursor.trail = proof_only(Trail.new(program.code, first.core(window_size)))
   edit registers = @registers[@base..][..window_size]
-  prove registers == first.core(window_size).registers
   reached = cursor.run_within_call(edit registers, edit @memory, edit @meter) catch Stop {} {
     proof first.runs(program, window_size, @view_at(cursor))
     fail Stop {}
@@ -221,7 +216,6 @@ inline fn Cursor.set(edit self, edit registers: [Int], value: Int) {
   claim @keeps_to(old self, false) and @is_on(registers) and @keeps_memory(old self)
   claim @position == old @position + 1
 
-  proof @is_about_to_step()
   registers[@op().a] = value
   @trail = proof_only(@trail.next())
   @position += 1
@@ -257,7 +251,6 @@ inline fn Cursor.load<C: Word, S: Word>(
     and meter.ledger == (old meter).ledger
   claim if succeeds { @position == old @position + 1 }
 
-  proof @is_about_to_step()
   cell = @cell(registers, memory.size)
   registers[@op().a] = memory[cell].value()
   @position += 1
@@ -277,14 +270,12 @@ inline fn Cursor.store<C: Word, S: Word>(
     and meter.ledger == (old meter).ledger
   claim if succeeds { @position == old @position + 1 }
 
-  proof @is_about_to_step()
   cell = @cell(registers, memory.size)
   value = registers[@op().a]
   if not word.fits<C>(value) { fail Stop {} }
   memory[cell] = C.from_int(value)
   meter.write(cell)
   @position += 1
-  prove word.values(memory) == word.values(old memory).with_item_at(cell, value)
   @trail = proof_only(@trail.next())
 }
 
@@ -294,7 +285,6 @@ inline fn Cursor.branch(edit self, registers: [Int], relation: Relation) -> Bool
   claim @keeps_to(old self, fails) and @is_on(registers) and @keeps_memory(old self)
   claim if succeeds and not result { @position == old @position + 1 }
 
-  proof @is_about_to_step()
   if relation.holds(registers[@op().b], registers[@op().c]) {
     @jump()
     return true
@@ -311,7 +301,6 @@ inline fn Cursor.jump(edit self) {
     and @is_on((old self).trail.to.registers)
     and @keeps_memory(old self)
 
-  proof @is_about_to_step()
   @trail = proof_only(@trail.next())
   skipped = @op().operand
   @fuel += skipped
@@ -409,8 +398,6 @@ inline fn Machine.leave_quickly(
   if call.kind is not :call { fail Stop {} }
 
   proof at.has_a_caller(program)
-  proof instruction_is_sound(program, called_at)
-  proof quick_code.op_is_sound(cursor.ops, program.code, called_at)
   proof quick_code.op_has_routines(cursor.ops, sites, program, called_at)
   value = @registers[@base + result]
   @free_cells += Int(register_count) + cells_per_call
@@ -441,7 +428,6 @@ inline fn Machine.allocate_quickly(
   claim if succeeds { cursor.is_in_small_routine(program) }
 
   proof at.is_at_op(program, cursor, sites)
-  proof instruction_is_sound(program, at.position)
   op = cursor.op()
   count = @registers[@base + op.b]
   if not 0 <= count <= min(@free_cells, cursor.fuel) { fail Stop {} }

@@ -52,28 +52,10 @@ pub proof fn after_at(line: Line, passes: Int, pass: Int) {
   claim line.after(passes).at(pass) == line.at(passes + pass)
 }
 
-pub proof fn at_adds(line: Line, pass: Int, passes: Int) {
-  require is_int(passes), is_int(pass), is_int(passes + pass)
-  claim line.at(pass + passes) == line.at(pass) +% line.step *% passes
-}
-
-pub proof fn Line.after_stays_between(self, passes: Int, low: Int, high: Int, count: Int) {
-  require 0 <= passes < count,
-    is_int(count),
-    is_int(low),
-    is_int(high),
-    @stays_between(low, high, count)
-  claim low <= @exact(passes) <= high and @after(passes).stays_between(low, high, count - passes)
-}
-
 pub proof fn Line.visits_join(self, done: Int, count: Int) {
   require 0 <= done <= count, is_int(count), is_int(@exact(done))
   claim every number: Int {
     @visits(number, count) == (@visits(number, done) or @after(done).visits(number, count - done))
-  }
-
-  prove every pass in done..count { @after(done).visits(@exact(pass), count - done) } by {
-    prove @after(done).exact(pass - done) == @exact(pass)
   }
 }
 

@@ -67,6 +67,8 @@ pub fn run(
 ) -> Outcome {
   require arguments.size == program.routines[program.main].parameter_count
   proved require program.is_well_formed()
+
+  // The outcome is the model's. `run_to_end` claims the same of what's printed and measured.
   claim any end: End {
     model.start(program, arguments, limits).ends_in(program, limits.steps, end)
       and end.steps == result.steps
@@ -74,7 +76,6 @@ pub fn run(
   }
 
   spec start = model.start(program, arguments, limits)
-  proof unfold program.is_well_formed()
   proof start.takes_a_step(program, limits.steps)
   var machine = Machine<i8, u16>.new(program, arguments, limits)
   if machine.free_cells < 0 {
@@ -105,6 +106,7 @@ fn Machine.new(program: Program, arguments: [Int], limits: Limits) -> Machine<C,
 // Why the machine can't go on as it is.
 type Pause = ended(Ending) | narrow_cells | narrow_stamps
 
+// An outcome, with all that was shown on the way to it.
 type Finish { outcome: Outcome, shown: ProofOnly<List<Event>> }
 
 spec fn Finish.end(self) -> End {
@@ -137,7 +139,6 @@ fn Machine.run_to_end(
     :ended(ending) => Finish { outcome: Outcome { steps, ending }, shown }
     :narrow_cells => {
       wider = word.widened(memory)
-      prove word.values(wider) == paused.cells
       Machine {
         position,
         steps,
@@ -187,12 +188,9 @@ fn Machine.run_until_pause(
   claim if succeeds { first.pauses_at(program, @view(), result) }
   claim if fails Problem(problem) { first.ends_in(program, @view().stopped(program, problem)) }
 
-  proof first.leads_to_itself(program)
   var pass = Pass.new(), wait = min_wait, until_batch = wait
   loop {
     invariant first.leads_to(program, @view())
-
-    proof first.goes_through(program, @view())
 
     // The inner loop can overrun its allowance, so the last steps before the limit are taken here.
     allowance = min(@max_steps - @steps - program.code.size, until_batch)
@@ -306,19 +304,13 @@ fn Machine.run_batch(edit self, edit pass: Pass, program: Program) -> Int {
   proved require first.is_sound(program)
   claim first.leads_to(program, @view()) and @steps == old @steps + result
 
-  proof first.leads_to_itself(program)
-  proof instruction_is_sound(program, @position)
   register_count = program.routines[program.owners[@position]].registers.size
   edit registers = @registers[@base..][..register_count]
-  prove first.core(register_count).registers == registers
   pass.describe(program.code, @position, registers, @memory) catch Irregular {} { return 0 }
   limit = (@max_steps - @steps) / pass.length
   count = batch.run(pass, limit, edit registers, edit @memory, edit @meter)
   steps = pass.length * count
-  prove steps <= pass.length * limit <= @max_steps - @steps
-  spec after = registers
   @steps += steps
-  prove @view().core(register_count).registers == after
   proof pass.is_its_steps(
     program.code,
     count,
@@ -467,7 +459,6 @@ fn Machine.add_cells(edit self, target: u32, count: Size) {
   @registers[@base + target] = @memory.size + 1
   @memory.grow_by(count, C.from_int(0))
   @meter.allocate(count)
-  prove word.values(@memory) == word.values(old @memory) + model.zeros(count)
 }
 
 fn Machine.call(edit self, program: Program, instruction: Instruction) {
@@ -477,7 +468,6 @@ fn Machine.call(edit self, program: Program, instruction: Instruction) {
   claim if fails Problem(problem) { at.ends_in(program, @view().stopped(program, problem)) }
 
   proof at.stops(program, program.register_count(at.position))
-  proof instruction_is_sound(program, at.position)
   callee = program.routines[instruction.b]
   cells = callee.registers.size + cells_per_call
   if cells > @free_cells { fail Problem.out_of_stack }
@@ -502,12 +492,6 @@ fn set_up_registers(edit registers: [Int], offset: Size, program: Program, call:
   callee = program.routines[call.b]
   registers[offset..][..callee.registers.size].copy_from(callee.registers)
   for i, source in program.arguments[call.c..][..callee.parameter_count] {
-    invariant every j in 0..offset { registers[j] == (old registers)[j] }
-    invariant every j in 0..callee.registers.size {
-      registers[offset + j]
-        == if j < i { (old registers)[program.arguments[call.c + j]] } else { callee.registers[j] }
-    }
-
     registers[offset + i] = registers[source]
   }
 }

@@ -322,8 +322,6 @@ pub fn Meter.write_all(edit self, cells: Line, count: Int) {
   sweep.fill(edit @stamps, cells, count, Line { start: @stamp.value() })
   prove every cell in 0..@stamps.size {
     not cells.visits(cell, count) or @stamps[cell].value() == @stamp.value()
-  } by {
-    prove if cells.step == 0 { cells.exact(count - 1) == cell }
   }
 }
 
@@ -339,7 +337,6 @@ pub fn Meter.read_all(edit self, cells: Line, count: Int) {
     invariant 0 <= done <= count and @cell_count() == (old self).cell_count()
     invariant @records == first_use.all_noted(old @records, :loaded, cells, done)
 
-    proof cells.after_stays_between(done, 0, @stamps.size - 1, count)
     run = @read_run(cells.after(done), count - done)
     proof first_use.all_noted_joins(old @records, :loaded, cells, done, run)
     done += run
@@ -349,9 +346,7 @@ pub fn Meter.read_all(edit self, cells: Line, count: Int) {
       end = min(done + 8 * short_run, count)
       for pass in done..end {
         invariant @records == first_use.all_noted(old @records, :loaded, cells, pass)
-        invariant @cell_count() == (old self).cell_count()
 
-        proof unfold first_use.all_noted(old @records, :loaded, cells, pass + 1)
         @read(cells.at(pass))
       }
 

@@ -193,8 +193,6 @@ pub proof fn State.has_one_end(self, program: Program, max_steps: Int, a: End, b
   require @ends_in(program, max_steps, a), @ends_in(program, max_steps, b)
   claim a == b
 
-  unfold @ends_in(program, max_steps, a)
-  unfold @ends_in(program, max_steps, b)
   prove every m: Count {
     every n: Count {
       if 0 <= m.value <= n.value and @after(program, max_steps, m.value).status is not :running {

@@ -59,20 +59,10 @@ pub fn Pass.describe<C: Word>(
   }
 
   @registers.clear()
-  for i, value in registers {
-    invariant @registers.size == i
-      and every done in 0..i { @registers[done] == fresh(registers[done], 0) }
-
-    @registers.push(fresh(value, 0))
-  }
+  for value in registers { @registers.push(fresh(value, 0)) }
 
   @follow(code, start, proof_only(registers), memory)
   for i, value in registers {
-    invariant @registers.size == registers.size
-    invariant every done in 0..i {
-      @registers[done] == fresh(registers[done], @registers[done].step)
-    }
-
     @registers[i] = fresh(value, @registers[i].value.first() -% value)
   }
 
@@ -87,7 +77,6 @@ pub fn Pass.describe<C: Word>(
     registers,
     word.values(memory),
   )
-  proof unfold @describes(code, start, registers, word.values(memory))
 }
 
 inline fn fresh(start: Int, step: Int) -> Register {
@@ -102,12 +91,7 @@ fn Pass.check_carried(edit self, registers: [Int]) {
     @is_consistent() and every i in 0..@registers.size { @carries(registers, i) }
   }
 
-  proof unfold @is_consistent()
   for i, register in @registers {
-    invariant (old @tests).is_prefix_of(@tests)
-      and @is_consistent()
-      and every done in 0..i { @carries(registers, done) }
-
     if not register.is_carried { continue }
     assumed = Line { start: registers[i], step: register.step }.after(1)
     match register.value {
@@ -129,14 +113,7 @@ pub fn Pass.set_registers<C: Word>(self, edit registers: [Int], pass: Int, memor
   proved require registers.size == @register_count()
   claim @are_set(pass + 1, word.values(memory), old registers, registers)
 
-  proof unfold @is_consistent()
   for i, register in @registers {
-    invariant registers[i..] == (old registers)[i..]
-    invariant every done in 0..i {
-      registers[done]
-        == @registers[done].after(pass + 1, word.values(memory), (old registers)[done])
-    }
-
     if register.is_set { registers[i] = register.value.at(pass, memory) }
   }
 }
@@ -188,8 +165,9 @@ fn Pass.follow<C: Word>(
   @stores.clear()
   @tests.clear()
   var position = start
-  proof predicts_nothing(self, code, start, starts, cells)
   for length in 0..max_length {
+    // In every pass that meets its conditions, the instructions so far do what the description
+    // says.
     spec path = Path { start, position, length }
 
     invariant @starts_from(starts) and @is_consistent() and @predicts(code, path, starts, cells)

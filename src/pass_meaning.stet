@@ -175,7 +175,6 @@ pub proof fn Pass.is_its_steps(self, code: [Instruction], count: Int, from: Core
   @runs_passes(code, count, from, count)
   stepped = core.after(code, from, count * @length) else from
   @has_one_effect(count, from, to, stepped)
-  unfold core.reaches(code, from, to)
 }
 
 pub spec fn Pass.is_ready(self, code: [Instruction], count: Int, from: Core) -> Bool {

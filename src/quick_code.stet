@@ -99,8 +99,6 @@ pub fn prepare(program: Program) -> QuickCode {
     }
   }
 
-  proof unfold are_for(code.ops, program.code)
-  proof unfold have_routines(code.ops, code.sites, program)
   code
 }
 

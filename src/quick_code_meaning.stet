@@ -116,13 +116,9 @@ pub proof fn op_is_sound(ops: [Op], code: [Instruction], position: Int) {
   claim if 0 <= position < ops.size {
     ops[position].stands_for(ops[position].kind.first(), code[position], position)
   }
-
-  unfold are_for(ops, code)
 }
 
 pub proof fn op_has_routines(ops: [Op], sites: [Site], program: Program, position: Int) {
   require have_routines(ops, sites, program), 0 <= position < ops.size
   claim ops[position].has_routines(ops[position].kind.first(), sites, program, position)
-
-  unfold have_routines(ops, sites, program)
 }

@@ -61,11 +61,9 @@ pub fn replace_between<W: Word>(
   var done = 0
   while done < count and band.has(words[cells.at(done)], done) {
     invariant 0 <= done <= count and is_replaced(old words, words, cells, done, replacement)
-    invariant every pass in 0..done { low <= (old words)[cells.exact(pass)].value() <= high }
 
     spec before = words
     spec from = done
-    proof cells.after_stays_between(done, 0, words.size - 1, count)
     if suits_vectors(cells.after(done), count - done, words.size) {
       done += replace_blocks(edit words, cells.after(done), count - done, band, replacement)
     } else {
@@ -74,10 +72,7 @@ pub fn replace_between<W: Word>(
     }
 
     proof cells.visits_join(from, done)
-    prove is_replaced(before, words, cells.after(from), done - from, replacement)
-    prove every pass in from..done { low <= before[cells.exact(pass)].value() <= high } by {
-      prove cells.after(from).exact(pass - from) == cells.exact(pass)
-    }
+    prove every pass in from..done { low <= before[cells.exact(pass)].value() <= high }
   }
 
   done
@@ -106,16 +101,7 @@ pub fn fill<W: Word>(edit words: [W], cells: Line, count: Int, values: Line) {
   }
 
   if values.step != 0 {
-    for pass in 0..count {
-      invariant keeps_others(old words, words, cells, pass)
-      invariant every done in 0..pass {
-        not cells.is_last_visit(done, pass)
-          or words[cells.exact(done)].value() == values.exact(done)
-      }
-
-      proof cells.visits_one_more(pass)
-      words[cells.at(pass)] = W.from_int(values.at(pass))
-    }
+    for pass in 0..count { words[cells.at(pass)] = W.from_int(values.at(pass)) }
   } else if cells.step is 1 | -1 {
     proof neighbours_are_a_range(cells, count)
     fill_slice(edit words[lowest(cells, count)..][..count], W.from_int(values.start))
@@ -161,12 +147,7 @@ pub fn copy_words<W: Word>(edit words: [W], cells: Line, count: Int, sources: Li
   } else {
     for pass in 0..count {
       invariant keeps_others(old words, words, cells, pass)
-      invariant every done in 0..pass {
-        not cells.is_last_visit(done, pass)
-          or words[cells.exact(done)] == (old words)[sources.exact(done)]
-      }
 
-      proof cells.visits_one_more(pass)
       words[cells.at(pass)] = words[sources.at(pass)]
     }
   }
@@ -213,7 +194,6 @@ fn count_in<W: Word>(words: [W], cells: Line, count: Int, band: Band<W>) -> Int 
     invariant 0 <= done <= count and band.has_first(words, cells, done)
 
     if suits_vectors(cells.after(done), count - done, words.size) {
-      proof cells.after_stays_between(done, 0, words.size - 1, count)
       found = count_blocks(words, cells.after(done), count - done, band.after(done))
       proof has_first_joins(band, words, cells, done, found)
       done += found
@@ -235,9 +215,6 @@ proof fn has_first_joins<W: Word>(band: Band<W>, words: [W], cells: Line, done: 
 
   prove every pass in done..done + more { band.has(words[cells.exact(pass)], pass) } by {
     line.after_at(band.low, done, pass - done)
-    prove cells.after(done).exact(pass - done) == cells.exact(pass)
-    prove band.after(done).has(words[cells.exact(pass)], pass - done)
-    prove band.after(done).slide(pass - done) == band.slide(pass)
   }
 }
 
@@ -264,11 +241,7 @@ inline fn Probe.new(band: Band<W>, block: Block) -> Probe<W> {
   }
 
   if band.low.step != 0 {
-    for lane in 0..lanes {
-      invariant every done in 0..lane { probe.slides[done] == band.slide(block.pass_at(done)) }
-
-      probe.slides[lane] = band.slide(block.pass_at(lane))
-    }
+    for lane in 0..lanes { probe.slides[lane] = band.slide(block.pass_at(lane)) }
   }
 
   probe
@@ -284,8 +257,6 @@ inline fn Probe.advance(edit self) {
 proof fn slide_drifts<W: Word>(band: Band<W>, pass: Int, passes: Int) {
   require is_int(pass), is_int(passes), is_int(pass + passes)
   claim band.slide(pass + passes) == band.slide(pass).minus(W.wrap(0 -% band.low.step *% passes))
-
-  line.at_adds(band.low, pass, passes)
 }
 
 // Returns the lanes whose words are outside the band.
@@ -332,7 +303,6 @@ simd fn count_blocks<W: Word>(words: [W], cells: Line, count: Int, band: Band<W>
     invariant block.cells == cells
       and block.is_within(count, words.size)
       and 0 <= block.begin() < count
-    invariant probe.is_for(band, block)
     invariant band.has_first(words, cells, block.begin())
 
     outside = probe.outside_in(block, words, proof_only(band))
@@ -365,7 +335,6 @@ simd fn replace_blocks<W: Word>(
     invariant block.cells == cells
       and block.is_within(count, words.size)
       and 0 <= block.begin() < count
-    invariant probe.is_for(band, block)
     invariant is_replaced(old words, words, cells, block.begin(), replacement)
     invariant band.has_first(old words, cells, block.begin())
 

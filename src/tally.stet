@@ -63,7 +63,6 @@ pub inline fn Tally.record(edit self, call: Measurement) {
       and edit @samples.get(position) is some(sample)
       and sample.size == call.size {
     sample.add(call.cost)
-    proof one_more_call(old @samples, @samples, @calls, call, position)
   } else {
     add_by_probing(edit @slots, edit @samples, call, @calls)
   }
@@ -96,14 +95,12 @@ fn add_by_probing(
   proved require sum_up(samples, calls) and is_table(slots, samples, samples.size)
   claim sum_up(samples, calls + [call]) and is_table(slots, samples, samples.size)
 
-  proof unfold sum_up(samples, calls)
   if 3 * (samples.size + 1) > 2 * slots.size {
     slots = List.filled(max(2 * slots.size, 4), empty)
     for position in 0..samples.size {
       invariant is_table(slots, samples, position)
 
       slot = slot_of(slots, samples, samples[position].size)
-      proof one_more_slot(slots, samples, position, slot)
       slots[slot] = position
     }
   }
@@ -112,7 +109,6 @@ fn add_by_probing(
   slot = slot_of(slots, samples, size)
   if slots[slot] == empty {
     samples.push(Sample { size, calls: 0, least_cost: cost, worst_cost: cost })
-    proof one_more_slot(slots, samples, samples.size - 1, slot)
     slots[slot] = samples.size - 1
   }
 

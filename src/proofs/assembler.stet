@@ -65,21 +65,6 @@ spec fn Program.extends(self, before: Program) -> Bool {
     and before.arguments.is_prefix_of(@arguments)
 }
 
-proof fn operands_stay(
-  instruction: Instruction,
-  fewer: Int,
-  more: Int,
-  before: [u32],
-  after: [u32],
-  counts: [Int],
-) {
-  require instruction.has_operands(fewer, before, counts), fewer <= more, before.is_prefix_of(after)
-  claim instruction.has_operands(more, after, counts)
-
-  unfold instruction.has_operands(fewer, before, counts)
-  unfold instruction.has_operands(more, after, counts)
-}
-
 proof fn one_more_routine(before: Program, after: Program, counts: [Int]) {
   spec owner = before.routines.size
 
@@ -94,12 +79,4 @@ proof fn one_more_routine(before: Program, after: Program, counts: [Int]) {
   require after.has_body(before.code.size, after.code.size, owner, routine.registers.size, counts)
 
   claim after.is_sound_so_far(counts)
-
-  unfold before.is_sound_so_far(counts)
-  prove every position in 0..before.code.size { after.has_instruction(position, counts) } by {
-    width = before.register_count(position)
-    operands_stay(before.code[position], width, width, before.arguments, after.arguments, counts)
-  }
-
-  unfold after.is_sound_so_far(counts)
 }

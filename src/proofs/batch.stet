@@ -1,30 +1,9 @@
 // The lemmas that a batch's proofs use.
 part of batch
 
-proof fn difference_is_exact(left: Line, right: Line, difference: Line, count: Int) {
-  require difference.start == left.start - right.start, difference.step == left.step - right.step
-  claim every pass in 0..count {
-    difference.exact(pass) == left.exact(pass) - right.exact(pass)
-  }
-}
-
-proof fn lies_between_its_ends(line: Line, count: Int) {
-  claim every pass in 0..count {
-    min(line.start, line.exact(count - 1))
-      <= line.exact(pass)
-      <= max(line.start, line.exact(count - 1))
-  }
-}
-
 proof fn interleaved_lines_are_apart(x: Line, y: Line, count: Int) {
   require x.step == y.step, x.step != 0, (x.start - y.start) % x.step != 0
   claim x.is_apart_from(y, count)
-
-  prove every i in 0..count {
-    every j in 0..count { x.exact(i) != y.exact(j) }
-  } by {
-    prove x.start - y.start != x.step * (j - i)
-  }
 }
 
 proof fn one_more_load(
@@ -48,10 +27,6 @@ proof fn one_more_load(
   }
 
   claim are_noted(pass.loads[..done + 1], [], count, first, after)
-
-  prove every cell: Int {
-    if cells.step == 0 { cells.visits(cell, 1) == cells.visits(cell, count) }
-  }
 }
 
 proof fn one_more_store_is_noted(
@@ -89,9 +64,6 @@ proof fn source_is_intact(pass: Pass, done: Int, count: Int, first: [Int], befor
         and not store.cells.visits(sources.exact(k), k)
     }
   }
-
-  unfold pass.is_regular(first, count)
-  unfold pass.is_consistent()
 }
 
 proof fn one_more_store(
@@ -131,13 +103,5 @@ proof fn from_pass(value: Value, first: Int, count: Int, cell_count: Size) {
       and every pass in first..first + count {
         cells.exact(pass) == cells.after(first).exact(pass - first)
       }
-  }
-
-  if value is :line(values) {
-    prove every pass in first..first + count {
-      values.wrapped(pass) == values.after(first).wrapped(pass - first)
-    } by {
-      line.after_at(values, first, pass - first)
-    }
   }
 }

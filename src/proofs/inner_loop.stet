@@ -116,44 +116,6 @@ spec fn Cursor.is_jumping(self) -> Bool {
   }
 }
 
-// What the trail's next step is, in terms of the op at the cursor.
-proof fn Cursor.is_about_to_step(self) {
-  require @is_on(@trail.to.registers), 0 <= @position < @ops.size
-
-  spec (op, at, stepped) = (@ops[@position], @trail.to, @trail.next().to)
-  spec next = Core { ..at, position: at.position + 1, steps: at.steps + 1 }
-  spec cell = core.cell_at(core.get(at.registers, op.b), core.get(at.registers, op.c))
-  claim every value: Int {
-    if @computes(at.registers, value) {
-      stepped == Core { ..next, registers: core.set(at.registers, op.a, value) }
-    }
-  }
-
-  claim if op.kind.first() is :jump | :if_equal | :if_unequal | :if_at_most | :if_less {
-    stepped
-      == if @is_jumping() { Core { ..next, position: next.position + op.operand } } else { next }
-  }
-
-  claim if @is_at(:load) and 0 <= cell < at.cells.size {
-    stepped == Core {
-      ..next,
-      registers: core.set(at.registers, op.a, at.cells[cell]),
-      records: first_use.noted(at.records, :loaded, cell),
-    }
-  }
-
-  claim if @is_at(:store) and 0 <= cell < at.cells.size {
-    stepped == Core {
-      ..next,
-      cells: at.cells.with_item_at(cell, core.get(at.registers, op.a)),
-      records: first_use.noted(at.records, :stored, cell),
-    }
-  }
-
-  quick_code.op_is_sound(@ops, @trail.code, @position)
-  unfold core.step(@trail.code, at)
-}
-
 proof fn View.is_at_op(self, program: Program, cursor: Cursor, sites: [Site]) {
   require @is_sound(program),
     cursor.can_run(program, sites, @max_steps),
@@ -168,6 +130,4 @@ proof fn View.is_at_op(self, program: Program, cursor: Cursor, sites: [Site]) {
   claim op.has_routines(op.kind.first(), sites, program, @position)
 
   @leads_to_itself(program)
-  quick_code.op_is_sound(cursor.ops, program.code, @position)
-  quick_code.op_has_routines(cursor.ops, sites, program, @position)
 }

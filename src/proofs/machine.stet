@@ -5,8 +5,6 @@ part of machine
 proof fn View.leads_to_itself(self, program: Program) {
   require @is_sound(program)
   claim @leads_to(program, self)
-
-  @state(program).takes_a_step(program, @max_steps)
 }
 
 // Whatever the middle view leads to or ends in, so does this one.
@@ -50,11 +48,6 @@ proof fn instruction_is_sound(program: Program, position: Int) {
       and 0 <= callee.entry < program.code.size
       and callee.registers.size == program.register_count(callee.entry)
   }
-
-  unfold program.is_well_formed()
-  prove program.has_instruction(position, program.parameter_counts())
-  unfold instruction.has_operands(count, program.arguments, program.parameter_counts())
-  prove if instruction.opcode is :call { program.has_routine(instruction.b) }
 }
 
 // Only the innermost call's core has changed, by taking its steps.
@@ -80,12 +73,8 @@ proof fn View.runs(self, program: Program, width: Int, later: View) {
     @runs_to(program.code, width, later)
   claim @leads_to(program, later) and program.register_count(later.position) <= width
 
-  unfold @state(program)
-  unfold later.state(program)
   @state(program).follows_core(program, @max_steps, @core(width), later.core(width))
   cost.charges_add(@ledger.costs, @steps - @ledger.now, later.steps - @steps)
-  prove model.without_spares(program, later.core(width))
-    == later.core(program.register_count(later.position))
 }
 
 proof fn View.has_more_registers(self, program: Program, later: View) {
@@ -94,11 +83,7 @@ proof fn View.has_more_registers(self, program: Program, later: View) {
     later == View { ..self, registers: later.registers }
   claim @leads_to(program, later)
 
-  unfold @state(program)
-  unfold later.state(program)
-  prove later.registers[..@base] == @registers[..@base]
   prove later.state(program) == @state(program)
-  @leads_to_itself(program)
 }
 
 // What's needed to work out the model's next step.
@@ -111,7 +96,6 @@ proof fn View.steps_once(self, program: Program) {
   claim cost.charged(@ledger.at(@steps), 1) == @ledger.at(@steps + 1)
 
   @state(program).takes_a_step(program, @max_steps)
-  cost.charges_add(@ledger.costs, @steps - @ledger.now, 1)
 }
 
 // The problem that stops the model at an instruction, once it has been counted.
@@ -150,7 +134,6 @@ proof fn View.stops(self, program: Program, width: Int) {
   instruction_is_sound(program, @position)
   model.spares_are_ignored(program, @core(width))
   prove model.without_spares(program, @core(width)) == @core(program.register_count(@position))
-  unfold @state(program)
   unfold @state(program).next(program, @max_steps)
 }
 
@@ -199,10 +182,6 @@ proof fn View.prints(self, program: Program, instruction: Instruction) {
   claim @leads_to(program, later)
 
   @steps_once(program)
-  instruction_is_sound(program, @position)
-  unfold @state(program)
-  unfold later.state(program)
-  unfold @state(program).next(program, @max_steps)
 }
 
 spec fn View.with_cells(self, target: Int, count: Int) -> View {
@@ -233,13 +212,7 @@ proof fn View.allocates(self, program: Program, instruction: Instruction) {
   @steps_once(program)
   instruction_is_sound(program, @position)
   cost.charges_add(@ledger.costs, @steps + 1 - @ledger.now, count)
-  width = program.register_count(@position)
   prove later.registers[..@base] == @registers[..@base]
-  prove later.core(width).registers
-    == core.set(@core(width).registers, instruction.a, @cells.size + 1)
-  unfold @state(program)
-  unfold later.state(program)
-  unfold @state(program).next(program, @max_steps)
 }
 
 // The callee's registers begin at `offset`, and those before it are as they were.
@@ -296,12 +269,8 @@ proof fn View.calls(self, program: Program, instruction: Instruction, later: Vie
   cost.charges_add(later.ledger.costs, 0, 0)
   stack = later.registers[..later.base]
   prove stack == @registers[..@base] + @core(width).registers + [@position]
-  prove is_stack(program, stack) by {
-    unfold is_stack(program, stack)
-    prove stack[..@base] == @registers[..@base]
-  }
+  prove is_stack(program, stack)
 
-  unfold @state(program)
   unfold later.state(program)
   unfold @state(program).next(program, @max_steps)
   prove @state(program).next(program, @max_steps).core.registers
@@ -341,9 +310,6 @@ proof fn View.has_a_caller(self, program: Program) {
   spec base = @base - 1 - program.register_count(called_at)
   claim 0 <= called_at < program.code.size and program.code[called_at].opcode is :call
   claim base >= 0 and is_stack(program, @registers[..base])
-
-  unfold is_stack(program, @registers[..@base])
-  prove @registers[..@base][..base] == @registers[..base]
 }
 
 proof fn View.returns(self, program: Program, instruction: Instruction, finished: View) {
@@ -365,18 +331,11 @@ proof fn View.returns(self, program: Program, instruction: Instruction, finished
 
   @steps_once(program)
   instruction_is_sound(program, @position)
-  unfold @state(program)
-  unfold @state(program).next(program, @max_steps)
   if @base > 0 {
     @has_a_caller(program)
     called_at = @registers[@base - 1]
-    instruction_is_sound(program, called_at)
-    cost.charges_add(later.ledger.costs, 0, 0)
-    prove later.registers[..later.base] == @registers[..later.base]
     prove later.core(program.register_count(called_at)).registers
       == core.set(@registers[later.base..@base - 1], program.code[called_at].a, value)
-    unfold later.state(program)
-    prove @state(program).next(program, @max_steps) == later.state(program)
   }
 }
 
@@ -400,10 +359,4 @@ proof fn View.starts(self, program: Program, arguments: [Int], limits: Limits) {
   }
 
   claim @is_sound(program) and @state(program) == model.start(program, arguments, limits)
-
-  unfold program.is_well_formed()
-  prove program.has_routine(program.main)
-  unfold is_stack(program, @registers[..0])
-  unfold @state(program)
-  cost.charges_add(@ledger.costs, 0, 0)
 }

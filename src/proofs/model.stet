@@ -6,11 +6,7 @@ proof fn State.stays_ended(self, program: Program, max_steps: Int, m: Int, n: In
   decreases n
   claim @after(program, max_steps, n) == @after(program, max_steps, m)
 
-  if n > m {
-    @stays_ended(program, max_steps, m, n - 1)
-    unfold @after(program, max_steps, n)
-    unfold @after(program, max_steps, m).next(program, max_steps)
-  }
+  if n > m { @stays_ended(program, max_steps, m, n - 1) }
 }
 
 proof fn State.after_joins(self, program: Program, max_steps: Int, m: Int, n: Int) {
@@ -19,11 +15,7 @@ proof fn State.after_joins(self, program: Program, max_steps: Int, m: Int, n: In
   claim @after(program, max_steps, m).after(program, max_steps, n)
     == @after(program, max_steps, m + n)
 
-  unfold @after(program, max_steps, m).after(program, max_steps, n)
-  if n > 0 {
-    @after_joins(program, max_steps, m, n - 1)
-    unfold @after(program, max_steps, m + n)
-  }
+  if n > 0 { @after_joins(program, max_steps, m, n - 1) }
 }
 
 proof fn State.has_count(self, program: Program, max_steps: Int, count: Count) {
@@ -32,9 +24,6 @@ proof fn State.has_count(self, program: Program, max_steps: Int, count: Count) {
   spec later = @after(program, max_steps, count.value)
   claim @leads_to(program, max_steps, later)
   claim later.status is :running or @ends_in(program, max_steps, later.end())
-
-  unfold @leads_to(program, max_steps, later)
-  unfold @ends_in(program, max_steps, later.end())
 }
 
 pub proof fn State.takes_a_step(self, program: Program, max_steps: Int) {
@@ -53,8 +42,6 @@ pub proof fn State.leads_on(self, program: Program, max_steps: Int, middle: Stat
   require @leads_to(program, max_steps, middle), middle.leads_to(program, max_steps, last)
   claim @leads_to(program, max_steps, last)
 
-  unfold @leads_to(program, max_steps, middle)
-  unfold middle.leads_to(program, max_steps, last)
   prove every m: Count {
     every n: Count {
       if m.value >= 0 and n.value >= 0 {
@@ -67,7 +54,6 @@ pub proof fn State.leads_on(self, program: Program, max_steps: Int, middle: Stat
     }
   } by {
     @after_joins(program, max_steps, m.value, n.value)
-    @has_count(program, max_steps, Count { value: m.value + n.value })
   }
 }
 
@@ -75,8 +61,6 @@ pub proof fn State.ends_later(self, program: Program, max_steps: Int, middle: St
   require @leads_to(program, max_steps, middle), middle.ends_in(program, max_steps, end)
   claim @ends_in(program, max_steps, end)
 
-  unfold @leads_to(program, max_steps, middle)
-  unfold middle.ends_in(program, max_steps, end)
   prove every m: Count {
     every n: Count {
       if m.value >= 0
@@ -87,7 +71,6 @@ pub proof fn State.ends_later(self, program: Program, max_steps: Int, middle: St
     }
   } by {
     @after_joins(program, max_steps, m.value, n.value)
-    @has_count(program, max_steps, Count { value: m.value + n.value })
   }
 }
 
@@ -115,16 +98,6 @@ pub proof fn spares_are_ignored(program: Program, wide: Core) {
 
   claim core.fault(program.code[wide.position], narrow.registers)
     == core.fault(program.code[wide.position], wide.registers)
-
-  unfold program.is_well_formed()
-  prove program.has_instruction(wide.position, program.parameter_counts())
-  unfold program.code[wide.position].has_operands(
-    program.register_count(wide.position),
-    program.arguments,
-    program.parameter_counts(),
-  )
-  unfold core.step(program.code, wide)
-  unfold core.step(program.code, narrow)
 }
 
 // Steps within a call are the model's steps too, and each is charged once.
@@ -156,6 +129,5 @@ pub proof fn State.follows_core(self, program: Program, max_steps: Int, from: Co
     spares_are_ignored(program, before)
     middle.takes_a_step(program, max_steps)
     @leads_on(program, max_steps, middle, middle.next(program, max_steps))
-    unfold middle.next(program, max_steps)
   }
 }

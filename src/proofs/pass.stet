@@ -299,9 +299,6 @@ proof fn suits_less(
     before.stores.is_prefix_of(after.stores),
     before.tests.is_prefix_of(after.tests)
   claim before.suits(starts, memory, pass, from)
-
-  unfold after.suits(starts, memory, pass, from)
-  unfold before.suits(starts, memory, pass, from)
 }
 
 // One pass has got from `from` to `at`, as the description `before` says, and suits `after` too.
@@ -332,9 +329,6 @@ spec fn Trial.goes_on(self, code: [Instruction], position: Int) -> Bool {
 proof fn Trial.register_is_held(self, register: Int, except: Int) {
   require @is_valid(), @after.keeps_registers(@before, except), @after.has_read(@before, register)
   claim core.get(@at.registers, register) == @before.held(register, @pass, @memory)
-
-  unfold @after.suits(@starts, @memory, @pass, @from)
-  unfold @before.runs_once(@memory, @pass, @from, @at)
 }
 
 proof fn Trial.computes(self, code: [Instruction], instruction: Instruction) {
@@ -344,18 +338,6 @@ proof fn Trial.computes(self, code: [Instruction], instruction: Instruction) {
   claim @goes_on(code, @at.position + 1)
 
   @register_is_held(instruction.b, instruction.a)
-  if instruction.opcode is not :move { @register_is_held(instruction.c, instruction.a) }
-  value = @after.held(instruction.a, @pass, @memory)
-  to = Core {
-    ..@at,
-    position: @at.position + 1,
-    steps: @at.steps + 1,
-    registers: core.set(@at.registers, instruction.a, value),
-  }
-
-  prove core.step(code, @at) == to by { unfold core.step(code, @at) }
-  unfold @before.runs_once(@memory, @pass, @from, @at)
-  unfold @after.runs_once(@memory, @pass, @from, to)
 }
 
 proof fn Trial.loads(self, code: [Instruction], instruction: Instruction) {
@@ -366,13 +348,7 @@ proof fn Trial.loads(self, code: [Instruction], instruction: Instruction) {
   claim @goes_on(code, @at.position + 1)
 
   @register_is_held(instruction.b, instruction.a)
-  @register_is_held(instruction.c, instruction.a)
-  unfold @after.suits(@starts, @memory, @pass, @from)
-  unfold @before.runs_once(@memory, @pass, @from, @at)
-  unfold @before.is_consistent()
   cell = @after.loads[@before.loads.size].exact(@pass)
-  prove 0 <= cell < @at.cells.size
-  prove every store in @before.stores { not store.changes(cell, @pass) }
   prove @at.cells[cell] == @after.held(instruction.a, @pass, @memory)
   to = Core {
     ..@at,
@@ -382,15 +358,13 @@ proof fn Trial.loads(self, code: [Instruction], instruction: Instruction) {
     records: first_use.noted(@at.records, :loaded, cell),
   }
 
-  prove core.step(code, @at) == to by { unfold core.step(code, @at) }
+  prove core.step(code, @at) == to
   prove every other in 0..1 << 64 {
     use_in(@after.loads, @after.stores, @pass, other) == first_use.first_of(
       use_in(@before.loads, @before.stores, @pass, other),
       if other == cell { :loaded } else { :unused },
     )
   }
-
-  unfold @after.runs_once(@memory, @pass, @from, to)
 }
 
 proof fn Trial.stores(self, code: [Instruction], instruction: Instruction) {
@@ -401,14 +375,9 @@ proof fn Trial.stores(self, code: [Instruction], instruction: Instruction) {
   claim @goes_on(code, @at.position + 1)
 
   @register_is_held(instruction.a, -1)
-  @register_is_held(instruction.b, -1)
-  @register_is_held(instruction.c, -1)
-  unfold @after.suits(@starts, @memory, @pass, @from)
   unfold @before.runs_once(@memory, @pass, @from, @at)
-  unfold @before.is_consistent()
   store = @after.stores[@before.stores.size]
   cell = store.cells.exact(@pass)
-  prove 0 <= cell < @at.cells.size
   prove every earlier in @before.stores { not earlier.changes(cell, @pass) }
   prove if store.puts_back() {
     @before.loads.has(store.cells) and @at.cells[cell] == store.value.in_pass(@pass, @memory)
@@ -422,10 +391,9 @@ proof fn Trial.stores(self, code: [Instruction], instruction: Instruction) {
     records: first_use.noted(@at.records, :stored, cell),
   }
 
-  prove core.step(code, @at) == to by { unfold core.step(code, @at) }
+  prove core.step(code, @at) == to
   prove store_once(@after.stores, @memory, @pass, @from.cells, to.cells)
   prove note_once(@after.loads, @after.stores, @pass, @from.records, to.records)
-  unfold @after.runs_once(@memory, @pass, @from, to)
 }
 
 proof fn Trial.branches(self, code: [Instruction], instruction: Instruction, jumps: Bool) {
@@ -438,18 +406,6 @@ proof fn Trial.branches(self, code: [Instruction], instruction: Instruction, jum
 
   @register_is_held(instruction.b, -1)
   @register_is_held(instruction.c, -1)
-  test = @after.tests[@before.tests.size]
-  prove test.relation.is_true_of(
-    test.left.in_pass(@pass, @memory),
-    test.right.in_pass(@pass, @memory),
-  ) by {
-    unfold @after.suits(@starts, @memory, @pass, @from)
-  }
-
-  to = Core { ..@at, position, steps: @at.steps + 1 }
-  prove core.step(code, @at) == to by { unfold core.step(code, @at) }
-  unfold @before.runs_once(@memory, @pass, @from, @at)
-  unfold @after.runs_once(@memory, @pass, @from, to)
 }
 
 proof fn one_more_instruction(
@@ -476,33 +432,11 @@ proof fn one_more_instruction(
     and after.is_consistent()
     and after.predicts(code, longer, starts, memory)
 
-  stays_consistent(before, after, instruction, jumps, starts, memory)
-  unfold before.predicts(code, path, starts, memory)
   prove every pass: Int {
     every from: Core { after.predicts_one(code, longer, starts, memory, pass, from) }
   } by {
     one_more_in_a_pass(before, after, code, path, jumps, starts, memory, pass, from)
   }
-
-  unfold after.predicts(code, longer, starts, memory)
-}
-
-proof fn stays_consistent(
-  before: Pass,
-  after: Pass,
-  instruction: Instruction,
-  jumps: Bool,
-  starts: [Int],
-  memory: [Int],
-) {
-  require before.starts_from(starts),
-    before.is_consistent(),
-    after.has_followed(before, instruction, jumps, memory)
-  claim after.starts_from(starts) and after.is_consistent()
-
-  unfold after.has_followed(before, instruction, jumps, memory)
-  unfold before.is_consistent()
-  unfold after.is_consistent()
 }
 
 proof fn one_more_in_a_pass(
@@ -535,8 +469,6 @@ proof fn one_more_in_a_pass(
     from,
   )
 
-  unfold after.has_followed(before, instruction, jumps, memory)
-  unfold core.after(code, from, path.length + 1)
   if from.position == path.start and after.suits(starts, memory, pass, from) {
     sets = instruction.opcode is :move | :add | :subtract | :multiply | :shift_left | :load
     suits_less(before, after, starts, memory, pass, from, if sets { instruction.a } else { -1 })
@@ -548,42 +480,10 @@ proof fn one_more_in_a_pass(
       trial.computes(code, instruction)
     } else if instruction.opcode is :store {
       trial.stores(code, instruction)
-    } else if instruction.opcode is :jump {
-      unfold core.step(code, at)
-      unfold before.runs_once(memory, pass, from, at)
-      unfold after.runs_once(memory, pass, from, Core { ..at, position, steps: at.steps + 1 })
-    } else {
+    } else if instruction.opcode is :jump {} else {
       trial.branches(code, instruction, jumps)
     }
   }
-}
-
-proof fn predicts_nothing(
-  empty: Pass,
-  code: [Instruction],
-  start: Int,
-  starts: [Int],
-  memory: [Int],
-) {
-  require empty.loads.is_empty(),
-    empty.stores.is_empty(),
-    empty.tests.is_empty(),
-    empty.starts_from(starts)
-  require every register in empty.registers { not register.is_set }
-
-  spec path = Path { start, position: start, length: 0 }
-  claim empty.is_consistent() and empty.predicts(code, path, starts, memory)
-
-  unfold empty.is_consistent()
-  prove every pass: Int {
-    every from: Core { empty.predicts_one(code, path, starts, memory, pass, from) }
-  } by {
-    unfold core.after(code, from, 0)
-    unfold empty.suits(starts, memory, pass, from)
-    unfold empty.runs_once(memory, pass, from, from)
-  }
-
-  unfold empty.predicts(code, path, starts, memory)
 }
 
 proof fn predicts_with_more_tests(
@@ -599,21 +499,6 @@ proof fn predicts_with_more_tests(
     after.stores == before.stores
   require before.tests.is_prefix_of(after.tests), before.predicts(code, path, starts, memory)
   claim after.predicts(code, path, starts, memory)
-
-  unfold before.predicts(code, path, starts, memory)
-  prove every pass: Int {
-    every from: Core { after.predicts_one(code, path, starts, memory, pass, from) }
-  } by {
-    if from.position == path.start and after.suits(starts, memory, pass, from) {
-      suits_less(before, after, starts, memory, pass, from, -1)
-      prove before.predicts_one(code, path, starts, memory, pass, from)
-      to = core.after(code, from, path.length) else from
-      unfold before.runs_once(memory, pass, from, to)
-      unfold after.runs_once(memory, pass, from, to)
-    }
-  }
-
-  unfold after.predicts(code, path, starts, memory)
 }
 
 // The first `done` passes lead to `at`, which is as the next one assumes.
@@ -628,17 +513,11 @@ proof fn Pass.runs_passes(self, code: [Instruction], count: Int, from: Core, don
   decreases done
   claim core.after(code, from, done * @length) is some(at) and @has_run(done, from, at)
 
-  unfold @describes(code, from.position, from.registers, from.cells)
-  if done == 0 {
-    unfold core.after(code, from, 0)
-  } else {
+  if done == 0 {} else {
     pass = done - 1
     @runs_passes(code, count, from, pass)
     at = core.after(code, from, pass * @length) else from
     @next_pass_suits(count, from, pass, at)
-    path = Path { start: from.position, position: from.position, length: @length }
-    unfold @predicts(code, path, from.registers, from.cells)
-    prove @predicts_one(code, path, from.registers, from.cells, pass, at)
     to = core.after(code, at, @length) else at
     core.after_joins(code, from, at, pass * @length, @length)
     @registers_go_on(count, from, pass, at, to)
@@ -653,10 +532,6 @@ proof fn Pass.next_pass_suits(self, count: Int, from: Core, pass: Int, at: Core)
     from.cells.size <= 1 << 56,
     @has_run(pass, from, at)
   claim @suits(from.registers, from.cells, pass, at)
-
-  unfold @is_regular(from.cells, count)
-  prove every cells in @loads { not is_changed(@stores, pass, cells.exact(pass)) }
-  unfold @suits(from.registers, from.cells, pass, at)
 }
 
 proof fn Pass.registers_go_on(self, count: Int, from: Core, pass: Int, at: Core, to: Core) {
@@ -668,19 +543,6 @@ proof fn Pass.registers_go_on(self, count: Int, from: Core, pass: Int, at: Core,
     every i in 0..@registers.size { @carries(from.registers, i) }
   claim @are_set(pass + 1, from.cells, from.registers, to.registers)
   claim @has_assumed_registers(from.registers, pass + 1, to.registers)
-
-  unfold @is_regular(from.cells, count)
-  unfold @runs_once(from.cells, pass, at, to)
-  prove every i in 0..@registers.size {
-    not @registers[i].is_carried
-      or @registers[i].value.in_pass(pass, from.cells) == @assumed(from.registers, i, pass + 1)
-  } by {
-    line_goes_on(from.registers[i], @registers[i].step, pass)
-  }
-}
-
-proof fn line_goes_on(start: Int, step: Int, pass: Int) {
-  claim Int.wrap(Int.wrap(start + step) + step * pass) == Int.wrap(start + step * (pass + 1))
 }
 
 proof fn Pass.cells_go_on(self, count: Int, from: Core, pass: Int, at: Core, to: Core) {
@@ -688,12 +550,8 @@ proof fn Pass.cells_go_on(self, count: Int, from: Core, pass: Int, at: Core, to:
   require are_stored(@stores, pass, from.cells, at.cells)
   claim are_stored(@stores, pass + 1, from.cells, to.cells)
 
-  unfold @is_regular(from.cells, count)
-  unfold @runs_once(from.cells, pass, at, to)
   prove every store in @stores {
     store.puts_back() or store.is_done(pass + 1, from.cells, to.cells)
-  } by {
-    store.cells.visits_one_more(pass)
   }
 }
 
@@ -702,28 +560,10 @@ proof fn Pass.records_go_on(self, count: Int, from: Core, pass: Int, at: Core, t
   require are_noted(@loads, @stores, pass, from.records, at.records)
   claim are_noted(@loads, @stores, pass + 1, from.records, to.records)
 
-  unfold @is_regular(from.cells, count)
-  unfold @runs_once(from.cells, pass, at, to)
   prove every cells in @loads { not is_changed(@stores, pass, cells.exact(pass)) }
-  prove every call in 0..to.records.size {
-    every cell in 0..to.records[call].size {
-      use_of(@loads, @stores, pass + 1, cell) == first_use.first_of(
-        use_of(@loads, @stores, pass, cell),
-        use_in(@loads, @stores, pass, cell),
-      )
-    }
-  }
 }
 
 proof fn Pass.has_one_effect(self, count: Int, from: Core, a: Core, b: Core) {
   require @runs(count, from, a), @runs(count, from, b)
   claim a.registers == b.registers and a.cells == b.cells and a.records == b.records
-
-  prove every cell in 0..a.cells.size { a.cells[cell] == b.cells[cell] } by {
-    prove every store in @stores {
-      if store.cells.step == 0 { store.cells.exact(count - 1) == store.cells.start }
-    }
-  }
-
-  prove every call in 0..a.records.size { a.records[call] == b.records[call] }
 }

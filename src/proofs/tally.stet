@@ -48,19 +48,6 @@ spec fn leads_to(slots: [Int], size: Int, slot: Int) -> Bool {
   }
 }
 
-proof fn one_more_slot(slots: [Int], samples: [Sample], count: Int, slot: Int) {
-  require is_table(slots, samples, count),
-    count < samples.size,
-    slots.get(slot) == empty,
-    leads_to(slots, samples[count].size, slot)
-
-  spec filled = slots.with_item_at(slot, count)
-  claim is_table(filled, samples, count + 1)
-
-  prove every position in 0..count { is_findable(filled, samples[position].size, position) }
-  prove is_findable(filled, samples[count].size, count)
-}
-
 proof fn one_more_call(
   before: [Sample],
   after: [Sample],
@@ -86,8 +73,4 @@ proof fn one_more_call(
   }
 
   claim sum_up(after, calls + [call])
-
-  unfold sum_up(before, calls)
-  prove every i in 0..after.size { after[i].sums_up(calls + [call]) } by { cases i == position }
-  unfold sum_up(after, calls + [call])
 }
