@@ -24,6 +24,17 @@ pub spec data Ledger { now: Int = 0, costs: List<Cost> = [] }
 // Their costs later on, if no call has begun or ended since.
 pub spec fn Ledger.at(self, now: Int) -> [Cost] { charged(@costs, now - @now) }
 
+// No step is counted twice or lost among the calls' own steps, even in recursion.
+pub proof fn own_steps_are_counted_once(costs: [Cost], steps: Int) {
+  require costs.size > 0
+
+  spec later = charged(costs, steps)
+  claim later.sum(cost => cost.own) == costs.sum(cost => cost.own) + steps
+
+  prove later[..costs.size - 1].sum(cost => cost.own)
+    == costs[..costs.size - 1].sum(cost => cost.own)
+}
+
 pub proof fn charges_add(costs: [Cost], first: Int, second: Int) {
   claim charged(charged(costs, first), second) == charged(costs, first + second)
   claim charged(costs, 0) == costs

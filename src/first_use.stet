@@ -44,6 +44,29 @@ pub spec fn noted(records: [[Use]], use: Use, cell: Int) -> [[Use]] {
   })
 }
 
+// Reading a cell that a call has already read or written never increases its size, whatever was
+// accessed in between.
+pub proof fn only_a_first_use_counts(first: [[Use]], use: Use, cell: Int, between: [(Use, Int)]) {
+  require use is not :unused
+
+  spec later = noted_in_turn(noted(first, use, cell), between)
+  claim every call in 0..first.size {
+    size_of(noted(later, :loaded, cell)[call]) == size_of(later[call])
+  }
+}
+
+spec fn noted_in_turn(records: [[Use]], accesses: [(Use, Int)]) -> [[Use]] {
+  claim have_same_shape(result, records)
+  claim every call in 0..records.size {
+    every cell in 0..records[call].size {
+      records[call][cell] is :unused or result[call][cell] == records[call][cell]
+    }
+  }
+
+  (use, cell) = accesses.last() else return records
+  noted(noted_in_turn(records, accesses[..accesses.size - 1]), use, cell)
+}
+
 // Tells them of an access to each of the first `count` cells of a line, one after another.
 pub spec fn all_noted(records: [[Use]], use: Use, cells: Line, count: Int) -> [[Use]] {
   opaque
