@@ -68,26 +68,40 @@ pub fn run(
   require arguments.size == program.routines[program.main].parameter_count
   proved require program.is_well_formed()
 
-  // The outcome is the model's. `run_to_end` claims the same of what's printed and measured.
+  // The outcome is the model's. `run_main` claims the same of what's printed and measured.
   claim any end: End {
     model.start(program, arguments, limits).ends_in(program, limits.steps, end)
       and end.steps == result.steps
       and end.status == result.status()
   }
 
+  run_main(program, arguments, limits, on_print, on_return).outcome
+}
+
+fn run_main(
+  program: Program,
+  arguments: [Int],
+  limits: Limits,
+  on_print: fn(Int),
+  on_return: fn(Int, Measurement),
+) -> Finish {
+  proved require program.is_well_formed()
+    and arguments.size == program.routines[program.main].parameter_count
+
+  // The model takes as many steps, ends in the same way, and prints and measures the same.
+  claim model.start(program, arguments, limits).ends_in(program, limits.steps, result.end())
+
   spec start = model.start(program, arguments, limits)
   proof start.takes_a_step(program, limits.steps)
   var machine = Machine<i8, u16>.new(program, arguments, limits)
   if machine.free_cells < 0 {
-    return Outcome {
-      steps: 0,
-      ending: :stopped(program.routines[program.main].line, :out_of_stack),
-    }
+    ending = Ending.stopped(program.routines[program.main].line, :out_of_stack)
+    return Finish { outcome: Outcome { steps: 0, ending }, shown: machine.shown }
   }
 
   machine.meter.enter(0)
   proof machine.view().starts(program, arguments, limits)
-  machine.run_to_end(program, quick_code.prepare(program), on_print, on_return).outcome
+  machine.run_to_end(program, quick_code.prepare(program), on_print, on_return)
 }
 
 // Returns a machine that's about to call main.
@@ -121,8 +135,6 @@ fn Machine.run_to_end(
   on_return: fn(Int, Measurement),
 ) -> Finish {
   proved require @view().is_sound(program) and code.is_for(program)
-
-  // The model takes as many steps, ends in the same way, and prints and measures the same.
   claim (old self).view().ends_in(program, result.end())
 
   var machine = take self

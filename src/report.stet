@@ -18,6 +18,10 @@ pub type Report { outcome: Outcome, findings: List<Finding> }
 // The steep routines come first, and then those that took the most steps themselves.
 pub fn Report.new(profile: Profile, threshold: F64) -> Report {
   claim result.findings.size == profile.routines.size
+  claim every finding in result.findings {
+    finding.is_steep() == is_steep(finding.routine, threshold)
+  }
+
   claim result.has_steep_routine()
     == any routine in profile.routines { is_steep(routine, threshold) }
 
