@@ -121,28 +121,51 @@ the first three take 1.3 to 2.3 times as long.
 
 ## What's proved
 
-These are about the meter in src/meter.stet, at any depth of calls.
-- A call starts with size 0, having touched no cell. A single read adds 1 to just those open calls
-  that hadn't read or written that cell, and a single write, an allocation, a call or a return
-  changes no open call's size. So rereading a cell never increases a call's size, and neither does
-  reading its own earlier writes. That a batch of reads or writes does the same is only tested.
-- Renumbering or widening the timestamps changes no call's size, nor which cells it has touched.
-- A call's cost is the step count at its end less the count at its start, so it has its callees'
-  steps exactly once.
+The proofs are about runs that finish. They don't rule out a crash or a hang.
 
-And of src/growth.stet:
-- There's no fit, and so no verdict, without five clearly different sizes among the samples, of at
-  least 4 cells and spanning a factor of four.
+**The machine gives a plain machine's answers.** src/model.stet is a machine that takes one
+instruction at a time on 64-bit cells, and only proofs use it. For every assembled program, with any
+numbers and limits, the real machine ends as that one does: with the same result, or the same fault
+at the same line, after the same number of steps. It prints the same numbers, and finishes the same
+calls in the same order, each with the same size, cost and own steps. That covers the inner loop,
+the batches and their vector code, and widening or renumbering. So a change to what an instruction
+does has to be made in src/model.stet or src/core.stet too.
+
+**Sizes and costs mean what this page says,** at any depth of calls (src/first_use.stet and
+src/cost.stet).
+- A call's size is the number of distinct cells that it or its callees read before any of them wrote
+  there. Rereading a cell never increases it, and neither does reading its own earlier writes.
+- Each step is added once to the cost of every open call, and to the own steps of just the
+  innermost.
+
+**An assembled program is well formed.** No instruction names a register that its routine hasn't
+got, and no jump leaves its routine.
+
+**A routine's samples are true to the calls that its tally is given.** There's one for each size,
+however large, with the number of those calls and their least and worst cost. The tally's own steps
+are the sum of theirs.
+
+**A verdict needs enough sizes.**
+- A routine is only called `STEEP` or `fine` in the report's table if its own samples have five
+  sizes of at least 4 cells, each a tenth or more below the next, that span a factor of four.
+- It always gets a verdict if five such sizes span a factor of 4.5.
+- It's steep just when its fit's exponent reaches the threshold. If the program ran to its end and
+  the report was written, the command ends as "flagged" just when some routine is steep.
 
 ## What's only tested
 
-- That the machine counts its steps and tells the meter of every call and access. Generated programs
-  are compared with a model that keeps a full trace.
-- That the inner loop and the batches give the same results, sizes, costs and faults as taking one
-  instruction at a time. The examples, random programs and overlapping loops are compared with the
-  plain machine in src/plain.tests.
-- The assembler, the instructions, own steps, the grouping of calls into samples, and the report and
-  plots.
-- That enough sizes do get a verdict, and the exponent itself.
-- That a damaged program doesn't crash the detector. Its indexes and sums are checked as it runs.
+- That the assembler turns each line into the right instruction, and gives it the right line number.
+- The hand-over from the machine to the report. The machine's proof stops at two short functions,
+  `Machine.print` and `Machine.finish_call`, which pass on what's printed and measured. That each
+  call then reaches its own routine's tally is tested on random programs.
+- The exponent itself, and so that a square is flagged and a good sort isn't. Which exit code stands
+  for which ending, the report's other columns and sentences, the plots and the CSV.
+- That a damaged program doesn't crash the detector, and that a run ends. Indexes and sums are
+  checked as it runs.
+- That loops are batched at all. A machine that never batched would meet the claims, but would never
+  finish the test of a loop that only counts.
 - A million nested calls, a full memory and 100,000 routines, in test/large.sh.
+
+The tests also compare the machine with a second plain one, in src/plain.tests, which guards against
+a mistake that the model shares. They use the examples, overlapping loops, short random programs that
+often fault, and long recursive ones whose timestamps run out.
