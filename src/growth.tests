@@ -76,6 +76,12 @@ test "easy inputs don't hide hard ones" {
   expect is_flagged(doubling(16_384), n => if n <= 512 { n * n } else { n }) == true
 }
 
+test "a costly call that reads nothing doesn't hide a square" {
+  sizes = [0] + doubling(16_384)
+  expect is_flagged(sizes, n => if n == 0 { 1_000_000 } else if n <= 512 { n * n } else { n })
+    == true
+}
+
 test "a linear cost is never flagged, and a square always is" (sizes: List<u16>, fixed: u16) {
   all = sizes.map(size => Int(size))
   expect is_flagged(all, n => 1 + fixed + 6 * n) != true
