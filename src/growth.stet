@@ -107,6 +107,12 @@ pub fn fit(samples: [Sample]) -> Fit? {
   of_all
 }
 
+// Calls that read fewer than 4 cells have no say in a fit, whatever they cost.
+pub proof fn small_sizes_are_ignored(a: [Sample], b: [Sample]) {
+  require a.filter(sample => sample.size >= 4) == b.filter(sample => sample.size >= 4)
+  claim identical(fit(a), fit(b))
+}
+
 // Returns the points that cost more than every smaller one.
 fn record_costs(points: [Point]) -> List<Point> {
   claim has_only_sizes_of(result, points)
