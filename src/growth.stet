@@ -8,7 +8,7 @@ pub const min_span = 4
 // Below this size, even n log n climbs like a square.
 pub const min_size = 4
 
-pub data Point { size: Int, cost: Int }
+pub data Point { size: Int, cost: Int } where size >= min_size
 
 pub type Fit {
   pub readonly exponent: F64,  // rounded to hundredths, so that what's judged is what's shown
@@ -76,14 +76,18 @@ spec fn is_ascending(points: [Point]) -> Bool {
   }
 }
 
+// There's a point for each sample of size 4 or more, and they keep their order.
+spec fn stand_for(points: [Point], samples: [Sample]) -> Bool {
+  (not tally.is_in_order(samples) or is_ascending(points)) and every sample in samples {
+    sample.size < 4 or any point in points { point.size == sample.size }
+  }
+}
+
 pub fn Fit.cost_at(self, size: F64) -> F64 { @scale * size.pow(@exponent) }
 
 pub fn Fit.is_steep(self, threshold: F64) -> Bool { @exponent >= threshold }
 
 // Returns none if there aren't enough different sizes. The samples are in order of size.
-//
-// Large but easy inputs, such as lists that are already sorted, can hide how the hard ones grow. So
-// there's a second fit without them, and the steeper one counts.
 pub fn fit(samples: [Sample]) -> Fit? {
   // Every size that a fit rests on was really measured.
   claim if result is some(found) {
@@ -95,22 +99,42 @@ pub fn fit(samples: [Sample]) -> Fit? {
   claim if result is not none { has_five_sizes(samples, 40) }
   claim if has_plenty_of_sizes(samples) { result is not none }
 
-  points = samples.map(sample => Point { size: sample.size, cost: sample.worst_cost })
+  points = points_of(samples)
   proof plenty_stays_enough(samples, points)
-  of_all = try fit_points(points)
-  proof enough_has_five(of_all.points, samples)
-  if fit_points(record_costs(points)) is some(of_records)
-      and of_records.exponent > of_all.exponent {
-    return of_records
-  }
-
-  of_all
+  found = try steeper_fit(points)
+  proof enough_has_five(found.points, samples)
+  found
 }
 
 // Calls that read fewer than 4 cells have no say in a fit, whatever they cost.
 pub proof fn small_sizes_are_ignored(a: [Sample], b: [Sample]) {
   require a.filter(sample => sample.size >= 4) == b.filter(sample => sample.size >= 4)
   claim identical(fit(a), fit(b))
+}
+
+fn points_of(samples: [Sample]) -> List<Point> {
+  claim stand_for(result, samples)
+
+  samples.filter_map(sample => if sample.size >= min_size {
+    Point { size: sample.size, cost: sample.worst_cost }
+  } else {
+    none
+  })
+}
+
+// Large but easy inputs, such as lists that are already sorted, can hide how the hard ones grow. So
+// there's a second fit without them, and the steeper one counts.
+fn steeper_fit(points: [Point]) -> Fit? {
+  claim if result is some(found) { has_only_sizes_of(found.points, points) }
+  claim (result is not none) == is_enough(merge_close_sizes(points))
+
+  of_all = try fit_points(points)
+  if fit_points(record_costs(points)) is some(of_records)
+      and of_records.exponent > of_all.exponent {
+    return of_records
+  }
+
+  of_all
 }
 
 // Returns the points that cost more than every smaller one.
@@ -152,19 +176,18 @@ fn fit_points(all: [Point]) -> Fit? {
 fn merge_close_sizes(points: [Point]) -> List<Point> {
   claim are_apart(result) and has_only_sizes_of(result, points)
   claim if is_ascending(points) {
-    every point in points { point.size < 4 or is_merged_into(point.size, result) }
+    every point in points { is_merged_into(point.size, result) }
   }
 
   var merged = List<Point>()
   for at, point in reverse points {
     invariant are_apart(merged) and has_only_sizes_of(merged, points[at..])
 
-    // No size is dropped unless it's too small.
+    // No size is dropped.
     invariant if is_ascending(points) {
-      every i in at..points.size { points[i].size < 4 or is_merged_into(points[i].size, merged) }
+      every i in at..points.size { is_merged_into(points[i].size, merged) }
     }
 
-    if point.size < min_size { continue }
     last = merged.size - 1
     if last >= 0 and point.size * 10 > merged[last].size * 9 {
       merged[last].cost = max(merged[last].cost, point.cost)
@@ -220,8 +243,7 @@ proof fn enough_has_five(points: [Point], samples: [Sample]) {
 
 // Sizes that are a tenth apart are merged into different points.
 proof fn plenty_stays_enough(samples: [Sample], points: [Point]) {
-  require points.size == samples.size,
-    every i in 0..points.size { points[i].size == samples[i].size }
+  require stand_for(points, samples)
   claim if has_plenty_of_sizes(samples) { is_enough(merge_close_sizes(points)) }
 
   merged = merge_close_sizes(points)
