@@ -40,9 +40,11 @@ test "sizes that are close together give no verdict" {
   expect exponent_of([4, 6, 8, 90, 100], n => n * n) == 2.0
 }
 
-test "the span is measured after close sizes are merged" {
-  expect exponent_of([100, 111, 150, 200, 300, 443], n => n * n) is none
-  expect exponent_of([100, 111, 150, 200, 300, 444], n => n * n) is not none
+test "one more size doesn't take a verdict away" {
+  expect exponent_of([100, 111, 150, 200, 300, 400], n => n * n) == 2.0
+  expect exponent_of([100, 111, 150, 200, 300, 443], n => n * n) == 2.0
+  expect exponent_of([100, 111, 150, 200, 300, 444], n => n * n) == 2.0
+  expect exponent_of([100, 111, 150, 200, 300, 399], n => n * n) is none
 }
 
 test "a fit rests on the largest sizes" {
