@@ -35,34 +35,26 @@ spec fn has_only_sizes_of(part: [Point], whole: [Point]) -> Bool {
 }
 
 // Five of the samples have sizes of 4 or more, each at least a tenth below the next, and the last
-// is at least `span_tenths` / 10 times the first.
-pub spec fn has_five_sizes(samples: [Sample], span_tenths: Int) -> Bool {
+// is at least four times the first.
+pub spec fn has_five_sizes(samples: [Sample]) -> Bool {
   any a in samples {
     any b in samples {
       any c in samples {
         any d in samples {
-          any e in samples {
-            are_five_sizes(a.size, b.size, c.size, d.size, e.size, span_tenths)
-          }
+          any e in samples { are_five_sizes(a.size, b.size, c.size, d.size, e.size) }
         }
       }
     }
   }
 }
 
-spec fn are_five_sizes(a: Int, b: Int, c: Int, d: Int, e: Int, span_tenths: Int) -> Bool {
+spec fn are_five_sizes(a: Int, b: Int, c: Int, d: Int, e: Int) -> Bool {
   a >= 4
     and a * 10 <= b * 9
     and b * 10 <= c * 9
     and c * 10 <= d * 9
     and d * 10 <= e * 9
-    and e * 10 >= a * span_tenths
-}
-
-// These sizes always get a fit. A span of 4 may not, since the smallest size can be merged with one
-// that's up to a ninth larger.
-pub spec fn has_plenty_of_sizes(samples: [Sample]) -> Bool {
-  tally.is_in_order(samples) and has_five_sizes(samples, 45)
+    and e >= 4 * a
 }
 
 // The size is the same as one of the merged points', or less than a tenth below it.
@@ -96,8 +88,8 @@ pub fn fit(samples: [Sample]) -> Fit? {
     }
   }
 
-  claim if result is not none { has_five_sizes(samples, 40) }
-  claim if has_plenty_of_sizes(samples) { result is not none }
+  claim if result is not none { has_five_sizes(samples) }
+  claim if tally.is_in_order(samples) and has_five_sizes(samples) { result is not none }
 
   points = points_of(samples)
   proof plenty_stays_enough(samples, points)
@@ -236,7 +228,7 @@ proof fn enough_has_five(points: [Point], samples: [Sample]) {
     any sample in samples { sample.size == point.size }
   }
 
-  claim has_five_sizes(samples, 40)
+  claim has_five_sizes(samples)
 
   apart_is_descending(points)
 }
@@ -244,7 +236,9 @@ proof fn enough_has_five(points: [Point], samples: [Sample]) {
 // Sizes that are a tenth apart are merged into different points.
 proof fn plenty_stays_enough(samples: [Sample], points: [Point]) {
   require stand_for(points, samples)
-  claim if has_plenty_of_sizes(samples) { is_enough(merge_close_sizes(points)) }
+  claim if tally.is_in_order(samples) and has_five_sizes(samples) {
+    is_enough(merge_close_sizes(points))
+  }
 
   merged = merge_close_sizes(points)
   apart_is_descending(merged)

@@ -4,14 +4,16 @@ import ./growth { Fit }
 import ./machine { Outcome, Problem }
 import ./plot
 import ./profile { Profile, RoutineProfile }
+import ./tally
 
 type Verdict = steep(Fit) | fine(Fit) | too_few_sizes
 
 type Finding { routine: read RoutineProfile, verdict: Verdict }
-  // A routine is only judged if its own samples have enough sizes, and always is if they have
-  // plenty.
-  claim if @verdict is not :too_few_sizes { growth.has_five_sizes(@routine.samples, 40) }
-  claim if growth.has_plenty_of_sizes(@routine.samples) { @verdict is not :too_few_sizes }
+  // A routine is only judged if its own samples have enough sizes, and then it always is.
+  claim if @verdict is not :too_few_sizes { growth.has_five_sizes(@routine.samples) }
+  claim if tally.is_in_order(@routine.samples) and growth.has_five_sizes(@routine.samples) {
+    @verdict is not :too_few_sizes
+  }
 
 pub type Report { outcome: Outcome, findings: List<Finding> }
 
