@@ -2,8 +2,7 @@
 
 ## Open questions
 - **How many sizes are "enough"?** SPEC.md doesn't say. A verdict needs five clearly different sizes
-  of at least 4 cells, and the largest has to be at least four times the smallest. That's measured
-  after close sizes are merged into the larger, so sizes that span 4 to 4.5 may get no verdict.
+  of at least 4 cells, and the largest has to be at least four times the smallest.
 - **How steep is "much faster"?** A routine is flagged from size^1.5 up, which lies between a good
   sort and a quadratic one. `--threshold` changes that.
 - **How large is the machine?** It has 2^26 cells, so that runaway recursion ends with a message

@@ -92,7 +92,7 @@ allocated, divides by 0, shifts by a count outside 0 to 63, or runs out of memor
   stack, with which a read takes at most one binary search however many calls are open.
 - **Growth** is the exponent of a power law that's fitted to the worst cost at each size. Sizes below
   4 are ignored, and those within a tenth of a larger one are merged with it. A verdict needs five
-  of the sizes that are left, spanning a factor of four, and rests on the largest such sizes.
+  sizes that are a tenth apart and span a factor of four, and rests on the largest such sizes.
 
 A verdict only describes the inputs that were run, so have `main` try a range of sizes, and go well
 past the small ones. Build the data outside the routine that you want judged, since what a routine
@@ -146,9 +146,9 @@ however large, with the number of those calls and their least and worst cost. Th
 are the sum of theirs.
 
 **A verdict needs enough sizes.**
-- A routine is only called `STEEP` or `fine` in the report's table if its own samples have five
+- A routine is called `STEEP` or `fine` in its row of the report just when its own samples have five
   sizes of at least 4 cells, each a tenth or more below the next, that span a factor of four.
-- It always gets a verdict if five such sizes span a factor of 4.5.
+- Calls of fewer than 4 cells have no say in its fit, whatever they cost.
 - It's steep just when its fit's exponent reaches the threshold. If the program ran to its end and
   the report was written, the command ends as "flagged" just when some routine is steep.
 

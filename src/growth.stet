@@ -48,6 +48,19 @@ pub spec fn has_five_sizes(samples: [Sample]) -> Bool {
   }
 }
 
+// The same of points, which are in order of size.
+spec fn has_five_points(points: [Point]) -> Bool {
+  is_ascending(points) and any a in points {
+    any b in points {
+      any c in points {
+        any d in points {
+          any e in points { are_five_sizes(a.size, b.size, c.size, d.size, e.size) }
+        }
+      }
+    }
+  }
+}
+
 spec fn are_five_sizes(a: Int, b: Int, c: Int, d: Int, e: Int) -> Bool {
   a >= 4
     and a * 10 <= b * 9
@@ -60,6 +73,10 @@ spec fn are_five_sizes(a: Int, b: Int, c: Int, d: Int, e: Int) -> Bool {
 // The size is the same as one of the merged points', or less than a tenth below it.
 spec fn is_merged_into(size: Int, merged: [Point]) -> Bool {
   any point in merged { size <= point.size and size * 10 > point.size * 9 }
+}
+
+spec fn are_merged_into(points: [Point], merged: [Point]) -> Bool {
+  every point in points { is_merged_into(point.size, merged) }
 }
 
 spec fn is_ascending(points: [Point]) -> Bool {
@@ -92,7 +109,7 @@ pub fn fit(samples: [Sample]) -> Fit? {
   claim if tally.is_in_order(samples) and has_five_sizes(samples) { result is not none }
 
   points = points_of(samples)
-  proof plenty_stays_enough(samples, points)
+  proof five_sizes_are_points(samples, points)
   found = try steeper_fit(points)
   proof enough_has_five(found.points, samples)
   found
@@ -118,7 +135,7 @@ fn points_of(samples: [Sample]) -> List<Point> {
 // there's a second fit without them, and the steeper one counts.
 fn steeper_fit(points: [Point]) -> Fit? {
   claim if result is some(found) { has_only_sizes_of(found.points, points) }
-  claim (result is not none) == is_enough(merge_close_sizes(points))
+  claim if has_five_points(points) { result is not none }
 
   of_all = try fit_points(points)
   if fit_points(record_costs(points)) is some(of_records)
@@ -148,9 +165,9 @@ fn record_costs(points: [Point]) -> List<Point> {
 // squares, it isn't thrown by one odd point.
 fn fit_points(all: [Point]) -> Fit? {
   claim if result is some(found) { has_only_sizes_of(found.points, all) }
-  claim (result is not none) == is_enough(merge_close_sizes(all))
+  claim if has_five_points(all) { result is not none }
 
-  points = try largest_enough(merge_close_sizes(all))
+  points = try choose_points(all)
   var slopes = List<F64>()
   for i, larger in points {
     for smaller in points[i + 1..] {
@@ -163,13 +180,27 @@ fn fit_points(all: [Point]) -> Fit? {
   Fit { exponent, scale, points }
 }
 
+// Returns the points that a fit rests on, from the largest size down.
+fn choose_points(all: [Point]) -> List<Point>? {
+  claim if result is some(points) { is_enough(points) and has_only_sizes_of(points, all) }
+  claim if has_five_points(all) { result is not none }
+
+  var merged = merge_close_sizes(all)
+  proof five_stay_five(all, merged)
+  if largest_enough(merged) is some(points) { return points }
+
+  // The span may need the smallest size itself, and not the one that it was merged into.
+  smallest = try all.min_by(point => point.size)
+  merged[merged.size - 1] = smallest
+  largest_enough(merged)
+}
+
 // Works down from the largest size. Sizes less than a tenth below another count as that one, which
 // gets the worst of their costs.
 fn merge_close_sizes(points: [Point]) -> List<Point> {
   claim are_apart(result) and has_only_sizes_of(result, points)
-  claim if is_ascending(points) {
-    every point in points { is_merged_into(point.size, result) }
-  }
+  claim if is_ascending(points) { are_merged_into(points, result) }
+  claim result.is_empty() == points.is_empty()
 
   var merged = List<Point>()
   for at, point in reverse points {
@@ -233,13 +264,17 @@ proof fn enough_has_five(points: [Point], samples: [Sample]) {
   apart_is_descending(points)
 }
 
-// Sizes that are a tenth apart are merged into different points.
-proof fn plenty_stays_enough(samples: [Sample], points: [Point]) {
+proof fn five_sizes_are_points(samples: [Sample], points: [Point]) {
   require stand_for(points, samples)
-  claim if tally.is_in_order(samples) and has_five_sizes(samples) {
-    is_enough(merge_close_sizes(points))
+  claim if tally.is_in_order(samples) and has_five_sizes(samples) { has_five_points(points) }
+}
+
+// Sizes that are a tenth apart are merged into different points, and the largest is kept.
+proof fn five_stay_five(all: [Point], merged: [Point]) {
+  require are_apart(merged), not is_ascending(all) or are_merged_into(all, merged)
+  claim if has_five_points(all) {
+    merged.size >= 5 and any point in all { merged[0].size >= 4 * point.size }
   }
 
-  merged = merge_close_sizes(points)
   apart_is_descending(merged)
 }
