@@ -107,6 +107,12 @@ test "bad input is refused before anything runs" with scenarios {
   })
 }
 
+test "a byte that isn't UTF-8 is reported with its line" with scenarios {
+  with_program(concat(["routine main()\n# caf", [0xe9], "\nend"]), () => {
+    expect run_command("p") == refusal(2, "p:2: this line isn't UTF-8 text")
+  })
+}
+
 test "each routine with several sizes is plotted, unless that's turned off" with scenarios {
   with_program(mailing_list, () => {
     brief = run_command("p 200 --no-plots").stdout
