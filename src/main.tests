@@ -113,6 +113,21 @@ test "a byte that isn't UTF-8 is reported with its line" with scenarios {
   })
 }
 
+test "whatever bytes spoil a line, the message names that line" (bytes: List<u8>) with scenarios {
+  junk = bytes.filter(byte => byte != '\n')
+  (start, number) = (each("?", "#"), each(1, 2, 4))
+  var lines = ["routine main()", "# café\r", "end"].map(line => copy line.bytes)
+  lines.insert(number - 1, concat([start, junk]))
+  with_program(lines.join("\n"), () => {
+    result = run_command("p")
+    if start == "#" and junk.utf8() is not none {
+      expect result.exit_code == 0
+    } else {
+      expect result.exit_code == 2 and result.stderr.starts_with("quadratic: p:{number}: ")
+    }
+  })
+}
+
 test "each routine with several sizes is plotted, unless that's turned off" with scenarios {
   with_program(mailing_list, () => {
     brief = run_command("p 200 --no-plots").stdout
