@@ -6,6 +6,7 @@ import ./assembler
 import ./machine { Cells, Limits, Steps }
 import ./profile
 import ./report { Report }
+import ./syntax
 
 type Threshold = F64 where 0.0 < it < F64.infinity(), "has to be a number above 0"
 
@@ -39,8 +40,8 @@ table Exit      | code: u8 {
 type Failure { exit: Exit, message: Text }
 
 fn load(file: cli.File) -> assembler.Program {
-  source = io.read_text(file.path()) catch e { fail Failure { exit: :bad_input, message: "{e}" } }
-  assembler.assemble(source) catch e {
+  bytes = io.read(file.path()) catch e { fail Failure { exit: :bad_input, message: "{e}" } }
+  assembler.assemble(syntax.decode(bytes)) catch e {
     fail Failure { exit: :bad_input, message: "{file.text()}:{e.line}: {e.message}" }
   }
 }

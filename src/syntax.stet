@@ -52,6 +52,14 @@ pub data Line { number: Int, statement: Statement }
 const word_bytes = ascii_set_where(c => c is 'a'..='z' | 'A'..='Z' | '0'..='9' | '_')
 const keywords: List<Text> = ["routine", "end", "alloc", "goto", "if", "call", "return", "print"]
 
+// Returns a file's bytes as text.
+pub fn decode(bytes: [u8]) -> Str {
+  if bytes.utf8() is some(text) { return text }
+  index = bytes.split('\n').list().find_where(line => line.utf8() is none)
+    else panic("no character has a line break inside it")
+  fail Mistake { line: index + 1, message: "this line isn't UTF-8 text" }
+}
+
 // Returns the statements, without the blank lines and the comments.
 pub fn parse(source: Str) -> List<Line> {
   var lines = List<Line>()
