@@ -149,8 +149,11 @@ are the sum of theirs.
 - A routine is called `STEEP` or `fine` in its row of the report just when its own samples have five
   sizes of at least 4 cells, each a tenth or more below the next, that span a factor of four.
 - Calls of fewer than 4 cells have no say in its fit, whatever they cost.
-- It's steep just when its fit's exponent reaches the threshold. If the program ran to its end and
-  the report was written, the command ends as "flagged" just when some routine is steep.
+- It's steep just when its fit's exponent reaches the threshold.
+
+**The command ends as its measurements say.** It measures with your numbers and limits. It ends as
+"flagged" or "nothing flagged" just when the measured program ran to its end and the output was
+written, and then as "flagged" just when some routine is steep by your threshold.
 
 ## What's only tested
 

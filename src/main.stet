@@ -39,6 +39,14 @@ table Exit      | code: u8 {
 
 type Failure { exit: Exit, message: Text }
 
+spec fn verdict_on(measured: profile.Profile, threshold: F64) -> Exit {
+  if any routine in measured.routines { report.is_steep(routine, threshold) } {
+    :steep
+  } else {
+    :nothing_steep
+  }
+}
+
 fn load(file: cli.File) -> assembler.Program {
   bytes = io.read(file.path()) catch e { fail Failure { exit: :bad_input, message: "{e}" } }
   assembler.assemble(syntax.decode(bytes)) catch e {
@@ -47,8 +55,30 @@ fn load(file: cli.File) -> assembler.Program {
 }
 
 fn run(options: Options) -> Exit {
+  // The program runs with the user's numbers and limits.
+  claim before profile.measure(_, arguments, limits, _) {
+    arguments == options.arguments
+      and limits.memory == options.memory
+      and limits.steps == (options.max_steps else Int.max_value())
+  }
+
+  // Only a program that ran to its end is passed or flagged, and by the user's threshold.
   claim if succeeds {
-    (result is :steep) == (Report.has_steep_routine returned true)
+    last profile.measure returned measured
+      and measured.outcome.ending is :returned(_)
+      and result == verdict_on(measured, options.threshold)
+      and io.with_stdout returned _
+  }
+
+  // Nothing else keeps a program from being passed or flagged.
+  claim if fails Failure(failure) {
+    match failure.exit {
+      :bad_input => profile.measure never called
+      :output_lost => io.with_stdout failed _
+      :stopped =>
+        last profile.measure returned measured and measured.outcome.ending is :stopped(_, _)
+      :nothing_steep | :steep => false
+    }
   }
 
   program = load(options.file)

@@ -35,6 +35,14 @@ test "the mailing list's hidden square is flagged, and nothing else" with scenar
   })
 }
 
+test "the square is flagged whatever is printed" with scenarios {
+  option = each("--no-plots", "--csv")
+  with_program(mailing_list, () => {
+    expect run_command("p 200 {option}").exit_code == 1
+    expect run_command("p 200 {option} --threshold 2.5").exit_code == 0
+  })
+}
+
 test "a higher threshold lets the square pass" with scenarios {
   with_program(mailing_list, () => {
     result = run_command("p 200 --threshold 2.5")

@@ -20,6 +20,10 @@ pub type Report { outcome: Outcome, findings: List<Finding> }
 // The steep routines come first, and then those that took the most steps themselves.
 pub fn Report.new(profile: Profile, threshold: F64) -> Report {
   claim result.findings.size == profile.routines.size
+  claim every routine in profile.routines {
+    any finding in result.findings { finding.routine == routine }
+  }
+
   claim every finding in result.findings {
     finding.is_steep() == is_steep(finding.routine, threshold)
   }
@@ -33,7 +37,7 @@ pub fn Report.new(profile: Profile, threshold: F64) -> Report {
   Report { outcome: profile.outcome, findings }
 }
 
-spec fn is_steep(routine: RoutineProfile, threshold: F64) -> Bool {
+pub spec fn is_steep(routine: RoutineProfile, threshold: F64) -> Bool {
   growth.fit(routine.samples) is some(fit) and fit.exponent >= threshold
 }
 
@@ -81,7 +85,7 @@ fn Report.overview(self) -> Text {
 
 fn Finding.row(self) -> List<Text> {
   // The last two columns are the growth and the verdict.
-  claim result.size == 8
+  claim result.size == 8 and result[0] == @routine.name
   claim (result[7] == "STEEP") == (@verdict is :steep(_))
   claim (result[7] == "fine") == (@verdict is :fine(_))
   claim if @verdict is :too_few_sizes { result[6] == "-" }
