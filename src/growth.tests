@@ -90,6 +90,15 @@ test "a linear cost is never flagged, and a square always is" (sizes: List<u16>,
   expect is_flagged(all, n => 1 + n * (n + 1) / 2) != false
 }
 
+// Real costs depend on the data. Here each is up to 40% above its formula.
+type Percent = Int where 0 <= it <= 40
+
+test "uneven costs don't change the verdict on sizes that double" (extras: [Percent; 13]) {
+  sizes = doubling(each(64, 512, 4096))
+  expect is_flagged(sizes, n => n * (100 + extras[n.trailing_zeros()])) == false
+  expect is_flagged(sizes, n => n * n * (100 + extras[n.trailing_zeros()])) == true
+}
+
 test "the threshold itself counts as steep" {
   found = fit(samples_of(doubling(64), n => n * n)) else panic("there are enough sizes")
   expect found.is_steep(2.0) and not found.is_steep(2.01)

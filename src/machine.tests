@@ -242,6 +242,14 @@ test "long recursive programs run as on the plain machine, as timestamps run out
   }
 }
 
+// A loop that only counts can take a real program this far.
+test "no count overflows in a run that ends at the highest step limit" (seed: u32) {
+  set_time_limit(120s)
+  program = assembler.assemble(random_programs.long_program(seed, first_calls: 0))
+  expected = plain.run(program, [], Limits {})
+  expect run_with_tiny_stamps(program, Int.max_value() - expected.outcome.steps) == expected
+}
+
 // They're renumbered if the memory is small, and widened if it's large.
 test "batches stay right when the machine's own 16-bit timestamps run out" {
   set_time_limit(120s)
