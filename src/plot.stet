@@ -43,7 +43,8 @@ fn Canvas.draw_curve(edit self, fit: Fit) {
 
 // A curve may rise above the highest sample, and that part isn't drawn.
 fn Canvas.mark(edit self, size: F64, cost: F64, mark: Ascii) {
-  column = (size / F64(@top_size) * F64(columns - 1)).round().to_int(0, columns - 1) else return
+  column = (size / F64(@top_size) * F64(columns - 1)).round().to_int(0, columns - 1)
+    else panic("no size is above the largest")
   row = (cost / F64(@top_cost) * F64(rows - 1)).round().to_int(0, rows - 1) else return
   @marks[row][column] = mark
 }
