@@ -109,7 +109,6 @@ pub fn fit(samples: [Sample]) -> Fit? {
   claim if tally.is_in_order(samples) and has_five_sizes(samples) { result is not none }
 
   points = points_of(samples)
-  proof five_sizes_are_points(samples, points)
   found = try steeper_fit(points)
   proof enough_has_five(found.points, samples)
   found
@@ -262,11 +261,6 @@ proof fn enough_has_five(points: [Point], samples: [Sample]) {
   claim has_five_sizes(samples)
 
   apart_is_descending(points)
-}
-
-proof fn five_sizes_are_points(samples: [Sample], points: [Point]) {
-  require stand_for(points, samples)
-  claim if tally.is_in_order(samples) and has_five_sizes(samples) { has_five_points(points) }
 }
 
 // Sizes that are a tenth apart are merged into different points, and the largest is kept.
