@@ -2,11 +2,27 @@
 
 ## Open questions
 - **How many sizes are "enough"?** SPEC.md doesn't say. A verdict needs five clearly different sizes
-  of at least 4 cells, and the largest has to be at least four times the smallest.
+  of at least 4 cells, and the largest has to be at least four times the smallest. In two cases
+  that's too little, and rule 6 fails. The cure for either would leave more routines unjudged.
+  - **Only tiny sizes.** A heap sort on 4 to 16 items is flagged about half the time, since it
+    really grows like n^1.5 there. Ignoring sizes below 8 would clear it.
+  - **One size far from the rest.** With 10, 700, 800, 900 and 1,000, the 10 gives the span, but the
+    fit follows the other four. A linear routine whose steps per cell rise from 4 to 7 among them
+    gets n^2.44, and a square can pass as fine in the same way. A verdict could also need a span of
+    two without the smallest size, and without the largest.
+- **Should a square be flagged if much larger inputs are linear?** Not today, so rule 6 fails if
+  those inputs were just easy. An insertion sort on shuffled lists of 8 to 512 gets n^1.98, but n^0.65
+  and "fine" once it has also had sorted lists of 500,000 and 1,000,000. Flagging any steep stretch
+  would catch it, but would also flag every routine that only uses a simple method on small inputs.
 - **How steep is "much faster"?** A routine is flagged from size^1.5 up, which lies between a good
   sort and a quadratic one. `--threshold` changes that.
 - **How large is the machine?** It has 2^26 cells, so that runaway recursion ends with a message
-  and doesn't use up the computer's memory. `--memory` changes that.
+  and doesn't use up the computer's memory. `--memory` changes that. If it's more than the computer
+  has and a program fills it, the command ends with 102 or is killed, with no report. The
+  alternative is to refuse such a `--memory`, even for a program that wouldn't fill it.
+- **Does it matter if a `print` is lost?** Today the run goes on when standard error is full or
+  closed, and the exit code doesn't show it. So an endless program that prints outlives
+  `2>&1 | head`. The alternative is to stop with 4, and lose the report too.
 
 ## Rules that must always hold
 1. A call's input size is the number of distinct cells that it, or a call inside it, read before
@@ -21,19 +37,17 @@
    if the machine took one instruction at a time, on 64-bit cells.
 
 ## Other rules
-- Large but cheap calls don't hide how the costly ones grow. There's a second fit of only the sizes
-  that cost more than every smaller one, and the steeper fit counts.
+- There's a second fit of only the sizes that cost more than every smaller one of 4 or more, and the
+  steeper fit counts. So a large call that costs less than a smaller one is left out of it.
 - The exponent is rounded to hundredths before it's compared with the threshold.
 - The report lists steep routines first, and then goes by own steps. A routine with a single size
   has no plot.
 - A call that hadn't finished when the program was stopped counts for nothing, even in own steps.
-- Without `--max-steps` the limit is 2^63 - 1 steps. An endless loop that only counts reaches that at
-  once, and is stopped with the step limit's message.
+- Without `--max-steps` the limit is 2^63 - 1 steps. An endless loop that only counts, and can be
+  batched, reaches that at once, and is stopped with the step limit's message.
 - A stopped program exits with 3 even if a routine was flagged.
 - The `call` instruction is the caller's step, and the `return` is the callee's.
 - An open call takes 8 cells of the machine's memory, and one for each of its routine's registers
   and different numbers.
-- A program is refused if a routine reads a register that none of its lines sets, or if a name is one
-  of the words that the statements use.
-- If `--memory` is more than the computer has and a program fills it, the command ends with 102 and
-  no report.
+- A program is refused if a routine reads a register that none of its lines sets, if a name is one of
+  the words that the statements use, or if it isn't UTF-8, even in a comment.

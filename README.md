@@ -61,8 +61,9 @@ bad command line or program, 3 if the program was stopped, and 4 if the report c
 ## The machine
 
 A program is a list of routines, with one statement on each line, and it starts at `main`. Each call
-has its own registers, which have any names that you like and start at 0. Registers and cells hold
-signed 64-bit numbers, which wrap. Below, `a` and `b` are registers or decimal numbers.
+has its own registers, which start at 0 and are named with ASCII letters, digits and underscores.
+Registers and cells hold signed 64-bit numbers, which wrap. Below, `a` and `b` are registers or
+decimal numbers.
 
 | Statement | What it does |
 |-|-|
@@ -94,8 +95,9 @@ allocated, divides by 0, shifts by a count outside 0 to 63, or runs out of memor
   4 are ignored, and those within a tenth of a larger one are merged with it. A verdict needs five
   sizes that are a tenth apart and span a factor of four, and rests on the largest such sizes.
 
-A verdict only describes the inputs that were run, so have `main` try a range of sizes, and go well
-past the small ones. Build the data outside the routine that you want judged, since what a routine
+A verdict only describes the inputs that were run, and a poor choice of them can make it wrong. So
+have `main` keep doubling the size until it's well past the small ones, and include hard inputs at
+the largest sizes. Build the data outside the routine that you want judged, since what a routine
 writes itself isn't its input.
 
 ## Speed
@@ -104,7 +106,8 @@ The machine runs a few hundred million steps a second, or fewer while it waits f
 loops run at over ten billion, because it takes many of their passes at once, with vector
 instructions. Those are loops that search, fill or copy evenly spaced cells, or follow a list whose
 nodes are evenly spaced, for as long as they keep taking the same branches. A loop that makes a call,
-or computes with what it has read, runs a step at a time. The results are the same either way.
+computes with what it has read or takes over 48 steps a pass runs a step at a time, and so does any
+in a routine with over 255 registers and different numbers. The results are the same either way.
 
 Cells start at one byte and timestamps at two, and all of them are widened when a number doesn't fit.
 
@@ -161,8 +164,10 @@ written, and then as "flagged" just when some routine is steep by your threshold
 - The hand-over from the machine to the report. The machine's proof stops at two short functions,
   `Machine.print` and `Machine.finish_call`, which pass on what's printed and measured. That each
   call then reaches its own routine's tally is tested on random programs.
-- The exponent itself, and so that a square is flagged and a good sort isn't. Which exit code stands
-  for which ending, the report's other columns and sentences, the plots and the CSV.
+- The exponent itself, and so that a square is flagged and a good sort isn't. NOTES.md has the sizes
+  for which that fails.
+- Which exit code stands for which ending, laying out the report's rows, its other columns and
+  sentences, the plots and the CSV.
 - That a damaged program doesn't crash the detector, and that a run ends. Indexes and sums are
   checked as it runs.
 - That loops are batched at all. A machine that never batched would meet the claims, but would never
