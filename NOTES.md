@@ -14,6 +14,7 @@
   those inputs were just easy. An insertion sort on shuffled lists of 8 to 512 gets n^1.98, but n^0.65
   and "fine" once it has also had sorted lists of 500,000 and 1,000,000. Flagging any steep stretch
   would catch it, but would also flag every routine that only uses a simple method on small inputs.
+  Easy inputs of any length hide a square if one small call, of 4 cells or more, costs most of all.
 - **How steep is "much faster"?** A routine is flagged from size^1.5 up, which lies between a good
   sort and a quadratic one. `--threshold` changes that.
 - **How large is the machine?** It has 2^26 cells, so that runaway recursion ends with a message
