@@ -174,3 +174,154 @@ test "a damaged program never crashes the detector" (position: u16, source: u16?
   expect measured.outcome.steps <= 20_000
   expect (findings.text() + findings.plots()).ends_with("\n")
 }
+
+fn expect_report(program: Str, exit_code: u8, stdout: Str) {
+  with_program(program, () => {
+    expect run_command("p --no-plots") == CommandResult { exit_code, stdout }
+  })
+}
+
+// A call that reads `size` cells, `rounds` times over.
+data Scan { size: Int, rounds: Int }
+
+fn square(sizes: [Int]) -> List<Scan> { sizes.map(size => Scan { size, rounds: size }) }
+
+fn linear(sizes: [Int], rounds: Int) -> List<Scan> { sizes.map(size => Scan { size, rounds }) }
+
+// Writes a program that makes these calls of routines with these names.
+fn scanning(routines: [(Str, List<Scan>)]) -> Text {
+  var calls = "", bodies = "", cells = 0
+  for (name, scans) in routines {
+    for scan in scans {
+      calls.add("call {name}(p, {scan.size}, {scan.rounds})\n")
+      cells = max(cells, scan.size)
+    }
+
+    bodies.add("""
+      routine {name}(p, n, rounds)
+      round:
+        i = 0
+      cell:
+        x = [p + i]
+        i = i + 1
+        if i < n goto cell
+        rounds = rounds - 1
+        if rounds > 0 goto round
+      end
+
+      """)
+  }
+
+  "routine main()\np = alloc {cells}\n{calls}end\n{bodies}"
+}
+
+const shuffled = """
+  routine shuffled(n, seed)
+    p = alloc n
+  again:
+    seed = seed * 6364136223846793005
+    seed = seed + 1442695040888963407
+    x = seed >> 40
+    [p + i] = x
+    i = i + 1
+    if i < n goto again
+    return p
+  end
+  """
+
+test "an insertion sort is flagged though it also had far longer lists that were sorted"
+    with scenarios {
+  sorting = """
+    routine main()
+      n = 8
+    again:
+      p = call shuffled(n, n)
+      call insertion_sort(p, n)
+      n = n * 2
+      if n <= 512 goto again
+      p = alloc 1000000
+      call insertion_sort(p, 500000)
+      call insertion_sort(p, 1000000)
+    end
+    routine insertion_sort(p, n)
+      i = 1
+    next:
+      x = [p + i]
+      j = i
+    shift:
+      k = j - 1
+      y = [p + k]
+      if y <= x goto place
+      [p + j] = y
+      j = k
+      if j > 0 goto shift
+    place:
+      [p + j] = x
+      i = i + 1
+      if i < n goto next
+    end
+
+    """
+  expect_report(sorting + shuffled, 1, """
+    main returned 0 after 13,526,355 steps.
+
+    routine         calls   own steps  sizes    largest    its cost  growth  verdict
+    insertion_sort      9  12,519,196      9  1,000,000   7,999,994  n^1.96  STEEP
+    main                1   1,000,033      1          0  13,526,355  -       too few sizes
+    shuffled            7       7,126      1          0       3,586  -       too few sizes
+
+    insertion_sort (line 12) is steep: twice the input costs about 3.9 times as much, up to 512 cells.
+
+    """)
+}
+
+test "a jump starts at 100 cells, and goes to 16 times as many" with scenarios {
+  program = scanning([
+    ("jump_of_16", square([10, 20, 40, 70, 100]) + linear([1600, 3200, 6400, 12_800, 25_600], 10)),
+    (
+      "smaller_jump",
+      square([10, 20, 40, 70, 100]) + linear([1599, 3198, 6396, 12_792, 25_584], 10),
+    ),
+    (
+      "simple_when_short",
+      square([10, 20, 40, 70, 99]) + linear([1600, 3200, 6400, 12_800, 25_600], 10),
+    ),
+    (
+      "easy_between",
+      square([10, 20, 40, 70, 100]) + linear([200, 400, 800, 1600, 3200, 6400, 12_800, 25_600], 10),
+    ),
+  ])
+  expect_report(program, 1, """
+    main returned 0 after 6,225,728 steps.
+
+    routine            calls  own steps  sizes  largest   its cost  growth  verdict
+    easy_between          13  1,581,973     13   25,600    768,031  n^1.97  STEEP
+    jump_of_16            10  1,539,880     10   25,600    768,031  n^1.97  STEEP
+    simple_when_short     10  1,539,280     10   25,600    768,031  n^1.00  fine
+    smaller_jump          10  1,538,950     10   25,584    767,551  n^1.00  fine
+    main                   1     25,645      1        0  6,225,728  -       too few sizes
+
+    easy_between (line 77) is steep: twice the input costs about 3.9 times as much, up to 100 cells.
+    jump_of_16 (line 47) is steep: twice the input costs about 3.9 times as much, up to 100 cells.
+
+    """)
+}
+
+test "five sizes that double from 4 are enough, and a jump doesn't flag a linear routine"
+    with scenarios {
+  program = scanning([
+    ("square", square([4, 8, 16, 32, 64])),
+    ("linear", linear([10, 200, 4000, 20_000, 100_000], 1)),
+  ])
+  expect_report(program, 1, """
+    main returned 0 after 489,407 steps.
+
+    routine  calls  own steps  sizes  largest  its cost  growth  verdict
+    square       5     16,745      5       64    12,481  n^1.93  STEEP
+    linear       5    372,650      5  100,000   300,004  n^1.00  fine
+    main         1    100,012      1        0   489,407  -       too few sizes
+
+    square (line 14) is steep: twice the input costs about 3.8 times as much.
+
+    """)
+}
