@@ -120,6 +120,20 @@ pub proof fn small_sizes_are_ignored(a: [Sample], b: [Sample]) {
   claim identical(fit(a), fit(b))
 }
 
+// Growth up to a jump isn't hidden by later calls. Those that are 16 times as large may cost
+// anything. Any nearer ones set no record, or it wouldn't be a jump.
+pub proof fn growth_up_to_a_jump_shows(early: [Sample], later: [Sample], samples: [Sample]) {
+  require samples == early + later
+  claim if fit_points(record_costs(points_of(early))) is some(part)
+      and record_costs(points_of(early)).last() is some(jump)
+      and jump.size >= 100
+      and every sample in later {
+        sample.size >= 16 * jump.size or sample.worst_cost <= jump.cost
+      } {
+    fit(samples) is some(whole) and whole.exponent >= part.exponent
+  }
+}
+
 fn points_of(samples: [Sample]) -> List<Point> {
   claim stand_for(result, samples)
 

@@ -84,6 +84,17 @@ test "a costly call that reads nothing doesn't hide a square" {
     == true
 }
 
+test "a square up to a jump is flagged, whatever comes after" (extra: u8, rounds: [u16; 6]) {
+  jump = 100 + Int(extra)
+  var costs = Map.of([10, 20, 40, 70, jump], n => (n, n * n))
+  for i in 0..each(0..=6) {
+    size = (16 * jump) << i
+    costs[size] = 1 + size * rounds[i]
+  }
+
+  expect is_flagged(costs.keys(), n => costs[n]) == true
+}
+
 test "a linear cost is never flagged, and a square always is" (sizes: List<u16>, fixed: u16) {
   all = sizes.map(size => Int(size))
   expect is_flagged(all, n => 1 + fixed + 6 * n) != true
