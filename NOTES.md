@@ -10,11 +10,6 @@
     fit follows the other four. A linear routine whose steps per cell rise from 4 to 7 among them
     gets n^2.44, and a square can pass as fine in the same way. A verdict could also need a span of
     two without the smallest size, and without the largest.
-- **Should a square be flagged if much larger inputs are linear?** Not today, so rule 6 fails if
-  those inputs were just easy. An insertion sort on shuffled lists of 8 to 512 gets n^1.98, but n^0.65
-  and "fine" once it has also had sorted lists of 500,000 and 1,000,000. Flagging any steep stretch
-  would catch it, but would also flag every routine that only uses a simple method on small inputs.
-  Easy inputs of any length hide a square if one small call, of 4 cells or more, costs most of all.
 - **How steep is "much faster"?** A routine is flagged from size^1.5 up, which lies between a good
   sort and a quadratic one. `--threshold` changes that.
 - **How large is the machine?** It has 2^26 cells, so that runaway recursion ends with a message
@@ -36,10 +31,12 @@
 7. A mistake in the measured program is reported with its line, and never crashes the detector.
 8. Batches and narrow cells only save time and memory. Every result, count and fault is the same as
    if the machine took one instruction at a time, on 64-bit cells.
+9. A routine that's steep up to a jump is flagged, whatever its calls beyond the jump cost.
 
 ## Other rules
-- There's a second fit of only the sizes that cost more than every smaller one of 4 or more, and the
-  steeper fit counts. So a large call that costs less than a smaller one is left out of it.
+- Jumps are found before close sizes are merged. So 100 isn't a jump if 1,599 and 1,700 come next.
+- A plot's curve is the deciding fit's, and covers only its sizes. For a jump's fit, that may be too
+  narrow to show.
 - The exponent is rounded to hundredths before it's compared with the threshold.
 - The report lists steep routines first, and then goes by own steps. A routine with a single size
   has no plot.

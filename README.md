@@ -94,6 +94,13 @@ allocated, divides by 0, shifts by a count outside 0 to 63, or runs out of memor
 - **Growth** is the exponent of a power law that's fitted to the worst cost at each size. Sizes below
   4 are ignored, and those within a tenth of a larger one are merged with it. A verdict needs five
   sizes that are a tenth apart and span a factor of four, and rests on the largest such sizes.
+- **A routine has several fits,** since easy inputs can hide how the hard ones grow. The first is of
+  all its sizes. The second is of its *records*, the sizes that cost more than every smaller one. A
+  *jump* is a record of 100 cells or more whose next is at least 16 times as large. At each jump, the
+  records up to and including it are also fitted by themselves.
+- **The steepest fit decides.** If rounded exponents tie, the first two fits come first, and then the
+  highest jump. Where a jump's fit decides a steep verdict, the routine's sentence ends with that
+  size, as in "up to 512 cells".
 
 A verdict only describes the inputs that were run, and a poor choice of them can make it wrong. So
 have `main` keep doubling the size until it's well past the small ones, and include hard inputs at

@@ -8,13 +8,19 @@ pub const min_span = 4
 // Below this size, even n log n climbs like a square.
 pub const min_size = 4
 
+// A jump is a size of `min_jump_size` or more, whose next is `jump_factor` times as large or more.
+// Below that size, many good routines use a simple method.
+const min_jump_size = 100
+const jump_factor = 16
+
 pub data Point { size: Int, cost: Int } where size >= min_size
 
 pub type Fit {
   pub readonly exponent: F64,  // rounded to hundredths, so that what's judged is what's shown
   pub readonly scale: F64,
   pub readonly points: List<Point>,  // what it rests on, from the largest size down
-}
+  pub readonly jump: Int? = none,    // the size that it stops at, if it's a jump's fit
+} where not exponent.is_nan()
   claim is_enough(@points)
 
 // There are five sizes or more, each at least a tenth below the one before and none below 4, and
@@ -92,6 +98,24 @@ spec fn stand_for(points: [Point], samples: [Sample]) -> Bool {
   }
 }
 
+spec fn records_of(points: [Point]) -> [Point] {
+  last = points.last() else return []
+  before = records_of(points[..points.size - 1])
+  if last.cost > (before.last()?.cost else 0) { before + [last] } else { before }
+}
+
+// After `count` records there are no more, or there's a jump.
+spec fn ends_or_jumps(records: [Point], count: Int) -> Bool {
+  count == records.size
+    or (0 < count < records.size
+      and records[count - 1].size >= 100
+      and records[count].size >= 16 * records[count - 1].size)
+}
+
+spec fn is_as_steep(found: Fit?, other: Fit?) -> Bool {
+  if other is some(b) { found is some(a) and a.exponent >= b.exponent } else { true }
+}
+
 pub fn Fit.cost_at(self, size: F64) -> F64 { @scale * size.pow(@exponent) }
 
 pub fn Fit.is_steep(self, threshold: F64) -> Bool { @exponent >= threshold }
@@ -109,7 +133,7 @@ pub fn fit(samples: [Sample]) -> Fit? {
   claim if tally.is_in_order(samples) and has_five_sizes(samples) { result is not none }
 
   points = points_of(samples)
-  found = try steeper_fit(points)
+  found = try steepest_fit(points)
   proof enough_has_five(found.points, samples)
   found
 }
@@ -124,14 +148,18 @@ pub proof fn small_sizes_are_ignored(a: [Sample], b: [Sample]) {
 // anything. Any nearer ones set no record, or it wouldn't be a jump.
 pub proof fn growth_up_to_a_jump_shows(early: [Sample], later: [Sample], samples: [Sample]) {
   require samples == early + later
-  claim if fit_points(record_costs(points_of(early))) is some(part)
-      and record_costs(points_of(early)).last() is some(jump)
-      and jump.size >= 100
-      and every sample in later {
-        sample.size >= 16 * jump.size or sample.worst_cost <= jump.cost
-      } {
-    fit(samples) is some(whole) and whole.exponent >= part.exponent
+  require records_of(points_of(early)).last() is some(jump)
+    and jump.size >= 100
+    and every sample in later {
+      sample.size >= 16 * jump.size or sample.worst_cost <= jump.cost
+    }
+
+  claim if fit(samples) returns whole and fit_points(records_of(points_of(early))) returns part {
+    is_as_steep(whole, part)
   }
+
+  points_follow(early, later, samples)
+  records_follow(points_of(early), points_of(later))
 }
 
 fn points_of(samples: [Sample]) -> List<Point> {
@@ -145,26 +173,51 @@ fn points_of(samples: [Sample]) -> List<Point> {
 }
 
 // Large but easy inputs, such as lists that are already sorted, can hide how the hard ones grow. So
-// there's a second fit without them, and the steeper one counts.
-fn steeper_fit(points: [Point]) -> Fit? {
+// there's a second fit of just the records. Easy inputs that are far larger set records too, so the
+// records up to each jump are also fitted. The steepest fit decides, or the first of those that
+// tie.
+fn steepest_fit(points: [Point]) -> Fit? {
   claim if result is some(found) { has_only_sizes_of(found.points, points) }
   claim if has_five_points(points) { result is not none }
-
-  of_all = try fit_points(points)
-  if fit_points(record_costs(points)) is some(of_records)
-      and of_records.exponent > of_all.exponent {
-    return of_records
+  claim every count in 1..=record_costs(points).size {
+    if ends_or_jumps(record_costs(points), count) {
+      is_as_steep(result, fit_points(record_costs(points)[..count]))
+    }
   }
 
-  of_all
+  records = record_costs(points)
+  var steepest = steeper(fit_points(points), fit_points(records))
+  for count in reverse 1..records.size {
+    invariant if steepest is some(found) { has_only_sizes_of(found.points, points) }
+    invariant if has_five_points(points) { steepest is not none }
+    invariant every done in count..=records.size {
+      if ends_or_jumps(records, done) { is_as_steep(steepest, fit_points(records[..done])) }
+    }
+
+    size = records[count - 1].size
+    is_jump = size >= min_jump_size and records[count].size >= jump_factor * size
+    if is_jump and fit_points(records[..count]) is some(found) {
+      steepest = steeper(steepest, Fit { ..found, jump: size })
+    }
+  }
+
+  steepest
+}
+
+fn steeper(take first: Fit?, take second: Fit?) -> Fit? {
+  if first is some(a) and second is some(b) and b.exponent > a.exponent { return second }
+  first else second
 }
 
 // Returns the points that cost more than every smaller one.
 fn record_costs(points: [Point]) -> List<Point> {
   claim has_only_sizes_of(result, points)
+  claim result == records_of(points)
 
   var records = List<Point>(), highest = 0
-  for point in points {
+  for at, point in points {
+    invariant records == records_of(points[..at]) and highest == (records.last()?.cost else 0)
+
     if point.cost > highest {
       records.push(point)
       highest = point.cost
@@ -285,4 +338,29 @@ proof fn five_stay_five(all: [Point], merged: [Point]) {
   }
 
   apart_is_descending(merged)
+}
+
+proof fn points_follow(early: [Sample], later: [Sample], samples: [Sample]) {
+  require samples == early + later
+  claim points_of(samples) == points_of(early) + points_of(later)
+  claim every point in points_of(later) {
+    any sample in later {
+      sample.size == point.size and sample.worst_cost == point.cost
+    }
+  }
+}
+
+// Later points leave the earlier records alone, and only add costlier ones.
+proof fn records_follow(early: [Point], later: [Point]) {
+  spec before = records_of(early)
+  spec after = records_of(early + later)
+  claim before.size <= after.size and after[..before.size] == before
+  claim if after.get(before.size) is some(next) {
+    later.has(next) and next.cost > (before.last()?.cost else 0)
+  }
+
+  if later.size > 0 {
+    records_follow(early, later[..later.size - 1])
+    prove (early + later)[..early.size + later.size - 1] == early + later[..later.size - 1]
+  }
 }

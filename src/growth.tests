@@ -95,6 +95,30 @@ test "a square up to a jump is flagged, whatever comes after" (extra: u8, rounds
   expect is_flagged(costs.keys(), n => costs[n]) == true
 }
 
+// Fits three stretches of sizes, with jumps at 128 and 32,768. Each grows by its own power.
+fn exponent_and_jump(powers: [Int; 3]) -> (F64, Int?) {
+  var costs = Map<Int, Int>()
+  for stretch, power in powers {
+    for i in 0..5 {
+      costs[8 << (8 * stretch + i)] = 1 << (16 * stretch + power * i)
+    }
+  }
+
+  found = fit(samples_of(costs.keys(), n => costs[n])) else panic("there are enough sizes")
+  (found.exponent, found.jump)
+}
+
+test "the steepest fit decides" {
+  expect exponent_and_jump([3, 2, 1]) == (3.0, 128)
+  expect exponent_and_jump([2, 3, 1]) == (3.0, 32_768)
+  expect exponent_and_jump([2, 1, 3]) == (3.0, none)
+}
+
+test "a tie goes to a fit without a jump, and then to the highest jump" {
+  expect exponent_and_jump([2, 2, 2]) == (2.0, none)
+  expect exponent_and_jump([2, 2, 1]) == (2.0, 32_768)
+}
+
 test "a linear cost is never flagged, and a square always is" (sizes: List<u16>, fixed: u16) {
   all = sizes.map(size => Int(size))
   expect is_flagged(all, n => 1 + fixed + 6 * n) != true

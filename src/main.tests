@@ -325,3 +325,14 @@ test "five sizes that double from 4 are enough, and a jump doesn't flag a linear
 
     """)
 }
+
+test "a jump's size has commas, and only a steep routine's is given" with scenarios {
+  scans = square([64, 128, 256, 512, 1024]) + linear([20_000, 40_000, 80_000], 60)
+  with_program(scanning([("f", scans)]), () => {
+    flagged = run_command("p")
+    expect flagged.exit_code == 1 and flagged.stdout.contains("as much, up to 1,024 cells.\n")
+    passed = run_command("p --threshold 2.1")
+    expect passed.exit_code == 0 and passed.stdout.contains("n^2.00  fine")
+    expect not passed.stdout.contains("up to")
+  })
+}

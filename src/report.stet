@@ -117,8 +117,9 @@ fn Report.conclusion(self) -> Text {
   for finding in @findings {
     if finding.verdict is :steep(fit) {
       factor = F64(2).pow(fit.exponent).to_fixed(1)
+      reach = if fit.jump is some(size) { ", up to {size.with_commas()} cells" } else { "" }
       text.add("{finding.routine.name} (line {finding.routine.line}) is steep: ")
-      text.add("twice the input costs about {factor} times as much.\n")
+      text.add("twice the input costs about {factor} times as much{reach}.\n")
     }
   }
 
