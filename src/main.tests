@@ -336,3 +336,42 @@ test "a jump's size has commas, and only a steep routine's is given" with scenar
     expect not passed.stdout.contains("up to")
   })
 }
+
+test "one far size isn't taken for a spread" with scenarios {
+  program = scanning([
+    ("uneven", linear([10, 700], 4) + linear([800], 5) + linear([900], 6) + linear([1000], 7)),
+  ])
+  expect_report(program, 0, """
+    main returned 0 after 58,810 steps.
+
+    routine  calls  own steps  sizes  largest  its cost  growth  verdict
+    uneven       5     57,803      5    1,000    21,022  -       too few sizes
+    main         1      1,007      1        0    58,810  -       too few sizes
+
+    Nothing could be judged. Try five input sizes that keep doubling, from 4 cells or more.
+
+    """)
+}
+
+test "five sizes have to span 2 without the smallest, and without the largest" with scenarios {
+  program = scanning([
+    ("top_spans_2", square([100, 200, 250, 300, 400])),
+    ("top_too_close", square([100, 201, 250, 300, 400])),
+    ("bottom_spans_2", square([100, 120, 150, 200, 400])),
+    ("bottom_too_close", square([100, 120, 150, 199, 400])),
+  ])
+  expect_report(program, 1, """
+    main returned 0 after 3,670,168 steps.
+
+    routine           calls  own steps  sizes  largest   its cost  growth  verdict
+    top_spans_2           5  1,091,255      5      400    481,201  n^2.00  STEEP
+    bottom_spans_2        5    743,615      5      400    481,201  n^1.99  STEEP
+    top_too_close         5  1,092,461      5      400    481,201  -       too few sizes
+    bottom_too_close      5    742,415      5      400    481,201  -       too few sizes
+    main                  1        422      1        0  3,670,168  -       too few sizes
+
+    top_spans_2 (line 24) is steep: twice the input costs about 4.0 times as much.
+    bottom_spans_2 (line 44) is steep: twice the input costs about 4.0 times as much.
+
+    """)
+}
