@@ -23,10 +23,14 @@ pub type Fit {
 } where not exponent.is_nan()
   claim is_enough(@points)
 
-// There are five sizes or more, each at least a tenth below the one before and none below 4, and
-// the largest is at least four times the smallest.
+// There are five sizes or more, each at least a tenth below the one before and none below 4. They
+// span a factor of four, and of two without the smallest, and without the largest.
 spec fn is_enough(points: [Point]) -> Bool {
-  points.size >= 5 and are_apart(points) and points[0].size >= 4 * points[points.size - 1].size
+  points.size >= 5
+    and are_apart(points)
+    and points[0].size >= 4 * points[points.size - 1].size
+    and points[0].size >= 2 * points[points.size - 2].size
+    and points[1].size >= 2 * points[points.size - 1].size
 }
 
 spec fn are_apart(points: [Point]) -> Bool {
@@ -40,8 +44,8 @@ spec fn has_only_sizes_of(part: [Point], whole: [Point]) -> Bool {
   }
 }
 
-// Five of the samples have sizes of 4 or more, each at least a tenth below the next, and the last
-// is at least four times the first.
+// Five of the samples have sizes of 4 or more, each at least a tenth below the next. They span a
+// factor of four, and of two without the smallest, and without the largest.
 pub spec fn has_five_sizes(samples: [Sample]) -> Bool {
   any a in samples {
     any b in samples {
@@ -74,6 +78,8 @@ spec fn are_five_sizes(a: Int, b: Int, c: Int, d: Int, e: Int) -> Bool {
     and c * 10 <= d * 9
     and d * 10 <= e * 9
     and e >= 4 * a
+    and e >= 2 * b
+    and d >= 2 * a
 }
 
 // The size is the same as one of the merged points', or less than a tenth below it.

@@ -40,6 +40,11 @@ test "sizes that are close together give no verdict" {
   expect exponent_of([4, 6, 8, 90, 100], n => n * n) == 2.0
 }
 
+test "one far size and any number of near ones give no verdict" (near: List<u8>) {
+  far = each(4, 128, 2048, 1_000_000)
+  expect exponent_of([far] + near.map(extra => 256 + Int(extra)), n => n * n) is none
+}
+
 test "one more size doesn't take a verdict away" {
   expect exponent_of([100, 111, 150, 200, 300, 400], n => n * n) == 2.0
   expect exponent_of([100, 111, 150, 200, 300, 443], n => n * n) == 2.0
