@@ -2,14 +2,10 @@
 
 ## Open questions
 - **How many sizes are "enough"?** SPEC.md doesn't say. A verdict needs five clearly different sizes
-  of at least 4 cells, and the largest has to be at least four times the smallest. In two cases
-  that's too little, and rule 6 fails. The cure for either would leave more routines unjudged.
+  of at least 4 cells, and the largest has to be at least four times the smallest. In one case
+  that's too little, and rule 6 fails. The cure would leave more routines unjudged.
   - **Only tiny sizes.** A heap sort on 4 to 16 items is flagged about half the time, since it
     really grows like n^1.5 there. Ignoring sizes below 8 would clear it.
-  - **One size far from the rest.** With 10, 700, 800, 900 and 1,000, the 10 gives the span, but the
-    fit follows the other four. A linear routine whose steps per cell rise from 4 to 7 among them
-    gets n^2.44, and a square can pass as fine in the same way. A verdict could also need a span of
-    two without the smallest size, and without the largest.
 - **How steep is "much faster"?** A routine is flagged from size^1.5 up, which lies between a good
   sort and a quadratic one. `--threshold` changes that.
 - **How large is the machine?** It has 2^26 cells, so that runaway recursion ends with a message
@@ -26,7 +22,9 @@
 2. Rereading a cell never increases a call's input size.
 3. Reading its own earlier writes never increases a call's input size.
 4. A caller's cost includes its callees exactly once, even in recursion.
-5. No growth verdict is given without enough different input sizes.
+5. No routine gets a verdict without five sizes that are spread: each is 4 cells or more and a tenth
+   or more below the next, and they span a factor of four, and of two without the smallest, and
+   without the largest.
 6. A routine that's plainly quadratic is flagged, and one that's linear or sorts well isn't.
 7. A mistake in the measured program is reported with its line, and never crashes the detector.
 8. Batches and narrow cells only save time and memory. Every result, count and fault is the same as
@@ -34,6 +32,9 @@
 9. A routine that's steep up to a jump is flagged, whatever its calls beyond the jump cost.
 
 ## Other rules
+- A fit takes merged sizes from the largest down until five of them are spread, and uses all that it
+  took. Only if they run out does it use a size that was merged away: the largest that's at most half
+  of the first, or the smallest of all, or both.
 - Jumps are found before close sizes are merged. So 100 isn't a jump if 1,599 and 1,700 come next.
 - A plot's curve is the deciding fit's, and covers only its sizes. For a jump's fit, that may be too
   narrow to show.

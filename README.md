@@ -92,8 +92,10 @@ allocated, divides by 0, shifts by a count outside 0 to 63, or runs out of memor
   arguments has size 0, and gets no verdict. src/meter.stet explains the timestamps and the shadow
   stack, with which a read takes at most one binary search however many calls are open.
 - **Growth** is the exponent of a power law that's fitted to the worst cost at each size. Sizes below
-  4 are ignored, and those within a tenth of a larger one are merged with it. A verdict needs five
-  sizes that are a tenth apart and span a factor of four, and rests on the largest such sizes.
+  4 are ignored, and those within a tenth of a larger one are merged with it.
+- **A fit needs five sizes that are spread.** They're a tenth apart and span a factor of four. They
+  also span a factor of two without the smallest, and without the largest. Any five will do, however
+  they were merged, and the fit rests on the largest sizes that are enough.
 - **A routine has several fits,** since easy inputs can hide how the hard ones grow. The first is of
   all its sizes. The second is of its *records*, the sizes that cost more than every smaller one. A
   *jump* is a record of 100 cells or more whose next is at least 16 times as large. At each jump, the
@@ -157,7 +159,7 @@ are the sum of theirs.
 
 **A verdict needs enough sizes.**
 - A routine is called `STEEP` or `fine` in its row of the report just when its own samples have five
-  sizes of at least 4 cells, each a tenth or more below the next, that span a factor of four.
+  sizes of at least 4 cells that are spread as above.
 - Calls of fewer than 4 cells have no say in its fit, whatever they cost.
 - It's steep just when its fit's exponent reaches the threshold.
 

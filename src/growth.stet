@@ -2,11 +2,13 @@
 import ./tally { Sample }
 
 // A fit needs this many sizes, of which the largest is at least `min_span` times the smallest.
-pub const min_sizes = 5
-pub const min_span = 4
+// Without either of those they still span `min_inner_span`, since one far size isn't a spread.
+const min_sizes = 5
+const min_span = 4
+const min_inner_span = 2
 
 // Below this size, even n log n climbs like a square.
-pub const min_size = 4
+const min_size = 4
 
 // A jump is a size of `min_jump_size` or more, whose next is `jump_factor` times as large or more.
 // Below that size, many good routines use a simple method.
@@ -80,6 +82,19 @@ spec fn are_five_sizes(a: Int, b: Int, c: Int, d: Int, e: Int) -> Bool {
     and e >= 4 * a
     and e >= 2 * b
     and d >= 2 * a
+}
+
+// Some size is small enough to be the last in a fit that begins with these points.
+spec fn top_reaches_down(merged: [Point], all: [Point]) -> Bool {
+  merged.size >= 2 and any point in all {
+    merged[0].size >= 4 * point.size and merged[1].size >= 2 * point.size
+  }
+}
+
+spec fn has_two_up_to(points: [Point], limit: Int) -> Bool {
+  any a in points {
+    any b in points { a.size * 10 <= b.size * 9 and b.size <= limit }
+  }
 }
 
 // The size is the same as one of the merged points', or less than a tenth below it.
@@ -257,14 +272,40 @@ fn choose_points(all: [Point]) -> List<Point>? {
   claim if result is some(points) { is_enough(points) and has_only_sizes_of(points, all) }
   claim if has_five_points(all) { result is not none }
 
-  var merged = merge_close_sizes(all)
-  proof five_stay_five(all, merged)
+  var merged = merge_keeping_inner_span(all)
   if largest_enough(merged) is some(points) { return points }
 
-  // The span may need the smallest size itself, and not the one that it was merged into.
+  // The spans may need the smallest size itself, and not the one that it was merged into.
   smallest = try all.min_by(point => point.size)
   merged[merged.size - 1] = smallest
   largest_enough(merged)
+}
+
+// A fit needs two sizes of at most half the largest. If merging has taken one of them above that
+// half, the last two points are merged again from there down.
+fn merge_keeping_inner_span(all: [Point]) -> List<Point> {
+  claim are_apart(result) and has_only_sizes_of(result, all)
+  claim result.is_empty() == all.is_empty()
+  claim if has_five_points(all) {
+    result.size >= 5
+      and top_reaches_down(result, all)
+      and result[0].size >= 2 * result[result.size - 2].size
+  }
+
+  merged = merge_close_sizes(all)
+  proof five_stay_five(all, merged)
+  if merged.size < min_sizes { return merged }
+  half = merged[0].size / min_inner_span
+  kept = merged.size - 2
+  if merged[kept].size <= half { return merged }
+
+  small = all.filter(point => point.size <= half)
+  prove if is_ascending(all) { is_ascending(small) }
+  lower = merge_close_sizes(small)
+  prove if has_five_points(all) { has_two_up_to(small, half) }
+  prove if has_five_points(all) { lower.size >= 2 }
+  prove every point in lower { point.size <= half }
+  merged[..kept] + lower
 }
 
 // Works down from the largest size. Sizes less than a tenth below another count as that one, which
@@ -303,7 +344,11 @@ fn largest_enough(descending: [Point]) -> List<Point>? {
 
   proof apart_is_descending(descending)
   for count in min_sizes..=descending.size {
-    if descending[0].size >= min_span * descending[count - 1].size { return descending[..count] }
+    if descending[0].size >= min_span * descending[count - 1].size
+        and descending[0].size >= min_inner_span * descending[count - 2].size
+        and descending[1].size >= min_inner_span * descending[count - 1].size {
+      return descending[..count]
+    }
   }
 
   none
@@ -340,7 +385,7 @@ proof fn enough_has_five(points: [Point], samples: [Sample]) {
 proof fn five_stay_five(all: [Point], merged: [Point]) {
   require are_apart(merged), not is_ascending(all) or are_merged_into(all, merged)
   claim if has_five_points(all) {
-    merged.size >= 5 and any point in all { merged[0].size >= 4 * point.size }
+    merged.size >= 5 and top_reaches_down(merged, all) and has_two_up_to(all, merged[0].size / 2)
   }
 
   apart_is_descending(merged)

@@ -52,9 +52,25 @@ test "one more size doesn't take a verdict away" {
   expect exponent_of([100, 111, 150, 200, 300, 399], n => n * n) is none
 }
 
+test "merging doesn't spoil five sizes that are only just spread" {
+  five = each([100, 200, 250, 300, 400], [100, 120, 150, 200, 400])
+  more = [each(100, 111), each(200, 201, 222), each(250, 260), each(400, 440)]
+  expect exponent_of(five[..] + more, n => n * n) == 2.0
+}
+
+test "a size that's needed for the spread gets the worst cost of those just below it" {
+  sizes = [95, 100, 195, 200, 210, 250, 300, 400]
+  found =
+    fit(samples_of(sizes, n => if n == 195 { 205 } else { n })) else panic("there are enough sizes")
+  expect found.points.map(point => (point.size, point.cost))
+    == [(400, 400), (300, 300), (250, 250), (200, 205), (100, 100)]
+}
+
 test "a fit rests on the largest sizes" {
   found = fit(samples_of(doubling(1024), n => n)) else panic("there are enough sizes")
   expect found.points.map(point => point.size) == [1024, 512, 256, 128, 64]
+  spread = fit(samples_of([5, 10, 20, 700, 800, 900, 1000], n => n)) else panic("these are spread")
+  expect spread.points.map(point => point.size) == [1000, 900, 800, 700, 20, 10]
 }
 
 test "a square shows through large fixed and linear costs" {

@@ -129,8 +129,7 @@ fn Report.conclusion(self) -> Text {
     return "Nothing is steep in the {counted(judged, "routine")} that could be judged.\n"
   }
 
-  "Nothing could be judged. A routine needs {growth.min_sizes} clearly different input sizes of "
-    + "{growth.min_size} cells or more,\nand the largest has to be {growth.min_span} times the smallest.\n"
+  "Nothing could be judged. Try five input sizes that keep doubling, from 4 cells or more.\n"
 }
 
 fn counted(count: Int, noun: Str) -> Text {
