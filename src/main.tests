@@ -375,3 +375,87 @@ test "five sizes have to span 2 without the smallest, and without the largest" w
 
     """)
 }
+
+test "a heap sort isn't judged on tiny lists" with scenarios {
+  sorting = """
+    routine main()
+      n = 4
+    again:
+      seed = n + 2
+      p = call shuffled(n, seed)
+      call heap_sort(p, n)
+      n = n + 1
+      if n <= 16 goto again
+    end
+    routine heap_sort(p, n)
+      i = n / 2
+    build:
+      i = i - 1
+      call sift(p, i, n)
+      if i > 0 goto build
+    next:
+      n = n - 1
+      x = [p]
+      y = [p + n]
+      [p] = y
+      [p + n] = x
+      call sift(p, 0, n)
+      if n > 1 goto next
+    end
+    routine sift(p, i, n)
+      x = [p + i]
+    down:
+      c = i * 2
+      c = c + 1
+      if c >= n goto done
+      y = [p + c]
+      d = c + 1
+      if d >= n goto chosen
+      z = [p + d]
+      if z <= y goto chosen
+      c = d
+      y = z
+    chosen:
+      if x >= y goto done
+      [p + i] = y
+      [p + c] = x
+      i = c
+      goto down
+    done:
+    end
+
+    """
+  expect_report(sorting + shuffled, 0, """
+    main returned 0 after 6,457 steps.
+
+    routine    calls  own steps  sizes  largest  its cost  growth  verdict
+    sift         179      4,423      7        7        48  -       too few sizes
+    heap_sort     13      1,031     13       16       800  -       too few sizes
+    shuffled      13        936      1        0       114  -       too few sizes
+    main           1         67      1        0     6,457  -       too few sizes
+
+    Nothing could be judged. Try five input sizes that keep doubling, from 4 cells or more.
+
+    """)
+}
+
+test "a fit needs two sizes of 32, unless it's far steeper than a square" with scenarios {
+  program = scanning([
+    ("two_of_32", square([8, 12, 16, 32, 64])),
+    ("one_of_32", square([8, 12, 16, 31, 64])),
+    ("exponential", [4, 6, 8, 12, 16].map(size => Scan { size, rounds: 1 << size })),
+  ])
+  expect_report(program, 1, """
+    main returned 0 after 3,544,776 steps.
+
+    routine      calls  own steps  sizes  largest   its cost  growth  verdict
+    exponential      5  3,510,581      5       16  3,342,337  n^6.89  STEEP
+    two_of_32        5     17,153      5       64     12,481  n^1.95  STEEP
+    one_of_32        5     16,961      5       64     12,481  -       too few sizes
+    main             1         81      1        0  3,544,776  -       too few sizes
+
+    exponential (line 39) is steep: twice the input costs about 118.6 times as much.
+    two_of_32 (line 19) is steep: twice the input costs about 3.9 times as much.
+
+    """)
+}
