@@ -23,7 +23,7 @@ pub type Fit {
   pub readonly points: List<Point>,  // what it rests on, from the largest size down
   pub readonly jump: Int? = none,    // the size that it stops at, if it's a jump's fit
 } where not exponent.is_nan()
-  claim is_enough(@points)
+  claim is_enough(@points) and (@points[1].size >= 32 or @exponent >= 2.5)
 
 // There are five sizes or more, each at least a tenth below the one before and none below 4. They
 // span a factor of four, and of two without the smallest, and without the largest.
@@ -47,13 +47,16 @@ spec fn has_only_sizes_of(part: [Point], whole: [Point]) -> Bool {
 }
 
 // Five of the samples have sizes of 4 or more, each at least a tenth below the next. They span a
-// factor of four, and of two without the smallest, and without the largest.
-pub spec fn has_five_sizes(samples: [Sample]) -> Bool {
+// factor of four, and of two without the smallest, and without the largest. Two are `two_from` or
+// more.
+pub spec fn has_five_sizes(samples: [Sample], two_from: Int) -> Bool {
   any a in samples {
     any b in samples {
       any c in samples {
         any d in samples {
-          any e in samples { are_five_sizes(a.size, b.size, c.size, d.size, e.size) }
+          any e in samples {
+            are_five_sizes(a.size, b.size, c.size, d.size, e.size) and d.size >= two_from
+          }
         }
       }
     }
@@ -61,12 +64,14 @@ pub spec fn has_five_sizes(samples: [Sample]) -> Bool {
 }
 
 // The same of points, which are in order of size.
-spec fn has_five_points(points: [Point]) -> Bool {
+spec fn has_five_points(points: [Point], two_from: Int) -> Bool {
   is_ascending(points) and any a in points {
     any b in points {
       any c in points {
         any d in points {
-          any e in points { are_five_sizes(a.size, b.size, c.size, d.size, e.size) }
+          any e in points {
+            are_five_sizes(a.size, b.size, c.size, d.size, e.size) and d.size >= two_from
+          }
         }
       }
     }
@@ -150,8 +155,14 @@ pub fn fit(samples: [Sample]) -> Fit? {
     }
   }
 
-  claim if result is not none { has_five_sizes(samples) }
-  claim if tally.is_in_order(samples) and has_five_sizes(samples) { result is not none }
+  claim if result is not none { has_five_sizes(samples, two_from: 4) }
+  claim if result is some(found) {
+    has_five_sizes(samples, two_from: 32) or found.exponent >= 2.5
+  }
+
+  claim if tally.is_in_order(samples) and has_five_sizes(samples, two_from: 32) {
+    result is not none
+  }
 
   points = points_of(samples)
   found = try steepest_fit(points)
@@ -199,7 +210,7 @@ fn points_of(samples: [Sample]) -> List<Point> {
 // tie.
 fn steepest_fit(points: [Point]) -> Fit? {
   claim if result is some(found) { has_only_sizes_of(found.points, points) }
-  claim if has_five_points(points) { result is not none }
+  claim if has_five_points(points, two_from: 32) { result is not none }
   claim every count in 1..=record_costs(points).size {
     if ends_or_jumps(record_costs(points), count) {
       is_as_steep(result, fit_points(record_costs(points)[..count]))
@@ -210,7 +221,7 @@ fn steepest_fit(points: [Point]) -> Fit? {
   var steepest = steeper(fit_points(points), fit_points(records))
   for count in reverse 1..records.size {
     invariant if steepest is some(found) { has_only_sizes_of(found.points, points) }
-    invariant if has_five_points(points) { steepest is not none }
+    invariant if has_five_points(points, two_from: 32) { steepest is not none }
     invariant every done in count..=records.size {
       if ends_or_jumps(records, done) { is_as_steep(steepest, fit_points(records[..done])) }
     }
@@ -252,7 +263,7 @@ fn record_costs(points: [Point]) -> List<Point> {
 // squares, it isn't thrown by one odd point.
 fn fit_points(all: [Point]) -> Fit? {
   claim if result is some(found) { has_only_sizes_of(found.points, all) }
-  claim if has_five_points(all) { result is not none }
+  claim if has_five_points(all, two_from: 32) { result is not none }
 
   points = try choose_points(all)
   var slopes = List<F64>()
@@ -270,7 +281,8 @@ fn fit_points(all: [Point]) -> Fit? {
 // Returns the points that a fit rests on, from the largest size down.
 fn choose_points(all: [Point]) -> List<Point>? {
   claim if result is some(points) { is_enough(points) and has_only_sizes_of(points, all) }
-  claim if has_five_points(all) { result is not none }
+  claim if has_five_points(all, two_from: 4) { result is not none }
+  claim if has_five_points(all, two_from: 32) { result is some(points) and points[1].size >= 32 }
 
   var merged = merge_keeping_inner_span(all)
   if largest_enough(merged) is some(points) { return points }
@@ -286,11 +298,13 @@ fn choose_points(all: [Point]) -> List<Point>? {
 fn merge_keeping_inner_span(all: [Point]) -> List<Point> {
   claim are_apart(result) and has_only_sizes_of(result, all)
   claim result.is_empty() == all.is_empty()
-  claim if has_five_points(all) {
+  claim if has_five_points(all, two_from: 4) {
     result.size >= 5
       and top_reaches_down(result, all)
       and result[0].size >= 2 * result[result.size - 2].size
   }
+
+  claim if has_five_points(all, two_from: 32) { result[1].size >= 32 }
 
   merged = merge_close_sizes(all)
   proof five_stay_five(all, merged)
@@ -302,8 +316,8 @@ fn merge_keeping_inner_span(all: [Point]) -> List<Point> {
   small = all.filter(point => point.size <= half)
   prove if is_ascending(all) { is_ascending(small) }
   lower = merge_close_sizes(small)
-  prove if has_five_points(all) { has_two_up_to(small, half) }
-  prove if has_five_points(all) { lower.size >= 2 }
+  prove if has_five_points(all, two_from: 4) { has_two_up_to(small, half) }
+  prove if has_five_points(all, two_from: 4) { lower.size >= 2 }
   prove every point in lower { point.size <= half }
   merged[..kept] + lower
 }
@@ -376,7 +390,8 @@ proof fn enough_has_five(points: [Point], samples: [Sample]) {
     any sample in samples { sample.size == point.size }
   }
 
-  claim has_five_sizes(samples)
+  claim has_five_sizes(samples, two_from: 4)
+  claim if points[1].size >= 32 { has_five_sizes(samples, two_from: 32) }
 
   apart_is_descending(points)
 }
@@ -384,9 +399,11 @@ proof fn enough_has_five(points: [Point], samples: [Sample]) {
 // Sizes that are a tenth apart are merged into different points, and the largest is kept.
 proof fn five_stay_five(all: [Point], merged: [Point]) {
   require are_apart(merged), not is_ascending(all) or are_merged_into(all, merged)
-  claim if has_five_points(all) {
+  claim if has_five_points(all, two_from: 4) {
     merged.size >= 5 and top_reaches_down(merged, all) and has_two_up_to(all, merged[0].size / 2)
   }
+
+  claim if has_five_points(all, two_from: 32) { merged[1].size >= 32 }
 
   apart_is_descending(merged)
 }

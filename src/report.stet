@@ -9,10 +9,17 @@ import ./tally
 type Verdict = steep(Fit) | fine(Fit) | too_few_sizes
 
 type Finding { routine: read RoutineProfile, verdict: Verdict }
-  // A routine is only judged if its own samples have enough sizes, and then it always is.
-  claim if @verdict is not :too_few_sizes { growth.has_five_sizes(@routine.samples) }
-  claim if tally.is_in_order(@routine.samples) and growth.has_five_sizes(@routine.samples) {
-    @verdict is not :too_few_sizes
+  // A routine is only judged if five of its own sizes are spread.
+  claim if @verdict is not :too_few_sizes { growth.has_five_sizes(@routine.samples, two_from: 4) }
+
+  // If two of those are 32 or more it always is, and otherwise only from an exponent of 2.5 up.
+  claim if tally.is_in_order(@routine.samples)
+      and growth.has_five_sizes(@routine.samples, two_from: 32) {
+        @verdict is not :too_few_sizes
+      }
+
+  claim if @verdict is :steep(fit) | :fine(fit) {
+    growth.has_five_sizes(@routine.samples, two_from: 32) or fit.exponent >= 2.5
   }
 
 pub type Report { outcome: Outcome, findings: List<Finding> }
