@@ -1,11 +1,6 @@
 # Notes
 
 ## Open questions
-- **How many sizes are "enough"?** SPEC.md doesn't say. A verdict needs five clearly different sizes
-  of at least 4 cells, and the largest has to be at least four times the smallest. In one case
-  that's too little, and rule 6 fails. The cure would leave more routines unjudged.
-  - **Only tiny sizes.** A heap sort on 4 to 16 items is flagged about half the time, since it
-    really grows like n^1.5 there. Ignoring sizes below 8 would clear it.
 - **How steep is "much faster"?** A routine is flagged from size^1.5 up, which lies between a good
   sort and a quadratic one. `--threshold` changes that.
 - **How large is the machine?** It has 2^26 cells, so that runaway recursion ends with a message
@@ -30,6 +25,8 @@
 8. Batches and narrow cells only save time and memory. Every result, count and fault is the same as
    if the machine took one instruction at a time, on 64-bit cells.
 9. A routine that's steep up to a jump is flagged, whatever its calls beyond the jump cost.
+10. A routine with five sizes that are spread, two of them 32 or more, always gets a verdict,
+    whatever other sizes it had.
 
 ## Other rules
 - A fit takes merged sizes from the largest down until five of them are spread, and uses all that it

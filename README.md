@@ -100,9 +100,12 @@ allocated, divides by 0, shifts by a count outside 0 to 63, or runs out of memor
   all its sizes. The second is of its *records*, the sizes that cost more than every smaller one. A
   *jump* is a record of 100 cells or more whose next is at least 16 times as large. At each jump, the
   records up to and including it are also fitted by themselves.
-- **The steepest fit decides.** If rounded exponents tie, the first two fits come first, and then the
-  highest jump. Where a jump's fit decides a steep verdict, the routine's sentence ends with that
-  size, as in "up to 512 cells".
+- **A fit counts** only if two of its five sizes are 32 or more, or its rounded exponent is 2.5 or
+  more, whatever `--threshold` is. So a good sort isn't judged on tiny lists, but an exponential
+  routine is. A routine has a verdict just when one of its fits counts.
+- **The steepest fit that counts decides.** If rounded exponents tie, the first two fits come first,
+  and then the highest jump. Where a jump's fit decides a steep verdict, the routine's sentence ends
+  with that size, as in "up to 512 cells".
 
 A verdict only describes the inputs that were run, and a poor choice of them can make it wrong. So
 have `main` keep doubling the size until it's well past the small ones, and include hard inputs at
@@ -158,10 +161,15 @@ however large, with the number of those calls and their least and worst cost. Th
 are the sum of theirs.
 
 **A verdict needs enough sizes.**
-- A routine is called `STEEP` or `fine` in its row of the report just when its own samples have five
+- A routine is only called `STEEP` or `fine` in its row of the report if its own samples have five
   sizes of at least 4 cells that are spread as above.
+- If two of those five are 32 or more, it always is, whatever other sizes it had. Without such a
+  five, it's only judged at an exponent of 2.5 or more.
 - Calls of fewer than 4 cells have no say in its fit, whatever they cost.
 - It's steep just when its fit's exponent reaches the threshold.
+
+**Calls beyond a jump can't hide the growth up to it.** If the fit of the records up to a jump counts,
+the routine's exponent is at least that fit's, whatever the calls beyond the jump cost.
 
 **The command ends as its measurements say.** It measures with your numbers and limits. It ends as
 "flagged" or "nothing flagged" just when the measured program ran to its end and the output was
@@ -173,8 +181,9 @@ written, and then as "flagged" just when some routine is steep by your threshold
 - The hand-over from the machine to the report. The machine's proof stops at two short functions,
   `Machine.print` and `Machine.finish_call`, which pass on what's printed and measured. That each
   call then reaches its own routine's tally is tested on random programs.
-- The exponent itself, and so that a square is flagged and a good sort isn't. NOTES.md has the sizes
-  for which that fails.
+- The exponent itself, and so that a square is flagged and a good sort isn't.
+- That a fit rests on the largest sizes, that one of tiny sizes does count from 2.5 up, that the
+  first fit wins when it's the steepest, and which fit wins a tie.
 - Which exit code stands for which ending, laying out the report's rows, its other columns and
   sentences, the plots and the CSV.
 - That a damaged program doesn't crash the detector, and that a run ends. Indexes and sums are

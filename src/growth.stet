@@ -10,6 +10,11 @@ const min_inner_span = 2
 // Below this size, even n log n climbs like a square.
 const min_size = 4
 
+// On tiny inputs a good sort looks steep. So a fit only counts if two of its sizes are large, or
+// its exponent leaves no doubt, as that of a routine which is too slow for large sizes does.
+const min_large_size = 32
+const sure_exponent = 2.5
+
 // A jump is a size of `min_jump_size` or more, whose next is `jump_factor` times as large or more.
 // Below that size, many good routines use a simple method.
 const min_jump_size = 100
@@ -146,7 +151,8 @@ pub fn Fit.cost_at(self, size: F64) -> F64 { @scale * size.pow(@exponent) }
 
 pub fn Fit.is_steep(self, threshold: F64) -> Bool { @exponent >= threshold }
 
-// Returns none if there aren't enough different sizes. The samples are in order of size.
+// Returns the steepest of a routine's fits, or none if no fit counts. The samples are in order of
+// size.
 pub fn fit(samples: [Sample]) -> Fit? {
   // Every size that a fit rests on was really measured.
   claim if result is some(found) {
@@ -260,7 +266,7 @@ fn record_costs(points: [Point]) -> List<Point> {
 }
 
 // This is the Theil-Sen estimate on logarithms: the median slope between two points. Unlike least
-// squares, it isn't thrown by one odd point.
+// squares, it isn't thrown by one odd point. Returns none if there's no fit that counts.
 fn fit_points(all: [Point]) -> Fit? {
   claim if result is some(found) { has_only_sizes_of(found.points, all) }
   claim if has_five_points(all, two_from: 32) { result is not none }
@@ -274,6 +280,7 @@ fn fit_points(all: [Point]) -> Fit? {
   }
 
   exponent = (median(slopes) * 100.0).round() / 100.0
+  if points[1].size < min_large_size and exponent < sure_exponent { return none }
   scale = median(points.map(point => F64(point.cost) / F64(point.size).pow(exponent)))
   Fit { exponent, scale, points }
 }
@@ -284,6 +291,7 @@ fn choose_points(all: [Point]) -> List<Point>? {
   claim if has_five_points(all, two_from: 4) { result is not none }
   claim if has_five_points(all, two_from: 32) { result is some(points) and points[1].size >= 32 }
 
+  prove if has_five_points(all, two_from: 32) { has_five_points(all, two_from: 4) }
   var merged = merge_keeping_inner_span(all)
   if largest_enough(merged) is some(points) { return points }
 

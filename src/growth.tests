@@ -80,11 +80,36 @@ test "a square shows through large fixed and linear costs" {
 
 test "a good sort isn't flagged at any size" {
   for largest in 16..300 {
-    expect is_flagged(up_to(largest), n => n + n * (n - 1).bit_width()) == false
+    // 32 and 36 are the first two large sizes that are a tenth apart.
+    expected: Bool? = if largest < 36 { none } else { false }
+    expect is_flagged(up_to(largest), n => n + n * (n - 1).bit_width()) == expected
   }
 }
 
 test "an exponential is flagged" { expect is_flagged(up_to(20), n => 1 << n) == true }
+
+fn power_cost(size: Int, exponent: F64) -> Int {
+  (1000.0 * F64(size).pow(exponent)).round().to_int() else panic("the cost fits")
+}
+
+test "a fit of tiny sizes counts from a rounded exponent of 2.5" {
+  expect exponent_of(up_to(16), n => power_cost(n, 2.494)) is none
+  expect exponent_of(up_to(16), n => power_cost(n, 2.496)) == 2.5
+}
+
+test "the second fit can count when the first doesn't" {
+  expect exponent_of([4, 5, 6, 8, 16, 20, 24, 28, 32], n => if n <= 16 { n.pow(3) } else { n })
+    == 3.0
+}
+
+test "a fit that doesn't count doesn't compete" {
+  expect exponent_of(up_to(1000), n => if n <= 20 { 9 * n * n } else { n }) == 1.0
+
+  // There's a jump at 100, which is the only large size of its fit.
+  sizes = [4, 8, 16, 31, 100, 2000, 4000, 8000, 16_000, 32_000]
+  expect exponent_of(sizes, n => if n <= 100 { n.pow(2) } else { 1000 * n }) == 1.0
+  expect exponent_of(sizes, n => if n <= 100 { n.pow(3) } else { 1000 * n }) == 3.0
+}
 
 test "one odd call doesn't change the verdict" {
   sizes = doubling(1024)

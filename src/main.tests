@@ -459,3 +459,15 @@ test "a fit needs two sizes of 32, unless it's far steeper than a square" with s
 
     """)
 }
+
+test "the threshold has no say in which fits count" with scenarios {
+  sizes = [4, 6, 8, 12, 16]
+  cube = sizes.map(size => Scan { size, rounds: size * size })
+  (threshold, verdict) = each(("0.5", "STEEP"), ("9", "fine"))
+  with_program(scanning([("cube", cube), ("square", square(sizes))]), () => {
+    result = run_command("p --threshold {threshold}")
+    rows = result.stdout.lines()
+    expect rows[3].starts_with("cube") and rows[3].ends_with(verdict)
+    expect rows[4].starts_with("square") and rows[4].ends_with("too few sizes")
+  })
+}
