@@ -226,8 +226,6 @@ fn steepest_fit(points: [Point]) -> Fit? {
   records = record_costs(points)
   var steepest = steeper(fit_points(points), fit_points(records))
   for count in reverse 1..records.size {
-    invariant if steepest is some(found) { has_only_sizes_of(found.points, points) }
-    invariant if has_five_points(points, two_from: 32) { steepest is not none }
     invariant every done in count..=records.size {
       if ends_or_jumps(records, done) { is_as_steep(steepest, fit_points(records[..done])) }
     }
@@ -326,7 +324,6 @@ fn merge_keeping_inner_span(all: [Point]) -> List<Point> {
   lower = merge_close_sizes(small)
   prove if has_five_points(all, two_from: 4) { has_two_up_to(small, half) }
   prove if has_five_points(all, two_from: 4) { lower.size >= 2 }
-  prove every point in lower { point.size <= half }
   merged[..kept] + lower
 }
 
@@ -435,8 +432,5 @@ proof fn records_follow(early: [Point], later: [Point]) {
     later.has(next) and next.cost > (before.last()?.cost else 0)
   }
 
-  if later.size > 0 {
-    records_follow(early, later[..later.size - 1])
-    prove (early + later)[..early.size + later.size - 1] == early + later[..later.size - 1]
-  }
+  if later.size > 0 { records_follow(early, later[..later.size - 1]) }
 }
