@@ -158,6 +158,9 @@ test "the steepest fit decides" {
   expect exponent_and_jump([3, 2, 1]) == (3.0, 128)
   expect exponent_and_jump([2, 3, 1]) == (3.0, 32_768)
   expect exponent_and_jump([2, 1, 3]) == (3.0, none)
+
+  // The records are linear and end at 64, so only the first fit sees the square.
+  expect exponent_of(doubling(2048), n => if n <= 64 { 100_000 * n } else { n * n }) == 2.0
 }
 
 test "a tie goes to a fit without a jump, and then to the highest jump" {
