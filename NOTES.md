@@ -1,15 +1,11 @@
 # Notes
 
 ## Open questions
-- **How steep is "much faster"?** A routine is flagged from size^1.5 up, which lies between a good
-  sort and a quadratic one. `--threshold` changes that.
-- **How large is the machine?** It has 2^26 cells, so that runaway recursion ends with a message
-  and doesn't use up the computer's memory. `--memory` changes that. If it's more than the computer
-  has and a program fills it, the command ends with 102 or is killed, with no report. The
-  alternative is to refuse such a `--memory`, even for a program that wouldn't fill it.
-- **Does it matter if a `print` is lost?** Today the run goes on when standard error is full or
-  closed, and the exit code doesn't show it. So an endless program that prints outlives
-  `2>&1 | head`. The alternative is to stop with 4, and lose the report too.
+- **Does "steep up to a jump" mean just the records?** It's taken to, since a jump's fit is of the
+  second fit's sizes. So a costly small call can hide a square even where there's a jump, by leaving
+  under five records up to it. A square on 8 to 512, with a 4-cell call that costs about as much as
+  its 128, gets n^1.99, but n^0.44 and "fine" after easy calls of 500,000 and 1,000,000. The
+  alternative is to fit all the sizes up to each jump too.
 
 ## Rules that must always hold
 1. A call's input size is the number of distinct cells that it, or a call inside it, read before
@@ -20,11 +16,12 @@
 5. No routine gets a verdict without five sizes that are spread: each is 4 cells or more and a tenth
    or more below the next, and they span a factor of four, and of two without the smallest, and
    without the largest.
-6. A routine that's plainly quadratic is flagged, and one that's linear or sorts well isn't.
+6. A routine that's plainly quadratic is flagged, and one that's linear or sorts well isn't, within
+   the rules and limits that README.md gives for a verdict.
 7. A mistake in the measured program is reported with its line, and never crashes the detector.
 8. Batches and narrow cells only save time and memory. Every result, count and fault is the same as
    if the machine took one instruction at a time, on 64-bit cells.
-9. A routine that's steep up to a jump is flagged, whatever its calls beyond the jump cost.
+9. A routine whose records are steep up to a jump is flagged, whatever its calls beyond the jump cost.
 10. A routine with five sizes that are spread, two of them 32 or more, always gets a verdict,
     whatever other sizes it had.
 

@@ -97,9 +97,9 @@ allocated, divides by 0, shifts by a count outside 0 to 63, or runs out of memor
   also span a factor of two without the smallest, and without the largest. Any five will do, however
   they were merged, and the fit rests on the largest sizes that are enough.
 - **A routine has several fits,** since easy inputs can hide how the hard ones grow. The first is of
-  all its sizes. The second is of its *records*, the sizes that cost more than every smaller one. A
-  *jump* is a record of 100 cells or more whose next is at least 16 times as large. At each jump, the
-  records up to and including it are also fitted by themselves.
+  all its sizes. The second is of its *records*, the sizes that cost more than every smaller one of 4
+  or more. A *jump* is a record of 100 cells or more whose next is at least 16 times as large. At
+  each jump, the records up to and including it are also fitted by themselves.
 - **A fit counts** only if two of its five sizes are 32 or more, or its rounded exponent is 2.5 or
   more, whatever `--threshold` is. So a good sort isn't judged on tiny lists, but an exponential
   routine is. A routine has a verdict just when one of its fits counts.
@@ -111,6 +111,14 @@ A verdict only describes the inputs that were run, and a poor choice of them can
 have `main` keep doubling the size until it's well past the small ones, and include hard inputs at
 the largest sizes. Build the data outside the routine that you want judged, since what a routine
 writes itself isn't its input.
+
+## Limits
+
+- Easy inputs can still hide a square where there's no jump, as when one small call costs most of
+  all. They can also hide one that has too few records up to its jump for a fit.
+- A `print` that's lost, as when standard error is full or closed, doesn't stop the run or change the
+  exit code.
+- A program that fills a `--memory` above the computer's own ends with no report.
 
 ## Speed
 
@@ -163,8 +171,8 @@ are the sum of theirs.
 **A verdict needs enough sizes.**
 - A routine is only called `STEEP` or `fine` in its row of the report if its own samples have five
   sizes of at least 4 cells that are spread as above.
-- If two of those five are 32 or more, it always is, whatever other sizes it had. Without such a
-  five, it's only judged at an exponent of 2.5 or more.
+- If two of any such five are 32 or more, it always gets a verdict, whatever other sizes it had.
+  Otherwise it only gets one at an exponent of 2.5 or more.
 - Calls of fewer than 4 cells have no say in its fit, whatever they cost.
 - It's steep just when its fit's exponent reaches the threshold.
 

@@ -58,3 +58,10 @@ if [ -w /dev/full ]; then
   [ "$code" = 4 ] || { echo "expected exit code 4 for a full disk, but got $code"; exit 1; }
   expect_text err 'the output is incomplete'
 fi
+
+# A print that's lost doesn't stop the run or change the exit code.
+if [ -w /dev/full ]; then
+  printf 'routine main()\n  print 1\n  return 7\nend\n' > prints
+  "$PROGRAM" prints > out 2> /dev/full || { echo "a lost print gave exit code $?"; exit 1; }
+  expect_text out 'main returned 7'
+fi
