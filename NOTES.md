@@ -1,11 +1,7 @@
 # Notes
 
 ## Open questions
-- **Does "steep up to a jump" mean just the records?** It's taken to, since a jump's fit is of the
-  second fit's sizes. So a costly small call can hide a square even where there's a jump, by leaving
-  under five records up to it. A square on 8 to 512, with a 4-cell call that costs about as much as
-  its 128, gets n^1.99, but n^0.44 and "fine" after easy calls of 500,000 and 1,000,000. The
-  alternative is to fit all the sizes up to each jump too.
+None.
 
 ## Rules that must always hold
 1. A call's input size is the number of distinct cells that it, or a call inside it, read before
@@ -24,6 +20,14 @@
 9. A routine whose records are steep up to a jump is flagged, whatever its calls beyond the jump cost.
 10. A routine with five sizes that are spread, two of them 32 or more, always gets a verdict,
     whatever other sizes it had.
+11. The rows of an `--explain` block add up to exactly the cost of the call that it shows, with each
+    step in one row, even in recursion.
+12. If anything is steep, `--explain` names something to mend. Only steep routines are named, and one
+    whose calls never lead to another steep routine always is.
+13. `--explain` only adds to the report. The rest of it, the exit code and what the measured program
+    prints are the same as without it.
+14. `--explain` works on any run that works without it, however deep its calls, in a few times as
+    long. A run without it pays nothing for it.
 
 ## Other rules
 - A fit takes merged sizes from the largest down until five of them are spread, and uses all that it
