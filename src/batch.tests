@@ -53,8 +53,8 @@ test "a linked list is followed past a node that's out of line" {
 
 test "a loop that only counts takes no time, even if it never ends" {
   program = assembler.assemble("routine main(n)\nagain:\ni = i + 2\nif i != n goto again\nend")
-  ended = machine.run(program, [1 << 60], Limits {}, _ => {}, (_, _) => {})
+  ended = machine.run(program, [1 << 60], Limits {}, _ => {}, _ => {})
   expect ended == machine.Outcome { steps: (1 << 60) + 1, ending: :returned(0) }
-  endless = machine.run(program, [1], Limits {}, _ => {}, (_, _) => {})
+  endless = machine.run(program, [1], Limits {}, _ => {}, _ => {})
   expect endless == machine.Outcome { steps: Int.max_value(), ending: :stopped(4, :out_of_steps) }
 }

@@ -29,7 +29,7 @@ fn Machine.run_quickly(
   program: Program,
   code: QuickCode,
   allowance: Int,
-  on_return: fn(Int, Measurement),
+  on_call: fn(CallEvent),
 ) -> Bool {
   spec first = (old self).view()
   proved require first.is_sound(program)
@@ -58,10 +58,9 @@ fn Machine.run_quickly(
       reached = @run_to_break(edit cursor, proof_only(program), proof_only(code.sites))
       proof first.goes_through(program, @view_at(cursor))
       match reached {
-        :call => @call_quickly(edit cursor, program, code.sites)
+        :call => @call_quickly(edit cursor, program, code.sites, on_call)
         :allocate => @allocate_quickly(edit cursor, proof_only(program), proof_only(code.sites))
-        :leave =>
-          @leave_quickly(edit cursor, proof_only(program), proof_only(code.sites), on_return)
+        :leave => @leave_quickly(edit cursor, proof_only(program), proof_only(code.sites), on_call)
       }
     }
   } catch Stop {} {}
@@ -329,7 +328,13 @@ inline fn usual_shift(count: Int) -> Int {
   count
 }
 
-inline fn Machine.call_quickly(edit self, edit cursor: Cursor, program: Program, sites: [Site]) {
+inline fn Machine.call_quickly(
+  edit self,
+  edit cursor: Cursor,
+  program: Program,
+  sites: [Site],
+  on_call: fn(CallEvent),
+) {
   spec at = (old self).view_at(old cursor)
   proved require at.is_sound(program)
     and cursor.can_run(program, sites, @max_steps)
@@ -355,8 +360,9 @@ inline fn Machine.call_quickly(edit self, edit cursor: Cursor, program: Program,
   }
 
   @base += offset
+  called_at = cursor.position
   cursor.move_to(site.entry)
-  @meter.enter(cursor.steps())
+  @begin_call(called_at, cursor.steps(), on_call)
   proof at.calls(program, program.code[at.position], @view_at(cursor))
 }
 
@@ -380,7 +386,7 @@ inline fn Machine.leave_quickly(
   edit cursor: Cursor,
   program: ProofOnly<Program>,
   sites: ProofOnly<[Site]>,
-  on_return: fn(Int, Measurement),
+  on_call: fn(CallEvent),
 ) {
   spec at = (old self).view_at(old cursor)
   proved require at.is_sound(program)
@@ -404,7 +410,7 @@ inline fn Machine.leave_quickly(
   @base -= Int(call.b) + 1
   @registers[@base + call.a] = value
   cursor.move_to(called_at + 1)
-  @finish_call(routine, cursor.steps(), on_return)
+  @finish_call(routine, cursor.steps(), on_call)
   proof at.returns(program, program.code[at.position], View {
     ..at,
     steps: at.steps + 1,

@@ -37,6 +37,11 @@ pub type Ending = returned(Int) | stopped(line: Int, problem: Problem)
 
 pub data Outcome { steps: Int, ending: Ending }
 
+pub type CallEvent =
+  // the position of its `call`, and the steps up to and including that
+  | began(site: Int, now: Int)
+  | finished(routine: Int, call: Measurement)
+
 // Its cells are Cs, and their timestamps are Ss.
 type Machine<C: Word, S: Word> {
   position: Size,  // the next instruction
@@ -51,19 +56,19 @@ type Machine<C: Word, S: Word> {
   memory: List<C>,
   meter: Meter<S>,
 
-  // What `on_print` and `on_return` have been given. It only exists in proofs.
+  // What `on_print` and `on_call` have been given. It only exists in proofs.
   shown: ProofOnly<List<Event>> = proof_only([]),
 }
   claim @meter.cell_count() == @memory.size
 
 // Runs main with the given arguments. Each instruction is one step, and an allocation takes one
-// more for each cell. `on_return` gets the routine and the measurement of each call that finishes.
+// more for each cell. `on_call` is told as each call begins, but for the first, and as it finishes.
 pub fn run(
   program: Program,
   arguments: [Int],
   limits: Limits,
   on_print: fn(Int),
-  on_return: fn(Int, Measurement),
+  on_call: fn(CallEvent),
 ) -> Outcome {
   require arguments.size == program.routines[program.main].parameter_count
   proved require program.is_well_formed()
@@ -75,7 +80,7 @@ pub fn run(
       and end.status == result.status()
   }
 
-  run_main(program, arguments, limits, on_print, on_return).outcome
+  run_main(program, arguments, limits, on_print, on_call).outcome
 }
 
 fn run_main(
@@ -83,7 +88,7 @@ fn run_main(
   arguments: [Int],
   limits: Limits,
   on_print: fn(Int),
-  on_return: fn(Int, Measurement),
+  on_call: fn(CallEvent),
 ) -> Finish {
   proved require program.is_well_formed()
     and arguments.size == program.routines[program.main].parameter_count
@@ -101,7 +106,7 @@ fn run_main(
 
   machine.meter.enter(0)
   proof machine.view().starts(program, arguments, limits)
-  machine.run_to_end(program, quick_code.prepare(program), on_print, on_return)
+  machine.run_to_end(program, quick_code.prepare(program), on_print, on_call)
 }
 
 // Returns a machine that's about to call main.
@@ -132,14 +137,14 @@ fn Machine.run_to_end(
   program: Program,
   code: QuickCode,
   on_print: fn(Int),
-  on_return: fn(Int, Measurement),
+  on_call: fn(CallEvent),
 ) -> Finish {
   proved require @view().is_sound(program) and code.is_for(program)
   claim (old self).view().ends_in(program, result.end())
 
   var machine = take self
   spec first = machine.view()
-  pause = machine.run_until_pause(program, code, on_print, on_return) catch problem {
+  pause = machine.run_until_pause(program, code, on_print, on_call) catch problem {
     :ended(:stopped(program.lines[machine.position - 1], problem))
   }
 
@@ -161,7 +166,7 @@ fn Machine.run_to_end(
         memory: wider,
         meter,
         shown,
-      }.run_to_end(program, code, on_print, on_return)
+      }.run_to_end(program, code, on_print, on_call)
     }
     :narrow_stamps => {
       wider = meter.widened()
@@ -175,7 +180,7 @@ fn Machine.run_to_end(
         memory,
         meter: wider,
         shown,
-      }.run_to_end(program, code, on_print, on_return)
+      }.run_to_end(program, code, on_print, on_call)
     }
   }
 }
@@ -193,7 +198,7 @@ fn Machine.run_until_pause(
   program: Program,
   code: QuickCode,
   on_print: fn(Int),
-  on_return: fn(Int, Measurement),
+  on_call: fn(CallEvent),
 ) -> Pause {
   spec first = (old self).view()
   proved require first.is_sound(program) and code.is_for(program)
@@ -209,7 +214,7 @@ fn Machine.run_until_pause(
     is_quick = allowance > 0 and code.ops[@position].kind is not :slow
     if is_quick {
       before = @steps
-      is_spent = @run_quickly(program, code, allowance, on_return)
+      is_spent = @run_quickly(program, code, allowance, on_call)
       proof first.goes_through(program, @view())
       until_batch = max(until_batch - (@steps - before), 1)
       if is_spent {
@@ -220,7 +225,7 @@ fn Machine.run_until_pause(
       }
     }
 
-    if @run_slowly(program, is_quick, on_print, on_return) is some(pause) { return pause }
+    if @run_slowly(program, is_quick, on_print, on_call) is some(pause) { return pause }
   }
 }
 
@@ -230,7 +235,7 @@ fn Machine.run_slowly(
   program: Program,
   just_one: Bool,
   on_print: fn(Int),
-  on_return: fn(Int, Measurement),
+  on_call: fn(CallEvent),
 ) -> Pause? {
   spec first = (old self).view()
   spec width = first.registers.size - first.base
@@ -253,10 +258,10 @@ fn Machine.run_slowly(
       @print(value, on_print)
       proof at.prints(program, program.code[at.position])
     }
-    :call(instruction) => @call(program, instruction)
+    :call(instruction) => @call(program, instruction, on_call)
     :leave(value) => {
       routine = program.owners[@position - 1]
-      @finish_call(routine, @steps, on_return)
+      @finish_call(routine, @steps, on_call)
       proof at.returns(program, program.code[at.position], @view())
       if @base == 0 { return :ended(:returned(value)) }
       @resume(program, routine, value)
@@ -268,7 +273,7 @@ fn Machine.run_slowly(
   none
 }
 
-// These two are the only callers of `on_print` and `on_return`.
+// These three are the only callers of `on_print` and `on_call`.
 inline fn Machine.print(edit self, value: Int, on_print: fn(Int)) {
   claim @view() == View { ..(old self).view(), shown: old @shown + [Event.printed(value)] }
 
@@ -276,7 +281,20 @@ inline fn Machine.print(edit self, value: Int, on_print: fn(Int)) {
   @shown = proof_only(@shown + [Event.printed(value)])
 }
 
-inline fn Machine.finish_call(edit self, routine: Int, now: Int, on_return: fn(Int, Measurement)) {
+inline fn Machine.begin_call(edit self, site: Int, now: Int, on_call: fn(CallEvent)) {
+  claim @view() == View {
+    ..(old self).view(),
+    records: old @meter.records + [first_use.unused_cells(@memory.size)],
+    ledger: Ledger { now, costs: (old @meter.ledger).at(now) + [Cost {}] },
+    shown: old @shown + [Event.began(site, now)],
+  }
+
+  @meter.enter(now)
+  on_call(:began(site, now))
+  @shown = proof_only(@shown + [Event.began(site, now)])
+}
+
+inline fn Machine.finish_call(edit self, routine: Int, now: Int, on_call: fn(CallEvent)) {
   claim View { ..@view(), steps: now }.has_finished(
     View { ..(old self).view(), steps: now },
     routine,
@@ -284,7 +302,7 @@ inline fn Machine.finish_call(edit self, routine: Int, now: Int, on_return: fn(I
   claim @steps == old @steps
 
   call = @meter.leave(now)
-  on_return(routine, call)
+  on_call(:finished(routine, call))
   @shown = proof_only(
     @shown + [Event.finished(routine, call.size, Cost { total: call.cost, own: call.own_cost })]
   )
@@ -473,7 +491,7 @@ fn Machine.add_cells(edit self, target: u32, count: Size) {
   @meter.allocate(count)
 }
 
-fn Machine.call(edit self, program: Program, instruction: Instruction) {
+fn Machine.call(edit self, program: Program, instruction: Instruction, on_call: fn(CallEvent)) {
   spec at = (old self).view().uncounted()
   proved require at.is_at(program, instruction) and instruction.opcode is :call
   claim if succeeds { at.leads_to(program, @view()) }
@@ -491,7 +509,7 @@ fn Machine.call(edit self, program: Program, instruction: Instruction) {
   @base += offset
   @registers[@base - 1] = called_at
   @position = callee.entry
-  @meter.enter(@steps)
+  @begin_call(called_at, @steps, on_call)
   proof at.calls(program, instruction, @view())
 }
 

@@ -13,7 +13,7 @@ fn run_text(text: Str, arguments: [Int] = [], limits: Limits = Limits {}) -> Run
     arguments,
     limits,
     n => printed.push(n),
-    (routine, call) => {
+    event => if event is :finished(routine, call) {
       calls.push((program.routines[routine].name, call.size, call.cost))
     },
   )
@@ -219,22 +219,25 @@ fn run_with_tiny_stamps(program: Program, idle_steps: Int) -> plain.Run {
   var machine = Machine<i8, i8>.new(program, [], Limits {})
   machine.steps = idle_steps
   machine.meter.enter(idle_steps)
-  var calls = List<(Int, Measurement)>(), printed = List<Int>()
+  var events = List<CallEvent>(), printed = List<Int>()
   outcome = machine.run_to_end(
     program,
     quick_code.prepare(program),
     n => printed.push(n),
-    (routine, call) => { calls.push((routine, call)) },
+    event => events.push(match event {
+      :began(site, now) => :began(site, now - idle_steps)
+      :finished(_, _) => event
+    }),
   ).outcome
 
-  plain.Run { outcome: Outcome { ..outcome, steps: outcome.steps - idle_steps }, printed, calls }
+  plain.Run { outcome: Outcome { ..outcome, steps: outcome.steps - idle_steps }, printed, events }
 }
 
 test "long recursive programs run as on the plain machine, as timestamps run out" (seed: u32) {
   set_time_limit(120s)
   program = assembler.assemble(random_programs.long_program(seed, first_calls: 0))
   expected = plain.run(program, [], Limits {})
-  expect expected.outcome.ending is :returned(_) and expected.calls.size > 300
+  expect expected.outcome.ending is :returned(_) and expected.calls().size > 300
 
   // The timestamps are widened at once, or renumbered once and then widened, or never widened.
   for idle_steps in [0, 400_000, 1 << 40] {

@@ -8,7 +8,10 @@ import ./cost { Cost }
 import ./first_use
 import ./machine { Limits, Problem }
 
-pub spec type Event = printed(Int) | finished(routine: Int, size: Int, cost: Cost)
+pub spec type Event =
+  | printed(Int)
+  | began(site: Int, now: Int)
+  | finished(routine: Int, size: Int, cost: Cost)
 
 pub spec type Status = running | returned(Int) | stopped(line: Int, problem: Problem)
 
@@ -138,6 +141,7 @@ spec fn State.called(self, program: Program, instruction: Instruction) -> State 
     stack: @stack + @core.registers + [@core.position],
     costs: @costs + [Cost {}],
     free_cells: @free_cells - cells,
+    shown: @shown + [Event.began(@core.position, @core.steps)],
   }
 }
 

@@ -1,11 +1,20 @@
 // The plain machine, which the real one has to agree with. It takes one instruction at a time, and
 // has 64 bits for each cell and each timestamp. It shares no code with the real machine or meter.
 import ./assembler { Instruction, Program }
-import ./machine { Limits, Outcome, Problem }
+import ./machine { CallEvent, Limits, Outcome, Problem }
 import ./meter { Measurement }
 
-// All that a run shows. A call is listed with its routine's index, in the order that they finished.
-pub data Run { outcome: Outcome, printed: List<Int>, calls: List<(Int, Measurement)> }
+// All that a run shows.
+pub data Run { outcome: Outcome, printed: List<Int>, events: List<CallEvent> }
+
+// A call is listed with its routine's index, in the order that they finished.
+pub fn Run.calls(self) -> List<(Int, Measurement)> {
+  @events.filter_map(event => if event is :finished(routine, call) {
+    (routine, call)
+  } else {
+    none
+  })
+}
 
 type Call {
   routine: Int,
@@ -27,22 +36,16 @@ type Machine {
   cells: List<Int> = [],
   stamps: List<Int> = [],
   printed: List<Int> = [],
-  calls: List<(Int, Measurement)> = [],
+  events: List<CallEvent> = [],
 }
 
 // Runs a program on both machines. Each ";" stands for a line break.
 pub fn expect_plain_results(text: Str, arguments: [Int], limits: Limits) {
   program = assembler.assemble(text.replace(";", "\n"))
-  var printed = List<Int>(), calls = List<(Int, Measurement)>()
-  outcome = machine.run(
-    program,
-    arguments,
-    limits,
-    n => printed.push(n),
-    (routine, call) => { calls.push((routine, call)) },
-  )
-
-  expect Run { outcome, printed, calls } == run(program, arguments, limits)
+  var printed = List<Int>(), events = List<CallEvent>()
+  outcome =
+    machine.run(program, arguments, limits, n => printed.push(n), event => events.push(event))
+  expect Run { outcome, printed, events } == run(program, arguments, limits)
 }
 
 pub fn run(program: Program, arguments: [Int], limits: Limits) -> Run {
@@ -51,7 +54,7 @@ pub fn run(program: Program, arguments: [Int], limits: Limits) -> Run {
   Run {
     outcome: Outcome { steps: plain.steps, ending },
     printed: plain.printed,
-    calls: plain.calls,
+    events: plain.events,
   }
 }
 
@@ -95,7 +98,9 @@ fn Machine.step(edit self, program: Program, instruction: Instruction) -> Int? {
     :print => @printed.push(@get(a))
     :call => {
       sources = program.arguments[c..][..program.routines[b].parameter_count]
+      site = @open[@top()].position - 1
       @enter(program, b, sources.map(source => @get(source)))
+      @events.push(:began(site, @steps))
     }
     :leave => {
       value = @get(a)
@@ -177,7 +182,7 @@ fn Machine.leave(edit self) {
   @used_cells -= call.registers.size + 8
   cost = @steps - call.started_at
   own_cost = cost - call.callee_cost
-  @calls.push((call.routine, Measurement { size: call.share, cost, own_cost }))
+  @events.push(:finished(call.routine, Measurement { size: call.share, cost, own_cost }))
   if @open.is_empty() { return }
   @open[@top()].share += call.share
   @open[@top()].callee_cost += cost

@@ -18,8 +18,8 @@ pub fn measure(program: Program, arguments: [Int], limits: Limits, on_print: fn(
   claim every routine in result.routines { tally.is_in_order(routine.samples) }
 
   var tallies = List.filled(program.routines.size, Tally.new())
-  outcome = machine.run(program, arguments, limits, on_print, (routine, call) => {
-    tallies[routine].record(call)
+  outcome = machine.run(program, arguments, limits, on_print, event => {
+    if event is :finished(routine, call) { tallies[routine].record(call) }
   })
 
   var routines = List<RoutineProfile>()

@@ -33,7 +33,7 @@ test "each routine's profile sums up its calls on the plain machine" (seed: u32)
   expect profile.routines.map(routine => (routine.name, routine.line))
     == program.routines.map(routine => (routine.name, routine.line))
   for i, routine in profile.routines {
-    calls = expected.calls.filter(call => call.0 == i).map(call => call.1)
+    calls = expected.calls().filter(call => call.0 == i).map(call => call.1)
     expect routine.own_cost == calls.sum(call => call.own_cost)
     expect routine.samples == Set.of(calls.map(call => call.size)).keys().sorted().map(size => {
       costs = calls.filter(call => call.size == size).map(call => call.cost).sorted()

@@ -254,6 +254,7 @@ proof fn View.calls(self, program: Program, instruction: Instruction, later: Vie
     base: @base + width + 1,
     records: @records + [first_use.unused_cells(@cells.size)],
     ledger: Ledger { now: @steps + 1, costs: @ledger.at(@steps + 1) + [Cost {}] },
+    shown: @shown + [Event.began(@position, @steps + 1)],
   }
 
   require later.free_cells >= 0,
