@@ -52,6 +52,9 @@ pub type Program {
   pub readonly main: Int,
 }
 
+// The routine that the `call` at a position calls.
+pub fn Program.callee_at(self, site: Int) -> Int { @code[site].b }
+
 // No instruction names a register that its routine hasn't got, or leads out of it but by a call or
 // a return.
 pub spec fn Program.is_well_formed(self) -> Bool {

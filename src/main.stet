@@ -3,6 +3,7 @@ import cli
 import io
 import system
 import ./assembler
+import ./explanation
 import ./machine { Cells, Limits, Steps }
 import ./profile
 import ./report { Report }
@@ -13,14 +14,15 @@ type Threshold = F64 where 0.0 < it < F64.infinity(), "has to be a number above 
 // Runs a program on an invented machine, and flags the routines whose cost grows much faster than
 // their input. Exits with 1 if it flags any.
 data Options {
-  file: cli.File,                          // the program, in the machine's assembly language
-  arguments: List<Int>,                    // the numbers to pass to its routine main
-  threshold: Threshold = 1.5,              // flag a cost that grows like size^EXPONENT or faster
-  max_steps: Steps?,                       // stop the program after this many steps
+  file: cli.File,  // the program, in the machine's assembly language
+  arguments: List<Int>,  // the numbers to pass to its routine main
+  threshold: Threshold = 1.5,  // flag a cost that grows like size^EXPONENT or faster
+  max_steps: Steps?,  // stop the program after this many steps
   memory: Cells = machine.default_memory,  // the size of the machine
-  no_plots: Bool,                          // leave the plots out of the report
-  csv: Bool,                               // print the measurements in place of the report
-}
+  no_plots: Bool,  // leave the plots out of the report
+  csv: Bool,  // print the measurements in place of the report
+  explain: Bool,  // say which steep routines to mend, and where their steps go
+} where not (explain and csv), "--explain can't be used with --csv"
 
 Options is cli.Cli {
   file as "FILE",
@@ -93,13 +95,15 @@ fn run(options: Options) -> Exit {
   limits = Limits { memory: options.memory, steps: options.max_steps else Int.max_value() }
   measured = profile.measure(program, options.arguments, limits, n => io.print_error("{n}"))
   findings = Report.new(measured, options.threshold)
-  output = if options.csv {
-    measured.csv()
-  } else if options.no_plots {
-    findings.text()
-  } else {
-    findings.text() + findings.plots()
+  var output = if options.csv { measured.csv() } else { findings.text() }
+  if options.explain {
+    steep = findings.steep_routines()
+    output.add(
+      explanation.explain(program, options.arguments, limits, steep, options.threshold).text()
+    )
   }
+
+  if not (options.csv or options.no_plots) { output.add(findings.plots()) }
 
   io.with_stdout(add => add(output)) catch e {
     fail Failure { exit: :output_lost, message: "the output is incomplete: {e}" }

@@ -471,3 +471,34 @@ test "the threshold has no say in which fits count" with scenarios {
     expect rows[4].starts_with("square") and rows[4].ends_with("too few sizes")
   })
 }
+
+test "--explain adds its part between the sentences and the plots, and changes nothing else"
+    with scenarios {
+  limit = each("", " --max-steps 200000")
+  with_program(mailing_list.replace("next_list:", "next_list:\nprint n"), () => {
+    brief = run_command("p 500 --no-plots{limit}").stdout
+    usual = run_command("p 500{limit}")
+    explained = run_command("p 500 --explain{limit}")
+    expect usual.stderr.starts_with("8\n12\n")
+    expect CommandResult { ..explained, stdout: usual.stdout } == usual
+
+    plots = usual.stdout[brief.size..]
+    expect explained.stdout.starts_with(brief)
+    expect explained.stdout.ends_with("\nTo mend: dedupe.\n{plots}")
+  })
+}
+
+test "--explain adds nothing if nothing is steep" with scenarios {
+  command = each("p 8", "p 200 --threshold 2.5", "p 200 --memory 1")
+  with_program(mailing_list, () => {
+    expect run_command("{command} --explain") == run_command(command)
+  })
+}
+
+test "--explain is refused with --csv" with scenarios {
+  with_program(mailing_list, () => {
+    result = run_command("p 200 --csv --explain")
+    expect result.exit_code == 2 and result.stdout == ""
+    expect result.stderr.contains("--explain can't be used with --csv")
+  })
+}

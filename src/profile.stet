@@ -4,6 +4,7 @@ import ./machine { Limits, Outcome }
 import ./tally { Sample, Tally }
 
 pub data RoutineProfile {
+  index: Int,  // in the program's routines
   name: Text,
   line: Int,
   own_cost: Int,
@@ -25,6 +26,7 @@ pub fn measure(program: Program, arguments: [Int], limits: Limits, on_print: fn(
   var routines = List<RoutineProfile>()
   for i, tallied in take tallies {
     routines.push(RoutineProfile {
+      index: i,
       name: program.routines[i].name,
       line: program.routines[i].line,
       own_cost: tallied.own_cost,

@@ -64,6 +64,17 @@ fn Finding.is_steep(self) -> Bool { @verdict is :steep(_) }
 
 pub fn Report.has_steep_routine(self) -> Bool { @findings.any(finding => finding.is_steep()) }
 
+pub data SteepRoutine { routine: read RoutineProfile, fit: Fit }
+
+// They're in the table's order.
+pub fn Report.steep_routines(self) -> List<SteepRoutine> {
+  @findings.filter_map(finding => if finding.verdict is :steep(fit) {
+    SteepRoutine { routine: finding.routine, fit }
+  } else {
+    none
+  })
+}
+
 pub fn Report.text(self) -> Text { "{ending_line(@outcome)}\n\n{@overview()}\n{@conclusion()}" }
 
 fn ending_line(outcome: Outcome) -> Text {
