@@ -1,6 +1,10 @@
-// Says which of the steep routines to mend. What's steep isn't known until a run has ended, and a
-// run has too many calls to keep. So the program is run again, in silence, and does just the same.
+// Says which of the steep routines to mend, and where their steps go. What's steep isn't known
+// until a run has ended, and a run has too many calls to keep. So the program is run twice more, in
+// silence, and does just the same: once to cost the calls again and choose those to show, and once
+// to break those down.
+import unicode
 import ./assembler { Program }
+import ./breakdown { Breakdown, Call, Row }
 import ./growth
 import ./machine { Limits }
 import ./meter { Measurement }
@@ -8,7 +12,7 @@ import ./recost { Recosted, Recoster }
 import ./report { SteepRoutine }
 import ./tally { Tally }
 
-type Block { name: Str, is_culprit: Bool }
+type Block { name: Str, is_culprit: Bool, breakdown: Breakdown }
 
 pub type Explanation { blocks: List<Block> }
 
@@ -23,10 +27,14 @@ pub fn explain(
   proved require program.is_well_formed()
 
   if steep.is_empty() { return Explanation { blocks: [] } }
+  reviews = review_calls(program, arguments, limits, steep)
+  shown = reviews.map(review => review.shown else panic("a fit rests on sizes that calls had"))
+  breakdowns = breakdown.break_down(program, arguments, limits, shown)
+
   var blocks = List<Block>()
-  for i, review in take review_calls(program, arguments, limits, steep) {
+  for i, review in take reviews {
     is_culprit = growth.fit(review.recosted.into_samples()) is some(fit) and fit.is_steep(threshold)
-    blocks.push(Block { name: steep[i].routine.name, is_culprit })
+    blocks.push(Block { name: steep[i].routine.name, is_culprit, breakdown: breakdowns[i] })
   }
 
   Explanation.new(blocks)
@@ -43,10 +51,19 @@ fn Explanation.new(take blocks: List<Block>) -> Explanation {
 }
 
 // What the second run finds out about one steep routine.
-type Review { recosted: Tally = Tally.new() }
+type Review {
+  top_size: Int,  // the largest that its deciding fit rests on
+  shown: Call? = none,
+  recosted: Tally = Tally.new(),
+}
 
-fn Review.record(edit self, call: Measurement, recosted: Recosted) {
+fn Review.record(edit self, routine: Int, call: Measurement, recosted: Recosted) {
   @recosted.record(Measurement { ..call, cost: recosted.cost })
+
+  is_near_top = call.size <= @top_size and call.size * 10 > @top_size * 9
+  if is_near_top and call.cost > (@shown?.cost else 0) {
+    @shown = Call { routine, began_at: recosted.began_at, size: call.size, cost: call.cost }
+  }
 }
 
 fn review_calls(
@@ -60,7 +77,8 @@ fn review_calls(
   var places = List<Int?>.filled(program.routines.size, none)  // each routine's in `steep`
   for place, suspect in steep { places[suspect.routine.index] = place }
 
-  var reviews = steep.map(_ => Review {}), recoster = Recoster.new(steep.size)
+  var reviews = steep.map(suspect => Review { top_size: suspect.fit.points[0].size })
+  var recoster = Recoster.new(steep.size)
   if places[program.main] is some(place) { recoster.enter(place, 0) }
   _ = machine.run(
     program,
@@ -72,7 +90,7 @@ fn review_calls(
         recoster.enter(place, now)
       }
       :finished(routine, call) => if places[routine] is some(place) {
-        reviews[place].record(call, recoster.leave(call))
+        reviews[place].record(routine, call, recoster.leave(call))
       }
     },
   )
@@ -84,7 +102,35 @@ fn Explanation.culprits(self) -> List<Str> {
   @blocks.filter(block => block.is_culprit).map(block => block.name)
 }
 
-pub fn Explanation.text(self) -> Text {
+pub fn Explanation.text(self, program: Program) -> Text {
   if @blocks.is_empty() { return "" }
-  "\nTo mend: {@culprits().join(", ")}.\n"
+  blocks = @blocks.map(block => "\n{block.heading()}\n{block.table(program)}")
+  "{blocks.join("")}\nTo mend: {@culprits().join(", ")}.\n"
+}
+
+fn Block.heading(self) -> Text {
+  role = if @is_culprit { "is a culprit" } else { "only inherits its growth" }
+  call = @breakdown.call
+  "{@name} {role}. It took {call.cost.with_commas()} steps on {call.size.with_commas()} cells:"
+}
+
+fn Block.table(self, program: Program) -> Text {
+  heading: List<Text> = ["line", "callee", "calls", "largest", "steps", "share"]
+  rows = @breakdown.rows.map(row => cells_of(row, @breakdown.call.cost, program))
+  unicode.format_table([heading] + rows, [:right, :left, :right, :right, :right, :right])
+}
+
+fn cells_of(row: Row, cost: Int, program: Program) -> List<Text> {
+  steps = row.steps.with_commas()
+  share = "{i128(row.steps) * 100 / cost}%"
+  site = row.site else return ["-", "own steps", "-", "-", steps, share]
+  callee = program.routines[program.callee_at(site)].name
+  [
+    "{program.lines[site]}",
+    callee,
+    row.calls.with_commas(),
+    row.largest.with_commas(),
+    steps,
+    share,
+  ]
 }

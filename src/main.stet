@@ -98,9 +98,8 @@ fn run(options: Options) -> Exit {
   var output = if options.csv { measured.csv() } else { findings.text() }
   if options.explain {
     steep = findings.steep_routines()
-    output.add(
-      explanation.explain(program, options.arguments, limits, steep, options.threshold).text()
-    )
+    explained = explanation.explain(program, options.arguments, limits, steep, options.threshold)
+    output.add(explained.text(program))
   }
 
   if not (options.csv or options.no_plots) { output.add(findings.plots()) }

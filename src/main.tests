@@ -502,3 +502,462 @@ test "--explain is refused with --csv" with scenarios {
     expect result.stderr.contains("--explain can't be used with --csv")
   })
 }
+
+const scan_routine = """
+  routine scan(p, n)
+  next:
+    x = [p + i]
+    i = i + 1
+    if i < n goto next
+  end
+
+  """
+
+const square_routine = """
+  routine square(p, n)
+  next:
+    call scan(p, n)
+    i = i + 1
+    if i < n goto next
+  end
+
+  """
+
+test "callers only inherit a square, even through a routine that isn't steep" with scenarios {
+  program = """
+    routine main(top)
+      n = 8
+    again:
+      p = alloc n
+      call handle(p, n)
+      n = n * 2
+      if n <= top goto again
+    end
+    routine handle(p, n)
+      call scan(p, n)
+      call prepare(p, n)
+      call scan(p, n)
+      if n > 0 goto done
+      call square(p, n)
+    done:
+    end
+    routine prepare(p, n)
+      call square(p, n)
+      call copy_and_check(n)
+    end
+    routine copy_and_check(n)
+      q = alloc n
+      call square(q, n)
+    end
+
+    """
+  stdout = """
+    main returned 0 after 532,340 steps.
+
+    routine         calls  own steps  sizes  largest  its cost  growth  verdict
+    square             12      3,036      6      256   197,633  n^1.98  STEEP
+    handle              6         30      6      256   397,071  n^1.95  STEEP
+    prepare             6         18      6      256   395,528  n^1.97  STEEP
+    scan            1,020    528,204      6      256       769  n^0.99  fine
+    main                1        530      1        0   532,340  -       too few sizes
+    copy_and_check      6        522      1        0   197,892  -       too few sizes
+
+    square (line 25) is steep: twice the input costs about 3.9 times as much.
+    handle (line 9) is steep: twice the input costs about 3.9 times as much.
+    prepare (line 17) is steep: twice the input costs about 3.9 times as much.
+
+    square is a culprit. It took 197,633 steps on 256 cells:
+    line  callee     calls  largest    steps  share
+      27  scan         256      256  196,864    99%
+       -  own steps      -        -      769     0%
+
+    handle only inherits its growth. It took 397,071 steps on 256 cells:
+    line  callee     calls  largest    steps  share
+      11  prepare        1      256  395,528    99%
+      10  scan           1      256      769     0%
+      12  scan           1      256      769     0%
+       -  own steps      -        -        5     0%
+
+    prepare only inherits its growth. It took 395,528 steps on 256 cells:
+    line  callee          calls  largest    steps  share
+      19  copy_and_check      1        0  197,892    50%
+      18  square              1      256  197,633    49%
+       -  own steps           -        -        3     0%
+
+    To mend: square.
+
+    """
+  with_program(program + square_routine + scan_routine, () => {
+    expect run_command("p 256 --no-plots --explain") == CommandResult { exit_code: 1, stdout }
+  })
+}
+
+test "a caller of a square is a culprit too if it would be steep without that" with scenarios {
+  program = """
+    routine main(top)
+      n = 4
+    again:
+      p = alloc n
+      call cube(p, n)
+      call both(p, n)
+      call small_squares(p, n)
+      call thrice(p, n)
+      n = n * 2
+      if n <= top goto again
+    end
+    routine cube(p, n)
+    next:
+      call square(p, n)
+      i = i + 1
+      if i < n goto next
+    end
+    routine both(p, n)
+      call square(p, n)
+      m = n * n
+    spin:
+      i = i + 1
+      if i < m goto spin
+    end
+    routine small_squares(p, n)
+      call scan(p, n)
+      m = n * n
+    next:
+      call square(p, 2)
+      i = i + 1
+      if i < m goto next
+    end
+    routine thrice(p, n)
+    next:
+      call square(p, n)
+      i = i + 1
+      if i < 3 goto next
+    end
+
+    """
+  stdout = """
+    main returned 0 after 1,131,027 steps.
+
+    routine         calls  own steps  sizes  largest   its cost  growth  verdict
+    square          5,600     56,192      6       64     12,545  n^1.91  STEEP
+    small_squares       5     16,383      5       64     98,500  n^1.99  STEEP
+    both                5     10,927      5       64     20,740  n^1.93  STEEP
+    cube                5        377      5       64    803,073  n^2.89  STEEP
+    thrice              5         50      5       64     37,645  n^1.89  STEEP
+    scan           16,869  1,046,937      6       64        193  n^0.98  fine
+    main                1        161      1        0  1,131,027  -       too few sizes
+
+    square (line 39) is steep: twice the input costs about 3.8 times as much.
+    small_squares (line 25) is steep: twice the input costs about 4.0 times as much.
+    both (line 18) is steep: twice the input costs about 3.8 times as much.
+    cube (line 12) is steep: twice the input costs about 7.4 times as much.
+    thrice (line 33) is steep: twice the input costs about 3.7 times as much.
+
+    square is a culprit. It took 12,545 steps on 64 cells:
+    line  callee     calls  largest   steps  share
+      41  scan          64       64  12,352    98%
+       -  own steps      -        -     193     1%
+
+    small_squares is a culprit. It took 98,500 steps on 64 cells:
+    line  callee     calls  largest   steps  share
+      29  square     4,096        2  86,016    87%
+       -  own steps      -        -  12,291    12%
+      26  scan           1       64     193     0%
+
+    both is a culprit. It took 20,740 steps on 64 cells:
+    line  callee     calls  largest   steps  share
+      19  square         1       64  12,545    60%
+       -  own steps      -        -   8,195    39%
+
+    cube is a culprit. It took 803,073 steps on 64 cells:
+    line  callee     calls  largest    steps  share
+      14  square        64       64  802,880    99%
+       -  own steps      -        -      193     0%
+
+    thrice only inherits its growth. It took 37,645 steps on 64 cells:
+    line  callee     calls  largest   steps  share
+      35  square         3       64  37,635    99%
+       -  own steps      -        -      10     0%
+
+    To mend: square, small_squares, both, cube.
+
+    """
+  with_program(program + square_routine + scan_routine, () => {
+    expect run_command("p 64 --no-plots --explain") == CommandResult { exit_code: 1, stdout }
+  })
+}
+
+test "recursion is folded into a block, whether it's direct or through another routine"
+    with scenarios {
+  program = """
+    routine main(top)
+      n = 8
+    again:
+      p = alloc n
+      call peel(p, n)
+      call value(p, n, 2)
+      n = n * 2
+      if n <= top goto again
+    end
+    routine peel(p, n)
+      call scan(p, n)
+      n = n - 1
+      if n == 0 goto done
+      call peel(p, n)
+    done:
+    end
+    routine value(p, n, depth)
+      if depth == 0 goto leaf
+      depth = depth - 1
+      call array(p, n, depth)
+      return
+    leaf:
+      call scan(p, n)
+    end
+    routine array(p, n, depth)
+    next:
+      call scan(p, n)
+      i = i + 1
+      if i < n goto next
+      call value(p, n, depth)
+    end
+
+    """
+  stdout = """
+    main returned 0 after 168,618 steps.
+
+    routine  calls  own steps  sizes  largest  its cost  growth  verdict
+    array       10      1,508      5      128    99,724  n^1.93  STEEP
+    peel       248      1,235    128      128    25,535  n^1.93  STEEP
+    value       15         55      5      128    99,728  n^1.93  STEEP
+    scan       749    165,545    128      128       385  n^0.99  fine
+    main         1        275      1        0   168,618  -       too few sizes
+
+    array (line 25) is steep: twice the input costs about 3.8 times as much.
+    peel (line 10) is steep: twice the input costs about 3.8 times as much.
+    value (line 17) is steep: twice the input costs about 3.8 times as much.
+
+    array is a culprit. It took 99,724 steps on 128 cells:
+    line  callee     calls  largest   steps  share
+      27  scan         256      128  98,560    98%
+       -  own steps      -        -     772     0%
+      30  value          2      128     392     0%
+
+    peel is a culprit. It took 25,535 steps on 128 cells:
+    line  callee     calls  largest   steps  share
+      11  scan         128      128  24,896    97%
+       -  own steps      -        -     639     2%
+      14  peel         127      127       0     0%
+
+    value only inherits its growth. It took 99,728 steps on 128 cells:
+    line  callee     calls  largest   steps  share
+      20  array          2      128  99,332    99%
+      23  scan           1      128     385     0%
+       -  own steps      -        -      11     0%
+
+    To mend: array, peel.
+
+    """
+  with_program(program + scan_routine, () => {
+    expect run_command("p 128 --no-plots --explain") == CommandResult { exit_code: 1, stdout }
+  })
+}
+
+test "a block shows the costliest call near the top of the deciding fit, or the first that ties"
+    with scenarios {
+  program = """
+    routine main()
+      p = alloc 4096
+      n = 8
+    again:
+      call jumpy(p, n, n)
+      call close(p, n, n)
+      n = n * 2
+      if n <= 128 goto again
+      call jumpy(p, 2048, 20)
+      call jumpy(p, 4096, 20)
+      call close(p, 130, 1)
+      call close(p, 128, -128)
+    end
+    routine jumpy(p, n, passes)
+    next:
+      call scan(p, n)
+      i = i + 1
+      if i < passes goto next
+    end
+    routine close(p, n, passes)
+      if passes < 0 goto other
+      passes = passes + 0
+    next:
+      call scan(p, n)
+      i = i + 1
+      if i < passes goto next
+      return
+    other:
+      passes = 0 - passes
+    more:
+      call scan(p, n)
+      i = i + 1
+      if i < passes goto more
+    end
+
+    """
+  stdout = """
+    main returned 0 after 555,937 steps.
+
+    routine  calls  own steps  sizes  largest  its cost  growth  verdict
+    close        7      1,152      6      130       397  n^1.95  STEEP
+    jumpy        7        871      7    4,096   245,841  n^1.95  STEEP
+    scan       665    549,791      8    4,096    12,289  n^1.00  fine
+    main         1      4,123      1        0   555,937  -       too few sizes
+
+    close (line 20) is steep: twice the input costs about 3.9 times as much.
+    jumpy (line 14) is steep: twice the input costs about 3.9 times as much, up to 128 cells.
+
+    close is a culprit. It took 49,667 steps on 128 cells:
+    line  callee     calls  largest   steps  share
+      24  scan         128      128  49,280    99%
+       -  own steps      -        -     387     0%
+
+    jumpy is a culprit. It took 49,665 steps on 128 cells:
+    line  callee     calls  largest   steps  share
+      16  scan         128      128  49,280    99%
+       -  own steps      -        -     385     0%
+
+    To mend: close, jumpy.
+
+    """
+  with_program(program + scan_routine, () => {
+    expect run_command("p --no-plots --explain") == CommandResult { exit_code: 1, stdout }
+  })
+}
+
+test "a stopped program is explained from its finished calls" with scenarios {
+  program = """
+    routine main(top)
+      n = 8
+    again:
+      p = alloc n
+      call outer(p, n)
+      n = n * 2
+      if n <= top goto again
+    end
+    routine outer(p, n)
+      call square(p, n)
+      call square(p, n)
+    end
+
+    """
+  stdout = """
+    The program stopped after 400,000 steps. Only its finished calls are counted.
+
+    routine  calls  own steps  sizes  largest  its cost  growth  verdict
+    square      11      2,267      6      256   197,633  n^1.98  STEEP
+    outer        5         15      5      128    99,333  n^1.95  STEEP
+    scan       841    396,745      6      256       769  n^0.99  fine
+    main         0          -      -        -         -  -       no finished calls
+
+    square (line 13) is steep: twice the input costs about 3.9 times as much.
+    outer (line 9) is steep: twice the input costs about 3.9 times as much.
+
+    square is a culprit. It took 197,633 steps on 256 cells:
+    line  callee     calls  largest    steps  share
+      15  scan         256      256  196,864    99%
+       -  own steps      -        -      769     0%
+
+    outer only inherits its growth. It took 99,333 steps on 128 cells:
+    line  callee     calls  largest   steps  share
+      10  square         1      128  49,665    49%
+      11  square         1      128  49,665    49%
+       -  own steps      -        -       3     0%
+
+    To mend: square.
+
+    """
+  with_program(program + square_routine + scan_routine, () => {
+    expect run_command("p 1024 --no-plots --max-steps 400000 --explain") == CommandResult {
+      exit_code: 3,
+      stdout,
+      stderr: "quadratic: p:23: the step limit was reached (see --max-steps)\n",
+    }
+  })
+}
+
+test "the threshold decides which routines are taken as linear" with scenarios {
+  program = """
+    routine main(top)
+      n = 4
+    again:
+      p = alloc n
+      call outer(p, n)
+      n = n * 2
+      if n <= top goto again
+    end
+    routine outer(p, n)
+      call cube(p, n)
+    end
+    routine cube(p, n)
+    next:
+      call square(p, n)
+      i = i + 1
+      if i < n goto next
+    end
+
+    """
+  stdout = """
+    main returned 0 after 921,233 steps.
+
+    routine  calls  own steps  sizes  largest  its cost  growth  verdict
+    cube         5        377      5       64   803,073  n^2.89  STEEP
+    outer        5         10      5       64   803,075  n^2.89  STEEP
+    scan     5,456    904,208      5       64       193  n^0.98  fine
+    square     124     16,492      5       64    12,545  n^1.91  fine
+    main         1        146      1        0   921,233  -       too few sizes
+
+    cube (line 12) is steep: twice the input costs about 7.4 times as much.
+    outer (line 9) is steep: twice the input costs about 7.4 times as much.
+
+    cube is a culprit. It took 803,073 steps on 64 cells:
+    line  callee     calls  largest    steps  share
+      14  square        64       64  802,880    99%
+       -  own steps      -        -      193     0%
+
+    outer only inherits its growth. It took 803,075 steps on 64 cells:
+    line  callee     calls  largest    steps  share
+      10  cube           1       64  803,073    99%
+       -  own steps      -        -        2     0%
+
+    To mend: cube.
+
+    """
+  with_program(program + square_routine + scan_routine, () => {
+    expect run_command("p 64 --no-plots --threshold 2.5 --explain")
+      == CommandResult { exit_code: 1, stdout }
+  })
+}
+
+test "a linear program has nothing to explain" with scenarios {
+  program = """
+    routine main(top)
+      n = 8
+    again:
+      p = alloc n
+      call scan(p, n)
+      n = n * 2
+      if n <= top goto again
+    end
+
+    """
+  stdout = """
+    main returned 0 after 1,019 steps.
+
+    routine  calls  own steps  sizes  largest  its cost  growth  verdict
+    scan         5        749      5      128       385  n^0.99  fine
+    main         1        270      1        0     1,019  -       too few sizes
+
+    Nothing is steep in the 1 routine that could be judged.
+
+    """
+  with_program(program + scan_routine, () => {
+    expect run_command("p 128 --no-plots --explain") == CommandResult { exit_code: 0, stdout }
+  })
+}
