@@ -169,10 +169,14 @@ test "a damaged program never crashes the detector" (position: u16, source: u16?
   }
 
   arguments = List.filled(program.routines[program.main].parameter_count, 60)
-  measured = profile.measure(program, arguments, Limits { memory: 10_000, steps: 20_000 }, _ => {})
+  limits = Limits { memory: 10_000, steps: 20_000 }
+  measured = profile.measure(program, arguments, limits, _ => {})
   findings = Report.new(measured, 1.5)
   expect measured.outcome.steps <= 20_000
   expect (findings.text() + findings.plots()).ends_with("\n")
+
+  explained = explanation.explain(program, arguments, limits, findings.steep_routines(), 1.5)
+  expect explained.text(program).contains("To mend: ") == findings.has_steep_routine()
 }
 
 fn expect_report(program: Str, exit_code: u8, stdout: Str) {

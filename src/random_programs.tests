@@ -203,3 +203,51 @@ pub fn long_program(seed: Int, first_calls: Int, spare_cells: Int = 0) -> Text {
   text.add("call pause({first_calls})\ncall outer({long_cell_count / 2})\n")
   text + "call show({long_cell_count})\nend\n"
 }
+
+// The programs below grow in all sorts of ways. Their routines call each other and themselves, to a
+// limited depth. Only one loop of calls runs in full at a time, so that they stay short.
+const growing_routine_count = 4
+
+fn growing_call(edit rng: Rng, may_loop: Str) -> Text {
+  (callee, size) = (rng.below(growing_routine_count), one_of(edit rng, ["n", "n", "half", "2"]))
+  if rng.below(4) == 0 {
+    "call scan(p, {size})"
+  } else {
+    "call h{callee}(p, {size}, depth, {may_loop})"
+  }
+}
+
+fn growing_part(edit rng: Rng, label: Str) -> Text {
+  counted = "i = 0\n{label}:\ni = i + 1\n"
+  match rng.below(8) {
+    0 => "{counted}if i < square goto {label}\n"
+    1 => "p = alloc n\n"
+    2 => "call scan(p, n)\n"
+    3 => "if depth < 0 goto done\n{counted}{growing_call(edit rng, "0")}\n"
+      + "if may_loop == 0 goto done\nif i < n goto {label}\n"
+    else => "if depth < 0 goto done\n{growing_call(edit rng, "may_loop")}\n"
+  }
+}
+
+// After the sizes that double come some near a tenth below the largest, and that one again.
+pub fn growing_program(seed: Int) -> Text {
+  var rng = random.new(seed), text = ""
+  for routine in 0..growing_routine_count {
+    text.add("routine h{routine}(p, n, depth, may_loop)\ndepth = depth - 1\nsquare = n * n\n")
+    text.add("half = n + 1\nhalf = half / 2\n")
+    if rng.below(3) > 0 { text.add("call scan(p, n)\n") }
+    for part in 0..1 + rng.below(3) { text.add(growing_part(edit rng, "part{part}")) }
+    text.add("done:\nend\n")
+  }
+
+  text.add("routine scan(p, n)\nnext:\nx = [p + i]\ni = i + 1\nif i < n goto next\nend\n")
+  text.add("routine main()\np = alloc 60\n")
+  for size in [4, 8, 16, 32, 60, 54, 55, 60] {
+    for routine in 0..growing_routine_count {
+      (depth, may_loop) = if size > 32 { (1 + rng.below(2), rng.below(2)) } else { (2, 1) }
+      text.add("call h{routine}(p, {size}, {depth}, {may_loop})\n")
+    }
+  }
+
+  text + "end\n"
+}
