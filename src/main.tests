@@ -965,3 +965,128 @@ test "a linear program has nothing to explain" with scenarios {
     expect run_command("p 128 --no-plots --explain") == CommandResult { exit_code: 0, stdout }
   })
 }
+
+// Checks what --explain adds to the report of a program that has something steep.
+fn expect_explanation(program: Str, text: Str) {
+  with_program(program, () => {
+    usual = run_command("p --no-plots")
+    expect usual.exit_code == 1
+    expect run_command("p --no-plots --explain")
+      == CommandResult { ..usual, stdout: "{usual.stdout}\n{text}\n" }
+  })
+}
+
+// Writes a main that runs a statement with p and n, for five sizes.
+fn doubling(statement: Str) -> Text {
+  "routine main()\np = alloc 128\nn = 8\nagain:\n{statement}\nn = n * 2\nif n <= 128 goto again\nend\n"
+}
+
+test "if each steep routine only inherits from another, they're all culprits" with scenarios {
+  // Each is steep through n calls of the other, which read nothing and take about n steps.
+  routines = [("a", "b"), ("b", "a")].map(((name, other)) => """
+    routine {name}(p, n)
+      if p == 0 goto spin
+      call scan(p, n)
+    next:
+      call {other}(0, n)
+      i = i + 1
+      if i < n goto next
+      return
+    spin:
+      n = n - 1
+      if n > 0 goto spin
+    end
+
+    """)
+  expect_explanation(doubling("call b(p, n)\ncall a(p, n)") + routines.join("") + scan_routine, """
+    a is a culprit. It took 33,796 steps on 128 cells:
+    line  callee     calls  largest   steps  share
+      14  b            128        0  33,024    97%
+       -  own steps      -        -     387     1%
+      12  scan           1      128     385     1%
+
+    b is a culprit. It took 33,796 steps on 128 cells:
+    line  callee     calls  largest   steps  share
+      26  a            128        0  33,024    97%
+       -  own steps      -        -     387     1%
+      24  scan           1      128     385     1%
+
+    To mend: a, b.
+    """)
+}
+
+test "a costlier call is shown if it's less than a tenth below the fit's top" with scenarios {
+  sizes = square([10, 20, 40, 70, 100])
+  expect_explanation(
+    scanning([("near", sizes + linear([91], 120)), ("far", sizes + linear([90], 120))]),
+    """
+      near is a culprit. It took 33,121 steps on 91 cells:
+      line  callee     calls  largest   steps  share
+         -  own steps      -        -  33,121   100%
+
+      far is a culprit. It took 30,301 steps on 100 cells:
+      line  callee     calls  largest   steps  share
+         -  own steps      -        -  30,301   100%
+
+      To mend: near, far.
+      """,
+  )
+}
+
+test "a share of nearly 2^63 steps is exact, and a line's number has no commas" with scenarios {
+  routines = """
+    routine slow(p, n)
+      call scan(p, n)
+      m = n * n
+      m = m << 47
+      call spin(m)
+    end
+    routine spin(m)
+    next:
+      i = i + 1
+      if i != m goto next
+    end
+
+    """
+  expect_explanation("\n".repeat(1000) + doubling("call slow(p, n)") + routines + scan_routine, """
+    slow is a culprit. It took 4,611,686,018,427,388,295 steps on 128 cells:
+    line  callee     calls  largest                      steps  share
+    1013  spin           1        0  4,611,686,018,427,387,905    99%
+    1010  scan           1      128                        385     0%
+       -  own steps      -        -                          5     0%
+
+    To mend: slow.
+    """)
+}
+
+test "a main that calls itself can be a culprit" with scenarios {
+  program = """
+    routine main()
+      p = alloc 0
+      if p > 1 goto inner
+      p = alloc 129
+      n = 8
+    again:
+      [129] = n
+      call main()
+      n = n * 2
+      if n <= 128 goto again
+      return
+    inner:
+      n = [129]
+    next:
+      call scan(1, n)
+      i = i + 1
+      if i < n goto next
+    end
+
+    """
+  expect_explanation(program + scan_routine, """
+    main is a culprit. It took 49,668 steps on 129 cells:
+    line  callee     calls  largest   steps  share
+      15  scan         128      128  49,280    99%
+       -  own steps      -        -     388     0%
+
+    To mend: main.
+    """)
+}
