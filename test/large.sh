@@ -59,6 +59,42 @@ awk 'BEGIN {
 }' > long
 expect 0 'main returned 0 after 300,001 steps.' long
 
+# Two steep routines call each other a million deep, and every call has a size of its own.
+cat > mutual <<'END'
+routine ping(p, n)
+  if n == 0 goto done
+  n = n - 1
+  x = [p + n]
+spin:
+  i = i + 1
+  if i < n goto spin
+  call pong(p, n)
+done:
+end
+routine pong(p, n)
+  call ping(p, n)
+end
+routine main(n)
+  p = alloc n
+  call ping(p, n)
+end
+END
+expect 1 '   8  pong       500,000  499,999        1,000,000     0%' mutual 500000 --explain
+
+# The sizes of pong's calls of ping add up to a square, so it's a culprit too.
+expect 1 'To mend: ping, pong.' mutual 500000 --explain
+
+# 100,000 steep routines are open over a million calls. To visit them all for each would take hours.
+awk 'BEGIN {
+  for (i = 0; i < 100000; i++) printf "routine r%d(p, n)\ncall r%d(p, n)\nend\n", i, i + 1
+  print "routine r100000(p, n)\nm = n * n\nnext:\nj = i % n\ncall get(p, j)\ni = i + 1"
+  print "if i < m goto next\nend\nroutine get(p, i)\nx = [p + i]\nend"
+  print "routine main()\np = alloc 2048"
+  for (n = 128; n <= 2048; n *= 2) printf "call r0(p, %d)\n", n
+  print "end"
+}' > chain
+expect 1 'To mend: r100000.' chain --explain --no-plots
+
 # These take up to billions of steps, mostly in batches. Each line is what the machine gave when it
 # took one instruction at a time.
 examples=$(dirname "$0")/../examples
