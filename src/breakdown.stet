@@ -53,7 +53,7 @@ pub fn break_down(
     },
   )
 
-  calls.map(call => accounts.close(call.routine))
+  calls.map(call => accounts.close(call))
 }
 
 type Accounts { by_routine: List<Account?> }
@@ -70,8 +70,12 @@ fn Accounts.open_at(self, routine: Int, now: Int) -> edit Account? {
   if 0 < now - account.call.began_at < account.call.cost { account } else { none }
 }
 
-fn Accounts.close(edit self, routine: Int) -> Breakdown {
-  (@by_routine[routine].take() else panic("each call is of a different routine")).close()
+fn Accounts.close(self, call: Call) -> Breakdown {
+  if @by_routine[call.routine] is some(account) and account.call == call {
+    return (copy account).close()
+  }
+
+  panic("each call is of a different routine")
 }
 
 const own_row = 0

@@ -26,6 +26,12 @@ pub fn explain(
 ) -> Explanation uses nothing {
   proved require program.is_well_formed()
 
+  // If anything is steep, something is named to mend, and only steep routines are.
+  claim result.culprits().is_empty() == steep.is_empty()
+  claim every name in result.culprits() {
+    any suspect in steep { suspect.routine.name == name }
+  }
+
   if steep.is_empty() { return Explanation { blocks: [] } }
   reviews = review_calls(program, arguments, limits, steep)
   shown = reviews.map(review => review.shown else panic("a fit rests on sizes that calls had"))
@@ -42,6 +48,13 @@ pub fn explain(
 
 // The culprits come first. If there's none, they all are.
 fn Explanation.new(take blocks: List<Block>) -> Explanation {
+  claim result.blocks.size == (old blocks).size
+  claim every given in old blocks { not given.is_culprit or result.blocks.has(given) }
+  claim result.blocks.is_empty() or any block in result.blocks { block.is_culprit }
+  claim every block in result.blocks {
+    any given in old blocks { given.name == block.name }
+  }
+
   if not blocks.any(block => block.is_culprit) {
     for edit block in blocks { block.is_culprit = true }
   }

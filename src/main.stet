@@ -14,14 +14,14 @@ type Threshold = F64 where 0.0 < it < F64.infinity(), "has to be a number above 
 // Runs a program on an invented machine, and flags the routines whose cost grows much faster than
 // their input. Exits with 1 if it flags any.
 data Options {
-  file: cli.File,  // the program, in the machine's assembly language
-  arguments: List<Int>,  // the numbers to pass to its routine main
-  threshold: Threshold = 1.5,  // flag a cost that grows like size^EXPONENT or faster
-  max_steps: Steps?,  // stop the program after this many steps
+  file: cli.File,                          // the program, in the machine's assembly language
+  arguments: List<Int>,                    // the numbers to pass to its routine main
+  threshold: Threshold = 1.5,              // flag a cost that grows like size^EXPONENT or faster
+  max_steps: Steps?,                       // stop the program after this many steps
   memory: Cells = machine.default_memory,  // the size of the machine
-  no_plots: Bool,  // leave the plots out of the report
-  csv: Bool,  // print the measurements in place of the report
-  explain: Bool,  // say which steep routines to mend, and where their steps go
+  no_plots: Bool,                          // leave the plots out of the report
+  csv: Bool,                               // print the measurements in place of the report
+  explain: Bool,                           // say what to mend, and where its steps go
 } where not (explain and csv), "--explain can't be used with --csv"
 
 Options is cli.Cli {
@@ -62,6 +62,15 @@ fn run(options: Options) -> Exit {
     arguments == options.arguments
       and limits.memory == options.memory
       and limits.steps == (options.max_steps else Int.max_value())
+  }
+
+  // It's only run once aloud. An explanation is of the same run, and of just what's steep in it.
+  claim profile.measure.calls.size <= 1
+  claim before explanation.explain(program, arguments, limits, steep, threshold) {
+    threshold == options.threshold
+      and last profile.measure(program, arguments, limits, _) returned measured
+      and steep.is_empty() == (verdict_on(measured, threshold) is :nothing_steep)
+      and every suspect in steep { report.is_steep(suspect.routine, threshold) }
   }
 
   // Only a program that ran to its end is passed or flagged, and by the user's threshold.

@@ -68,6 +68,11 @@ pub data SteepRoutine { routine: read RoutineProfile, fit: Fit }
 
 // They're in the table's order.
 pub fn Report.steep_routines(self) -> List<SteepRoutine> {
+  claim result.is_empty() == not @has_steep_routine()
+  claim every steep in result {
+    any finding in @findings { finding.is_steep() and finding.routine == steep.routine }
+  }
+
   @findings.filter_map(finding => if finding.verdict is :steep(fit) {
     SteepRoutine { routine: finding.routine, fit }
   } else {
