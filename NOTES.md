@@ -1,7 +1,10 @@
 # Notes
 
 ## Open questions
-None.
+- **Should a thin wrapper inside a recursion be a culprit?** By the rule for culprits it can be, and
+  the rule is followed. If a square `ping` recurses n deep through a `pong` that does nothing but call
+  it, `pong` is charged the size of each of those n calls. They add up to a square, so both are named.
+  The alternative is to add a size only for the outermost of such calls.
 
 ## Rules that must always hold
 1. A call's input size is the number of distinct cells that it, or a call inside it, read before
@@ -36,6 +39,8 @@ None.
 - Jumps are found before close sizes are merged. So 100 isn't a jump if 1,599 and 1,700 come next.
 - A plot's curve is the deciding fit's, and covers only its sizes. For a jump's fit, that may be too
   narrow to show.
+- `--explain` fits a routine's new costs afresh, at all of its sizes, so another of its fits may
+  decide. If none counts, it only inherits. A new cost above 2^63 - 1 is taken as that.
 - The exponent is rounded to hundredths before it's compared with the threshold.
 - The report lists steep routines first, and then goes by own steps. A routine with a single size
   has no plot.

@@ -53,10 +53,45 @@ program's `main`.
 | `--max-steps N` | Stops the program after N steps, and reports the calls that had finished. |
 | `--memory CELLS` | Sets the machine's size. The default is 67,108,864 cells. An allocated one takes 3 to 16 bytes. |
 | `--no-plots` | Leaves out the plots. |
+| `--explain` | Says which steep routines to mend, and where their steps go. It can't be used with `--csv`. |
 | `--csv` | Prints each routine's calls and costs for each size, in place of the report. |
 
 It exits with 0 if nothing was flagged (even if nothing could be judged), 1 if something was, 2 for a
 bad command line or program, 3 if the program was stopped, and 4 if the report couldn't be written.
+
+## What to mend
+
+A steep routine's callers are often steep too. `--explain` tells them apart, and finds the costly
+line. It adds a block for each steep routine, after their sentences and before the plots.
+
+    tmp/quadratic examples/mailing_list.asm 2000 --explain
+
+```text
+dedupe (line 39) is steep: twice the input costs about 3.9 times as much.
+
+dedupe is a culprit. It took 4,007,644 steps on 1,531 cells:
+line  callee     calls  largest      steps  share
+  44  contains   1,531    1,352  3,995,928    99%
+   -  own steps      -        -     11,716     0%
+
+To mend: dedupe.
+```
+
+- **A culprit** would still be steep if the other steep routines were linear. Each of its calls is
+  costed again: a step counts only if the innermost open call of a steep routine is one of its own,
+  and a counted step that calls another steep routine adds that call's input size. Those costs are
+  judged by the usual rules. Any other steep routine "only inherits its growth", and comes after the
+  culprits. If that leaves no culprit, they all are.
+- **A block shows one call:** the costliest at the largest size that the deciding fit rests on, or
+  less than a tenth below it. On a tie it's the first to finish.
+- **Each step of that call is in one row.** It goes to the routine's innermost open call, so recursion
+  is folded in: to `own steps` if that call is running, and otherwise to the line where it waits.
+  `calls` counts a line's calls, `largest` is their largest input size, and `share` is rounded down.
+  Most steps come first. Ties go by line, with `own steps` last.
+
+A stopped program is explained from its finished calls. If nothing is steep, nothing is added.
+Otherwise the program is run twice more, without its prints, which takes three or four times as long
+in all.
 
 ## The machine
 
@@ -149,10 +184,11 @@ The proofs are about runs that finish. They don't rule out a crash or a hang.
 **The machine gives a plain machine's answers.** src/model.stet is a machine that takes one
 instruction at a time on 64-bit cells, and only proofs use it. For every assembled program, with any
 numbers and limits, the real machine ends as that one does: with the same result, or the same fault
-at the same line, after the same number of steps. It prints the same numbers, and finishes the same
-calls in the same order, each with the same size, cost and own steps. That covers the inner loop,
-the batches and their vector code, and widening or renumbering. So a change to what an instruction
-does has to be made in src/model.stet or src/core.stet too.
+at the same line, after the same number of steps. It prints the same numbers, begins the same calls
+at the same lines and steps, and finishes them in the same order, each with the same size, cost and
+own steps. That covers the inner loop, the batches and their vector code, and widening or
+renumbering. So a change to what an instruction does has to be made in src/model.stet or
+src/core.stet too.
 
 **Sizes and costs mean what this page says,** at any depth of calls (src/first_use.stet and
 src/cost.stet).
@@ -183,15 +219,26 @@ the routine's exponent is at least that fit's, whatever the calls beyond the jum
 "flagged" or "nothing flagged" just when the measured program ran to its end and the output was
 written, and then as "flagged" just when some routine is steep by your threshold.
 
+**`--explain` adds up, and names something to mend.**
+- A block's rows add up to exactly the cost of the call that it shows.
+- If anything is steep, there's a culprit, and every culprit is steep.
+- A call is costed again by the rule above, given the steep routines' calls. One that never leads to
+  another steep routine keeps its whole cost.
+- Its two runs can't print anything, and the command still ends as the first run's measurements say.
+
 ## What's only tested
 
 - That the assembler turns each line into the right instruction, and gives it the right line number.
-- The hand-over from the machine to the report. The machine's proof stops at two short functions,
-  `Machine.print` and `Machine.finish_call`, which pass on what's printed and measured. That each
-  call then reaches its own routine's tally is tested on random programs.
+- The hand-over from the machine to the report. The machine's proof stops at three short functions,
+  `Machine.print`, `Machine.begin_call` and `Machine.finish_call`, which pass on what's printed and
+  measured. That each call then reaches its own routine's tally is tested on random programs.
 - The exponent itself, and so that a square is flagged and a good sort isn't.
 - That a fit rests on the largest sizes, that one of tiny sizes does count from 2.5 up, that the
   first fit wins when it's the steepest, and which fit wins a tie.
+- For `--explain`: that the right calls are costed again and judged, and so which routines are
+  culprits, even one that never leads to another. Also which call is shown, which row each step goes
+  to, the other columns and the order. Those are compared with a slow model on random programs, in
+  src/explanation.tests. Examples test its text, and that the rest of the report stays the same.
 - Which exit code stands for which ending, laying out the report's rows, its other columns and
   sentences, the plots and the CSV.
 - That a damaged program doesn't crash the detector, and that a run ends. Indexes and sums are

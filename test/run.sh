@@ -29,6 +29,11 @@ expect_exit 1 "$examples/mailing_list.asm" 5000
 expect_text out 'main returned 0'
 expect_steep dedupe
 
+# This is the example in README.md.
+expect_exit 1 "$examples/mailing_list.asm" 2000 --explain
+expect_text out '  44  contains   1,531    1,352  3,995,928    99%'
+expect_text out 'To mend: dedupe.'
+
 expect_exit 1 "$examples/sorts.asm" 4096
 expect_text out 'main returned 0'
 expect_steep 'insertion_sort quicksort'
