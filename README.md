@@ -222,8 +222,8 @@ written, and then as "flagged" just when some routine is steep by your threshold
 **`--explain` adds up, and names something to mend.**
 - A block's rows add up to exactly the cost of the call that it shows.
 - If anything is steep, there's a culprit, and every culprit is steep.
-- A call is costed again by the rule above, given the steep routines' calls. One that never leads to
-  another steep routine keeps its whole cost.
+- A call is costed again by the rule above, up to 2^63 - 1, given the steep routines' calls. One that
+  never leads to another steep routine keeps its whole cost.
 - Its two runs can't print anything, and the command still ends as the first run's measurements say.
 
 ## What's only tested
