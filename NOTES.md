@@ -1,10 +1,11 @@
 # Notes
 
 ## Open questions
-- **Should a thin wrapper inside a recursion be a culprit?** By the rule for culprits it can be, and
-  the rule is followed. If a square `ping` recurses n deep through a `pong` that does nothing but call
-  it, `pong` is charged the size of each of those n calls. They add up to a square, so both are named.
-  The alternative is to add a size only for the outermost of such calls.
+- **Should `total steps` count a recursive call again?** The ticket adds up the cost of a routine's
+  finished calls. In a recursion, that counts an inner call once more for each call around it, against
+  rule 4: a routine that recurses 1,000 deep would account for about 50,000% of the run. So a call
+  inside another finished call of the same routine isn't added again. Without recursion, it's the
+  plain sum.
 
 ## Rules that must always hold
 1. A call's input size is the number of distinct cells that it, or a call inside it, read before
@@ -31,6 +32,13 @@
     prints are the same as without it.
 14. `--explain` works on any run that works without it, however deep its calls, in a few times as
     long. A run without it pays nothing for it.
+15. `--totals` only adds its two columns. The rest of the report, the exit code and what the measured
+    program prints are the same as without it.
+16. A routine's total steps are never fewer than its own steps, even in a stopped program, and are the
+    same if it calls nothing.
+17. A routine's total steps count no step twice, so its share is never above 100%.
+18. `--totals` works on any run that works without it, in a few times as long. A run without it pays
+    nothing for it.
 
 ## Other rules
 - A fit takes merged sizes from the largest down until five of them are spread, and uses all that it
@@ -45,6 +53,7 @@
 - The report lists steep routines first, and then goes by own steps. A routine with a single size
   has no plot.
 - A call that hadn't finished when the program was stopped counts for nothing, even in own steps.
+  The calls that finished inside it still count, and add to their own routines' total steps.
 - Without `--max-steps` the limit is 2^63 - 1 steps. An endless loop that only counts, and can be
   batched, reaches that at once, and is stopped with the step limit's message.
 - A stopped program exits with 3 even if a routine was flagged.

@@ -151,6 +151,9 @@ writes itself isn't its input.
 
 - Easy inputs can still hide a square where there's no jump, as when one small call costs most of
   all. They can also hide one that has too few records up to its jump for a fit.
+- `--explain` can name a thin wrapper inside a recursion. If a square `ping` recurses through a `pong`
+  that only calls it, `pong` is charged the size of each of those calls. They add up to a square, so
+  both are culprits.
 - A `print` that's lost, as when standard error is full or closed, doesn't stop the run or change the
   exit code.
 - A program that fills a `--memory` above the computer's own ends with no report.
