@@ -135,7 +135,7 @@ fn Block.table(self, program: Program) -> Text {
 
 fn cells_of(row: Row, cost: Int, program: Program) -> List<Text> {
   steps = row.steps.with_commas()
-  share = "{i128(row.steps) * 100 / cost}%"
+  share = report.share(row.steps, cost)
   site = row.site else return ["-", "own steps", "-", "-", steps, share]
   callee = program.routines[program.callee_at(site)].name
   [

@@ -8,6 +8,7 @@ import ./machine { Cells, Limits, Steps }
 import ./profile
 import ./report { Report }
 import ./syntax
+import ./totals
 
 type Threshold = F64 where 0.0 < it < F64.infinity(), "has to be a number above 0"
 
@@ -22,7 +23,11 @@ data Options {
   no_plots: Bool,                          // leave the plots out of the report
   csv: Bool,                               // print the measurements in place of the report
   explain: Bool,                           // say what to mend, and where its steps go
-} where not (explain and csv), "--explain can't be used with --csv"
+  totals: Bool,                            // show each routine's total steps and share of the run
+}
+  where not (explain and totals and csv), "--explain and --totals can't be used with --csv",
+    not (explain and csv), "--explain can't be used with --csv",
+    not (totals and csv), "--totals can't be used with --csv"
 
 Options is cli.Cli {
   file as "FILE",
@@ -104,7 +109,13 @@ fn run(options: Options) -> Exit {
   limits = Limits { memory: options.memory, steps: options.max_steps else Int.max_value() }
   measured = profile.measure(program, options.arguments, limits, n => io.print_error("{n}"))
   findings = Report.new(measured, options.threshold)
-  var output = if options.csv { measured.csv() } else { findings.text() }
+  total_steps = if options.totals {
+    totals.total_steps(program, options.arguments, limits)
+  } else {
+    none
+  }
+
+  var output = if options.csv { measured.csv() } else { findings.text(total_steps) }
   if options.explain {
     steep = findings.steep_routines()
     explained = explanation.explain(program, options.arguments, limits, steep, options.threshold)

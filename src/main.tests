@@ -173,7 +173,8 @@ test "a damaged program never crashes the detector" (position: u16, source: u16?
   measured = profile.measure(program, arguments, limits, _ => {})
   findings = Report.new(measured, 1.5)
   expect measured.outcome.steps <= 20_000
-  expect (findings.text() + findings.plots()).ends_with("\n")
+  expect (findings.text(none) + findings.plots()).ends_with("\n")
+  expect findings.text(totals.total_steps(program, arguments, limits)).contains("total steps")
 
   explained = explanation.explain(program, arguments, limits, findings.steep_routines(), 1.5)
   expect explained.text(program).contains("To mend: ") == findings.has_steep_routine()
@@ -1089,4 +1090,216 @@ test "a main that calls itself can be a culprit" with scenarios {
 
     To mend: main.
     """)
+}
+
+test "--totals credits a routine with its helper's steps" with scenarios {
+  program = """
+    routine main(top)
+      n = 8
+    again:
+      p = call build(n)
+      call scan(p, n)
+      n = n * 2
+      if n <= top goto again
+    end
+    routine build(n)
+      p = alloc n
+    next:
+      call append(p)
+      i = i + 1
+      if i < n goto next
+      return p
+    end
+    routine append(p)
+    next:
+      x = [p]
+      if x == 0 goto found
+      p = p + 1
+      goto next
+    found:
+      [p] = 1
+    end
+
+    """
+  stdout = """
+    main returned 0 after 179,300 steps.
+
+    routine  calls  own steps  total steps  share  sizes  largest  its cost  growth  verdict
+    append     504    175,728      175,728    98%    256      256     1,024  n^1.00  fine
+    build        6      2,028      177,756    99%      1        0   132,610  -       too few sizes
+    scan         6      1,518        1,518     0%      6      256       769  n^0.99  fine
+    main         1         26      179,300   100%      1        0   179,300  -       too few sizes
+
+    Nothing is steep in the 2 routines that could be judged.
+
+    """
+  with_program(program + scan_routine, () => {
+    expect run_command("p 256 --no-plots --totals") == CommandResult { exit_code: 0, stdout }
+  })
+}
+
+test "--totals adds up calls from several callers, and has dashes for an unused routine"
+    with scenarios {
+  program = """
+    routine main()
+      call a()
+      call b()
+      call b()
+      call leaf()
+    end
+    routine a()
+      call b()
+      call leaf()
+    end
+    routine b()
+      call leaf()
+    end
+    routine leaf()
+      p = alloc 3
+    end
+    routine unused()
+    end
+
+    """
+  stdout = """
+    main returned 0 after 39 steps.
+
+    routine  calls  own steps  total steps  share  sizes  largest  its cost  growth  verdict
+    leaf         5         25           25    64%      1        0         5  -       too few sizes
+    b            3          6           21    53%      1        0         7  -       too few sizes
+    main         1          5           39   100%      1        0        39  -       too few sizes
+    a            1          3           15    38%      1        0        15  -       too few sizes
+    unused       0          -            -      -      -        -         -  -       no finished calls
+
+    Nothing could be judged. Try five input sizes that keep doubling, from 4 cells or more.
+
+    """
+  with_program(program, () => {
+    expect run_command("p --no-plots --totals") == CommandResult { exit_code: 0, stdout }
+  })
+}
+
+test "--totals can be used with --explain" with scenarios {
+  program = """
+    routine main(top)
+      n = 8
+    again:
+      p = alloc n
+      call outer(p, n)
+      n = n * 2
+      if n <= top goto again
+    end
+    routine outer(p, n)
+      call scan(p, n)
+      call square(p, n)
+    end
+
+    """
+  stdout = """
+    main returned 0 after 67,503 steps.
+
+    routine  calls  own steps  total steps  share  sizes  largest  its cost  growth  verdict
+    square       5        749       66,469    98%      5      128    49,665  n^1.95  STEEP
+    outer        5         15       67,233    99%      5      128    50,053  n^1.92  STEEP
+    scan       253     66,469       66,469    98%      5      128       385  n^0.99  fine
+    main         1        270       67,503   100%      1        0    67,503  -       too few sizes
+
+    square (line 13) is steep: twice the input costs about 3.9 times as much.
+    outer (line 9) is steep: twice the input costs about 3.8 times as much.
+
+    square is a culprit. It took 49,665 steps on 128 cells:
+    line  callee     calls  largest   steps  share
+      15  scan         128      128  49,280    99%
+       -  own steps      -        -     385     0%
+
+    outer only inherits its growth. It took 50,053 steps on 128 cells:
+    line  callee     calls  largest   steps  share
+      11  square         1      128  49,665    99%
+      10  scan           1      128     385     0%
+       -  own steps      -        -       3     0%
+
+    To mend: square.
+
+    """
+  with_program(program + square_routine + scan_routine, () => {
+    expect run_command("p 128 --no-plots --explain --totals")
+      == CommandResult { exit_code: 1, stdout }
+  })
+}
+
+test "a stopped program has totals from its finished calls" with scenarios {
+  program = """
+    routine main()
+      call divide(2)
+      call divide(1)
+      call divide(0)
+    end
+    routine divide(d)
+      call leaf()
+      x = 10 / d
+    end
+    routine leaf()
+      p = alloc 3
+    end
+
+    """
+  stdout = """
+    The program stopped after 26 steps. Only its finished calls are counted.
+
+    routine  calls  own steps  total steps  share  sizes  largest  its cost  growth  verdict
+    leaf         3         15           15    57%      1        0         5  -       too few sizes
+    divide       2          6           16    61%      1        0         8  -       too few sizes
+    main         0          -            -      -      -        -         -  -       no finished calls
+
+    Nothing could be judged. Try five input sizes that keep doubling, from 4 cells or more.
+
+    """
+  stderr = "quadratic: p:8: division by zero\n"
+  with_program(program, () => {
+    expect run_command("p --no-plots --totals") == CommandResult { exit_code: 3, stdout, stderr }
+  })
+}
+
+test "a total of over 2^62 steps has an exact share" with scenarios {
+  program = """
+    routine main(n)
+      call twice(n)
+      call count(n)
+    end
+    routine twice(n)
+      call count(n)
+      call count(n)
+    end
+    routine count(n)
+    next:
+      i = i + 1
+      if i < n goto next
+    end
+
+    """
+  stdout = """
+    main returned 0 after 6,000,000,000,000,000,009 steps.
+
+    routine  calls                  own steps                total steps  share  sizes  largest                   its cost  growth  verdict
+    count        3  6,000,000,000,000,000,003  6,000,000,000,000,000,003    99%      1        0  2,000,000,000,000,000,001  -       too few sizes
+    main         1                          3  6,000,000,000,000,000,009   100%      1        0  6,000,000,000,000,000,009  -       too few sizes
+    twice        1                          3  4,000,000,000,000,000,005    66%      1        0  4,000,000,000,000,000,005  -       too few sizes
+
+    Nothing could be judged. Try five input sizes that keep doubling, from 4 cells or more.
+
+    """
+  with_program(program, () => {
+    expect run_command("p 1000000000000000000 --no-plots --totals")
+      == CommandResult { exit_code: 0, stdout }
+  })
+}
+
+test "--totals is refused with --csv, and each option at fault is named" with scenarios {
+  (options, named) =
+    each(("--totals", "--totals"), ("--totals --explain", "--explain and --totals"))
+  with_program(mailing_list, () => {
+    result = run_command("p 200 {options} --csv")
+    expect result.exit_code == 2 and result.stdout == ""
+    expect result.stderr.contains("{named} can't be used with --csv")
+  })
 }

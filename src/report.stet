@@ -80,7 +80,10 @@ pub fn Report.steep_routines(self) -> List<SteepRoutine> {
   })
 }
 
-pub fn Report.text(self) -> Text { "{ending_line(@outcome)}\n\n{@overview()}\n{@conclusion()}" }
+// With `totals`, which are in the order of the program's routines, the table has two more columns.
+pub fn Report.text(self, totals: List<Int>?) -> Text {
+  "{ending_line(@outcome)}\n\n{@overview(totals)}\n{@conclusion()}"
+}
 
 fn ending_line(outcome: Outcome) -> Text {
   steps = counted(outcome.steps, "step")
@@ -90,11 +93,11 @@ fn ending_line(outcome: Outcome) -> Text {
   }
 }
 
-fn Report.overview(self) -> Text {
-  heading: List<Text> = [
+fn Report.overview(self, totals: List<Int>?) -> Text {
+  var heading: List<Text> = [
     "routine", "calls", "own steps", "sizes", "largest", "its cost", "growth", "verdict",
   ]
-  unicode.format_table([heading] + @findings.map(finding => finding.row()), [
+  var alignments: List<unicode.Align> = [
     :left,
     :right,
     :right,
@@ -103,8 +106,34 @@ fn Report.overview(self) -> Text {
     :right,
     :left,
     :left,
-  ])
+  ]
+  if totals is not none {
+    heading = with_totals(heading, ["total steps", "share"])
+    alignments = with_totals(alignments, [:right, :right])
+  }
+
+  unicode.format_table([heading] + @rows(totals), alignments)
 }
+
+fn Report.rows(self, totals: List<Int>?) -> List<List<Text>> {
+  @findings.map(finding => {
+    steps = totals else return finding.row()
+    with_totals(finding.row(), finding.total_cells(steps[finding.routine.index], @outcome.steps))
+  })
+}
+
+// They come just after the own steps.
+fn with_totals<T: Copy>(columns: [T], totals: [T]) -> List<T> {
+  columns[..3] + totals + columns[3..]
+}
+
+fn Finding.total_cells(self, total: Int, run_steps: Int) -> List<Text> {
+  if @routine.samples.is_empty() { return ["-", "-"] }
+  [total.with_commas(), share(total, run_steps)]
+}
+
+// It's rounded down.
+pub fn share(steps: Int, whole: Int) -> Text { "{i128(steps) * 100 / whole}%" }
 
 fn Finding.row(self) -> List<Text> {
   // The last two columns are the growth and the verdict.
