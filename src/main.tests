@@ -1303,3 +1303,57 @@ test "--totals is refused with --csv, and each option at fault is named" with sc
     expect result.stderr.contains("{named} can't be used with --csv")
   })
 }
+
+// Cuts what's between the own steps and the end of the shares out of each line of the table.
+fn without_totals(stdout: Str) -> Text {
+  var parts = stdout.split_text("\n\n").map(part => "{part}")
+  rows = parts[1].lines()
+  start = rows[0].cut_text("own steps").0.size + "own steps".size
+  end = rows[0].cut_text("share").0.size + "share".size
+  parts[1] = rows.map(row => row[..start] + row[end..]).join("\n")
+  parts.join("\n\n")
+}
+
+test "--totals adds its two columns, and changes nothing else" with scenarios {
+  // With one cell, the program is stopped before its first step.
+  ending = each("", " --threshold 2.5", " --max-steps 200000", " --memory 1")
+  command = "p 500{ending}{each("", " --explain")}"
+  with_program(mailing_list.replace("next_list:", "next_list:\nprint n"), () => {
+    result = run_command("{command} --totals")
+    expect CommandResult { ..result, stdout: without_totals(result.stdout) } == run_command(command)
+  })
+}
+
+test "a recursion's share counts each step once, even near 2^63 or if it's stopped" with scenarios {
+  program = """
+    routine main(n)
+      call down(9, n)
+    end
+    routine down(depth, n)
+      if depth == 0 goto spin
+      depth = depth - 1
+      call down(depth, n)
+    spin:
+      i = i + 1
+      if i < n goto spin
+    end
+    """
+  with_program(program, () => {
+    expect run_command("p 400000000000000000 --totals").stdout
+      .contains("down        10  8,000,000,000,000,000,038  8,000,000,000,000,000,038    99%")
+
+    // Three calls have finished, one inside another, and seven are still open.
+    expect run_command("p 100 --max-steps 700 --totals").stdout
+      .contains("down         3        610          610    87%")
+  })
+}
+
+test "the totals are of a run with the same memory" with scenarios {
+  with_program(
+    "routine main()\nagain:\ncall grow()\ngoto again\nend\nroutine grow()\np = alloc 100\nend",
+    () => {
+      expect run_command("p --memory 350 --totals").stdout
+        .contains("grow         3        306          306    97%")
+    },
+  )
+}

@@ -30,6 +30,7 @@ routine main(n)
 end
 END
 expect 0 'sum,1000000,1,5000002,5000002' deep 1000000 --csv
+expect 0 'sum      1,000,001  5,000,002    5,000,002    83%' deep 1000000 --totals
 
 # This reads nearly all of the default memory twice.
 cat > wide <<'END'
@@ -50,6 +51,7 @@ expect 3 'wide:9: the machine has no room for this allocation' wide 67108864
 
 printf 'routine main()\n  call main()\nend\n' > runaway
 expect 3 'runaway:2: the machine has no room for another call' runaway
+expect 3 'main         0          -            -      -' runaway --totals
 
 awk 'BEGIN {
   for (i = 0; i < 100000; i++) printf "routine r%d()\nend\n", i
@@ -58,6 +60,7 @@ awk 'BEGIN {
   print "end"
 }' > long
 expect 0 'main returned 0 after 300,001 steps.' long
+expect 0 'main         1    200,001      300,001   100%' long --totals
 
 # Two steep routines call each other a million deep, and every call has a size of its own.
 cat > mutual <<'END'
@@ -94,6 +97,7 @@ awk 'BEGIN {
   print "end"
 }' > chain
 expect 1 'To mend: r100000.' chain --explain --no-plots
+expect 1 'r0               5          10   34,521,674    99%' chain --totals --no-plots
 
 # These take up to billions of steps, mostly in batches. Each line is what the machine gave when it
 # took one instruction at a time.
