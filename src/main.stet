@@ -78,6 +78,11 @@ fn run(options: Options) -> Exit {
       and every suspect in steep { report.is_steep(suspect.routine, threshold) }
   }
 
+  // The totals are of the same run too, and are only worked out if they were asked for.
+  claim before totals.total_steps(program, arguments, limits) {
+    options.totals and last profile.measure(program, arguments, limits, _) returned _
+  }
+
   // Only a program that ran to its end is passed or flagged, and by the user's threshold.
   claim if succeeds {
     last profile.measure returned measured

@@ -116,6 +116,16 @@ fn Report.overview(self, totals: List<Int>?) -> Text {
 }
 
 fn Report.rows(self, totals: List<Int>?) -> List<List<Text>> {
+  // The totals add two cells to each row, and leave its other cells and its place as they were.
+  claim result.size == @findings.size
+  claim every i, row in result {
+    if totals is none {
+      row == @findings[i].row()
+    } else {
+      row.size == 10 and row[..3] + row[5..] == @findings[i].row()
+    }
+  }
+
   @findings.map(finding => {
     steps = totals else return finding.row()
     with_totals(finding.row(), finding.total_cells(steps[finding.routine.index], @outcome.steps))
