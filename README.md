@@ -54,6 +54,7 @@ program's `main`.
 | `--memory CELLS` | Sets the machine's size. The default is 67,108,864 cells. An allocated one takes 3 to 16 bytes. |
 | `--no-plots` | Leaves out the plots. |
 | `--explain` | Says which steep routines to mend, and where their steps go. It can't be used with `--csv`. |
+| `--totals` | Adds each routine's total steps and share of the run to the table. It can't be used with `--csv`. |
 | `--csv` | Prints each routine's calls and costs for each size, in place of the report. |
 
 It exits with 0 if nothing was flagged (even if nothing could be judged), 1 if something was, 2 for a
@@ -92,6 +93,31 @@ To mend: dedupe.
 A stopped program is explained from its finished calls. If nothing is steep, nothing is added.
 Otherwise the program is run twice more, without its prints, which takes three or four times as long
 in all.
+
+## How much of the run a routine accounts for
+
+A routine that leaves its work to a helper has few steps of its own. `--totals` adds two columns that
+include its callees.
+
+    tmp/quadratic examples/linked_list.asm 1024 --totals
+
+```text
+main returned 0 after 2,837,090 steps.
+
+routine       calls  own steps  total steps  share  sizes  largest   its cost  growth  verdict
+sum_by_index      8     12,264    2,816,600    99%      8    2,048  2,107,397  n^1.98  STEEP
+node_at       2,048  2,804,336    2,804,336    98%  1,025    1,024      4,098  n^1.00  fine
+sum           2,048     12,256       12,256     0%  1,025    2,048      6,146  n^1.00  fine
+main              1      8,234    2,837,090   100%      1        0  2,837,090  -       too few sizes
+```
+
+- **`total steps`** adds up the cost of the routine's finished calls. Each step counts once, so in a
+  recursion, a call inside another finished call of the same routine isn't added again.
+- **`share`** is that as a percentage of the steps in the first line, rounded down. A callee's steps
+  are in its callers' shares too, so the column can add up to more than 100%.
+
+A routine with no finished calls has `-` in both. A stopped program gets them from its finished calls.
+The program is run once more, without its prints, which takes about twice as long in all.
 
 ## The machine
 
@@ -229,6 +255,15 @@ written, and then as "flagged" just when some routine is steep by your threshold
   never leads to another steep routine keeps its whole cost.
 - Its two runs can't print anything, and the command still ends as the first run's measurements say.
 
+**`--totals` stays within its bounds.** The first two of these take it as given that calls finish
+innermost first, and that each costs its own steps and those of the calls inside it.
+- A routine's total is never below the own steps of its finished calls, and is the same if it has
+  called nothing.
+- It's never above the steps that all the finished calls took between them, even in recursion.
+- Each routine's row gains two cells, and keeps its other cells and its place.
+- Its run has your numbers and limits, only happens if you ask for it, and can't print anything. The
+  command still ends as the first run's measurements say.
+
 ## What's only tested
 
 - That the assembler turns each line into the right instruction, and gives it the right line number.
@@ -242,6 +277,10 @@ written, and then as "flagged" just when some routine is steep by your threshold
   culprits, even one that never leads to another. Also which call is shown, which row each step goes
   to, the other columns and the order. Those are compared with a slow model on random programs, in
   src/explanation.tests. Examples test its text, and that the rest of the report stays the same.
+- For `--totals`: that the machine's calls reach the right totals in that way, and that a total is
+  exactly the steps within the routine's finished calls. Those are compared with a slow model on
+  random programs, in src/totals.tests. Examples test the shares, that each total is in its routine's
+  row, and that the rest of the report stays the same.
 - Which exit code stands for which ending, laying out the report's rows, its other columns and
   sentences, the plots and the CSV.
 - That a damaged program doesn't crash the detector, and that a run ends. Indexes and sums are

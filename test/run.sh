@@ -42,6 +42,10 @@ expect_exit 1 "$examples/linked_list.asm" 4096
 expect_text out 'main returned 0'
 expect_steep sum_by_index
 
+# This is README.md's example of totals.
+expect_exit 1 "$examples/linked_list.asm" 1024 --totals
+expect_text out 'sum_by_index      8     12,264    2,816,600    99%'
+
 expect_exit 0 "$examples/search_tree.asm" 65536
 expect_text out 'main returned 0'
 expect_steep ''
