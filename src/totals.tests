@@ -61,13 +61,14 @@ fn calls_nothing(program: Program, routine: Int) -> Bool {
 
 test "random programs have the slow model's totals, which cover their own steps" (seed: u32) {
   set_time_limit(120s)
-  program = assembler.assemble(match seed % 3 {
-    0 => random_programs.program(seed)
-    1 => random_programs.long_program(seed, first_calls: 0)
-    else => random_programs.growing_program(seed)
-  })
+  (text, most_steps) = match seed % 3 {
+    0 => (random_programs.program(seed), 50_000)  // Some of these never end.
+    1 => (random_programs.long_program(seed, first_calls: 0), Int.max_value())
+    else => (random_programs.growing_program(seed), Int.max_value())
+  }
 
-  limits = Limits { steps: each(4000 + Int(seed) * 61 % 20_000, Int.max_value()) }
+  program = assembler.assemble(text)
+  limits = Limits { steps: each(4000 + Int(seed) * 61 % 20_000, most_steps) }
   totals = total_steps(program, [], limits)
   expect totals == plain_totals(program, limits)
 
@@ -76,4 +77,10 @@ test "random programs have the slow model's totals, which cover their own steps"
     expect routine.own_cost <= totals[i] <= measured.outcome.steps
     if calls_nothing(program, i) { expect totals[i] == routine.own_cost }
   }
+}
+
+test "a random program that loops until it's stopped has the slow model's totals" {
+  program = assembler.assemble(random_programs.program(120))
+  limits = Limits { steps: 50_000 }
+  expect total_steps(program, [], limits) == plain_totals(program, limits)
 }
