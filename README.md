@@ -208,7 +208,12 @@ the first three take 1.3 to 2.3 times as long.
 
 ## What's proved
 
-The proofs are about runs that finish. They don't rule out a crash or a hang.
+The proofs cover programs that are stopped, as well as those that return. They share two gaps:
+- They don't rule out a crash or a hang in the detector itself.
+- The machine and the code that sums up its calls are proved separately, and the link between them
+  is only tested. That is, it isn't proved that the machine is started with your numbers and limits,
+  or that its prints, calls and ending are passed on unchanged. The same goes for the extra runs of
+  `--explain` and `--totals`.
 
 **The machine gives a plain machine's answers.** src/model.stet is a machine that takes one
 instruction at a time on 64-bit cells, and only proofs use it. For every assembled program, with any
@@ -229,45 +234,50 @@ src/cost.stet).
 **An assembled program is well formed.** No instruction names a register that its routine hasn't
 got, and no jump leaves its routine.
 
-**A routine's samples are true to the calls that its tally is given.** There's one for each size,
-however large, with the number of those calls and their least and worst cost. The tally's own steps
-are the sum of theirs.
+**A routine's calls are summed up exactly.** Each input size, however large, has one entry, with the
+number of calls of that size and their least and worst cost. The routine's own steps are the sum of
+its calls' own steps.
 
 **A verdict needs enough sizes.**
-- A routine is only called `STEEP` or `fine` in its row of the report if its own samples have five
-  sizes of at least 4 cells that are spread as above.
+- A routine is only called `STEEP` or `fine` in its row of the report if its calls had five sizes of
+  at least 4 cells that are spread as above.
 - If two of any such five are 32 or more, it always gets a verdict, whatever other sizes it had.
   Otherwise it only gets one at an exponent of 2.5 or more.
 - Calls of fewer than 4 cells have no say in its fit, whatever they cost.
 - It's steep just when its fit's exponent reaches the threshold.
 
-**Calls beyond a jump can't hide the growth up to it.** If the fit of the records up to a jump counts,
-the routine's exponent is at least that fit's, whatever the calls beyond the jump cost.
+**Calls beyond a jump can't overrule a fit up to it.** If the records up to a jump give a fit that
+counts, the routine's exponent is at least that fit's, whatever the calls beyond the jump cost.
 
-**The command ends as its measurements say.** It measures with your numbers and limits. It ends as
-"flagged" or "nothing flagged" just when the measured program ran to its end and the output was
-written, and then as "flagged" just when some routine is steep by your threshold.
+**The command ends as its measurements say.** It ends as "flagged" or "nothing flagged" just when
+they show that the program ran to its end, and the output was written. It's then "flagged" just when
+some routine is steep by your threshold.
 
 **`--explain` adds up, and names something to mend.**
 - A block's rows add up to exactly the cost of the call that it shows.
 - If anything is steep, there's a culprit, and every culprit is steep.
-- A call is costed again by the rule above, up to 2^63 - 1, given the steep routines' calls. One that
-  never leads to another steep routine keeps its whole cost.
+- When a call is costed again to find the culprits, its new cost follows the rule in "What to mend",
+  up to 2^63 - 1. A call that never leads to another steep routine keeps its whole cost.
 - Its two runs can't print anything, and the command still ends as the first run's measurements say.
 
-**`--totals` stays within its bounds.** The first two of these take it as given that calls finish
-innermost first, and that each costs its own steps and those of the calls inside it.
+**`--totals` stays within two bounds.** They take it as given that calls finish innermost first, and
+that each costs its own steps and those of the calls inside it. The exact totals and the shares are
+only tested.
 - A routine's total is never below the own steps of its finished calls, and is the same if it has
   called nothing.
 - It's never above the steps that all the finished calls took between them, even in recursion.
-- Each routine's row gains two cells, and keeps its other cells and its place.
-- Its run has your numbers and limits, only happens if you ask for it, and can't print anything. The
-  command still ends as the first run's measurements say.
+
+**`--totals` leaves each routine's other figures alone.**
+- Each routine's row gains two columns, and keeps its other columns and its place.
+- The extra run only happens if you ask for it, and can't print anything. The command still ends as
+  the first run's measurements say.
 
 ## What's only tested
 
-- That the assembler turns each line into the right instruction, and gives it the right line number.
-- The hand-over from the machine to the report. The machine's proof stops at three short functions,
+- Reading the command line.
+- That the assembler accepts a valid program, turns each line into the right instruction, and gives
+  it the right line number.
+- The link between the machine and the report. The machine's proof stops at three short functions,
   `Machine.print`, `Machine.begin_call` and `Machine.finish_call`, which pass on what's printed and
   measured. That each call then reaches its own routine's tally is tested on random programs.
 - The exponent itself, and so that a square is flagged and a good sort isn't.
