@@ -1,12 +1,5 @@
 # Notes
 
-## Open questions
-- **Should `total steps` count a recursive call again?** The ticket adds up the cost of a routine's
-  finished calls. In a recursion, that counts an inner call once more for each call around it, against
-  rule 4: a routine that recurses 1,000 deep would account for about 50,000% of the run. So a call
-  inside another finished call of the same routine isn't added again. Without recursion, it's the
-  plain sum.
-
 ## Rules that must always hold
 1. A call's input size is the number of distinct cells that it, or a call inside it, read before
    it had written them.
