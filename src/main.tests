@@ -1034,6 +1034,112 @@ test "a costlier call is shown if it's less than a tenth below the fit's top" wi
   )
 }
 
+test "one easy call at the largest size isn't the one that a block shows" with scenarios {
+  program = """
+    routine main(top, easy)
+      list = alloc 400
+      n = 8
+    again:
+      call tidy(list, n, n)
+      n = n * 2
+      if n <= top goto again
+      call tidy(list, easy, 0)
+    end
+    routine tidy(list, n, rounds)
+      call scan(list, n)
+    next:
+      if i >= rounds goto done
+      call scan(list, n)
+      i = i + 1
+      goto next
+    done:
+    end
+    routine scan(list, n)
+    next:
+      x = [list + i]
+      i = i + 1
+      if i < n goto next
+    end
+    """
+  stdout = """
+    main returned 0 after 267,522 steps.
+
+    routine  calls  own steps  sizes  largest  its cost  growth  verdict
+    tidy         7      2,037      7      320       964  n^1.95  STEEP
+    scan       511    265,063      7      320       961  n^1.00  fine
+    main         1        422      1        0   267,522  -       too few sizes
+
+    tidy (line 10) is steep: twice the input costs about 3.9 times as much.
+
+    tidy is a culprit. It took 198,660 steps on 256 cells:
+    line  callee     calls  largest    steps  share
+      14  scan         256      256  196,864    99%
+       -  own steps      -        -    1,027     0%
+      11  scan           1      256      769     0%
+
+    To mend: tidy.
+
+    """
+  with_program(program, () => {
+    expect run_command("p 256 320 --no-plots --explain") == CommandResult { exit_code: 1, stdout }
+  })
+}
+
+test "a call below the deciding fit's range isn't shown, however costly" with scenarios {
+  program = """
+    routine main()
+      list = alloc 400
+      call tidy(list, 4, 4, 150000)
+      n = 8
+    again:
+      call tidy(list, n, n, 0)
+      n = n * 2
+      if n <= 256 goto again
+    end
+    routine tidy(list, n, rounds, setup)
+      call prepare(setup)
+    next:
+      call scan(list, n)
+      i = i + 1
+      if i < rounds goto next
+    end
+    routine prepare(work)
+    next:
+      i = i + 1
+      if i < work goto next
+    end
+    routine scan(list, n)
+    next:
+      x = [list + i]
+      i = i + 1
+      if i < n goto next
+    end
+    """
+  stdout = """
+    main returned 0 after 564,615 steps.
+
+    routine  calls  own steps  sizes  largest  its cost  growth  verdict
+    tidy         7      1,538      7      256   197,637  n^1.97  STEEP
+    prepare      7    300,019      1        0   300,001  -       too few sizes
+    scan       508    262,636      7      256       769  n^0.99  fine
+    main         1        422      1        0   564,615  -       too few sizes
+
+    tidy (line 10) is steep: twice the input costs about 3.9 times as much.
+
+    tidy is a culprit. It took 197,637 steps on 256 cells:
+    line  callee     calls  largest    steps  share
+      13  scan         256      256  196,864    99%
+       -  own steps      -        -      770     0%
+      11  prepare        1        0        3     0%
+
+    To mend: tidy.
+
+    """
+  with_program(program, () => {
+    expect run_command("p --no-plots --explain") == CommandResult { exit_code: 1, stdout }
+  })
+}
+
 test "a share of nearly 2^63 steps is exact, and a line's number has no commas" with scenarios {
   routines = """
     routine slow(p, n)
