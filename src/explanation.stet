@@ -5,7 +5,7 @@
 import unicode
 import ./assembler { Program }
 import ./breakdown { Breakdown, Call, Row }
-import ./growth
+import ./growth { Fit }
 import ./machine { Limits }
 import ./meter { Measurement }
 import ./recost { Recosted, Recoster }
@@ -65,15 +65,29 @@ fn Explanation.new(take blocks: List<Block>) -> Explanation {
 
 // What the second run finds out about one steep routine.
 type Review {
-  top_size: Int,  // the largest that its deciding fit rests on
+  fit: read Fit,  // the deciding one
   shown: Call? = none,
   recosted: Tally = Tally.new(),
+  calls: ProofOnly<List<Measurement>> = proof_only([]),
 }
+  // The call that's shown is within the fit's range, and no call within that range costs more.
+  claim if @shown is some(shown) {
+    @fit.has_in_range(shown.size)
+      and any call in @calls { call.size == shown.size and call.cost == shown.cost }
+  }
+
+  claim every call in @calls {
+    if @fit.has_in_range(call.size) { call.cost <= (@shown?.cost else 0) }
+  }
 
 fn Review.record(edit self, routine: Int, call: Measurement, recosted: Recosted) {
+  claim @calls == old @calls + [call]
+
+  @calls = proof_only(@calls + [call])
   @recosted.record(Measurement { ..call, cost: recosted.cost })
 
-  is_near_top = call.size <= @top_size and call.size * 10 > @top_size * 9
+  top_size = @fit.points[0].size
+  is_near_top = call.size <= top_size and call.size * 10 > top_size * 9
   if is_near_top and call.cost > (@shown?.cost else 0) {
     @shown = Call { routine, began_at: recosted.began_at, size: call.size, cost: call.cost }
   }
@@ -90,7 +104,7 @@ fn review_calls(
   var places = List<Int?>.filled(program.routines.size, none)  // each routine's in `steep`
   for place, suspect in steep { places[suspect.routine.index] = place }
 
-  var reviews = steep.map(suspect => Review { top_size: suspect.fit.points[0].size })
+  var reviews = steep.map(suspect => Review { fit: suspect.fit })
   var recoster = Recoster.new(steep.size)
   if places[program.main] is some(place) { recoster.enter(place, 0) }
   _ = machine.run(

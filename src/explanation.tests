@@ -86,9 +86,13 @@ fn plain_block(
     Sample { ..sample, least_cost: costs[0], worst_cost: costs[costs.size - 1] }
   })
 
-  top = steep.fit.points.map(point => point.size).max() else panic("a fit has points")
-  near_top = calls.filter(call => 0 <= 10 * (top - call.size) < top)
-  shown = near_top.sorted_by(call => -call.cost)[0]
+  sizes = steep.fit.points.map(point => point.size).sorted()
+  (smallest, largest) = (sizes[0], sizes[sizes.size - 1])
+  in_range = calls.filter(call => 10 * (smallest - call.size) < smallest and call.size <= largest)
+  shown = in_range.sorted_by(call => -call.cost)[0]
+
+  // Whatever the rule, a block mustn't show an easier call than those that made the routine steep.
+  expect steep.fit.points.all(point => point.cost <= shown.cost)
   PlainBlock {
     name: steep.routine.name,
     is_culprit: growth.fit(samples) is some(fit) and fit.exponent >= threshold,

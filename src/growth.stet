@@ -147,6 +147,13 @@ spec fn is_as_steep(found: Fit?, other: Fit?) -> Bool {
   if other is some(b) { found is some(a) and a.exponent >= b.exponent } else { true }
 }
 
+// A fit's range is from the smallest size that it rests on, or less than a tenth below that, up to
+// the largest.
+pub spec fn Fit.has_in_range(self, size: Int) -> Bool {
+  (any point in @points { 10 * (point.size - size) < point.size })
+    and any point in @points { size <= point.size }
+}
+
 pub fn Fit.cost_at(self, size: F64) -> F64 { @scale * size.pow(@exponent) }
 
 pub fn Fit.is_steep(self, threshold: F64) -> Bool { @exponent >= threshold }
