@@ -32,6 +32,7 @@
 17. A routine's total steps count no step twice, so its share is never above 100%.
 18. `--totals` works on any run that works without it, in a few times as long. A run without it pays
     nothing for it.
+19. No call within the deciding fit's range costs more than the one that its block shows.
 
 ## Other rules
 - A fit takes merged sizes from the largest down until five of them are spread, and uses all that it

@@ -83,8 +83,9 @@ To mend: dedupe.
   and a counted step that calls another steep routine adds that call's input size. Those costs are
   judged by the usual rules. Any other steep routine "only inherits its growth", and comes after the
   culprits. If that leaves no culprit, they all are.
-- **A block shows one call:** the costliest at the largest size that the deciding fit rests on, or
-  less than a tenth below it. On a tie it's the first to finish.
+- **A block shows one call:** the costliest within the deciding fit's range. That's from the smallest
+  size that the fit rests on, or less than a tenth below that, up to the largest. On a tie it's the
+  first to finish. A call outside that range is never shown, however costly.
 - **Each step of that call is in one row.** It goes to the routine's innermost open call, so recursion
   is folded in: to `own steps` if that call is running, and otherwise to the line where it waits.
   `calls` counts a line's calls, `largest` is their largest input size, and `share` is rounded down.

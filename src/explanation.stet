@@ -86,9 +86,9 @@ fn Review.record(edit self, routine: Int, call: Measurement, recosted: Recosted)
   @calls = proof_only(@calls + [call])
   @recosted.record(Measurement { ..call, cost: recosted.cost })
 
-  top_size = @fit.points[0].size
-  is_near_top = call.size <= top_size and call.size * 10 > top_size * 9
-  if is_near_top and call.cost > (@shown?.cost else 0) {
+  (largest, smallest) = (@fit.points[0].size, @fit.points[@fit.points.size - 1].size)
+  is_in_range = call.size <= largest and call.size * 10 > smallest * 9
+  if is_in_range and call.cost > (@shown?.cost else 0) {
     @shown = Call { routine, began_at: recosted.began_at, size: call.size, cost: call.cost }
   }
 }

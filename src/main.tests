@@ -767,7 +767,7 @@ test "recursion is folded into a block, whether it's direct or through another r
   })
 }
 
-test "a block shows the costliest call near the top of the deciding fit, or the first that ties"
+test "a block shows the costliest call in the deciding fit's range, or the first that ties"
     with scenarios {
   program = """
     routine main()
@@ -1016,7 +1016,7 @@ test "if each steep routine only inherits from another, they're all culprits" wi
     """)
 }
 
-test "a costlier call is shown if it's less than a tenth below the fit's top" with scenarios {
+test "a costlier call is shown whether or not it's near the fit's top" with scenarios {
   sizes = square([10, 20, 40, 70, 100])
   expect_explanation(
     scanning([("near", sizes + linear([91], 120)), ("far", sizes + linear([90], 120))]),
@@ -1025,9 +1025,27 @@ test "a costlier call is shown if it's less than a tenth below the fit's top" wi
       line  callee     calls  largest   steps  share
          -  own steps      -        -  33,121   100%
 
-      far is a culprit. It took 30,301 steps on 100 cells:
+      far is a culprit. It took 32,761 steps on 90 cells:
       line  callee     calls  largest   steps  share
-         -  own steps      -        -  30,301   100%
+         -  own steps      -        -  32,761   100%
+
+      To mend: near, far.
+      """,
+  )
+}
+
+test "a costlier call is shown if it's less than a tenth below the fit's bottom" with scenarios {
+  sizes = square([100, 150, 200, 300, 400])
+  expect_explanation(
+    scanning([("near", sizes + linear([91], 2000)), ("far", sizes + linear([90], 2000))]),
+    """
+      near is a culprit. It took 552,001 steps on 91 cells:
+      line  callee     calls  largest    steps  share
+         -  own steps      -        -  552,001   100%
+
+      far is a culprit. It took 481,201 steps on 400 cells:
+      line  callee     calls  largest    steps  share
+         -  own steps      -        -  481,201   100%
 
       To mend: near, far.
       """,
