@@ -1481,3 +1481,49 @@ test "the totals are of a run with the same memory" with scenarios {
     },
   )
 }
+
+test "a square that builds its own data is pointed out, before the plots" with scenarios {
+  program = """
+    routine main(top)
+      n = 8
+    again:
+      call build(n)
+      n = n * 2
+      if n <= top goto again
+    end
+    routine build(n)
+      head = alloc 1
+    next:
+      call append(head)
+      i = i + 1
+      if i < n goto next
+    end
+    routine append(node)
+    walk:
+      last = node
+      node = [last]
+      if node != 0 goto walk
+      node = alloc 1
+      [last] = node
+    end
+    """
+  stdout = """
+    main returned 0 after 135,362 steps.
+
+    routine  calls  own steps  sizes  largest  its cost  growth  verdict
+    append     504    133,812    256      256       772  n^0.99  fine
+    build        6      1,530      1        0   100,483  -       too few sizes
+    main         1         20      1        0   135,362  -       too few sizes
+
+    Nothing is steep in the 1 routine that could be judged.
+    build (line 8) couldn't be judged, but one of its calls took 74% of the run.
+
+    """
+  with_program(program, () => {
+    expect run_command("p 256 --no-plots") == CommandResult { exit_code: 0, stdout }
+    expect run_command("p 256").stdout.starts_with("{stdout}\nWorst cost in steps")
+
+    csv = run_command("p 256 --csv")
+    expect csv.exit_code == 0 and not csv.stdout.contains("judged")
+  })
+}
