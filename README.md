@@ -60,6 +60,20 @@ program's `main`.
 It exits with 0 if nothing was flagged (even if nothing could be judged), 1 if something was, 2 for a
 bad command line or program, 3 if the program was stopped, and 4 if the report couldn't be written.
 
+## Costly routines that couldn't be judged
+
+A square that builds its own data has size 0, so it gets no verdict. A routine with `too few sizes`
+is pointed out if it has five or more finished calls, and the costliest took more than half of the
+steps in the report's first line.
+
+```text
+Nothing is steep in the 1 routine that could be judged.
+build (line 8) couldn't be judged, but one of its calls took 74% of the run.
+```
+
+The percentage is rounded down. These lines are in the table's order, before any blocks and plots, and
+a stopped program gets them too. They're no verdict, and change neither the exit code nor the CSV.
+
 ## What to mend
 
 A steep routine's callers are often steep too. `--explain` tells them apart, and finds the costly
@@ -178,6 +192,8 @@ writes itself isn't its input.
 
 - Easy inputs can still hide a square where there's no jump, as when one small call costs most of
   all. They can also hide one that has too few records up to its jump for a fit.
+- A square that builds its own data still passes silently if its costliest call takes half of the run
+  or less, or if it has fewer than five finished calls.
 - `--explain` can name a thin wrapper inside a recursion. If a square `ping` recurses through a `pong`
   that only calls it, `pong` is charged the size of each of those calls. They add up to a square, so
   both are culprits.

@@ -82,7 +82,7 @@ pub fn Report.steep_routines(self) -> List<SteepRoutine> {
 
 // With `totals`, which are in the order of the program's routines, the table has two more columns.
 pub fn Report.text(self, totals: List<Int>?) -> Text {
-  "{ending_line(@outcome)}\n\n{@overview(totals)}\n{@conclusion()}"
+  "{ending_line(@outcome)}\n\n{@overview(totals)}\n{@conclusion()}{@warnings()}"
 }
 
 fn ending_line(outcome: Outcome) -> Text {
@@ -192,6 +192,39 @@ fn Report.conclusion(self) -> Text {
   }
 
   "Nothing could be judged. Try five input sizes that keep doubling, from 4 cells or more.\n"
+}
+
+// A square that builds its own data has size 0, so it can't be judged. These lines point it out if
+// it takes most of the run, but they're no verdict.
+fn Report.warnings(self) -> Text {
+  var text = ""
+  for finding in @findings {
+    if finding.cost_to_warn_of(@outcome.steps) is some(cost) {
+      text.add("{finding.routine.name} (line {finding.routine.line}) couldn't be judged, ")
+      text.add("but one of its calls took {share(cost, @outcome.steps)} of the run.\n")
+    }
+  }
+
+  text
+}
+
+// A routine with fewer calls probably just drives the run, as main does.
+const min_calls_to_warn = 5
+
+fn Finding.cost_to_warn_of(self, run_steps: Int) -> Int? {
+  claim (result is not none)
+    == (@verdict is :too_few_sizes
+      and @routine.samples.sum(sample => sample.calls) >= 5
+      and any sample in @routine.samples { 2 * sample.worst_cost > run_steps })
+  claim if result is some(cost) {
+    (any sample in @routine.samples { sample.worst_cost == cost })
+      and every sample in @routine.samples { sample.worst_cost <= cost }
+  }
+
+  if @verdict is not :too_few_sizes { return none }
+  if @routine.samples.sum(sample => sample.calls) < min_calls_to_warn { return none }
+  costliest = try @routine.samples.max_by(sample => sample.worst_cost)
+  if 2 * i128(costliest.worst_cost) > run_steps { costliest.worst_cost } else { none }
 }
 
 fn counted(count: Int, noun: Str) -> Text {
