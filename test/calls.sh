@@ -1,0 +1,51 @@
+#!/bin/sh
+# Checks that the built program, $PROGRAM, makes millions of calls quickly. Each run here should take
+# under a second.
+set -eu
+failures=0
+
+# Runs the program with ten seconds of processor time, and checks that it passes and prints a text.
+expect_quick() {
+  text=$1
+  shift
+  if ! (ulimit -t 10; "$PROGRAM" "$@") > out 2>&1 || ! grep -qF -- "$text" out; then
+    echo "$*: expected '$text' within 10 s, but got: $(head -5 out)"
+    failures=$((failures + 1))
+  fi
+}
+
+# Writes a routine with this name, which fills a table of 65,536 numbers on its first call.
+getter() {
+  printf 'routine %s(table, k)\nfilled = [table + 65536]\nif filled == 1 goto ready\n' "$1"
+  awk 'BEGIN { for (i = 0; i < 65536; i++) printf "[table + %d] = %d\n", i, i * 7919 }'
+  printf '[table + 65536] = 1\nready:\nx = [table + k]\nreturn x\nend\n'
+}
+
+# Writes a routine with this name, which is a balanced tree of ifs with 20,000 cases.
+tree() {
+  awk -v name="$1" '
+    function cases(from, to,    middle) {
+      if (to - from == 1) { printf "return %d\n", from * 7919; return }
+      middle = int((from + to) / 2)
+      printf "if k >= %d goto from%d\n", middle, middle
+      cases(from, middle)
+      printf "from%d:\n", middle
+      cases(middle, to)
+    }
+    BEGIN { printf "routine %s(table, k)\n", name; cases(0, 20000); print "end" }'
+}
+
+# Writes a main(n) that calls each of these routines in turn, n times, and adds up their results.
+main_calling() {
+  printf 'routine main(n)\ntable = alloc 65537\nnext:\nk = i %% 20000\n'
+  printf 'x = call %s(table, k)\nsum = sum + x\n' "$@"
+  printf 'i = i + 1\nif i < n goto next\nreturn sum\nend\n'
+}
+
+{ main_calling get; getter get; } > table
+expect_quick 'main returned 237558121500000 ' table 3000000
+
+{ main_calling pick; tree pick; } > cases
+expect_quick 'main returned 395930202500000 ' cases 5000000
+
+[ "$failures" = 0 ]
