@@ -290,3 +290,51 @@ test "calls work between routines with few registers and with many" {
     + "i = i + 1;if i < 3 goto again;end"
   expect_plain_results(text, [7], Limits {})
 }
+
+test "numbers that are never used change no result, and give a call little to set up" (seed: u32) {
+  set_time_limit(120s)
+  text = each(random_programs.program(seed), random_programs.long_program(seed, first_calls: 0))
+  padded = random_programs.with_unused_numbers(text, seed)
+  limits = Limits { steps: 50_000 }
+  expect_plain_results(padded, [], limits)
+  (result, expected) = (run_text(padded, [], limits), run_text(text, [], limits))
+  expect result.calls == expected.calls and result.printed == expected.printed
+
+  usual = assembler.assemble(text)
+  for i, routine in assembler.assemble(padded).routines {
+    expect routine.registers.size <= max(usual.routines[i].registers.size, 255)
+  }
+}
+
+// Each # stands for a number.
+const numbered_statements: List<Text> = [
+  "x = #",
+  "x = # + #",
+  "x = alloc #",
+  "x = [# + #]",
+  "[# + #] = #",
+  "if # < # goto done",
+  "x = call f(#, #)",
+  "print #",
+  "return #",
+]
+
+test "an open call takes a cell for each different number, wherever it's written" (copies: u8) {
+  var body = "", numbers = Set.of([7, 0])  // `end` returns 0.
+  statement = numbered_statements[each(0..numbered_statements.size)]
+  for i, byte in "{statement};".repeat(2 * Int(copies)).bytes {
+    if byte == '#' {
+      numbers.add(i % 401)
+      body.add_int(i % 401)
+    } else {
+      body.push(byte)
+    }
+  }
+
+  // Here main has two registers and one number, and f has two registers.
+  text = "routine main(a);x = call f(a, a);return x;end;routine f(x, y);return 7;{body}done:;end"
+  memory = (8 + 2 + 1) + (8 + 2 + numbers.size)
+  expect run_text(text, [0], Limits { memory }).outcome.ending == :returned(7)
+  expect run_text(text, [0], Limits { memory: memory - 1 }).outcome.ending
+    == :stopped(2, :out_of_stack)
+}

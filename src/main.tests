@@ -1650,3 +1650,60 @@ test "a stopped program gets its warnings too, before the blocks" with scenarios
       == CommandResult { exit_code: 3, stdout, stderr: "quadratic: p:10: division by zero\n" }
   })
 }
+
+test "open calls count against --memory, with their numbers" with scenarios {
+  program = """
+    routine main()
+      x = call pick(2)
+      y = call other(x)
+      z = call pick(0)
+      x = y + z
+      return x
+    end
+    routine pick(k)
+      sum = sum + 1000
+      if k == 0 goto done
+      k = k - 1
+      x = call pick(k)
+      x = call other(x)
+      sum = sum + x
+    done:
+      return sum
+    end
+    routine other(k)
+      sum = sum + 70000
+      sum = sum + k
+      return sum
+    end
+    """
+  stdout = """
+    main returned 214000 after 34 steps.
+
+    routine  calls  own steps  sizes  largest  its cost  growth  verdict
+    pick         4         20      1        0        23  -       too few sizes
+    other        3          9      1        0         3  -       too few sizes
+    main         1          5      1        0        34  -       too few sizes
+
+    Nothing could be judged. Try five input sizes that keep doubling, from 4 cells or more.
+
+    """
+  stopped = """
+    The program stopped after 9 steps. Only its finished calls are counted.
+
+    routine  calls  own steps  sizes  largest  its cost  growth  verdict
+    main         0          -      -        -         -  -       no finished calls
+    pick         0          -      -        -         -  -       no finished calls
+    other        0          -      -        -         -  -       no finished calls
+
+    Nothing could be judged. Try five input sizes that keep doubling, from 4 cells or more.
+
+    """
+  with_program(program, () => {
+    expect run_command("p --no-plots --memory 55") == CommandResult { exit_code: 0, stdout }
+    expect run_command("p --no-plots --memory 54") == CommandResult {
+      exit_code: 3,
+      stdout: stopped,
+      stderr: "quadratic: p:12: the machine has no room for another call (see --memory)\n",
+    }
+  })
+}

@@ -251,3 +251,19 @@ pub fn growing_program(seed: Int) -> Text {
 
   text + "end\n"
 }
+
+// Gives about half of a program's routines more numbers, in lines that they never reach. That takes
+// some of them just past what a byte can number, and some far past it.
+pub fn with_unused_numbers(text: Str, seed: Int) -> Text {
+  var rng = random.new(seed), padded = ""
+  for line in text.lines() {
+    if line == "end" and rng.below(2) == 0 {
+      padded.add("return\n")
+      for i in 0..one_of(edit rng, [225 + rng.below(30), 600]) { padded.add("print {5000 + i}\n") }
+    }
+
+    padded.add("{line}\n")
+  }
+
+  padded
+}

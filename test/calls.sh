@@ -48,4 +48,16 @@ expect_quick 'main returned 237558121500000 ' table 3000000
 { main_calling pick; tree pick; } > cases
 expect_quick 'main returned 395930202500000 ' cases 5000000
 
+{ main_calling get pick; getter get; tree pick; } > alternating
+expect_quick 'main returned 316744162000000 ' alternating 2000000
+
+# Every level of this recursion holds the numbers, and runs a loop that only ends if it's batched.
+{
+  main_calling down
+  printf 'routine down(table, k)\nif k == 0 goto spin\nk = k - 1\nx = call down(table, k)\nreturn x\n'
+  printf 'spin:\nk = k + 1\nif k < 1000000000000 goto spin\nreturn k\n'
+  awk 'BEGIN { for (i = 0; i < 20000; i++) printf "print %d\n", i; print "end" }'
+} > recursive
+expect_quick 'main returned 3000000000000000 ' recursive 3000
+
 [ "$failures" = 0 ]
