@@ -1,6 +1,7 @@
 // Turns a program's text into the instructions that the machine runs.
 part proofs/assembler
 
+import ./quick_code
 import ./syntax { Comparison, Line, Mistake, Operator, Statement, Value }
 
 // The comments say what each opcode does with an instruction's fields.
@@ -17,7 +18,7 @@ pub type Opcode =
   | shift_left
   | shift_right
   | load      // a = [b + c]
-  | store     // [b + c] = a
+  | store     // [b + c] = stored
   | allocate  // a = alloc b
   | jump      // goto a
   | if_equal  // if b == c goto a, and likewise down to if_greater
@@ -26,34 +27,42 @@ pub type Opcode =
   | if_at_least
   | if_less
   | if_greater
-  | call   // a = call routine b, with the arguments that begin at c in Program.arguments
-  | leave  // return a
-  | print  // print a
+  | call   // a = call callee, with the arguments from first_argument on
+  | leave  // return b
+  | print  // print b
 
-pub data Instruction { opcode: Opcode, a: u32, b: u32 = 0, c: u32 = 0 }
+pub type Operand = register(u32) | number(Int)
+
+pub data Instruction {
+  opcode: Opcode,
+  a: u32 = 0,
+  b: Operand = :number(0),
+  c: Operand = :number(0),
+  stored: Operand = :number(0),
+  callee: u32 = 0,
+  first_argument: u32 = 0,  // in Program.arguments
+}
 
 pub data Routine {
   name: Text,
   line: Int,
   entry: Int,
   parameter_count: Size,
-
-  // What a call's registers start as, with the parameters first. Each number in the routine's text
-  // has a register too, so the machine never has to ask what kind an operand is.
-  registers: List<Int>,
+  footprint: Size,  // its registers and different numbers, which take a cell each in an open call
+  registers: List<Int>,  // what a call's start as, with the parameters first
 }
 
 pub type Program {
   pub readonly code: List<Instruction> = [],
-  pub readonly lines: List<Int> = [],      // the line that each instruction came from
-  pub readonly owners: List<u32> = [],     // the routine that each instruction is in
-  pub readonly arguments: List<u32> = [],  // the registers that calls pass
+  pub readonly lines: List<Int> = [],          // the line that each instruction came from
+  pub readonly owners: List<u32> = [],         // the routine that each instruction is in
+  pub readonly arguments: List<Operand> = [],  // what the calls pass
   pub readonly routines: List<Routine> = [],
   pub readonly main: Int,
 }
 
 // The routine that the `call` at a position calls.
-pub fn Program.callee_at(self, site: Int) -> Int { @code[site].b }
+pub fn Program.callee_at(self, site: Int) -> Int { @code[site].callee }
 
 // No instruction names a register that its routine hasn't got, or leads out of it but by a call or
 // a return.
@@ -86,6 +95,12 @@ pub spec fn Program.register_count(self, position: Int) -> Int {
   routine.registers.size
 }
 
+// The footprint of the routine at a position.
+pub spec fn Program.footprint(self, position: Int) -> Int {
+  owner = @owners.get(position) else return 0
+  @routines.get(owner)?.footprint else 0
+}
+
 pub spec fn Program.has_instruction(self, position: Int, parameter_counts: [Int]) -> Bool {
   instruction = @code.get(position) else return false
   owner = @owners.get(position) else return false
@@ -102,20 +117,25 @@ pub spec fn may_jump(opcode: Opcode) -> Bool {
 pub spec fn Instruction.has_operands(
   self,
   register_count: Int,
-  arguments: [u32],
+  arguments: [Operand],
   parameter_counts: [Int],
 ) -> Bool {
   opaque
-  if @opcode is :call {
-    @a < register_count
-      and @b < parameter_counts.size
-      and @c + parameter_counts[@b] <= arguments.size
-      and every i in @c..@c + parameter_counts[@b] { arguments[i] < register_count }
-  } else if @opcode is :jump {
-    @b == 0 and @c == 0
-  } else {
-    (may_jump(@opcode) or @a < register_count) and @b < register_count and @c < register_count
-  }
+  (may_jump(@opcode) or @opcode is :store | :leave | :print or @a < register_count)
+    and @b.is_within(register_count)
+    and @c.is_within(register_count)
+    and @stored.is_within(register_count)
+    and if @opcode is :call {
+      @callee < parameter_counts.size
+        and @first_argument + parameter_counts[@callee] <= arguments.size
+        and every i in @first_argument..@first_argument + parameter_counts[@callee] {
+          arguments[i].is_within(register_count)
+        }
+    }
+}
+
+pub spec fn Operand.is_within(self, register_count: Int) -> Bool {
+  if self is :register(register) { register < register_count }
 }
 
 // A routine as it was written. Its body's last line is its `end`.
@@ -124,9 +144,10 @@ type Definition { index: Size, line: Int, parameters: List<Str>, body: List<Line
 // What the names and numbers in one routine refer to.
 type Scope {
   named: Map<Text, u32> = Map(),
-  numbers: Map<Int, u32> = Map(),
+  numbers: Map<Int, u32> = Map(),  // those that have registers
   labels: Map<Text, u32> = Map(),
   registers: List<Int> = [],
+  footprint: Size = 0,
 }
   claim every _, register in @named { register < @registers.size }
   claim every _, register in @numbers { register < @registers.size }
@@ -166,7 +187,7 @@ fn Program.add_routine(
 
   entry = @code.size
   spec end = entry + instruction_count(definition.body)
-  var scope = scope_of(definition, entry)
+  scope = scope_of(definition, entry)
   for i, line in definition.body {
     invariant @extends(old self) and @code.size == entry + instruction_count(definition.body[..i])
     invariant @has_body(entry, end, definition.index, scope.registers.size, counts)
@@ -174,7 +195,7 @@ fn Program.add_routine(
       @code.size > entry and @code[@code.size - 1].opcode is :leave
     }
 
-    translated = translate(line, edit scope, definitions, edit @arguments)
+    translated = translate(line, scope, definitions, edit @arguments)
     prove every position in entry..@code.size {
       @code[position].has_operands(scope.registers.size, @arguments, counts)
     }
@@ -191,6 +212,7 @@ fn Program.add_routine(
     line: definition.line,
     entry,
     parameter_count: definition.parameters.size,
+    footprint: scope.footprint,
     registers: scope.registers,
   })
 
@@ -262,6 +284,7 @@ fn scope_of(definition: Definition, entry: Size) -> Scope {
     if target_of(line.statement) is some(name) { scope.declare(name) }
   }
 
+  scope.declare_numbers(numbers_in(definition.body))
   scope
 }
 
@@ -277,37 +300,72 @@ fn target_of(statement: Statement) -> Str? {
   }
 }
 
+fn numbers_in(body: [Line]) -> Set<Int> {
+  var numbers = Set<Int>()
+  for line in body {
+    for value in values_of(line.statement) {
+      if value is :number(number) { numbers.add(number) }
+    }
+  }
+
+  numbers
+}
+
+fn values_of(statement: Statement) -> List<Value> {
+  match statement {
+    :routine(_, _) | :label(_) | :jump(_) => []
+    :end => [:number(0)]
+    :move(_, value) | :allocate(_, value) | :leave(value) | :print(value) => [value]
+    :compute(_, left, _, right) | :branch(left, _, right, _) => [left, right]
+    :load(_, address) => [address.base, address.offset]
+    :store(address, source) => [source, address.base, address.offset]
+    :call(_, _, values) => values
+  }
+}
+
 fn Scope.declare(edit self, name: Str) {
   if @named.has(name) { return }
   @named[name] = u32(@registers.size)
   @registers.push(0)
 }
 
-fn Scope.register(edit self, value: Value, line: Int) -> u32 {
-  claim @registers.size >= old @registers.size and if succeeds { result < @registers.size }
+// A small routine's numbers get registers after its names, so the machine's inner loop never has to
+// ask what kind an operand is. But every call has to copy them, so a larger routine's numbers stay
+// in its instructions.
+fn Scope.declare_numbers(edit self, numbers: Set<Int>) {
+  @footprint = @registers.size + numbers.size
+  if @footprint > quick_code.max_registers { return }
+  for number in numbers {
+    @numbers[number] = u32(@registers.size)
+    @registers.push(number)
+  }
+}
+
+fn Scope.register(self, name: Str, line: Int) -> u32 {
+  claim if succeeds { result < @registers.size }
+
+  @named.get(name) else fail mistake(line, "{name} is never given a value")
+}
+
+fn Scope.operand(self, value: Value, line: Int) -> Operand {
+  claim if succeeds { result.is_within(@registers.size) }
 
   match value {
-    :register(name) => @named.get(name) else fail mistake(line, "{name} is never given a value")
-    :number(number) => {
-      if @numbers.get(number) is some(known) { return known }
-      register = u32(@registers.size)
-      @numbers[number] = register
-      @registers.push(number)
-      register
-    }
+    :register(name) => :register(@register(name, line))
+    :number(number) if @numbers.get(number) is some(register) => :register(register)
+    :number(number) => :number(number)
   }
 }
 
 // Returns none for a line that only names a place.
 fn translate(
   line: Line,
-  edit scope: Scope,
+  scope: Scope,
   definitions: Map<Text, Definition>,
-  edit arguments: List<u32>,
+  edit arguments: List<Operand>,
 ) -> Instruction? {
   proved require are_numbered(definitions)
-  claim scope.registers.size >= (old scope).registers.size
-    and (old arguments).is_prefix_of(arguments)
+  claim (old arguments).is_prefix_of(arguments)
   claim if succeeds {
     (result is none) == (line.statement is :routine(_, _) | :label(_))
   }
@@ -322,23 +380,26 @@ fn translate(
   at = line.number
   match line.statement {
     :routine(_, _) | :label(_) => none
-    :end => scope.on_registers(:leave, [:number(0)], at)
-    :leave(value) => scope.on_registers(:leave, [value], at)
-    :print(value) => scope.on_registers(:print, [value], at)
-    :move(target, source) => scope.on_registers(:move, [:register(target), source], at)
-    :allocate(target, count) => scope.on_registers(:allocate, [:register(target), count], at)
+    :end => Instruction { opcode: :leave, b: scope.operand(:number(0), at) }
+    :leave(value) => Instruction { opcode: :leave, b: scope.operand(value, at) }
+    :print(value) => Instruction { opcode: :print, b: scope.operand(value, at) }
+    :move(target, source) => scope.assignment(:move, target, source, none, at)
+    :allocate(target, count) => scope.assignment(:allocate, target, count, none, at)
     :compute(target, left, operator, right) =>
-      scope.on_registers(operator_opcode(operator), [:register(target), left, right], at)
-    :load(target, address) =>
-      scope.on_registers(:load, [:register(target), address.base, address.offset], at)
-    :store(address, source) =>
-      scope.on_registers(:store, [source, address.base, address.offset], at)
+      scope.assignment(operator_opcode(operator), target, left, right, at)
+    :load(target, address) => scope.assignment(:load, target, address.base, address.offset, at)
+    :store(address, source) => Instruction {
+      opcode: :store,
+      stored: scope.operand(source, at),
+      b: scope.operand(address.base, at),
+      c: scope.operand(address.offset, at),
+    }
     :jump(label) => Instruction { opcode: :jump, a: scope.position_of(label, at) }
     :branch(left, comparison, right, label) => Instruction {
       opcode: comparison_opcode(comparison),
       a: scope.position_of(label, at),
-      b: scope.register(left, at),
-      c: scope.register(right, at),
+      b: scope.operand(left, at),
+      c: scope.operand(right, at),
     }
     :call(target, name, values) => {
       callee = definitions.get(name) else fail mistake(at, "there's no routine {name}")
@@ -350,35 +411,34 @@ fn translate(
       first_argument = u32(arguments.size)
       for i, value in values {
         invariant arguments.size == first_argument + i
-          and every j in first_argument..arguments.size { arguments[j] < scope.registers.size }
+          and every j in first_argument..arguments.size {
+            arguments[j].is_within(scope.registers.size)
+          }
 
-        arguments.push(scope.register(value, at))
+        arguments.push(scope.operand(value, at))
       }
 
-      result = scope.register(:register(target else discarded), at)
-      Instruction { opcode: :call, a: result, b: u32(callee.index), c: first_argument }
+      result = scope.register(target else discarded, at)
+      Instruction { opcode: :call, a: result, callee: u32(callee.index), first_argument }
     }
   }
 }
 
-// Makes an instruction whose fields are all registers.
-fn Scope.on_registers(edit self, opcode: Opcode, operands: [Value], line: Int) -> Instruction {
-  proved require 1 <= operands.size <= 3
-  claim @registers.size >= old @registers.size
-  claim if succeeds {
-    result.opcode == opcode and max(result.a, max(result.b, result.c)) < @registers.size
+// Makes an instruction that sets a register from one or two values.
+fn Scope.assignment(
+  self,
+  opcode: Opcode,
+  target: Str,
+  b: Value,
+  c: Value?,
+  line: Int,
+) -> Instruction {
+  Instruction {
+    opcode,
+    a: @register(target, line),
+    b: @operand(b, line),
+    c: if c is some(value) { @operand(value, line) } else { :number(0) },
   }
-
-  var fields = [u32(0); 3]
-  for i, operand in operands {
-    invariant every field in fields {
-      if i == 0 { field == 0 } else { field < @registers.size }
-    }
-
-    fields[i] = @register(operand, line)
-  }
-
-  Instruction { opcode, a: fields[0], b: fields[1], c: fields[2] }
 }
 
 fn Scope.position_of(self, label: Str, line: Int) -> u32 {

@@ -17,19 +17,33 @@ test "a small program, worked by hand" {
     end
     """)
   expect program.code == [
-    Instruction { opcode: :multiply, a: 0, b: 0, c: 1 },
-    Instruction { opcode: :leave, a: 0 },
-    Instruction { opcode: :leave, a: 2 },
-    Instruction { opcode: :call, a: 0, b: 0, c: 0 },
-    Instruction { opcode: :if_less, a: 3, b: 0, c: 1 },
-    Instruction { opcode: :leave, a: 2 },
+    Instruction { opcode: :multiply, a: 0, b: :register(0), c: :register(1) },
+    Instruction { opcode: :leave, b: :register(0) },
+    Instruction { opcode: :leave, b: :register(2) },
+    Instruction { opcode: :call, a: 0, callee: 0, first_argument: 0 },
+    Instruction { opcode: :if_less, a: 3, b: :register(0), c: :register(1) },
+    Instruction { opcode: :leave, b: :register(2) },
   ]
   expect program.lines == [2, 3, 4, 7, 8, 9]
   expect program.owners == [0, 0, 0, 1, 1, 1]
-  expect program.arguments == [1] and program.main == 1
+  expect program.arguments == [:register(1)] and program.main == 1
   expect program.routines == [
-    Routine { name: "twice", line: 1, entry: 0, parameter_count: 1, registers: [0, 2, 0] },
-    Routine { name: "main", line: 5, entry: 3, parameter_count: 0, registers: [0, 7, 0] },
+    Routine {
+      name: "twice",
+      line: 1,
+      entry: 0,
+      parameter_count: 1,
+      footprint: 3,
+      registers: [0, 2, 0],
+    },
+    Routine {
+      name: "main",
+      line: 5,
+      entry: 3,
+      parameter_count: 0,
+      footprint: 3,
+      registers: [0, 7, 0],
+    },
   ]
 }
 

@@ -1,6 +1,6 @@
 // What the instructions that stay within a call do, one at a time and on 64-bit cells. Only claims
 // use this. The outer loop, the inner loop and the batches are each proved to take these steps.
-import ./assembler { Instruction, Opcode }
+import ./assembler { Instruction, Opcode, Operand }
 import ./first_use { Use }
 import ./machine { Problem }
 
@@ -14,6 +14,13 @@ pub spec data Core {
 }
 
 pub spec fn get(registers: [Int], register: Int) -> Int { registers.get(register) else 0 }
+
+pub spec fn value_of(registers: [Int], operand: Operand) -> Int {
+  match operand {
+    :register(register) => get(registers, register)
+    :number(number) => number
+  }
+}
 
 pub spec fn set(registers: [Int], register: Int, value: Int) -> [Int] {
   if 0 <= register < registers.size { registers.with_item_at(register, value) } else { registers }
@@ -57,8 +64,8 @@ pub spec fn cell_at(x: Int, y: Int) -> Int { Int.wrap(x + y) - 1 }
 // Returns none for a fault, and for an instruction that allocates, calls, returns or prints.
 pub spec fn step(code: [Instruction], core: Core) -> Core? {
   opaque
-  Instruction { opcode, a, b, c } = try code.get(core.position)
-  (x, y) = (get(core.registers, b), get(core.registers, c))
+  Instruction { opcode, a, b, c, stored, .. } = try code.get(core.position)
+  (x, y) = (value_of(core.registers, b), value_of(core.registers, c))
   next = Core { ..core, position: core.position + 1, steps: core.steps + 1 }
   cell = cell_at(x, y)
   if computed(opcode, x, y) is some(value) {
@@ -74,7 +81,7 @@ pub spec fn step(code: [Instruction], core: Core) -> Core? {
   } else if opcode is :store and 0 <= cell < core.cells.size {
     Core {
       ..next,
-      cells: core.cells.with_item_at(cell, get(core.registers, a)),
+      cells: core.cells.with_item_at(cell, value_of(core.registers, stored)),
       records: first_use.noted(core.records, :stored, cell),
     }
   } else {
@@ -84,7 +91,7 @@ pub spec fn step(code: [Instruction], core: Core) -> Core? {
 
 // What's wrong with one of those instructions that `step` can't take.
 pub spec fn fault(instruction: Instruction, registers: [Int]) -> Problem? {
-  (x, y) = (get(registers, instruction.b), get(registers, instruction.c))
+  (x, y) = (value_of(registers, instruction.b), value_of(registers, instruction.c))
   match instruction.opcode {
     :divide | :remainder => :division_by_zero
     :shift_left | :shift_right => :bad_shift(Int.wrap(y))

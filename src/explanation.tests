@@ -28,7 +28,7 @@ fn plain_calls(program: Program, limits: Limits, steep: [Int]) -> List<PlainCall
       :began(site, began_at) => {
         take_steps(edit open, began_at - now, steep)
         now = began_at
-        open.push(PlainCall { routine: program.code[site].b, site, began_at })
+        open.push(PlainCall { routine: program.code[site].callee, site, began_at })
       }
       :finished(_, measured) => {
         ended_at = open[open.size - 1].began_at + measured.cost

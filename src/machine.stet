@@ -3,7 +3,7 @@
 // whenever it can.
 part inner_loop, machine_meaning, proofs/inner_loop, proofs/machine
 
-import ./assembler { Instruction, Opcode, Program }
+import ./assembler { Instruction, Opcode, Operand, Program }
 import ./batch
 import ./core { Core, Trail }
 import ./cost { Cost, Ledger }
@@ -14,7 +14,8 @@ import ./pass { Irregular, Pass, Relation }
 import ./quick_code { Kind, Op, QuickCode, Site }
 import ./word { Word }
 
-// An open call takes up this many cells besides its registers, for the records that are kept of it.
+// An open call takes up this many cells besides its routine's footprint, for the records that are
+// kept of it.
 const cells_per_call = 8
 
 pub type Cells = Int where 1 <= it <= 1 << 40
@@ -115,7 +116,7 @@ fn Machine.new(program: Program, arguments: [Int], limits: Limits) -> Machine<C,
   Machine {
     position: main.entry,
     max_steps: limits.steps,
-    free_cells: limits.memory - main.registers.size - cells_per_call,
+    free_cells: limits.memory - main.footprint - cells_per_call,
     registers: arguments + main.registers[arguments.size..],
     memory: [],
     meter: Meter.new(),
@@ -372,10 +373,10 @@ spec fn Request.is_for(self, code: [Instruction], at: View) -> Bool {
   at.steps < at.max_steps and match self {
     :allocate(target, count) => instruction.opcode is :allocate
       and target == instruction.a
-      and count == at.register(instruction.b)
-    :print(value) => instruction.opcode is :print and value == at.register(instruction.a)
+      and count == at.value_of(instruction.b)
+    :print(value) => instruction.opcode is :print and value == at.value_of(instruction.b)
     :call(call) => instruction.opcode is :call and call == instruction
-    :leave(value) => instruction.opcode is :leave and value == at.register(instruction.a)
+    :leave(value) => instruction.opcode is :leave and value == at.value_of(instruction.b)
     else => false
   }
 }
@@ -412,42 +413,43 @@ fn Machine.run_plainly(edit self, code: [Instruction], just_one: Bool) -> Reques
     @position += 1
     if @steps >= @max_steps { fail Problem.out_of_steps }
     @steps += 1
-    Instruction { opcode, a, b, c } = instruction
+    Instruction { opcode, a, b, c, stored, .. } = instruction
     match opcode {
-      :move => registers[a] = registers[b]
-      :add => registers[a] = registers[b] +% registers[c]
-      :subtract => registers[a] = registers[b] -% registers[c]
-      :multiply => registers[a] = registers[b] *% registers[c]
-      :divide => registers[a] = quotient(registers[b], registers[c])
-      :remainder => registers[a] = remainder(registers[b], registers[c])
-      :bit_and => registers[a] = registers[b] & registers[c]
-      :bit_or => registers[a] = registers[b] | registers[c]
-      :bit_xor => registers[a] = registers[b] ^ registers[c]
-      :shift_left => registers[a] = registers[b] <<% shift_count(registers[c])
-      :shift_right => registers[a] = registers[b] >> shift_count(registers[c])
+      :move => registers[a] = fetch(registers, b)
+      :add => registers[a] = fetch(registers, b) +% fetch(registers, c)
+      :subtract => registers[a] = fetch(registers, b) -% fetch(registers, c)
+      :multiply => registers[a] = fetch(registers, b) *% fetch(registers, c)
+      :divide => registers[a] = quotient(fetch(registers, b), fetch(registers, c))
+      :remainder => registers[a] = remainder(fetch(registers, b), fetch(registers, c))
+      :bit_and => registers[a] = fetch(registers, b) & fetch(registers, c)
+      :bit_or => registers[a] = fetch(registers, b) | fetch(registers, c)
+      :bit_xor => registers[a] = fetch(registers, b) ^ fetch(registers, c)
+      :shift_left => registers[a] = fetch(registers, b) <<% shift_count(fetch(registers, c))
+      :shift_right => registers[a] = fetch(registers, b) >> shift_count(fetch(registers, c))
       :load => {
-        cell = cell_at(registers[b], registers[c], @memory.size)
+        cell = cell_at(fetch(registers, b), fetch(registers, c), @memory.size)
         @meter.read(cell)
         registers[a] = @memory[cell].value()
       }
       :store => {
-        cell = cell_at(registers[b], registers[c], @memory.size)
-        if not word.fits<C>(registers[a]) { break }
+        cell = cell_at(fetch(registers, b), fetch(registers, c), @memory.size)
+        value = fetch(registers, stored)
+        if not word.fits<C>(value) { break }
         @meter.write(cell)
-        @memory[cell] = C.from_int(registers[a])
-        prove word.values(@memory) == at.cells.with_item_at(cell, registers[a])
+        @memory[cell] = C.from_int(value)
+        prove word.values(@memory) == at.cells.with_item_at(cell, value)
       }
       :jump => @position = a
-      :if_equal => if registers[b] == registers[c] { @position = a }
-      :if_unequal => if registers[b] != registers[c] { @position = a }
-      :if_at_most => if registers[b] <= registers[c] { @position = a }
-      :if_at_least => if registers[b] >= registers[c] { @position = a }
-      :if_less => if registers[b] < registers[c] { @position = a }
-      :if_greater => if registers[b] > registers[c] { @position = a }
-      :allocate => return :allocate(a, registers[b])
-      :print => return :print(registers[a])
+      :if_equal => if fetch(registers, b) == fetch(registers, c) { @position = a }
+      :if_unequal => if fetch(registers, b) != fetch(registers, c) { @position = a }
+      :if_at_most => if fetch(registers, b) <= fetch(registers, c) { @position = a }
+      :if_at_least => if fetch(registers, b) >= fetch(registers, c) { @position = a }
+      :if_less => if fetch(registers, b) < fetch(registers, c) { @position = a }
+      :if_greater => if fetch(registers, b) > fetch(registers, c) { @position = a }
+      :allocate => return :allocate(a, fetch(registers, b))
+      :print => return :print(fetch(registers, b))
       :call => if @meter.can_enter() { return :call(instruction) } else { break }
-      :leave => return :leave(registers[a])
+      :leave => return :leave(fetch(registers, b))
     }
 
     prove core.step(code, at) == Core {
@@ -498,8 +500,8 @@ fn Machine.call(edit self, program: Program, instruction: Instruction, on_call: 
   claim if fails Problem(problem) { at.ends_in(program, @view().stopped(program, problem)) }
 
   proof at.stops(program, program.register_count(at.position))
-  callee = program.routines[instruction.b]
-  cells = callee.registers.size + cells_per_call
+  callee = program.routines[instruction.callee]
+  cells = callee.footprint + cells_per_call
   if cells > @free_cells { fail Problem.out_of_stack }
   @free_cells -= cells
   called_at = @position - 1
@@ -519,23 +521,31 @@ fn set_up_registers(edit registers: [Int], offset: Size, program: Program, call:
   claim are_set_up(old registers, registers, offset, program, call)
     and registers[offset - 1] == (old registers)[offset - 1]
 
-  callee = program.routines[call.b]
+  callee = program.routines[call.callee]
   registers[offset..][..callee.registers.size].copy_from(callee.registers)
-  for i, source in program.arguments[call.c..][..callee.parameter_count] {
-    registers[offset + i] = registers[source]
+  for i, source in program.arguments[call.first_argument..][..callee.parameter_count] {
+    registers[offset + i] = fetch(registers, source)
   }
 }
 
 // Goes back to the caller of a routine.
 fn Machine.resume(edit self, program: Program, routine: Int, value: Int) {
-  claim @view()
-    == (old self).view().resumed(program, value, program.routines[routine].registers.size)
+  claim @view() == (old self).view().resumed(program, value, program.routines[routine].footprint)
 
-  @free_cells += program.routines[routine].registers.size + cells_per_call
+  @free_cells += program.routines[routine].footprint + cells_per_call
   called_at = @registers[@base - 1]
   @position = called_at + 1
   @base -= program.routines[program.owners[called_at]].registers.size + 1
   @registers[@base + program.code[called_at].a] = value
+}
+
+inline fn fetch(registers: [Int], operand: Operand) -> Int {
+  claim result == core.value_of(registers, operand)
+
+  match operand {
+    :register(register) => registers[register]
+    :number(number) => number
+  }
 }
 
 // Addresses begin at 1, so that a program can use 0 for the end of a linked list.

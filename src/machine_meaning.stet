@@ -100,7 +100,12 @@ spec fn View.returned(self, value: Int) -> End {
 // The outer loop counts an instruction before it runs it. This is the view from before that.
 spec fn View.uncounted(self) -> View { View { ..self, position: @position - 1, steps: @steps - 1 } }
 
-spec fn View.register(self, register: Int) -> Int { core.get(@registers, @base + register) }
+spec fn View.value_of(self, operand: Operand) -> Int {
+  match operand {
+    :register(register) => core.get(@registers, @base + register)
+    :number(number) => number
+  }
+}
 
 // Whether the model's next step is to run this instruction.
 spec fn View.is_at(self, program: Program, instruction: Instruction) -> Bool {

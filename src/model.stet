@@ -2,7 +2,7 @@
 // measures each call in the plain way. The real machine is proved to end as this one does.
 part proofs/model
 
-import ./assembler { Instruction, Program }
+import ./assembler { Instruction, Operand, Program }
 import ./core { Core }
 import ./cost { Cost }
 import ./first_use
@@ -30,13 +30,13 @@ pub spec data End { steps: Int, status: Status, shown: List<Event> }
 pub spec fn State.end(self) -> End { End { steps: @core.steps, status: @status, shown: @shown } }
 
 // What an open call takes of the memory.
-pub spec fn cells_of_call(register_count: Int) -> Int { register_count + 8 }
+pub spec fn cells_of_call(footprint: Int) -> Int { footprint + 8 }
 
 pub spec fn start(program: Program, arguments: [Int], limits: Limits) -> State {
   require 0 <= program.main < program.routines.size
 
   main = program.routines[program.main]
-  free_cells = limits.memory - cells_of_call(main.registers.size)
+  free_cells = limits.memory - cells_of_call(main.footprint)
   State {
     core: Core {
       position: main.entry,
@@ -68,11 +68,11 @@ pub spec fn State.next(self, program: Program, max_steps: Int) -> State {
   match instruction.opcode {
     :print => State {
       ..counted.at(@core.position + 1),
-      shown: @shown + [Event.printed(@get(instruction.a))],
+      shown: @shown + [Event.printed(@get(instruction.b))],
     }
     :allocate => counted.allocated(program, instruction, max_steps)
     :call => counted.called(program, instruction)
-    :leave => counted.left(program, @get(instruction.a))
+    :leave => counted.left(program, @get(instruction.b))
     else => if core.step(program.code, @core) is some(stepped) {
       State { ..counted, core: stepped }
     } else if core.fault(instruction, @core.registers) is some(problem) {
@@ -83,7 +83,7 @@ pub spec fn State.next(self, program: Program, max_steps: Int) -> State {
   }
 }
 
-spec fn State.get(self, register: Int) -> Int { core.get(@core.registers, register) }
+spec fn State.get(self, operand: Operand) -> Int { core.value_of(@core.registers, operand) }
 
 spec fn State.at(self, position: Int) -> State {
   State { ..self, core: Core { ..@core, position } }
@@ -125,11 +125,11 @@ spec fn State.allocated(self, program: Program, instruction: Instruction, max_st
 pub spec fn zeros(count: Int) -> [Int] { range_list(0, count).map(_ => 0) }
 
 spec fn State.called(self, program: Program, instruction: Instruction) -> State {
-  callee = program.routines.get(instruction.b) else return self
-  cells = cells_of_call(callee.registers.size)
+  callee = program.routines.get(instruction.callee) else return self
+  cells = cells_of_call(callee.footprint)
   if cells > @free_cells { return @stopped(program, :out_of_stack) }
   arguments = range_list(0, callee.parameter_count)
-    .map(i => @get(program.arguments.get(instruction.c + i) else 0))
+    .map(i => @get(program.arguments.get(instruction.first_argument + i) else :number(0)))
   State {
     ..self,
     core: Core {
@@ -161,7 +161,7 @@ spec fn State.left(self, program: Program, value: Int) -> State {
     },
     stack: @stack[..base],
     costs: @costs[..@costs.size - 1],
-    free_cells: @free_cells + cells_of_call(@core.registers.size),
+    free_cells: @free_cells + cells_of_call(program.footprint(@core.position)),
     shown,
   }
 }

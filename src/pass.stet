@@ -5,7 +5,7 @@
 // assumes that every pass changes them by that much, and checks that this agrees with itself.
 part pass_meaning, proofs/pass
 
-import ./assembler { Instruction, Opcode }
+import ./assembler { Instruction, Opcode, Operand }
 import ./core { Core }
 import ./first_use { Use }
 import ./line { Line }
@@ -201,7 +201,7 @@ inline fn Pass.run<C: Word>(edit self, instruction: Instruction, memory: [C]) ->
     @has_followed(old self, instruction, result, word.values(memory))
   }
 
-  Instruction { opcode, a, b, c } = instruction
+  Instruction { opcode, a, b, c, stored, .. } = instruction
   match opcode {
     :move => @set(a, @get(b))
     :add | :subtract | :multiply | :shift_left =>
@@ -213,7 +213,7 @@ inline fn Pass.run<C: Word>(edit self, instruction: Instruction, memory: [C]) ->
       @set(a, if cells.step == 0 { :line(Line { start: first }) } else { :loaded(cells, first) })
     }
     :store => {
-      store = Store { cells: @cells_at(b, c), value: @get(a), earlier_loads: @loads.size }
+      store = Store { cells: @cells_at(b, c), value: @get(stored), earlier_loads: @loads.size }
       @stores.push(store)
     }
     :jump => return true
@@ -230,10 +230,15 @@ inline fn Pass.run<C: Word>(edit self, instruction: Instruction, memory: [C]) ->
   false
 }
 
-inline fn Pass.get(edit self, register: u32) -> Value {
-  edit known = @registers[register]
-  known.is_carried |= not known.is_set
-  known.value
+inline fn Pass.get(edit self, operand: Operand) -> Value {
+  match operand {
+    :register(register) => {
+      edit known = @registers[register]
+      known.is_carried |= not known.is_set
+      known.value
+    }
+    :number(number) => :line(Line { start: number })
+  }
 }
 
 inline fn Pass.set(edit self, register: u32, value: Value) {
@@ -242,12 +247,12 @@ inline fn Pass.set(edit self, register: u32, value: Value) {
   known.is_set = true
 }
 
-inline fn Pass.line_in(edit self, register: u32) -> Line {
-  :line(line) = @get(register) else fail Irregular {}
+inline fn Pass.line_in(edit self, operand: Operand) -> Line {
+  :line(line) = @get(operand) else fail Irregular {}
   line
 }
 
-inline fn Pass.cells_at(edit self, base: u32, offset: u32) -> Line {
+inline fn Pass.cells_at(edit self, base: Operand, offset: Operand) -> Line {
   cells_of(@line_in(base), @line_in(offset))
 }
 
@@ -259,7 +264,7 @@ inline fn cells_of(bases: Line, offsets: Line) -> Line {
   Line { start: bases.start +% offsets.start -% 1, step: bases.step +% offsets.step }
 }
 
-inline fn Pass.branch(edit self, b: u32, relation: Relation, c: u32) -> Bool {
+inline fn Pass.branch(edit self, b: Operand, relation: Relation, c: Operand) -> Bool {
   (left, right) = (@get(b), @get(c))
   jumps = relation.holds(left.first(), right.first())
   @tests.push(

@@ -1,6 +1,6 @@
 // The plain machine, which the real one has to agree with. It takes one instruction at a time, and
 // has 64 bits for each cell and each timestamp. It shares no code with the real machine or meter.
-import ./assembler { Instruction, Program }
+import ./assembler { Instruction, Operand, Program }
 import ./machine { CallEvent, Limits, Outcome, Problem }
 import ./meter { Measurement }
 
@@ -72,7 +72,7 @@ fn Machine.run_main(edit self, program: Program, arguments: [Int]) -> machine.En
 
 // Returns main's result once it has one.
 fn Machine.step(edit self, program: Program, instruction: Instruction) -> Int? {
-  Instruction { opcode, a, b, c } = instruction
+  Instruction { opcode, a, b, c, stored, callee, first_argument } = instruction
   match opcode {
     :move => @set(a, @get(b))
     :add => @set(a, @get(b) +% @get(c))
@@ -86,7 +86,7 @@ fn Machine.step(edit self, program: Program, instruction: Instruction) -> Int? {
     :shift_left => @set(a, @get(b) <<% @shift_count(c))
     :shift_right => @set(a, @get(b) >> @shift_count(c))
     :load => @set(a, @load(@cell_at(b, c)))
-    :store => @store(@cell_at(b, c), @get(a))
+    :store => @store(@cell_at(b, c), @get(stored))
     :allocate => @set(a, @allocate(@get(b)))
     :jump => @jump_if(true, a)
     :if_equal => @jump_if(@get(b) == @get(c), a)
@@ -95,16 +95,16 @@ fn Machine.step(edit self, program: Program, instruction: Instruction) -> Int? {
     :if_at_least => @jump_if(@get(b) >= @get(c), a)
     :if_less => @jump_if(@get(b) < @get(c), a)
     :if_greater => @jump_if(@get(b) > @get(c), a)
-    :print => @printed.push(@get(a))
+    :print => @printed.push(@get(b))
     :call => {
-      sources = program.arguments[c..][..program.routines[b].parameter_count]
+      sources = program.arguments[first_argument..][..program.routines[callee].parameter_count]
       site = @open[@top()].position - 1
-      @enter(program, b, sources.map(source => @get(source)))
+      @enter(program, callee, sources.map(source => @get(source)))
       @events.push(:began(site, @steps))
     }
     :leave => {
-      value = @get(a)
-      @leave()
+      value = @get(b)
+      @leave(program)
       if @open.is_empty() { return value }
       @set(program.code[@open[@top()].position - 1].a, value)
     }
@@ -114,24 +114,31 @@ fn Machine.step(edit self, program: Program, instruction: Instruction) -> Int? {
 }
 
 fn Machine.top(self) -> Int { @open.size - 1 }
-fn Machine.get(self, register: u32) -> Int { @open[@top()].registers[register] }
+
+fn Machine.get(self, operand: Operand) -> Int {
+  match operand {
+    :register(register) => @open[@top()].registers[register]
+    :number(number) => number
+  }
+}
+
 fn Machine.set(edit self, register: u32, value: Int) { @open[@top()].registers[register] = value }
 
 fn Machine.jump_if(edit self, holds: Bool, target: u32) {
   if holds { @open[@top()].position = target }
 }
 
-fn Machine.divisor(self, register: u32) -> i128 {
-  if @get(register) == 0 { fail Problem.division_by_zero }
-  @get(register)
+fn Machine.divisor(self, operand: Operand) -> i128 {
+  if @get(operand) == 0 { fail Problem.division_by_zero }
+  @get(operand)
 }
 
-fn Machine.shift_count(self, register: u32) -> Int {
-  if not 0 <= @get(register) <= 63 { fail Problem.bad_shift(@get(register)) }
-  @get(register)
+fn Machine.shift_count(self, operand: Operand) -> Int {
+  if not 0 <= @get(operand) <= 63 { fail Problem.bad_shift(@get(operand)) }
+  @get(operand)
 }
 
-fn Machine.cell_at(self, base: u32, offset: u32) -> Int {
+fn Machine.cell_at(self, base: Operand, offset: Operand) -> Int {
   address = @get(base) +% @get(offset)
   if not 1 <= address <= @cells.size { fail Problem.bad_address(address) }
   address - 1
@@ -165,7 +172,7 @@ fn Machine.allocate(edit self, count: Int) -> Int {
 
 fn Machine.enter(edit self, program: Program, routine: Int, arguments: [Int]) {
   callee = program.routines[routine]
-  @used_cells += callee.registers.size + 8
+  @used_cells += callee.footprint + 8
   if @used_cells > @limits.memory { fail Problem.out_of_stack }
   @last_stamp += 1
   @open.push(Call {
@@ -177,9 +184,9 @@ fn Machine.enter(edit self, program: Program, routine: Int, arguments: [Int]) {
   })
 }
 
-fn Machine.leave(edit self) {
+fn Machine.leave(edit self, program: Program) {
   call = @open.pop() else panic("a call is open")
-  @used_cells -= call.registers.size + 8
+  @used_cells -= program.routines[call.routine].footprint + 8
   cost = @steps - call.started_at
   own_cost = cost - call.callee_cost
   @events.push(:finished(call.routine, Measurement { size: call.share, cost, own_cost }))

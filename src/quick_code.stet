@@ -2,7 +2,7 @@
 // position, so the machine can change between the two forms anywhere.
 part quick_code_meaning
 
-import ./assembler { Instruction, Opcode, Program, Routine }
+import ./assembler { Instruction, Opcode, Operand, Program, Routine }
 
 // An op names a register by a byte, so that the inner loop needs no bounds checks on them.
 pub const max_registers = 255
@@ -111,7 +111,10 @@ spec fn is_translation(op: Op, sites: [Site], program: Program, position: Int) -
 
 const slow = Op { kind: :slow }
 
-fn is_small(routine: Routine) -> Bool { routine.registers.size <= max_registers }
+// Whether all of its numbers are in registers, and a byte can name them all.
+fn is_small(routine: Routine) -> Bool {
+  routine.footprint == routine.registers.size <= max_registers
+}
 
 // Returns none if the instruction doesn't fit in an op.
 fn QuickCode.translate(edit self, program: Program, position: Int) -> Op? {
@@ -121,33 +124,44 @@ fn QuickCode.translate(edit self, program: Program, position: Int) -> Op? {
   routine = program.owners[position]
   if not is_small(program.routines[routine]) { return none }
   register_count = u8(program.routines[routine].registers.size)
-  Instruction { opcode, a, b, c } = program.code[position]
+  instruction = program.code[position]
+  Instruction { opcode, a, b, c, stored, .. } = instruction
   kind = kind_of(opcode)
   match opcode {
-    :jump | :if_equal | :if_unequal | :if_at_most | :if_less => Op {
+    :jump => Op { kind, operand: try i32.of(a - position - 1) }
+    :if_equal | :if_unequal | :if_at_most | :if_less => Op {
       kind,
-      b: u8(b),
-      c: u8(c),
+      b: try register_of(b),
+      c: try register_of(c),
       operand: try i32.of(a - position - 1),
     }
     :if_at_least | :if_greater => Op {
       kind,
-      b: u8(c),
-      c: u8(b),
+      b: try register_of(c),
+      c: try register_of(b),
       operand: try i32.of(a - position - 1),
     }
-    :leave => Op { kind, a: u8(a), b: register_count, operand: try i32.of(routine) }
+    :leave => Op { kind, a: try register_of(b), b: register_count, operand: try i32.of(routine) }
     :call => {
-      callee = program.routines[b]
+      callee = program.routines[instruction.callee]
       if not is_small(callee) { return none }
-      @sites.push(site_of(callee, program.arguments[c..][..callee.parameter_count]))
+      arguments = program.arguments[instruction.first_argument..][..callee.parameter_count]
+      @sites.push(try site_of(callee, arguments))
       Op { kind, a: u8(a), b: register_count, operand: try i32.of(@sites.size - 1) }
     }
-    else => Op { kind, a: u8(a), b: u8(b), c: u8(c) }
+    :print => slow
+    :move | :allocate => Op { kind, a: u8(a), b: try register_of(b) }
+    :store => Op { kind, a: try register_of(stored), b: try register_of(b), c: try register_of(c) }
+    else => Op { kind, a: u8(a), b: try register_of(b), c: try register_of(c) }
   }
 }
 
-fn site_of(callee: Routine, arguments: [u32]) -> Site {
+fn register_of(operand: Operand) -> u8? {
+  :register(register) = operand else return none
+  u8(register)
+}
+
+fn site_of(callee: Routine, arguments: [Operand]) -> Site? {
   locals = callee.registers[arguments.size..]
   var site = Site {
     entry: u32(callee.entry),
@@ -158,7 +172,10 @@ fn site_of(callee: Routine, arguments: [u32]) -> Site {
     locals: [0; short_locals],
   }
 
-  for i, source in arguments.first_items(short_arguments) { site.arguments[i] = u8(source) }
+  for i, source in arguments.first_items(short_arguments) {
+    site.arguments[i] = try register_of(source)
+  }
+
   for i, value in locals.first_items(short_locals) { site.locals[i] = value }
   site
 }

@@ -56,16 +56,22 @@ pub spec fn are_for(ops: [Op], code: [Instruction]) -> Bool {
 }
 
 pub spec fn Op.stands_for(self, kind: Kind, instruction: Instruction, position: Int) -> Bool {
-  Instruction { opcode, a, b, c } = instruction
+  Instruction { opcode, a, b, c, stored, .. } = instruction
   kind is :slow
     or kind == kind_of(opcode) and match opcode {
-      :jump | :if_equal | :if_unequal | :if_at_most | :if_less =>
-        position + 1 + @operand == a and @b == b and @c == c
-      :if_at_least | :if_greater => position + 1 + @operand == a and @b == c and @c == b
-      :call | :leave => @a == a
-      else => @a == a and @b == b and @c == c
+      :jump => position + 1 + @operand == a
+      :if_equal | :if_unequal | :if_at_most | :if_less =>
+        position + 1 + @operand == a and names(@b, b) and names(@c, c)
+      :if_at_least | :if_greater => position + 1 + @operand == a and names(@b, c) and names(@c, b)
+      :call => @a == a
+      :leave => names(@a, b)
+      :move | :allocate => @a == a and names(@b, b)
+      :store => names(@a, stored) and names(@b, b) and names(@c, c)
+      else => @a == a and names(@b, b) and names(@c, c)
     }
 }
+
+spec fn names(register: u8, operand: Operand) -> Bool { operand == :register(register) }
 
 // What calls and returns rely on besides. Any op that isn't slow is in a small routine.
 pub spec fn have_routines(ops: [Op], sites: [Site], program: Program) -> Bool {
@@ -84,28 +90,30 @@ pub spec fn Op.has_routines(
 ) -> Bool {
   instruction = program.code.get(position) else return false
   kind is :slow
-    or program.register_count(position) <= max_registers and match kind {
-      :leave => @b == program.register_count(position)
-        and program.owners.get(position) is some(owner)
-        and owner == @operand
-      :call => @b == program.register_count(position)
-        and sites.get(@operand) is some(site)
-        and site.is_for(program, instruction)
-      else => true
-    }
+    or program.footprint(position) == program.register_count(position) <= max_registers
+      and match kind {
+        :leave => @b == program.register_count(position)
+          and program.owners.get(position) is some(owner)
+          and owner == @operand
+        :call => @b == program.register_count(position)
+          and sites.get(@operand) is some(site)
+          and site.is_for(program, instruction)
+        else => true
+      }
 }
 
 pub spec fn Site.is_for(self, program: Program, call: Instruction) -> Bool {
-  callee = program.routines.get(call.b) else return false
+  callee = program.routines.get(call.callee) else return false
   count = callee.parameter_count
   @entry == callee.entry
-    and @register_count == callee.registers.size
+    and @register_count == callee.registers.size == callee.footprint
     and @parameter_count == count
     and (not @is_short
       or (count <= short_arguments
         and callee.registers.size <= count + short_locals
         and (every i in 0..count {
-          program.arguments.get(call.c + i) is some(source) and source == @arguments[i]
+          program.arguments.get(call.first_argument + i) is some(source)
+            and names(@arguments[i], source)
         })
         and every i in count..callee.registers.size { @locals[i - count] == callee.registers[i] }))
 }

@@ -24,11 +24,13 @@ proof fn View.goes_through(self, program: Program, middle: View) {
 }
 
 spec fn passes_own_registers(program: Program, call: Instruction, register_count: Int) -> Bool {
-  callee = program.routines.get(call.b) else return false
+  callee = program.routines.get(call.callee) else return false
   register_count >= 0
     and callee.parameter_count <= callee.registers.size
-    and call.c + callee.parameter_count <= program.arguments.size
-    and every i in 0..callee.parameter_count { program.arguments[call.c + i] < register_count }
+    and call.first_argument + callee.parameter_count <= program.arguments.size
+    and every i in 0..callee.parameter_count {
+      program.arguments[call.first_argument + i].is_within(register_count)
+    }
 }
 
 // What a well-formed program says of the instruction at a position.
@@ -40,11 +42,11 @@ proof fn instruction_is_sound(program: Program, position: Int) {
   claim count == program.routines[program.owners[position]].registers.size
   claim instruction.opcode is :leave
     or (position + 1 < program.code.size and program.register_count(position + 1) == count)
-  claim if instruction.opcode is :allocate | :call | :leave | :print { instruction.a < count }
-  claim if instruction.opcode is :allocate { instruction.b < count }
+  claim if instruction.opcode is :allocate | :call { instruction.a < count }
+  claim instruction.b.is_within(count)
   claim if instruction.opcode is :call {
     passes_own_registers(program, instruction, count)
-      and program.routines.get(instruction.b) is some(callee)
+      and program.routines.get(instruction.callee) is some(callee)
       and 0 <= callee.entry < program.code.size
       and callee.registers.size == program.register_count(callee.entry)
   }
@@ -101,14 +103,14 @@ proof fn View.steps_once(self, program: Program) {
 // The problem that stops the model at an instruction, once it has been counted.
 spec fn View.problem(self, program: Program, width: Int) -> Problem? {
   instruction = try program.code.get(@position)
-  count = @register(instruction.b)
+  count = @value_of(instruction.b)
   match instruction.opcode {
     :allocate if count < 0 => :negative_allocation(Int.wrap(count))
     :allocate if count > @free_cells => :out_of_memory
     :allocate if @steps + 1 + count > @max_steps => :out_of_steps
     :call
-      if program.routines.get(instruction.b) is some(callee)
-        and model.cells_of_call(callee.registers.size) > @free_cells => :out_of_stack
+      if program.routines.get(instruction.callee) is some(callee)
+        and model.cells_of_call(callee.footprint) > @free_cells => :out_of_stack
     else => if core.step(program.code, @core(width)) is none {
       core.fault(instruction, @core(width).registers)
     } else {
@@ -176,7 +178,7 @@ proof fn View.prints(self, program: Program, instruction: Instruction) {
     ..self,
     position: @position + 1,
     steps: @steps + 1,
-    shown: @shown + [Event.printed(@register(instruction.a))],
+    shown: @shown + [Event.printed(@value_of(instruction.b))],
   }
 
   claim @leads_to(program, later)
@@ -197,7 +199,7 @@ spec fn View.with_cells(self, target: Int, count: Int) -> View {
 }
 
 proof fn View.allocates(self, program: Program, instruction: Instruction) {
-  spec count = @register(instruction.b)
+  spec count = @value_of(instruction.b)
 
   require @is_at(program, instruction),
     instruction.opcode is :allocate,
@@ -223,14 +225,14 @@ spec fn are_set_up(
   program: Program,
   call: Instruction,
 ) -> Bool {
-  callee = program.routines.get(call.b) else return false
+  callee = program.routines.get(call.callee) else return false
   0 < offset <= before.size + 1
     and offset + callee.registers.size <= after.size
     and (every i in 0..offset - 1 { after[i] == before[i] })
     and every i in 0..callee.registers.size {
       after[offset + i]
         == if i < callee.parameter_count {
-          core.get(before, program.arguments.get(call.c + i) else 0)
+          core.value_of(before, program.arguments.get(call.first_argument + i) else :number(0))
         } else {
           callee.registers[i]
         }
@@ -240,16 +242,16 @@ spec fn are_set_up(
 proof fn View.calls(self, program: Program, instruction: Instruction, later: View) {
   require @is_at(program, instruction),
     instruction.opcode is :call,
-    instruction.b < program.routines.size
+    instruction.callee < program.routines.size
 
-  spec callee = program.routines[instruction.b]
+  spec callee = program.routines[instruction.callee]
   spec width = program.register_count(@position)
 
   require later == View {
     ..self,
     position: callee.entry,
     steps: @steps + 1,
-    free_cells: @free_cells - model.cells_of_call(callee.registers.size),
+    free_cells: @free_cells - model.cells_of_call(callee.footprint),
     registers: later.registers,
     base: @base + width + 1,
     records: @records + [first_use.unused_cells(@cells.size)],
@@ -291,14 +293,14 @@ spec fn View.has_finished(self, before: View, routine: Int) -> Bool {
 }
 
 // The view after a return, but for the meter's part.
-spec fn View.resumed(self, program: Program, value: Int, register_count: Int) -> View {
+spec fn View.resumed(self, program: Program, value: Int, footprint: Int) -> View {
   called_at = core.get(@registers, @base - 1)
   call = program.code.get(called_at) else return self
   base = @base - 1 - program.register_count(called_at)
   View {
     ..self,
     position: called_at + 1,
-    free_cells: @free_cells + model.cells_of_call(register_count),
+    free_cells: @free_cells + model.cells_of_call(footprint),
     registers: core.set(@registers, base + call.a, value),
     base,
   }
@@ -322,8 +324,8 @@ proof fn View.returns(self, program: Program, instruction: Instruction, finished
     program.owners[@position],
   )
 
-  spec value = @register(instruction.a)
-  spec later = finished.resumed(program, value, program.register_count(@position))
+  spec value = @value_of(instruction.b)
+  spec later = finished.resumed(program, value, program.footprint(@position))
   claim if @base == 0 {
     @ends_in(program, finished.returned(value))
   } else {
@@ -350,7 +352,7 @@ proof fn View.starts(self, program: Program, arguments: [Int], limits: Limits) {
     position: main.entry,
     steps: 0,
     max_steps: limits.steps,
-    free_cells: limits.memory - model.cells_of_call(main.registers.size),
+    free_cells: limits.memory - model.cells_of_call(main.footprint),
     registers: model.passed(arguments, main.registers),
     base: 0,
     cells: [],

@@ -177,18 +177,26 @@ spec fn Pass.keeps_registers(self, before: Pass, except: Int) -> Bool {
   }
 }
 
-spec fn Pass.has_read(self, before: Pass, register: Int) -> Bool {
+spec fn Pass.has_read(self, before: Pass, operand: Operand) -> Bool {
+  :register(register) = operand else return true
   0 <= register < @registers.size
     and register < before.registers.size
     and (before.registers[register].is_set or @registers[register].is_carried)
 }
 
-spec fn Pass.held(self, register: Int, pass: Int, memory: [Int]) -> Int {
-  if 0 <= register < @registers.size { @registers[register].value.in_pass(pass, memory) } else { 0 }
+spec fn Pass.value_of(self, operand: Operand) -> Value {
+  match operand {
+    :register(register) => @registers.get(register)?.value else :line(Line { start: 0 })
+    :number(number) => :line(Line { start: number })
+  }
+}
+
+spec fn Pass.held(self, operand: Operand, pass: Int, memory: [Int]) -> Int {
+  @value_of(operand).in_pass(pass, memory)
 }
 
 spec fn Pass.has_computed(self, before: Pass, instruction: Instruction, memory: [Int]) -> Bool {
-  Instruction { opcode, a, b, c } = instruction
+  Instruction { opcode, a, b, c, .. } = instruction
   @keeps_registers(before, a)
     and a < @registers.size
     and @loads == before.loads
@@ -196,10 +204,10 @@ spec fn Pass.has_computed(self, before: Pass, instruction: Instruction, memory: 
     and @tests == before.tests
     and @has_read(before, b)
     and (opcode is :move or @has_read(before, c))
-    and (@registers[a].value is :line(_) or @registers[a].value == before.registers[b].value)
+    and (@registers[a].value is :line(_) or @registers[a].value == before.value_of(b))
     and every pass: Int {
       core.computed(opcode, before.held(b, pass, memory), before.held(c, pass, memory))
-        == @held(a, pass, memory)
+        == @held(:register(a), pass, memory)
     }
 }
 
@@ -241,12 +249,12 @@ spec fn Pass.has_loaded(self, before: Pass, instruction: Instruction, memory: [I
 spec fn Pass.has_stored(self, before: Pass, instruction: Instruction, memory: [Int]) -> Bool {
   store = @stores.last() else return false
   @keeps_registers(before, -1)
-    and @has_read(before, instruction.a)
+    and @has_read(before, instruction.stored)
     and @loads == before.loads
     and @stores == before.stores + [store]
     and @tests == before.tests
     and @has_addressed(before, instruction, store.cells, memory)
-    and store.value == before.registers[instruction.a].value
+    and store.value == before.value_of(instruction.stored)
     and store.earlier_loads == @loads.size
 }
 
@@ -260,11 +268,11 @@ spec fn Pass.has_branched(self, before: Pass, instruction: Instruction, jumps: B
     and @stores == before.stores
     and @tests == before.tests + [test]
     and test.relation.is_true_of(test.left.first(), test.right.first())
-    and ((test.left == before.registers[b].value
-        and test.right == before.registers[c].value
+    and ((test.left == before.value_of(b)
+        and test.right == before.value_of(c)
         and decides(test.relation, opcode, jumps, false))
-      or (test.left == before.registers[c].value
-        and test.right == before.registers[b].value
+      or (test.left == before.value_of(c)
+        and test.right == before.value_of(b)
         and decides(test.relation, opcode, jumps, true)))
 }
 
@@ -326,9 +334,9 @@ spec fn Trial.goes_on(self, code: [Instruction], position: Int) -> Bool {
     and @after.runs_once(@memory, @pass, @from, to)
 }
 
-proof fn Trial.register_is_held(self, register: Int, except: Int) {
-  require @is_valid(), @after.keeps_registers(@before, except), @after.has_read(@before, register)
-  claim core.get(@at.registers, register) == @before.held(register, @pass, @memory)
+proof fn Trial.operand_is_held(self, operand: Operand, except: Int) {
+  require @is_valid(), @after.keeps_registers(@before, except), @after.has_read(@before, operand)
+  claim core.value_of(@at.registers, operand) == @before.held(operand, @pass, @memory)
 }
 
 proof fn Trial.computes(self, code: [Instruction], instruction: Instruction) {
@@ -337,7 +345,7 @@ proof fn Trial.computes(self, code: [Instruction], instruction: Instruction) {
     @after.has_computed(@before, instruction, @memory)
   claim @goes_on(code, @at.position + 1)
 
-  @register_is_held(instruction.b, instruction.a)
+  @operand_is_held(instruction.b, instruction.a)
 }
 
 proof fn Trial.loads(self, code: [Instruction], instruction: Instruction) {
@@ -347,9 +355,9 @@ proof fn Trial.loads(self, code: [Instruction], instruction: Instruction) {
     @after.has_loaded(@before, instruction, @memory)
   claim @goes_on(code, @at.position + 1)
 
-  @register_is_held(instruction.b, instruction.a)
+  @operand_is_held(instruction.b, instruction.a)
   cell = @after.loads[@before.loads.size].exact(@pass)
-  prove @at.cells[cell] == @after.held(instruction.a, @pass, @memory)
+  prove @at.cells[cell] == @after.held(:register(instruction.a), @pass, @memory)
   to = Core {
     ..@at,
     position: @at.position + 1,
@@ -374,7 +382,7 @@ proof fn Trial.stores(self, code: [Instruction], instruction: Instruction) {
     @after.has_stored(@before, instruction, @memory)
   claim @goes_on(code, @at.position + 1)
 
-  @register_is_held(instruction.a, -1)
+  @operand_is_held(instruction.stored, -1)
   unfold @before.runs_once(@memory, @pass, @from, @at)
   store = @after.stores[@before.stores.size]
   cell = store.cells.exact(@pass)
@@ -404,8 +412,8 @@ proof fn Trial.branches(self, code: [Instruction], instruction: Instruction, jum
   spec position = if jumps { Int(instruction.a) } else { @at.position + 1 }
   claim @goes_on(code, position)
 
-  @register_is_held(instruction.b, -1)
-  @register_is_held(instruction.c, -1)
+  @operand_is_held(instruction.b, -1)
+  @operand_is_held(instruction.c, -1)
 }
 
 proof fn one_more_instruction(
