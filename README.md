@@ -208,7 +208,11 @@ loops run at over ten billion, because it takes many of their passes at once, wi
 instructions. Those are loops that search, fill or copy evenly spaced cells, or follow a list whose
 nodes are evenly spaced, for as long as they keep taking the same branches. A loop that makes a call,
 computes with what it has read or takes over 48 steps a pass runs a step at a time, and so does any
-in a routine with over 255 registers and different numbers. The results are the same either way.
+in a routine with over 255 registers. The results are the same either way.
+
+A routine can hold any amount of numbers, such as a large table. The first few hundred make its calls
+and single steps take up to about twice as long, and more add nothing. But a call does have to clear
+all of its routine's registers, so one with thousands of those is slow to call.
 
 Cells start at one byte and timestamps at two, and all of them are widened when a number doesn't fit.
 

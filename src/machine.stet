@@ -3,6 +3,7 @@
 // whenever it can.
 part inner_loop, machine_meaning, proofs/inner_loop, proofs/machine
 
+import hint
 import ./assembler { Instruction, Opcode, Operand, Program }
 import ./batch
 import ./core { Core, Trail }
@@ -213,20 +214,23 @@ fn Machine.run_until_pause(
     // The inner loop can overrun its allowance, so the last steps before the limit are taken here.
     allowance = min(@max_steps - @steps - program.code.size, until_batch)
     is_quick = allowance > 0 and code.ops[@position].kind is not :slow
-    if is_quick {
-      before = @steps
-      is_spent = @run_quickly(program, code, allowance, on_call)
-      proof first.goes_through(program, @view())
-      until_batch = max(until_batch - (@steps - before), 1)
-      if is_spent {
-        paid_off = @run_batch(edit pass, program) >= min_useful_batch
-        wait = if paid_off { max(wait / 16, min_wait) } else { min(wait * 2, max_wait) }
-        until_batch = wait
-        continue
-      }
+    before = @steps
+    is_spent = if is_quick {
+      @run_quickly(program, code, allowance, on_call)
+    } else {
+      if @run_slowly(program, until_batch, on_print, on_call) is some(pause) { return pause }
+      @steps - before > until_batch
     }
 
-    if @run_slowly(program, is_quick, on_print, on_call) is some(pause) { return pause }
+    proof first.goes_through(program, @view())
+    until_batch = max(until_batch - (@steps - before), 1)
+    if is_spent {
+      paid_off = @run_batch(edit pass, program) >= min_useful_batch
+      wait = if paid_off { max(wait / 16, min_wait) } else { min(wait * 2, max_wait) }
+      until_batch = wait
+    } else if is_quick and @run_slowly(program, 0, on_print, on_call) is some(pause) {
+      return pause
+    }
   }
 }
 
@@ -234,7 +238,7 @@ fn Machine.run_until_pause(
 fn Machine.run_slowly(
   edit self,
   program: Program,
-  just_one: Bool,
+  allowance: Int,
   on_print: fn(Int),
   on_call: fn(CallEvent),
 ) -> Pause? {
@@ -244,7 +248,7 @@ fn Machine.run_slowly(
   claim if succeeds { first.pauses_at(program, @view(), result) }
   claim if fails Problem(problem) { first.ends_in(program, @view().stopped(program, problem)) }
 
-  request = @run_plainly(program.code, just_one) catch problem {
+  request = @run_plainly(program.code, allowance) catch problem {
     proof first.fails_with(program, @view(), problem)
     fail problem
   }
@@ -253,7 +257,7 @@ fn Machine.run_slowly(
   proof first.runs(program, width, at)
   proof first.goes_through(program, at)
   match request {
-    :resume_quickly => {}
+    :go_on => {}
     :allocate(target, count) => @allocate(proof_only(program), target, count)
     :print(value) => {
       @print(value, on_print)
@@ -336,6 +340,7 @@ fn Machine.run_batch(edit self, edit pass: Pass, program: Program) -> Int {
   claim first.leads_to(program, @view()) and @steps == old @steps + result
 
   register_count = program.routines[program.owners[@position]].registers.size
+  if register_count > quick_code.max_registers { return 0 }  // Each try would visit them all.
   edit registers = @registers[@base..][..register_count]
   pass.describe(program.code, @position, registers, @memory) catch Irregular {} { return 0 }
   limit = (@max_steps - @steps) / pass.length
@@ -361,11 +366,9 @@ type Request =
   | leave(Int)
   | widen_cells
   | free_a_stamp
-  | resume_quickly
+  | go_on
 
-spec fn Request.is_counted(self) -> Bool {
-  self is not :widen_cells | :free_a_stamp | :resume_quickly
-}
+spec fn Request.is_counted(self) -> Bool { self is not :widen_cells | :free_a_stamp | :go_on }
 
 // Whether a request is what the instruction at a view's position needs.
 spec fn Request.is_for(self, code: [Instruction], at: View) -> Bool {
@@ -381,8 +384,9 @@ spec fn Request.is_for(self, code: [Instruction], at: View) -> Bool {
   }
 }
 
-// Runs instructions in their original form, up to the first that needs a request.
-fn Machine.run_plainly(edit self, code: [Instruction], just_one: Bool) -> Request {
+// Runs instructions in their original form, up to the first that needs a request. Once it has taken
+// more than `allowance` steps, it also stops after a jump, which is a good place to try a batch.
+fn Machine.run_plainly(edit self, code: [Instruction], allowance: Int) -> Request {
   spec first = (old self).view()
   spec width = first.registers.size - first.base
   proved require @steps <= @max_steps
@@ -394,6 +398,7 @@ fn Machine.run_plainly(edit self, code: [Instruction], just_one: Bool) -> Reques
   claim if fails Problem(problem) { first.runs_into(code, @view(), problem) }
 
   edit registers = @registers[@base..]
+  deadline = @steps + min(allowance, @max_steps - @steps)
   proof core.reaches_itself(code, first.core(width))
   loop {
     spec at = Core {
@@ -414,6 +419,7 @@ fn Machine.run_plainly(edit self, code: [Instruction], just_one: Bool) -> Reques
     if @steps >= @max_steps { fail Problem.out_of_steps }
     @steps += 1
     Instruction { opcode, a, b, c, stored, .. } = instruction
+    var jumps = false
     match opcode {
       :move => registers[a] = fetch(registers, b)
       :add => registers[a] = fetch(registers, b) +% fetch(registers, c)
@@ -439,19 +445,20 @@ fn Machine.run_plainly(edit self, code: [Instruction], just_one: Bool) -> Reques
         @memory[cell] = C.from_int(value)
         prove word.values(@memory) == at.cells.with_item_at(cell, value)
       }
-      :jump => @position = a
-      :if_equal => if fetch(registers, b) == fetch(registers, c) { @position = a }
-      :if_unequal => if fetch(registers, b) != fetch(registers, c) { @position = a }
-      :if_at_most => if fetch(registers, b) <= fetch(registers, c) { @position = a }
-      :if_at_least => if fetch(registers, b) >= fetch(registers, c) { @position = a }
-      :if_less => if fetch(registers, b) < fetch(registers, c) { @position = a }
-      :if_greater => if fetch(registers, b) > fetch(registers, c) { @position = a }
+      :jump => jumps = true
+      :if_equal => jumps = fetch(registers, b) == fetch(registers, c)
+      :if_unequal => jumps = fetch(registers, b) != fetch(registers, c)
+      :if_at_most => jumps = fetch(registers, b) <= fetch(registers, c)
+      :if_at_least => jumps = fetch(registers, b) >= fetch(registers, c)
+      :if_less => jumps = fetch(registers, b) < fetch(registers, c)
+      :if_greater => jumps = fetch(registers, b) > fetch(registers, c)
       :allocate => return :allocate(a, fetch(registers, b))
       :print => return :print(fetch(registers, b))
       :call => if @meter.can_enter() { return :call(instruction) } else { break }
       :leave => return :leave(fetch(registers, b))
     }
 
+    if jumps { @position = a }
     prove core.step(code, at) == Core {
       position: @position,
       steps: @steps,
@@ -460,7 +467,7 @@ fn Machine.run_plainly(edit self, code: [Instruction], just_one: Bool) -> Reques
       records: @meter.records,
     }
 
-    if just_one { return :resume_quickly }
+    if jumps and @steps > deadline { return :go_on }
   }
 
   // The instruction will be tried again.
@@ -544,7 +551,10 @@ inline fn fetch(registers: [Int], operand: Operand) -> Int {
 
   match operand {
     :register(register) => registers[register]
-    :number(number) => number
+    :number(number) => {
+      hint.cold_path()  // Most operands are registers, and this saves about an eighth.
+      number
+    }
   }
 }
 
