@@ -1,6 +1,6 @@
 #!/bin/sh
 # Checks that the built program, $PROGRAM, makes millions of calls quickly. Each run here should take
-# under a second.
+# a second or so.
 set -eu
 failures=0
 
@@ -59,5 +59,30 @@ expect_quick 'main returned 316744162000000 ' alternating 2000000
   awk 'BEGIN { for (i = 0; i < 20000; i++) printf "print %d\n", i; print "end" }'
 } > recursive
 expect_quick 'main returned 3000000000000000 ' recursive 3000
+
+cat > counting <<'END'
+routine main(count, cells, depth, calls)
+  p = alloc cells
+spin:
+  i = i + 1
+  if i < count goto spin
+  call down(depth, calls)
+end
+routine down(depth, calls)
+  if depth <= 1 goto bottom
+  depth = depth - 1
+  call down(depth, calls)
+  return
+bottom:
+  call leaf()
+  i = i + 1
+  if i < calls goto bottom
+end
+routine leaf()
+end
+END
+expect_quick 'after 20,000,005,262,133 steps' counting 10000000000000 1000000 65533 1000000
+expect_quick 'leaf     10,000,000' counting 10000000000000 1000000 65000 10000000
+expect_quick 'leaf     30,000,000' counting 10000000000000 60000000 1 30000000
 
 [ "$failures" = 0 ]
