@@ -338,3 +338,31 @@ test "an open call takes a cell for each different number, wherever it's written
   expect run_text(text, [0], Limits { memory: memory - 1 }).outcome.ending
     == :stopped(2, :out_of_stack)
 }
+
+// Loops whose steps take no time, since each of their passes reads the same cells, if any.
+const idle_bodies: List<Text> = ["", "x = [1];", "x = [2];y = i * 3;if y < x goto again;"]
+
+test "steps that take no time don't make calls renumber more stamps" (depth: u8, cells: u16) {
+  (before, between) = each((1 << 50, 1), (1, 1 << 40))
+  text = "routine spin(n);again:;{idle_bodies[each(0..idle_bodies.size)]}i = i + 1;"
+    + "if i < n goto again;end;"
+    + "routine down(depth);if depth == 0 goto bottom;depth = depth - 1;call down(depth);return;"
+    + "bottom:;call spin({between});i = i + 1;if i < 500 goto bottom;end;"
+    + "routine main();p = alloc {2 + Int(cells)};call spin({before});call down({depth / 2});end"
+  program = assembler.assemble(text.replace(";", "\n"))
+
+  // This runs until the program ends, or its 8-bit timestamps have to be widened.
+  var machine = Machine<i8, i8>.new(program, [], Limits {})
+  machine.meter.enter(0)
+  var calls = 0
+  _ = machine.run_until_pause(
+    program,
+    quick_code.prepare(program),
+    _ => {},
+    event => {
+      if event is :began(_, _) { calls += 1 }
+    },
+  )
+
+  expect calls > 100 and machine.meter.renumbered <= 4 * calls
+}
