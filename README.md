@@ -215,6 +215,8 @@ and single steps take up to about twice as long, and more add nothing. But a cal
 all of its routine's registers, so one with thousands of those is slow to call.
 
 Cells start at one byte and timestamps at two, and all of them are widened when a number doesn't fit.
+Timestamps are renumbered instead while that's a small part of the run's time. However many steps came
+before a series of calls, they add at most a moment of renumbering to it.
 
 | Run | Steps | Time | Memory | Before tuning |
 |-|-|-|-|-|

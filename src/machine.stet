@@ -48,6 +48,8 @@ pub type CallEvent =
 type Machine<C: Word, S: Word> {
   position: Size,  // the next instruction
   steps: Int = 0,
+  // those that can't pay for renumbering, as they have already or took no time
+  spent_steps: Int = 0,
   max_steps: Int,
   free_cells: Int,
 
@@ -152,8 +154,19 @@ fn Machine.run_to_end(
 
   spec paused = machine.view()
   proof if pause is not :ended(_) { first.goes_through(program, paused) }
-  Machine { position, steps, max_steps, free_cells, registers, base, memory, meter, shown } =
-    take machine
+  Machine {
+    position,
+    steps,
+    spent_steps,
+    max_steps,
+    free_cells,
+    registers,
+    base,
+    memory,
+    meter,
+    shown,
+  } = take machine
+
   match pause {
     :ended(ending) => Finish { outcome: Outcome { steps, ending }, shown }
     :narrow_cells => {
@@ -161,6 +174,7 @@ fn Machine.run_to_end(
       Machine {
         position,
         steps,
+        spent_steps,
         max_steps,
         free_cells,
         registers,
@@ -175,6 +189,7 @@ fn Machine.run_to_end(
       Machine {
         position,
         steps,
+        spent_steps,
         max_steps,
         free_cells,
         registers,
@@ -314,15 +329,19 @@ inline fn Machine.finish_call(edit self, routine: Int, now: Int, on_call: fn(Cal
 }
 
 // Renumbering the timestamps keeps them narrow, but visits them all. So it's only done while that's
-// a small part of the run's work.
-const steps_per_renumbered_stamp = 256
+// a small part of the run's time, and has to be paid for with steps that took some. Only so many
+// can be saved up, or a long stretch without calls would slow down those that come after it.
+const steps_per_renumbered_stamp = 64
+const max_saved_steps = 1 << 32
 
 // Returns whether there's now a stamp for another call.
 fn Machine.try_renumbering(edit self) -> Bool {
   claim @view() == (old self).view()
 
-  total = @meter.renumbered + @memory.size + @meter.depth()
-  if @meter.depth() >= S.most or total > @steps / steps_per_renumbered_stamp { return false }
+  saved = min(@steps - @spent_steps, max_saved_steps)
+  price = (@memory.size + @meter.depth()) * steps_per_renumbered_stamp
+  if @meter.depth() >= S.most or price > saved { return false }
+  @spent_steps = @steps - (saved - price)
   @meter.renumber()
   true
 }
@@ -347,6 +366,9 @@ fn Machine.run_batch(edit self, edit pass: Pass, program: Program) -> Int {
   count = batch.run(pass, limit, edit registers, edit @memory, edit @meter)
   steps = pass.length * count
   @steps += steps
+
+  // A pass that moves through memory is worth one step, and any others may take no time at all.
+  @spent_steps += steps - if pass.moves_through_memory() { count } else { 0 }
   proof pass.is_its_steps(
     program.code,
     count,

@@ -240,7 +240,7 @@ test "long recursive programs run as on the plain machine, as timestamps run out
   expect expected.outcome.ending is :returned(_) and expected.calls().size > 300
 
   // The timestamps are widened at once, or renumbered once and then widened, or never widened.
-  for idle_steps in [0, 400_000, 1 << 40] {
+  for idle_steps in [0, 100_000, 1 << 40] {
     expect run_with_tiny_stamps(program, idle_steps) == expected
   }
 }
@@ -339,6 +339,21 @@ test "an open call takes a cell for each different number, wherever it's written
     == :stopped(2, :out_of_stack)
 }
 
+// Runs a program until it ends, or its 8-bit timestamps have to be widened.
+fn calls_and_renumbered(text: Str) -> (Int, Int) {
+  program = assembler.assemble(text.replace(";", "\n"))
+  var machine = Machine<i8, i8>.new(program, [], Limits {}), calls = 0
+  machine.meter.enter(0)
+  _ = machine.run_until_pause(
+    program,
+    quick_code.prepare(program),
+    _ => {},
+    event => if event is :began(_, _) { calls += 1 },
+  )
+
+  (calls, machine.meter.renumbered)
+}
+
 // Loops whose steps take no time, since each of their passes reads the same cells, if any.
 const idle_bodies: List<Text> = ["", "x = [1];", "x = [2];y = i * 3;if y < x goto again;"]
 
@@ -349,20 +364,21 @@ test "steps that take no time don't make calls renumber more stamps" (depth: u8,
     + "routine down(depth);if depth == 0 goto bottom;depth = depth - 1;call down(depth);return;"
     + "bottom:;call spin({between});i = i + 1;if i < 500 goto bottom;end;"
     + "routine main();p = alloc {2 + Int(cells)};call spin({before});call down({depth / 2});end"
-  program = assembler.assemble(text.replace(";", "\n"))
+  (calls, renumbered) = calls_and_renumbered(text)
+  expect calls > 100 and renumbered <= 4 * calls
+}
 
-  // This runs until the program ends, or its 8-bit timestamps have to be widened.
-  var machine = Machine<i8, i8>.new(program, [], Limits {})
-  machine.meter.enter(0)
-  var calls = 0
-  _ = machine.run_until_pause(
-    program,
-    quick_code.prepare(program),
-    _ => {},
-    event => {
-      if event is :began(_, _) { calls += 1 }
-    },
-  )
+test "batches that sweep the memory do pay for renumbering" {
+  text = "routine main();p = alloc 9000;again:;call sweep();i = i + 1;if i < 500 goto again;end;"
+    + "routine sweep();again:;i = i + 1;{each("x = [i]", "[i] = 1")};if i < 9000 goto again;end"
+  expect calls_and_renumbered(text) == (500, 3 * 9001)
+}
 
-  expect calls > 100 and machine.meter.renumbered <= 4 * calls
+test "only so much renumbering can be saved up, however many steps came before" {
+  set_time_limit(120s)
+  var machine = Machine<i8, u16>.new(assembler.assemble("routine main()\nend"), [], Limits {})
+  machine.steps = 1 << 60
+  machine.add_cells(0, 1 << 20)
+  for _ in 0..64 { expect machine.try_renumbering() }
+  expect not machine.try_renumbering()
 }

@@ -1707,3 +1707,43 @@ test "open calls count against --memory, with their numbers" with scenarios {
     }
   })
 }
+
+test "a million deep calls follow a long counting loop" with scenarios {
+  set_time_limit(120s)
+  program = """
+    routine main(count, depth, calls)
+      cells = alloc 1000000
+    spin:
+      i = i + 1
+      if i < count goto spin
+      call down(depth, calls)
+    end
+    routine down(depth, calls)
+      if depth <= 1 goto bottom
+      depth = depth - 1
+      call down(depth, calls)
+      return
+    bottom:
+      call leaf()
+      i = i + 1
+      if i < calls goto bottom
+    end
+    routine leaf()
+    end
+    """
+  stdout = """
+    main returned 0 after 20,000,005,262,133 steps.
+
+    routine      calls           own steps  sizes  largest            its cost  growth  verdict
+    main             1  20,000,001,000,003      1        0  20,000,005,262,133  -       too few sizes
+    down        65,533           3,262,130      1        0           4,262,130  -       too few sizes
+    leaf     1,000,000           1,000,000      1        0                   1  -       too few sizes
+
+    Nothing could be judged. Try five input sizes that keep doubling, from 4 cells or more.
+
+    """
+  with_program(program, () => {
+    expect run_command("p 10000000000000 65533 1000000 --no-plots")
+      == CommandResult { exit_code: 0, stdout }
+  })
+}

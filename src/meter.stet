@@ -36,7 +36,7 @@ pub type Meter<S: Word> {
   last_stamp: Int = 0,
   reads: Int = 0,
   streak: Streak = Streak {},
-  pub readonly renumbered: Int = 0,  // how many stamps `renumber` has visited
+  pub readonly renumbered: Int = 0,  // how many stamps `renumber` has visited, for tests
 
   // What a plain meter would keep. These only exist in proofs.
   pub readonly records: ProofOnly<List<List<Use>>> = proof_only([]),

@@ -104,6 +104,10 @@ fn Pass.check_carried(edit self, registers: [Int]) {
   }
 }
 
+pub fn Pass.moves_through_memory(self) -> Bool {
+  @loads.any(cells => cells.step != 0) or @stores.any(store => store.cells.step != 0)
+}
+
 // Such a store changes neither the cell nor its timestamp, since the pass has just read it.
 pub fn Store.puts_back(self) -> Bool { @value is :loaded(cells, _) and cells == @cells }
 
