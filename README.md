@@ -186,12 +186,25 @@ allocated, divides by 0, shifts by a count outside 0 to 63, or runs out of memor
 A verdict only describes the inputs that were run, and a poor choice of them can make it wrong. So
 have `main` keep doubling the size until it's well past the small ones, and include hard inputs at
 the largest sizes. Build the data outside the routine that you want judged, since what a routine
-writes itself isn't its input.
+writes itself isn't its input. Even so, a linear routine can be flagged, as "Limits" explains.
 
 ## Limits
 
 - Easy inputs can still hide a square where there's no jump, as when one small call costs most of
   all. They can also hide one that has too few records up to its jump for a fit.
+- **A fixed table can get a linear routine flagged.** A cell only counts once, so as the table is used
+  up, the size grows more slowly than the work. Looking up n keys by binary search in 1,000 cells is
+  `STEEP` at about n^1.6, for n = 8, 16 … 4,096. Counting n drawn numbers into 256 cells is `STEEP` at
+  about n^2.
+  - To recognize it, read the routine's rows in `--csv`. Each time n doubles, the cost only doubles,
+    but the size doesn't, and may stop at the table's.
+  - If the n items are read from cells too, the flag goes once n is many times the table's size. If
+    they aren't, as with the drawn numbers, doubling further doesn't help.
+- **So can a switch to a dearer method.** A scan whose items cost six times as much once n reaches 2,000
+  is `STEEP` at about n^1.8, up to 8,192.
+  - To recognize it, divide each cost in `--csv` by its size. That steps up once and is then level,
+    where a square's keeps doubling.
+  - The flag goes if you double a few more times, so that the fit rests on sizes past the switch.
 - A square that builds its own data still passes silently if its costliest call takes half of the run
   or less, or if it has fewer than five finished calls.
 - `--explain` can name a thin wrapper inside a recursion. If a square `ping` recurses through a `pong`

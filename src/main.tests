@@ -1747,3 +1747,44 @@ test "a million deep calls follow a long counting loop" with scenarios {
       == CommandResult { exit_code: 0, stdout }
   })
 }
+
+// These two are limits that README.md gives, with the signs that it says to look for.
+test "a linear routine that uses up a fixed table is flagged, however far n doubles"
+    with scenarios {
+  program = """
+    routine main(top)
+      p = alloc 256
+      n = 8
+    again:
+      call count(p, n)
+      n = n * 2
+      if n <= top goto again
+    end
+    routine count(p, n)
+    next:
+      seed = seed * 6364136223846793005
+      seed = seed + 1442695040888963407
+      k = seed >> 33
+      k = k & 255
+      x = [p + k]
+      x = x + 1
+      [p + k] = x
+      i = i + 1
+      if i < n goto next
+    end
+    """
+  with_program(program, () => {
+    result = run_command("p 2048 --csv")
+    expect result.exit_code == 1
+    expect result.stdout.ends_with("count,251,1,9217,9217\ncount,256,1,18433,18433\n")
+    expect run_command("p 32768").exit_code == 1
+  })
+}
+
+test "a switch to a dearer method is flagged, until the sizes are well past it" with scenarios {
+  scans = linear([256, 512, 1024], 1) + linear([2048, 4096, 8192], 6)
+  (more, exit_code) = each((0, 1), (2, 0))
+  with_program(scanning([("scan", scans + linear([16_384, 32_768][..more], 6))]), () => {
+    expect run_command("p").exit_code == exit_code
+  })
+}
