@@ -49,7 +49,7 @@ pub data Routine {
   entry: Int,
   parameter_count: Size,
   footprint: Size,  // its registers and different numbers, which take a cell each in an open call
-  registers: List<Int>,  // what a call's start as, with the parameters first
+  registers: List<Int>,  // their values when a call begins, with the parameters first
 }
 
 pub type Program {
@@ -433,6 +433,13 @@ fn Scope.assignment(
   c: Value?,
   line: Int,
 ) -> Instruction {
+  claim if succeeds {
+    result.opcode == opcode
+      and result.a < @registers.size
+      and result.b.is_within(@registers.size)
+      and result.c.is_within(@registers.size)
+  }
+
   Instruction {
     opcode,
     a: @register(target, line),

@@ -48,8 +48,7 @@ pub type CallEvent =
 type Machine<C: Word, S: Word> {
   position: Size,  // the next instruction
   steps: Int = 0,
-  // those that can't pay for renumbering, as they have already or took no time
-  spent_steps: Int = 0,
+  spent_steps: Int = 0,  // those that have paid for renumbering, or took no time and so can't
   max_steps: Int,
   free_cells: Int,
 
