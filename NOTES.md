@@ -33,8 +33,8 @@
 18. `--totals` works on any run that works without it, in a few times as long. A run without it pays
     nothing for it.
 19. No call within the deciding fit's range costs more than the one that its block shows.
-20. Repeated calls aren't slowed by numbers that they never use, or by how many steps came before them,
-    beyond the fixed amounts that README.md gives.
+20. Repeated calls aren't slowed by numbers that they never use, or by how many steps came before them.
+    That is, their time doesn't grow with either, beyond the small fixed amounts in README.md's "Speed".
 
 ## Other rules
 - A fit takes merged sizes from the largest down until five of them are spread, and uses all that it

@@ -223,9 +223,9 @@ nodes are evenly spaced, for as long as they keep taking the same branches. A lo
 computes with what it has read or takes over 48 steps a pass runs a step at a time, and so does any
 in a routine with over 255 registers. The results are the same either way.
 
-A routine can hold any amount of numbers, such as a large table. The first few hundred make its calls
-and single steps take up to about twice as long, and more add nothing. But a call does have to clear
-all of its routine's registers, so one with thousands of those is slow to call.
+A routine can hold a large table of numbers. The first few hundred make its calls and single steps
+take up to about twice as long, and more add nothing. But a call does have to clear all of its
+routine's registers, so one with thousands of those is slow to call.
 
 Cells start at one byte and timestamps at two, and all of them are widened when a number doesn't fit.
 Timestamps are renumbered instead while that's a small part of the run's time. However many steps came
@@ -285,12 +285,19 @@ its calls' own steps.
 **Calls beyond a jump can't overrule a fit up to it.** If the records up to a jump give a fit that
 counts, the routine's exponent is at least that fit's, whatever the calls beyond the jump cost.
 
+**The right routines are picked for "couldn't be judged".** One is picked just when it has no verdict,
+five or more finished calls, and one of over half of the run's steps. The cost that's picked is its
+highest. Writing the lines from those, and their percentages, is only tested.
+
 **The command ends as its measurements say.** It ends as "flagged" or "nothing flagged" just when
 they show that the program ran to its end, and the output was written. It's then "flagged" just when
 some routine is steep by your threshold.
 
 **`--explain` adds up, and names something to mend.**
 - A block's rows add up to exactly the cost of the call that it shows.
+- Of the calls that are compared for a block, the one that's chosen is within the deciding fit's
+  range, and none within that range costs more. That they're all of the routine's finished calls, and
+  that the block then shows the chosen one, is only tested.
 - If anything is steep, there's a culprit, and every culprit is steep.
 - When a call is costed again to find the culprits, its new cost follows the rule in "What to mend",
   up to 2^63 - 1. A call that never leads to another steep routine keeps its whole cost.
@@ -312,7 +319,8 @@ only tested.
 
 - Reading the command line.
 - That the assembler accepts a valid program, turns each line into the right instruction, and gives
-  it the right line number.
+  it the right line number. Also that it counts a routine's registers and different numbers, which
+  decide how much memory an open call takes.
 - The link between the machine and the report. The machine's proof stops at three short functions,
   `Machine.print`, `Machine.begin_call` and `Machine.finish_call`, which pass on what's printed and
   measured. That each call then reaches its own routine's tally is tested on random programs.
@@ -320,9 +328,9 @@ only tested.
 - That a fit rests on the largest sizes, that one of tiny sizes does count from 2.5 up, that the
   first fit wins when it's the steepest, and which fit wins a tie.
 - For `--explain`: that the right calls are costed again and judged, and so which routines are
-  culprits, even one that never leads to another. Also which call is shown, which row each step goes
-  to, the other columns and the order. Those are compared with a slow model on random programs, in
-  src/explanation.tests. Examples test its text, and that the rest of the report stays the same.
+  culprits, even one that never leads to another. Also which call wins a tie, which row each step
+  goes to, the other columns and the order. Those are compared with a slow model on random programs,
+  in src/explanation.tests. Examples test its text, and that the rest of the report stays the same.
 - For `--totals`: that the machine's calls reach the right totals in that way, and that a total is
   exactly the steps within the routine's finished calls. Those are compared with a slow model on
   random programs, in src/totals.tests. Examples test the shares, that each total is in its routine's
@@ -334,6 +342,7 @@ only tested.
 - That loops are batched at all. A machine that never batched would meet the claims, but would never
   finish the test of a loop that only counts.
 - A million nested calls, a full memory and 100,000 routines, in test/large.sh.
+- That calls stay quick in routines with many numbers, and after long loops, in test/calls.sh.
 
 The tests also compare the machine with a second plain one, in src/plain.tests, which guards against
 a mistake that the model shares. They use the examples, overlapping loops, short random programs that
