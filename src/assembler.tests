@@ -1,6 +1,7 @@
-// Each ";" stands for a line break.
+import ./snippet
+
 fn mistake_in(text: Str) -> Text {
-  _ = assemble(text.replace(";", "\n")) catch e { return "{e.line}: {e.message}" }
+  _ = snippet.assemble(text) catch e { return "{e.line}: {e.message}" }
   "none"
 }
 

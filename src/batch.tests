@@ -1,6 +1,6 @@
-import ./assembler
 import ./machine { Limits }
 import ./plain { expect_plain_results }
+import ./snippet
 
 // Runs a loop's body 100 times as `f`, with i counting by `step`, and p and q pointing into 700
 // cells that hold 1, 2, 3 and so on. The cells are hashed afterward.
@@ -52,7 +52,7 @@ test "a linked list is followed past a node that's out of line" {
 }
 
 test "a loop that only counts takes no time, even if it never ends" {
-  program = assembler.assemble("routine main(n)\nagain:\ni = i + 2\nif i != n goto again\nend")
+  program = snippet.assemble("routine main(n);again:;i = i + 2;if i != n goto again;end")
   ended = machine.run(program, [1 << 60], Limits {}, _ => {}, _ => {})
   expect ended == machine.Outcome { steps: (1 << 60) + 1, ending: :returned(0) }
   endless = machine.run(program, [1], Limits {}, _ => {}, _ => {})

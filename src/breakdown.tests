@@ -1,8 +1,8 @@
-import ./assembler
+import ./snippet
 
-// Each ";" stands for a line break. A row is listed as its line, calls, largest size and steps.
+// A row is listed as its line, calls, largest size and steps.
 fn rows_of(text: Str, calls: [Call]) -> List<List<(Int?, Int, Int, Int)>> {
-  program = assembler.assemble(text.replace(";", "\n"))
+  program = snippet.assemble(text)
   break_down(program, [], Limits {}, calls).map(breakdown => breakdown.rows.map(row => {
     (row.site.map(site => program.lines[site]), row.calls, row.largest, row.steps)
   }))

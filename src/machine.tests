@@ -1,12 +1,13 @@
 import ./assembler
 import ./plain { expect_plain_results }
 import ./random_programs
+import ./snippet
 
 type Run { outcome: Outcome, printed: List<Int>, calls: List<(Text, Int, Int)> }
 
-// Each ";" stands for a line break. A call is listed as its routine, its size and its cost.
+// A call is listed as its routine, its size and its cost.
 fn run_text(text: Str, arguments: [Int] = [], limits: Limits = Limits {}) -> Run {
-  program = assembler.assemble(text.replace(";", "\n"))
+  program = snippet.assemble(text)
   var printed = List<Int>(), calls = List<(Text, Int, Int)>()
   outcome = run(
     program,
@@ -341,7 +342,7 @@ test "an open call takes a cell for each different number, wherever it's written
 
 // Runs a program until it ends, or its 8-bit timestamps have to be widened.
 fn calls_and_renumbered(text: Str) -> (Int, Int) {
-  program = assembler.assemble(text.replace(";", "\n"))
+  program = snippet.assemble(text)
   var machine = Machine<i8, i8>.new(program, [], Limits {}), calls = 0
   machine.meter.enter(0)
   _ = machine.run_until_pause(
@@ -376,7 +377,7 @@ test "batches that sweep the memory do pay for renumbering" {
 
 test "only so much renumbering can be saved up, however many steps came before" {
   set_time_limit(120s)
-  var machine = Machine<i8, u16>.new(assembler.assemble("routine main()\nend"), [], Limits {})
+  var machine = Machine<i8, u16>.new(snippet.assemble("routine main();end"), [], Limits {})
   machine.steps = 1 << 60
   machine.add_cells(0, 1 << 20)
   for _ in 0..64 { expect machine.try_renumbering() }

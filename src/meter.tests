@@ -72,7 +72,7 @@ type PlainCall {
   own_cost: Int = 0,
 }
 
-fn expect_plain_results(events: [Event]) {
+fn expect_same_measurements(events: [Event]) {
   var meter = meter_with_cells(), open = List<PlainCall>(), cells = cell_count, now = 0
   for event in events + List.filled(events.size, Event.leave) {
     if open.is_empty() and event is not :enter { continue }
@@ -113,13 +113,13 @@ fn expect_plain_results(events: [Event]) {
 }
 
 test "the meter agrees with a set for each call" (events: List<Event>) {
-  expect_plain_results([Event.enter, :enter] + events)
+  expect_same_measurements([Event.enter, :enter] + events)
 }
 
 test "the meter agrees with sets on every short run over one cell" {
   choices: [Event; 4] = [:enter, :leave, :load(0), :store(0)]
   for run in 0..1 << 14 {
-    expect_plain_results([Event.enter] + List.filled_by(7, i => choices[(run >> (2 * i)) & 3]))
+    expect_same_measurements([Event.enter] + List.filled_by(7, i => choices[(run >> (2 * i)) & 3]))
   }
 }
 

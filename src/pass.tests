@@ -1,8 +1,8 @@
-import ./assembler
+import ./snippet
 
 // Describes a loop that's all of main's body. Main's parameters start as p = 2 and i = 1.
 fn pass_of(body: Str, memory: [Int]) -> Pass {
-  program = assembler.assemble("routine main(p, i);again:;{body};end".replace(";", "\n"))
+  program = snippet.assemble("routine main(p, i);again:;{body};end")
   var pass = Pass.new()
   pass.describe(program.code, 0, [2, 1] + program.routines[0].registers[2..], memory)
   pass

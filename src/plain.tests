@@ -3,6 +3,7 @@
 import ./assembler { Instruction, Operand, Program }
 import ./machine { CallEvent, Limits, Outcome, Problem }
 import ./meter { Measurement }
+import ./snippet
 
 // All that a run shows.
 pub data Run { outcome: Outcome, printed: List<Int>, events: List<CallEvent> }
@@ -39,9 +40,9 @@ type Machine {
   events: List<CallEvent> = [],
 }
 
-// Runs a program on both machines. Each ";" stands for a line break.
+// Runs a program on both machines. It may be a snippet.
 pub fn expect_plain_results(text: Str, arguments: [Int], limits: Limits) {
-  program = assembler.assemble(text.replace(";", "\n"))
+  program = snippet.assemble(text)
   var printed = List<Int>(), events = List<CallEvent>()
   outcome =
     machine.run(program, arguments, limits, n => printed.push(n), event => events.push(event))

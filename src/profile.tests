@@ -1,9 +1,10 @@
 import ./assembler
 import ./plain
 import ./random_programs
+import ./snippet
 
 fn profile_of(text: Str) -> Profile {
-  measure(assembler.assemble(text.replace(";", "\n")), [], Limits {}, _ => {})
+  measure(snippet.assemble(text), [], Limits {}, _ => {})
 }
 
 test "in a recursion, own costs add up to the run's steps" {

@@ -2,9 +2,10 @@ import ./assembler
 import ./plain
 import ./profile
 import ./random_programs
+import ./snippet
 
 fn totals_of(text: Str, limits: Limits = Limits {}) -> List<Int> {
-  total_steps(assembler.assemble(text.replace(";", "\n")), [], limits)
+  total_steps(snippet.assemble(text), [], limits)
 }
 
 // down(n) takes 4n + 2 steps.
