@@ -1,18 +1,15 @@
 // These tests run the real main on a simulated machine.
 import server/scenarios { CommandResult, run_command }
-
-const mailing_list: [u8] = embed "../examples/mailing_list.asm"
+import ./command/programs {
+  Scan, linear, mailing_list, scan_routine, scanning, shuffled_routine, square, square_routine,
+}
 
 // Runs a test's commands on a machine that has the program in the file p.
-fn with_program(program: [u8], scene: fn()) {
+pub fn with_program(program: [u8], scene: fn()) {
   scenarios.run(main, autostart: false, () => {
     scenarios.write_file("p", program)
     scene()
   })
-}
-
-fn refusal(exit_code: u8, message: Str) -> CommandResult {
-  CommandResult { exit_code, stderr: "quadratic: {message}\n" }
 }
 
 test "the mailing list's hidden square is flagged, and nothing else" with scenarios {
@@ -103,39 +100,6 @@ test "every other kind of fault has its own message" with scenarios {
   })
 }
 
-test "bad input is refused before anything runs" with scenarios {
-  with_program("routine main(n)\nend", () => {
-    expect run_command("p") == refusal(2, "main takes 1 number after the file's name, not 0")
-    expect run_command("q") == refusal(2, "\"q\": no such file or folder")
-    scenarios.write_file("q", "routine main()\nprint 1\ngoto out\nend")
-    expect run_command("q") == refusal(2, "q:3: there's no label out in this routine")
-    for option in ["--threshold 0", "--threshold nan", "--max-steps 0", "--memory 0"] {
-      expect run_command("p 1 {option}").exit_code == 2
-    }
-  })
-}
-
-test "a byte that isn't UTF-8 is reported with its line" with scenarios {
-  with_program(concat(["routine main()\n# caf", [0xe9], "\nend"]), () => {
-    expect run_command("p") == refusal(2, "p:2: this line isn't UTF-8 text")
-  })
-}
-
-test "whatever bytes spoil a line, the message names that line" (bytes: List<u8>) with scenarios {
-  junk = bytes.filter(byte => byte != '\n')
-  (start, number) = (each("?", "#"), each(1, 2, 4))
-  var lines = ["routine main()", "# café\r", "end"].map(line => copy line.bytes)
-  lines.insert(number - 1, concat([start, junk]))
-  with_program(lines.join("\n"), () => {
-    result = run_command("p")
-    if start == "#" and junk.utf8() is not none {
-      expect result.exit_code == 0
-    } else {
-      expect result.exit_code == 2 and result.stderr.starts_with("quadratic: p:{number}: ")
-    }
-  })
-}
-
 test "each routine with several sizes is plotted, unless that's turned off" with scenarios {
   with_program(mailing_list, () => {
     brief = run_command("p 200 --no-plots").stdout
@@ -152,87 +116,11 @@ test "each routine with several sizes is plotted, unless that's turned off" with
   })
 }
 
-// Changes one byte of a valid program to another of its own, or cuts the program short there.
-test "a damaged program never crashes the detector" (position: u16, source: u16?) {
-  var damaged = copy mailing_list
-  index = Int(position) * 61 % damaged.size
-  if source is some(from) {
-    damaged[index] = damaged[Int(from) * 67 % damaged.size]
-  } else {
-    damaged.truncate(index)
-  }
-
-  text = damaged.utf8_lossy()
-  program = assembler.assemble(text) catch mistake {
-    expect 1 <= mistake.line <= max(text.lines().size, 1)
-    return
-  }
-
-  arguments = List.filled(program.routines[program.main].parameter_count, 60)
-  limits = Limits { memory: 10_000, steps: 20_000 }
-  measured = profile.measure(program, arguments, limits, _ => {})
-  findings = Report.new(measured, 1.5)
-  expect measured.outcome.steps <= 20_000
-  expect (findings.text(none) + findings.plots()).ends_with("\n")
-  expect findings.text(totals.total_steps(program, arguments, limits)).contains("total steps")
-
-  explained = explanation.explain(program, arguments, limits, findings.steep_routines(), 1.5)
-  expect explained.text(program).contains("To mend: ") == findings.has_steep_routine()
-}
-
 fn expect_report(program: Str, exit_code: u8, stdout: Str) {
   with_program(program, () => {
     expect run_command("p --no-plots") == CommandResult { exit_code, stdout }
   })
 }
-
-// A call that reads `size` cells, `rounds` times over.
-data Scan { size: Int, rounds: Int }
-
-fn square(sizes: [Int]) -> List<Scan> { sizes.map(size => Scan { size, rounds: size }) }
-
-fn linear(sizes: [Int], rounds: Int) -> List<Scan> { sizes.map(size => Scan { size, rounds }) }
-
-// Writes a program that makes these calls of routines with these names.
-fn scanning(routines: [(Str, List<Scan>)]) -> Text {
-  var calls = "", bodies = "", cells = 0
-  for (name, scans) in routines {
-    for scan in scans {
-      calls.add("call {name}(p, {scan.size}, {scan.rounds})\n")
-      cells = max(cells, scan.size)
-    }
-
-    bodies.add("""
-      routine {name}(p, n, rounds)
-      round:
-        i = 0
-      cell:
-        x = [p + i]
-        i = i + 1
-        if i < n goto cell
-        rounds = rounds - 1
-        if rounds > 0 goto round
-      end
-
-      """)
-  }
-
-  "routine main()\np = alloc {cells}\n{calls}end\n{bodies}"
-}
-
-const shuffled = """
-  routine shuffled(n, seed)
-    p = alloc n
-  again:
-    seed = seed * 6364136223846793005
-    seed = seed + 1442695040888963407
-    x = seed >> 40
-    [p + i] = x
-    i = i + 1
-    if i < n goto again
-    return p
-  end
-  """
 
 test "an insertion sort is flagged though it also had far longer lists that were sorted"
     with scenarios {
@@ -267,7 +155,7 @@ test "an insertion sort is flagged though it also had far longer lists that were
     end
 
     """
-  expect_report(sorting + shuffled, 1, """
+  expect_report(sorting + shuffled_routine, 1, """
     main returned 0 after 13,526,355 steps.
 
     routine         calls   own steps  sizes    largest    its cost  growth  verdict
@@ -430,7 +318,7 @@ test "a heap sort isn't judged on tiny lists" with scenarios {
     end
 
     """
-  expect_report(sorting + shuffled, 0, """
+  expect_report(sorting + shuffled_routine, 0, """
     main returned 0 after 6,457 steps.
 
     routine    calls  own steps  sizes  largest  its cost  growth  verdict
@@ -499,34 +387,6 @@ test "--explain adds nothing if nothing is steep" with scenarios {
     expect run_command("{command} --explain") == run_command(command)
   })
 }
-
-test "--explain is refused with --csv" with scenarios {
-  with_program(mailing_list, () => {
-    result = run_command("p 200 --csv --explain")
-    expect result.exit_code == 2 and result.stdout == ""
-    expect result.stderr.contains("--explain can't be used with --csv")
-  })
-}
-
-const scan_routine = """
-  routine scan(p, n)
-  next:
-    x = [p + i]
-    i = i + 1
-    if i < n goto next
-  end
-
-  """
-
-const square_routine = """
-  routine square(p, n)
-  next:
-    call scan(p, n)
-    i = i + 1
-    if i < n goto next
-  end
-
-  """
 
 test "callers only inherit a square, even through a routine that isn't steep" with scenarios {
   program = """
@@ -1417,16 +1277,6 @@ test "a total of over 2^62 steps has an exact share" with scenarios {
   with_program(program, () => {
     expect run_command("p 1000000000000000000 --no-plots --totals")
       == CommandResult { exit_code: 0, stdout }
-  })
-}
-
-test "--totals is refused with --csv, and each option at fault is named" with scenarios {
-  (options, named) =
-    each(("--totals", "--totals"), ("--totals --explain", "--explain and --totals"))
-  with_program(mailing_list, () => {
-    result = run_command("p 200 {options} --csv")
-    expect result.exit_code == 2 and result.stdout == ""
-    expect result.stderr.contains("{named} can't be used with --csv")
   })
 }
 
