@@ -1,4 +1,5 @@
 // Programs, and parts of them, that the command's tests share.
+import /src/snippet
 
 pub const mailing_list: [u8] = embed "../../examples/mailing_list.asm"
 
@@ -68,4 +69,18 @@ pub fn scanning(routines: [(Str, List<Scan>)]) -> Text {
   }
 
   "routine main()\np = alloc {cells}\n{calls}end\n{bodies}"
+}
+
+// Writes a main(top) that runs `body` for each n that doubles up to top. It runs `before` first and
+// `after` last. Those three are snippets.
+pub fn doubling(
+  body: Str,
+  from: Int = 8,
+  before: Str = "",
+  after: Str = "",
+  parameters: Str = "top",
+) -> Text {
+  repeated = "n = {from};again:;{body};n = n * 2;if n <= top goto again"
+  parts: List<Text> = ["routine main({parameters})", before, repeated, after, "end;"]
+  snippet.expand(parts.filter(part => not part.is_empty()).join(";"))
 }
