@@ -728,427 +728,3 @@ test "a main that calls itself can be a culprit" with scenarios {
     To mend: main.
     """)
 }
-
-test "--totals credits a routine with its helper's steps" with scenarios {
-  program = """
-    routine main(top)
-      n = 8
-    again:
-      p = call build(n)
-      call scan(p, n)
-      n = n * 2
-      if n <= top goto again
-    end
-    routine build(n)
-      p = alloc n
-    next:
-      call append(p)
-      i = i + 1
-      if i < n goto next
-      return p
-    end
-    routine append(p)
-    next:
-      x = [p]
-      if x == 0 goto found
-      p = p + 1
-      goto next
-    found:
-      [p] = 1
-    end
-
-    """
-  stdout = """
-    main returned 0 after 179,300 steps.
-
-    routine  calls  own steps  total steps  share  sizes  largest  its cost  growth  verdict
-    append     504    175,728      175,728    98%    256      256     1,024  n^1.00  fine
-    build        6      2,028      177,756    99%      1        0   132,610  -       too few sizes
-    scan         6      1,518        1,518     0%      6      256       769  n^0.99  fine
-    main         1         26      179,300   100%      1        0   179,300  -       too few sizes
-
-    Nothing is steep in the 2 routines that could be judged.
-    build (line 9) couldn't be judged, but one of its calls took 73% of the run.
-
-    """
-  with_program(program + scan_routine, () => {
-    expect run_command("p 256 --no-plots --totals") == CommandResult { exit_code: 0, stdout }
-  })
-}
-
-test "--totals adds up calls from several callers, and has dashes for an unused routine"
-    with scenarios {
-  program = """
-    routine main()
-      call a()
-      call b()
-      call b()
-      call leaf()
-    end
-    routine a()
-      call b()
-      call leaf()
-    end
-    routine b()
-      call leaf()
-    end
-    routine leaf()
-      p = alloc 3
-    end
-    routine unused()
-    end
-
-    """
-  stdout = """
-    main returned 0 after 39 steps.
-
-    routine  calls  own steps  total steps  share  sizes  largest  its cost  growth  verdict
-    leaf         5         25           25    64%      1        0         5  -       too few sizes
-    b            3          6           21    53%      1        0         7  -       too few sizes
-    main         1          5           39   100%      1        0        39  -       too few sizes
-    a            1          3           15    38%      1        0        15  -       too few sizes
-    unused       0          -            -      -      -        -         -  -       no finished calls
-
-    Nothing could be judged. Try five input sizes that keep doubling, from 4 cells or more.
-
-    """
-  with_program(program, () => {
-    expect run_command("p --no-plots --totals") == CommandResult { exit_code: 0, stdout }
-  })
-}
-
-test "--totals can be used with --explain" with scenarios {
-  program = """
-    routine main(top)
-      n = 8
-    again:
-      p = alloc n
-      call outer(p, n)
-      n = n * 2
-      if n <= top goto again
-    end
-    routine outer(p, n)
-      call scan(p, n)
-      call square(p, n)
-    end
-
-    """
-  stdout = """
-    main returned 0 after 67,503 steps.
-
-    routine  calls  own steps  total steps  share  sizes  largest  its cost  growth  verdict
-    square       5        749       66,469    98%      5      128    49,665  n^1.95  STEEP
-    outer        5         15       67,233    99%      5      128    50,053  n^1.92  STEEP
-    scan       253     66,469       66,469    98%      5      128       385  n^0.99  fine
-    main         1        270       67,503   100%      1        0    67,503  -       too few sizes
-
-    square (line 13) is steep: twice the input costs about 3.9 times as much.
-    outer (line 9) is steep: twice the input costs about 3.8 times as much.
-
-    square is a culprit. It took 49,665 steps on 128 cells:
-    line  callee     calls  largest   steps  share
-      15  scan         128      128  49,280    99%
-       -  own steps      -        -     385     0%
-
-    outer only inherits its growth. It took 50,053 steps on 128 cells:
-    line  callee     calls  largest   steps  share
-      11  square         1      128  49,665    99%
-      10  scan           1      128     385     0%
-       -  own steps      -        -       3     0%
-
-    To mend: square.
-
-    """
-  with_program(program + square_routine + scan_routine, () => {
-    expect run_command("p 128 --no-plots --explain --totals")
-      == CommandResult { exit_code: 1, stdout }
-  })
-}
-
-test "a stopped program has totals from its finished calls" with scenarios {
-  program = """
-    routine main()
-      call divide(2)
-      call divide(1)
-      call divide(0)
-    end
-    routine divide(d)
-      call leaf()
-      x = 10 / d
-    end
-    routine leaf()
-      p = alloc 3
-    end
-
-    """
-  stdout = """
-    The program stopped after 26 steps. Only its finished calls are counted.
-
-    routine  calls  own steps  total steps  share  sizes  largest  its cost  growth  verdict
-    leaf         3         15           15    57%      1        0         5  -       too few sizes
-    divide       2          6           16    61%      1        0         8  -       too few sizes
-    main         0          -            -      -      -        -         -  -       no finished calls
-
-    Nothing could be judged. Try five input sizes that keep doubling, from 4 cells or more.
-
-    """
-  stderr = "quadratic: p:8: division by zero\n"
-  with_program(program, () => {
-    expect run_command("p --no-plots --totals") == CommandResult { exit_code: 3, stdout, stderr }
-  })
-}
-
-test "a total of over 2^62 steps has an exact share" with scenarios {
-  program = """
-    routine main(n)
-      call twice(n)
-      call count(n)
-    end
-    routine twice(n)
-      call count(n)
-      call count(n)
-    end
-    routine count(n)
-    next:
-      i = i + 1
-      if i < n goto next
-    end
-
-    """
-  stdout = """
-    main returned 0 after 6,000,000,000,000,000,009 steps.
-
-    routine  calls                  own steps                total steps  share  sizes  largest                   its cost  growth  verdict
-    count        3  6,000,000,000,000,000,003  6,000,000,000,000,000,003    99%      1        0  2,000,000,000,000,000,001  -       too few sizes
-    main         1                          3  6,000,000,000,000,000,009   100%      1        0  6,000,000,000,000,000,009  -       too few sizes
-    twice        1                          3  4,000,000,000,000,000,005    66%      1        0  4,000,000,000,000,000,005  -       too few sizes
-
-    Nothing could be judged. Try five input sizes that keep doubling, from 4 cells or more.
-
-    """
-  with_program(program, () => {
-    expect run_command("p 1000000000000000000 --no-plots --totals")
-      == CommandResult { exit_code: 0, stdout }
-  })
-}
-
-// Cuts what's between the own steps and the end of the shares out of each line of the table.
-fn without_totals(stdout: Str) -> Text {
-  var parts = stdout.split_text("\n\n").map(part => "{part}")
-  rows = parts[1].lines()
-  start = rows[0].cut_text("own steps").0.size + "own steps".size
-  end = rows[0].cut_text("share").0.size + "share".size
-  parts[1] = rows.map(row => row[..start] + row[end..]).join("\n")
-  parts.join("\n\n")
-}
-
-test "--totals adds its two columns, and changes nothing else" with scenarios {
-  // With one cell, the program is stopped before its first step.
-  ending = each("", " --threshold 2.5", " --max-steps 200000", " --memory 1")
-  command = "p 500{ending}{each("", " --explain")}"
-  with_program(mailing_list.replace("next_list:", "next_list:\nprint n"), () => {
-    result = run_command("{command} --totals")
-    expect CommandResult { ..result, stdout: without_totals(result.stdout) } == run_command(command)
-  })
-}
-
-test "a recursion's share counts each step once, even near 2^63 or if it's stopped" with scenarios {
-  program = """
-    routine main(n)
-      call down(9, n)
-    end
-    routine down(depth, n)
-      if depth == 0 goto spin
-      depth = depth - 1
-      call down(depth, n)
-    spin:
-      i = i + 1
-      if i < n goto spin
-    end
-    """
-  with_program(program, () => {
-    expect run_command("p 400000000000000000 --totals").stdout
-      .contains("down        10  8,000,000,000,000,000,038  8,000,000,000,000,000,038    99%")
-
-    // Three calls have finished, one inside another, and seven are still open.
-    expect run_command("p 100 --max-steps 700 --totals").stdout
-      .contains("down         3        610          610    87%")
-  })
-}
-
-test "the totals are of a run with the same memory" with scenarios {
-  with_program(
-    "routine main()\nagain:\ncall grow()\ngoto again\nend\nroutine grow()\np = alloc 100\nend",
-    () => {
-      expect run_command("p --memory 350 --totals").stdout
-        .contains("grow         3        306          306    97%")
-    },
-  )
-}
-
-test "a square that builds its own data is pointed out, before the plots" with scenarios {
-  program = """
-    routine main(top)
-      n = 8
-    again:
-      call build(n)
-      n = n * 2
-      if n <= top goto again
-    end
-    routine build(n)
-      head = alloc 1
-    next:
-      call append(head)
-      i = i + 1
-      if i < n goto next
-    end
-    routine append(node)
-    walk:
-      last = node
-      node = [last]
-      if node != 0 goto walk
-      node = alloc 1
-      [last] = node
-    end
-    """
-  stdout = """
-    main returned 0 after 135,362 steps.
-
-    routine  calls  own steps  sizes  largest  its cost  growth  verdict
-    append     504    133,812    256      256       772  n^0.99  fine
-    build        6      1,530      1        0   100,483  -       too few sizes
-    main         1         20      1        0   135,362  -       too few sizes
-
-    Nothing is steep in the 1 routine that could be judged.
-    build (line 8) couldn't be judged, but one of its calls took 74% of the run.
-
-    """
-  with_program(program, () => {
-    expect run_command("p 256 --no-plots") == CommandResult { exit_code: 0, stdout }
-    expect run_command("p 256").stdout.starts_with("{stdout}\nWorst cost in steps")
-
-    csv = run_command("p 256 --csv")
-    expect csv.exit_code == 0 and not csv.stdout.contains("judged")
-  })
-}
-
-test "a warning takes five calls, and one of over half of the run" with scenarios {
-  program = """
-    routine main(work)
-      call four(work)
-      call four(1)
-      call four(1)
-      call four(1)
-      one = 1
-      call five(one)
-    end
-    routine four(work)
-      call five(work)
-    end
-    routine five(work)
-      call spin(work)
-    end
-    routine spin(work)
-    next:
-      i = i + 1
-      if i < work goto next
-    end
-    """
-  stdout = """
-    main returned 0 after 74 steps.
-
-    routine  calls  own steps  sizes  largest  its cost  growth  verdict
-    spin         5         49      1        0        37  -       too few sizes
-    five         5         10      1        0        39  -       too few sizes
-    four         4          8      1        0        41  -       too few sizes
-    main         1          7      1        0        74  -       too few sizes
-
-    Nothing could be judged. Try five input sizes that keep doubling, from 4 cells or more.
-    five (line 12) couldn't be judged, but one of its calls took 52% of the run.
-
-    """
-  with_program(program, () => {
-    expect run_command("p 18 --no-plots") == CommandResult { exit_code: 0, stdout }
-
-    // This call takes exactly half, 35 steps of 70.
-    expect not run_command("p 16").stdout.contains("couldn't be judged")
-    expect run_command("p 17").stdout.ends_with("took 51% of the run.\n")
-    expect run_command("p 4000000000000000000").stdout.ends_with("""
-      spin (line 15) couldn't be judged, but one of its calls took 99% of the run.
-      five (line 12) couldn't be judged, but one of its calls took 99% of the run.
-
-      """)
-  })
-}
-
-test "a stopped program gets its warnings too, before the blocks" with scenarios {
-  program = """
-    routine main(top)
-      list = alloc 400
-      n = 8
-    again:
-      call tidy(list, n, n)
-      n = n * 2
-      m = n * 2
-      call build(m)
-      if n <= top goto again
-      x = 1 / 0
-    end
-    routine tidy(list, n, rounds)
-      call scan(list, n)
-    next:
-      if i >= rounds goto done
-      call scan(list, n)
-      i = i + 1
-      goto next
-    done:
-    end
-    routine scan(list, n)
-    next:
-      x = [list + i]
-      i = i + 1
-      if i < n goto next
-    end
-    routine build(n)
-      head = alloc 1
-    next:
-      call append(head)
-      i = i + 1
-      if i < n goto next
-    end
-    routine append(node)
-    walk:
-      last = node
-      node = [last]
-      if node != 0 goto walk
-      node = alloc 1
-      [last] = node
-    end
-    """
-  stdout = """
-    The program stopped after 600,127 steps. Only its finished calls are counted.
-
-    routine  calls  own steps  sizes  largest  its cost  growth  verdict
-    tidy         5      1,007      5      128    50,180  n^1.91  STEEP
-    append     992    529,232    512      512     1,540  n^0.99  fine
-    scan       253     66,469      5      128       385  n^0.99  fine
-    build        5      2,991      1        0   397,571  -       too few sizes
-    main         0          -      -        -         -  -       no finished calls
-
-    tidy (line 12) is steep: twice the input costs about 3.8 times as much.
-    build (line 27) couldn't be judged, but one of its calls took 66% of the run.
-
-    tidy is a culprit. It took 50,180 steps on 128 cells:
-    line  callee     calls  largest   steps  share
-      16  scan         128      128  49,280    98%
-       -  own steps      -        -     515     1%
-      13  scan           1      128     385     0%
-
-    To mend: tidy.
-
-    """
-  with_program(program, () => {
-    expect run_command("p 128 --no-plots --explain")
-      == CommandResult { exit_code: 3, stdout, stderr: "quadratic: p:10: division by zero\n" }
-  })
-}

@@ -23,6 +23,20 @@ pub const square_routine = """
 
   """
 
+// It scans once, and then `rounds` times more from another line.
+pub const tidy_routine = """
+  routine tidy(list, n, rounds)
+    call scan(list, n)
+  next:
+    if i >= rounds goto done
+    call scan(list, n)
+    i = i + 1
+    goto next
+  done:
+  end
+
+  """
+
 pub const shuffled_routine = """
   routine shuffled(n, seed)
     p = alloc n
