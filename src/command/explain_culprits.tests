@@ -1,6 +1,7 @@
 // When --explain adds to the report, and which routines it says to mend.
 import server/scenarios { CommandResult, run_command }
 import /src/main { expect_explanation, expect_report, with_program }
+import /src/snippet
 import ./programs { doubling, mailing_list, scan_routine, square_routine }
 
 test "--explain adds its part between the sentences and the plots, and changes nothing else"
@@ -262,28 +263,17 @@ test "if each steep routine only inherits from another, they're all culprits" wi
   )
 }
 
-test "a main that calls itself can be a culprit" with scenarios {
-  program = """
-    routine main()
-      p = alloc 0
-      if p > 1 goto inner
-      p = alloc 129
-      n = 8
-    again:
-      [129] = n
-      call main()
-      n = n * 2
-      if n <= 128 goto again
-      return
-    inner:
-      n = [129]
-    next:
-      call scan(1, n)
-      i = i + 1
-      if i < n goto next
-    end
+// Writes a main whose first call makes five more, each of which runs a snippet with a larger n.
+fn main_calling_itself(inner: Str) -> Text {
+  snippet.expand(
+    "routine main();p = alloc 0;if p > 1 goto inner;p = alloc 129;"
+      + "n = 8;again:;[129] = n;call main();n = n * 2;if n <= 128 goto again;return;"
+      + "inner:;n = [129];{inner};end;"
+  )
+}
 
-    """
+test "a main that calls itself can be a culprit" with scenarios {
+  program = main_calling_itself("next:;call scan(1, n);i = i + 1;if i < n goto next")
   expect_explanation(
     program + scan_routine,
     "p",
@@ -296,6 +286,34 @@ test "a main that calls itself can be a culprit" with scenarios {
       To mend: main.
       """,
   )
+}
+
+test "a main that calls itself can inherit, and its total counts the run once" with scenarios {
+  program = main_calling_itself("call square(1, n)") + square_routine + scan_routine
+  expect_report(program, "p --explain --totals", 1, """
+    main returned 0 after 66,648 steps.
+
+    routine  calls  own steps  total steps  share  sizes  largest  its cost  growth  verdict
+    square       5        749       66,469    99%      5      128    49,665  n^1.95  STEEP
+    main         6        179       66,648   100%      6      129    49,670  n^2.02  STEEP
+    scan       248     65,720       65,720    98%      5      128       385  n^0.99  fine
+
+    square (line 16) is steep: twice the input costs about 3.9 times as much.
+    main (line 1) is steep: twice the input costs about 4.1 times as much.
+
+    square is a culprit. It took 49,665 steps on 128 cells:
+    line  callee     calls  largest   steps  share
+      18  scan         128      128  49,280    99%
+       -  own steps      -        -     385     0%
+
+    main only inherits its growth. It took 49,670 steps on 129 cells:
+    line  callee     calls  largest   steps  share
+      14  square         1      128  49,665    99%
+       -  own steps      -        -       5     0%
+
+    To mend: square.
+
+    """)
 }
 
 test "a stopped program is explained from its finished calls" with scenarios {

@@ -1,6 +1,7 @@
 // How the machine stops a program, for a fault or at a limit, and how far it lets one go.
 import server/scenarios { CommandResult, run_command }
 import /src/main { with_program }
+import /src/snippet
 import ./programs { mailing_list }
 
 test "a fault is reported with its line" with scenarios {
@@ -91,6 +92,61 @@ test "open calls count against --memory, with their numbers" with scenarios {
       exit_code: 3,
       stdout: stopped,
       stderr: "quadratic: p:12: the machine has no room for another call (see --memory)\n",
+    }
+  })
+}
+
+// Writes a routine with two registers and this many numbers, which calls another if k isn't 0.
+fn alternating(name: Str, other: Str, adds: Int, number_count: Int) -> Text {
+  unused = List.filled_by(number_count - 3, i => "print {1000 + i};").join("")
+  snippet.expand(
+    "routine {name}(k);if k == 0 goto done;k = k - 1;x = call {other}(k);x = x + {adds};"
+      + "done:;return x;{unused}end;"
+  )
+}
+
+test "memory is counted alike on either side of 255 registers and numbers" with scenarios {
+  driver = """
+    routine main()
+      x = call narrow(3)
+      x = call wide(2)
+      y = call narrow(4)
+      x = x + y
+      return x
+    end
+
+    """
+  program = driver
+    + alternating("narrow", "wide", adds: 255, number_count: 253)
+    + alternating("wide", "narrow", adds: 256, number_count: 254)
+  stdout = """
+    main returned 1533 after 56 steps.
+
+    routine  calls  own steps  sizes  largest  its cost  growth  verdict
+    narrow       6         27      1        0        22  -       too few sizes
+    wide         6         24      1        0        17  -       too few sizes
+    main         1          5      1        0        56  -       too few sizes
+
+    Nothing could be judged. Try five input sizes that keep doubling, from 4 cells or more.
+
+    """
+  stopped = """
+    The program stopped after 44 steps. Only its finished calls are counted.
+
+    routine  calls  own steps  sizes  largest  its cost  growth  verdict
+    narrow       3         15      1        0        17  -       too few sizes
+    wide         4         14      1        0        12  -       too few sizes
+    main         0          -      -        -         -  -       no finished calls
+
+    Nothing could be judged. Try five input sizes that keep doubling, from 4 cells or more.
+
+    """
+  with_program(program, () => {
+    expect run_command("p --memory 1331") == CommandResult { stdout }
+    expect run_command("p --memory 1330") == CommandResult {
+      exit_code: 3,
+      stdout: stopped,
+      stderr: "quadratic: p:269: the machine has no room for another call (see --memory)\n",
     }
   })
 }

@@ -25,6 +25,24 @@ test "bad input is refused before anything runs" with scenarios {
   })
 }
 
+test "a mistake in a later routine is refused before main prints anything" with scenarios {
+  program = """
+    routine main()
+      print 1
+      call f()
+    end
+    routine f()
+
+      # total is never set
+      return total
+    end
+
+    """
+  with_program(program, () => {
+    expect run_command("p") == refusal("p:8: total is never given a value")
+  })
+}
+
 test "--explain is refused with --csv" with scenarios {
   with_program(mailing_list, () => {
     result = run_command("p 200 --csv --explain")
