@@ -1,18 +1,8 @@
 #!/bin/sh
 # Checks that the built program, $PROGRAM, makes millions of calls quickly. Each run here should take
 # a second or so.
-set -eu
-failures=0
-
-# Runs the program with ten seconds of processor time, and checks that it passes and prints a text.
-expect_quick() {
-  text=$1
-  shift
-  if ! (ulimit -t 10; "$PROGRAM" "$@") > out 2>&1 || ! grep -qF -- "$text" out; then
-    echo "$*: expected '$text' within 10 s, but got: $(head -5 out)"
-    failures=$((failures + 1))
-  fi
-}
+. "$(dirname "$0")/checks.sh"
+cpu_limit=10
 
 # Writes a routine with this name, which fills a table of 65,536 numbers on its first call.
 getter() {
@@ -43,13 +33,16 @@ main_calling() {
 }
 
 { main_calling get; getter get; } > table
-expect_quick 'main returned 237558121500000 ' table 3000000
+run 0 table 3000000
+expect out 'main returned 237558121500000 '
 
 { main_calling pick; tree pick; } > cases
-expect_quick 'main returned 395930202500000 ' cases 5000000
+run 0 cases 5000000
+expect out 'main returned 395930202500000 '
 
 { main_calling get pick; getter get; tree pick; } > alternating
-expect_quick 'main returned 316744162000000 ' alternating 2000000
+run 0 alternating 2000000
+expect out 'main returned 316744162000000 '
 
 # Every level of this recursion holds the numbers, and runs a loop that only ends if it's batched.
 {
@@ -58,7 +51,8 @@ expect_quick 'main returned 316744162000000 ' alternating 2000000
   printf 'spin:\nk = k + 1\nif k < 1000000000000 goto spin\nreturn k\n'
   awk 'BEGIN { for (i = 0; i < 20000; i++) printf "print %d\n", i; print "end" }'
 } > recursive
-expect_quick 'main returned 3000000000000000 ' recursive 3000
+run 0 recursive 3000
+expect out 'main returned 3000000000000000 '
 
 cat > counting <<'END'
 routine main(count, cells, depth, calls)
@@ -81,8 +75,9 @@ end
 routine leaf()
 end
 END
-expect_quick 'after 20,000,005,262,133 steps' counting 10000000000000 1000000 65533 1000000
-expect_quick 'leaf     10,000,000' counting 10000000000000 1000000 65000 10000000
-expect_quick 'leaf     30,000,000' counting 10000000000000 60000000 1 30000000
-
-[ "$failures" = 0 ]
+run 0 counting 10000000000000 1000000 65533 1000000
+expect out 'after 20,000,005,262,133 steps'
+run 0 counting 10000000000000 1000000 65000 10000000
+expect out 'leaf     10,000,000'
+run 0 counting 10000000000000 60000000 1 30000000
+expect out 'leaf     30,000,000'

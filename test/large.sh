@@ -1,19 +1,6 @@
 #!/bin/sh
 # Runs the built program, $PROGRAM, on programs that fill the machine or are very long.
-set -eu
-
-# Runs the program, and checks its exit code and that it printed a text on either stream.
-expect() {
-  expected_code=$1
-  text=$2
-  shift 2
-  code=0
-  "$PROGRAM" "$@" > out 2>&1 || code=$?
-  if [ "$code" != "$expected_code" ] || ! grep -qF -- "$text" out; then
-    echo "$*: expected exit code $expected_code and '$text', but got $code: $(head -20 out)"
-    exit 1
-  fi
-}
+. "$(dirname "$0")/checks.sh"
 
 # Each read here is new input for every open call. A meter that visited them all would take hours.
 cat > deep <<'END'
@@ -29,8 +16,10 @@ routine main(n)
   call sum(p, n)
 end
 END
-expect 0 'sum,1000000,1,5000002,5000002' deep 1000000 --csv
-expect 0 'sum      1,000,001  5,000,002    5,000,002    83%' deep 1000000 --totals
+run 0 deep 1000000 --csv
+expect out 'sum,1000000,1,5000002,5000002'
+run 0 deep 1000000 --totals
+expect out 'sum      1,000,001  5,000,002    5,000,002    83%'
 
 # This reads nearly all of the default memory twice.
 cat > wide <<'END'
@@ -46,12 +35,16 @@ routine main(n)
   call scan(p, n)
 end
 END
-expect 0 'scan,67108800,1,268435201,268435201' wide 67108800 --csv
-expect 3 'wide:9: the machine has no room for this allocation' wide 67108864
+run 0 wide 67108800 --csv
+expect out 'scan,67108800,1,268435201,268435201'
+run 3 wide 67108864
+expect err 'wide:9: the machine has no room for this allocation'
 
 printf 'routine main()\n  call main()\nend\n' > runaway
-expect 3 'runaway:2: the machine has no room for another call' runaway
-expect 3 'main         0          -            -      -' runaway --totals
+run 3 runaway
+expect err 'runaway:2: the machine has no room for another call'
+run 3 runaway --totals
+expect out 'main         0          -            -      -'
 
 awk 'BEGIN {
   for (i = 0; i < 100000; i++) printf "routine r%d()\nend\n", i
@@ -59,8 +52,10 @@ awk 'BEGIN {
   for (i = 0; i < 100000; i++) printf "l%d:\nx%d = call r%d()\ny = %d\n", i, i, i, i
   print "end"
 }' > long
-expect 0 'main returned 0 after 300,001 steps.' long
-expect 0 'main         1    200,001      300,001   100%' long --totals
+run 0 long
+expect out 'main returned 0 after 300,001 steps.'
+run 0 long --totals
+expect out 'main         1    200,001      300,001   100%'
 
 # Two steep routines call each other a million deep, and every call has a size of its own.
 cat > mutual <<'END'
@@ -82,10 +77,11 @@ routine main(n)
   call ping(p, n)
 end
 END
-expect 1 '   8  pong       500,000  499,999        1,000,000     0%' mutual 500000 --explain
+run 1 mutual 500000 --explain
+expect out '   8  pong       500,000  499,999        1,000,000     0%'
 
 # The sizes of pong's calls of ping add up to a square, so it's a culprit too.
-expect 1 'To mend: ping, pong.' mutual 500000 --explain
+expect out 'To mend: ping, pong.'
 
 # 100,000 steep routines are open over a million calls. To visit them all for each would take hours.
 awk 'BEGIN {
@@ -96,15 +92,21 @@ awk 'BEGIN {
   for (n = 128; n <= 2048; n *= 2) printf "call r0(p, %d)\n", n
   print "end"
 }' > chain
-expect 1 'To mend: r100000.' chain --explain --no-plots
-expect 1 'r0               5          10   34,521,674    99%' chain --totals --no-plots
+run 1 chain --explain --no-plots
+expect out 'To mend: r100000.'
+run 1 chain --totals --no-plots
+expect out 'r0               5          10   34,521,674    99%'
 
 # These take up to billions of steps, mostly in batches. Each line is what the machine gave when it
 # took one instruction at a time.
-examples=$(dirname "$0")/../examples
-expect 1 'dedupe,39226,1,2621523566,2621523566' "$examples/mailing_list.asm" 50000 --csv
-expect 1 'insertion_sort,32768,1,1608672314,1608672314' "$examples/sorts.asm" 32768 --csv
-expect 1 'quicksort,32768,1,4295557100,4295557100' "$examples/sorts.asm" 32768 --csv
-expect 1 'sum_by_index,65536,1,2147811333,2147811333' "$examples/linked_list.asm" 32768 --csv
-expect 0 'merge_sort,1048576,1,237029351,237029351' "$examples/search_tree.asm" 1048576 --csv
-expect 1 'append,7999,1,48002,48002' "$examples/join.asm" 8000 --csv
+run 1 "$examples/mailing_list.asm" 50000 --csv
+expect out 'dedupe,39226,1,2621523566,2621523566'
+run 1 "$examples/sorts.asm" 32768 --csv
+expect out 'insertion_sort,32768,1,1608672314,1608672314'
+expect out 'quicksort,32768,1,4295557100,4295557100'
+run 1 "$examples/linked_list.asm" 32768 --csv
+expect out 'sum_by_index,65536,1,2147811333,2147811333'
+run 0 "$examples/search_tree.asm" 1048576 --csv
+expect out 'merge_sort,1048576,1,237029351,237029351'
+run 1 "$examples/join.asm" 8000 --csv
+expect out 'append,7999,1,48002,48002'
