@@ -1,7 +1,6 @@
 // Turns a program's text into the instructions that the machine runs.
 part proofs/assembler
 
-import ./quick_code
 import ./syntax { Comparison, Line, Mistake, Operator, Statement, Value }
 
 // The comments say what each opcode does with an instruction's fields.
@@ -43,14 +42,27 @@ pub data Instruction {
   first_argument: u32 = 0,  // in Program.arguments
 }
 
-pub data Routine {
-  name: Text,
-  line: Int,
-  entry: Int,
-  parameter_count: Size,
-  footprint: Size,  // its registers and different numbers, which take a cell each in an open call
-  registers: List<Int>,  // their values when a call begins, with the parameters first
+// A routine is small if it has at most this many registers and different numbers, so that a byte
+// can name each of them.
+pub const max_small_footprint = 255
+
+// Where a routine's numbers live depends on whether it's small, which `Scope.declare_numbers`
+// decides.
+// - In a small routine, each number has a register after the named ones, and is used as a
+//   `:register` operand. The machine's inner loop relies on that, and only runs small routines.
+// - In any other, a number stays in its instructions as a `:number` operand, since every call would
+//   have to copy it into a register.
+pub type Routine {
+  pub readonly name: Text,
+  pub readonly line: Int,
+  pub readonly entry: Int,
+  pub readonly parameter_count: Size,
+  // its registers and different numbers, which take a cell each in an open call
+  pub readonly footprint: Size,
+  pub readonly is_small: Bool,
+  pub readonly registers: List<Int>,  // their values when a call begins, with the parameters first
 }
+  claim if @is_small { @registers.size == @footprint <= max_small_footprint }
 
 pub type Program {
   pub readonly code: List<Instruction> = [],
@@ -148,6 +160,7 @@ type Scope {
   labels: Map<Text, u32> = Map(),
   registers: List<Int> = [],
   footprint: Size = 0,
+  is_small: Bool = false,
 }
   claim every _, register in @named { register < @registers.size }
   claim every _, register in @numbers { register < @registers.size }
@@ -213,6 +226,7 @@ fn Program.add_routine(
     entry,
     parameter_count: definition.parameters.size,
     footprint: scope.footprint,
+    is_small: scope.is_small,
     registers: scope.registers,
   })
 
@@ -257,6 +271,10 @@ fn scope_of(definition: Definition, entry: Size) -> Scope {
   claim if succeeds {
     result.registers.size >= definition.parameters.size
       and result.has_labels_in(entry, entry + instruction_count(definition.body))
+  }
+
+  claim if succeeds and result.is_small {
+    result.registers.size == result.footprint <= max_small_footprint
   }
 
   var scope = Scope {}, position = entry
@@ -329,12 +347,14 @@ fn Scope.declare(edit self, name: Str) {
   @registers.push(0)
 }
 
-// A small routine's numbers get registers after its names, so the machine's inner loop never has to
-// ask what kind an operand is. But every call has to copy them, so a larger routine's numbers stay
-// in its instructions.
+// Decides whether the routine is small, and if so gives its numbers registers. Its names have all
+// been declared.
 fn Scope.declare_numbers(edit self, numbers: Set<Int>) {
+  claim if @is_small { @registers.size == @footprint <= max_small_footprint }
+
   @footprint = @registers.size + numbers.size
-  if @footprint > quick_code.max_registers { return }
+  @is_small = @footprint <= max_small_footprint
+  if not @is_small { return }
   for number in numbers {
     @numbers[number] = u32(@registers.size)
     @registers.push(number)

@@ -35,6 +35,7 @@ test "a small program, worked by hand" {
       entry: 0,
       parameter_count: 1,
       footprint: 3,
+      is_small: true,
       registers: [0, 2, 0],
     },
     Routine {
@@ -43,9 +44,19 @@ test "a small program, worked by hand" {
       entry: 3,
       parameter_count: 0,
       footprint: 3,
+      is_small: true,
       registers: [0, 7, 0],
     },
   ]
+}
+
+test "a routine is small up to 255 registers and numbers, and only then has registers for numbers" {
+  (number_count, is_small, register_count) = each((254, true, 255), (255, false, 1))
+  prints = List.filled_by(number_count, i => "print {i}").join(";")
+  program = snippet.assemble("routine main(x);{prints};end")
+  routine = program.routines[0]
+  expect routine.is_small == is_small and routine.registers.size == register_count
+  expect program.code[7].b == if is_small { :register(8) } else { :number(7) }
 }
 
 test "routines have to be whole and have different names" {

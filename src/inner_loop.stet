@@ -4,7 +4,7 @@ part of machine
 
 // The inner loop sees this many registers from the start of a call's, which is room for its own and
 // a callee's.
-const window_size = 2 * (quick_code.max_registers + 1) + quick_code.short_locals
+const window_size = 2 * (assembler.max_small_footprint + 1) + quick_code.short_locals
 
 // The inner loop doesn't count each step, since only a jump breaks the tie between steps and
 // positions. The machine has taken `deadline - fuel` steps, and one more for each op from `anchor`
@@ -80,7 +80,7 @@ inline fn Machine.run_to_break(
   spec first = (old self).view_at(old cursor)
   proved require first.is_sound(program)
     and cursor.can_run(program, sites, @max_steps)
-    and cursor.is_in_small_routine(program)
+    and cursor.has_registers_in_window(program)
   claim first.leads_to(program, @view_at(cursor)) and cursor.goes_on_from(old cursor)
   claim if succeeds { cursor.fuel >= 0 and cursor.is_at(result.kind()) }
 
@@ -340,7 +340,7 @@ inline fn Machine.call_quickly(
     and cursor.can_run(program, sites, @max_steps)
     and cursor.is_at(:call)
   claim at.leads_to(program, @view_at(cursor)) and cursor.goes_on_from(old cursor)
-  claim if succeeds { cursor.is_in_small_routine(program) }
+  claim if succeeds { cursor.has_registers_in_window(program) }
 
   proof at.is_at_op(program, cursor, sites)
   proof instruction_is_sound(program, at.position)
@@ -393,7 +393,7 @@ inline fn Machine.leave_quickly(
     and cursor.can_run(program, sites, @max_steps)
     and cursor.is_at(:leave)
   claim at.leads_to(program, @view_at(cursor)) and cursor.goes_on_from(old cursor)
-  claim if succeeds { cursor.is_in_small_routine(program) }
+  claim if succeeds { cursor.has_registers_in_window(program) }
 
   proof at.is_at_op(program, cursor, sites)
   proof instruction_is_sound(program, at.position)
@@ -431,7 +431,7 @@ inline fn Machine.allocate_quickly(
     and cursor.can_run(program, sites, @max_steps)
     and cursor.is_at(:allocate)
   claim at.leads_to(program, @view_at(cursor)) and cursor.goes_on_from(old cursor)
-  claim if succeeds { cursor.is_in_small_routine(program) }
+  claim if succeeds { cursor.has_registers_in_window(program) }
 
   proof at.is_at_op(program, cursor, sites)
   op = cursor.op()

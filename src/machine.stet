@@ -350,6 +350,10 @@ const min_wait = 16
 const max_wait = 1 << 16
 const min_useful_batch = 128
 
+// Each try at a batch visits all of the routine's registers, so it isn't made with more than these.
+// A routine that isn't small may still have few, since its numbers take none.
+const max_batched_registers = 255
+
 // Returns the steps that it took, which are 0 unless the machine is in a suitable loop.
 fn Machine.run_batch(edit self, edit pass: Pass, program: Program) -> Int {
   spec first = (old self).view()
@@ -357,7 +361,7 @@ fn Machine.run_batch(edit self, edit pass: Pass, program: Program) -> Int {
   claim first.leads_to(program, @view()) and @steps == old @steps + result
 
   register_count = program.routines[program.owners[@position]].registers.size
-  if register_count > quick_code.max_registers { return 0 }  // Each try would visit them all.
+  if register_count > max_batched_registers { return 0 }
   edit registers = @registers[@base..][..register_count]
   pass.describe(program.code, @position, registers, @memory) catch Irregular {} { return 0 }
   limit = (@max_steps - @steps) / pass.length

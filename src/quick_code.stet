@@ -4,9 +4,6 @@ part quick_code_meaning
 
 import ./assembler { Instruction, Opcode, Operand, Program, Routine }
 
-// An op names a register by a byte, so that the inner loop needs no bounds checks on them.
-pub const max_registers = 255
-
 // A call always copies this many arguments and other registers, which is quicker than counting.
 pub const short_arguments = 4
 pub const short_locals = 8
@@ -25,7 +22,7 @@ pub type Kind =
   | shift_left
   | shift_right
   | load
-  | store
+  | store  // [b + c] = a
   | allocate
   | jump  // This and the ifs skip `operand` ops, which is negative in a loop.
   | if_equal
@@ -55,7 +52,10 @@ pub type Kind =
   | add_add
   | add_jump
 
-// Unless a kind says otherwise, a, b and c are the instruction's registers.
+// Only a small routine has ops that aren't slow, so each operand is a register that a byte can
+// name, and the inner loop needs no bounds checks on them. Unless a kind says otherwise, a is the
+// register that's set, and b and c are those that are read. An `if` with >= or > has b and c
+// swapped.
 pub data Op { kind: Kind, a: u8 = 0, b: u8 = 0, c: u8 = 0, operand: i32 = 0 }
 
 // What a call instruction needs to know of its callee.
@@ -111,18 +111,13 @@ spec fn is_translation(op: Op, sites: [Site], program: Program, position: Int) -
 
 const slow = Op { kind: :slow }
 
-// Whether all of its numbers are in registers, and a byte can name them all.
-fn is_small(routine: Routine) -> Bool {
-  routine.footprint == routine.registers.size <= max_registers
-}
-
 // Returns none if the instruction doesn't fit in an op.
 fn QuickCode.translate(edit self, program: Program, position: Int) -> Op? {
   claim (old @sites).is_prefix_of(@sites) and @ops == old @ops
   claim if result is some(op) { is_translation(op, @sites, program, position) }
 
   routine = program.owners[position]
-  if not is_small(program.routines[routine]) { return none }
+  if not program.routines[routine].is_small { return none }
   register_count = u8(program.routines[routine].registers.size)
   instruction = program.code[position]
   Instruction { opcode, a, b, c, stored, .. } = instruction
@@ -144,7 +139,7 @@ fn QuickCode.translate(edit self, program: Program, position: Int) -> Op? {
     :leave => Op { kind, a: try register_of(b), b: register_count, operand: try i32.of(routine) }
     :call => {
       callee = program.routines[instruction.callee]
-      if not is_small(callee) { return none }
+      if not callee.is_small { return none }
       arguments = program.arguments[instruction.first_argument..][..callee.parameter_count]
       @sites.push(try site_of(callee, arguments))
       Op { kind, a: u8(a), b: register_count, operand: try i32.of(@sites.size - 1) }

@@ -90,7 +90,9 @@ pub spec fn Op.has_routines(
 ) -> Bool {
   instruction = program.code.get(position) else return false
   kind is :slow
-    or program.footprint(position) == program.register_count(position) <= max_registers
+    or program.footprint(position)
+        == program.register_count(position)
+        <= assembler.max_small_footprint
       and match kind {
         :leave => @b == program.register_count(position)
           and program.owners.get(position) is some(owner)

@@ -20,7 +20,8 @@ spec fn Cursor.can_run(self, program: Program, sites: [Site], max_steps: Int) ->
     and quick_code.have_routines(@ops, sites, program)
 }
 
-spec fn Cursor.is_in_small_routine(self, program: Program) -> Bool {
+// Whether the window covers all the registers of the routine that the cursor is in.
+spec fn Cursor.has_registers_in_window(self, program: Program) -> Bool {
   program.register_count(@position) <= window_size
 }
 
