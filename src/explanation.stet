@@ -86,9 +86,7 @@ fn Review.record(edit self, routine: Int, call: Measurement, recosted: Recosted)
   @calls = proof_only(@calls + [call])
   @recosted.record(Measurement { ..call, cost: recosted.cost })
 
-  (largest, smallest) = (@fit.points[0].size, @fit.points[@fit.points.size - 1].size)
-  is_in_range = call.size <= largest and call.size * 10 > smallest * 9
-  if is_in_range and call.cost > (@shown?.cost else 0) {
+  if @fit.covers(call.size) and call.cost > (@shown?.cost else 0) {
     @shown = Call { routine, began_at: recosted.began_at, size: call.size, cost: call.cost }
   }
 }

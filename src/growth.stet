@@ -148,11 +148,25 @@ spec fn is_as_steep(found: Fit?, other: Fit?) -> Bool {
 }
 
 // A fit's range is from the smallest size that it rests on, or less than a tenth below that, up to
-// the largest.
+// the largest. This is the check on `covers`, so the two share no code.
 pub spec fn Fit.has_in_range(self, size: Int) -> Bool {
   (any point in @points { 10 * (point.size - size) < point.size })
     and any point in @points { size <= point.size }
 }
+
+pub fn Fit.smallest_size(self) -> Int { @points[@points.size - 1].size }
+
+pub fn Fit.largest_size(self) -> Int { @points[0].size }
+
+// Whether a size is in the fit's range, which includes those that would merge with its smallest.
+pub fn Fit.covers(self, size: Int) -> Bool {
+  claim result == @has_in_range(size)
+
+  size <= @largest_size() and not is_a_tenth_below(size, @smallest_size())
+}
+
+// Whether a size is a tenth or more below another, and so isn't merged with it.
+fn is_a_tenth_below(size: Int, other: Int) -> Bool { size * 10 <= other * 9 }
 
 pub fn Fit.cost_at(self, size: F64) -> F64 { @scale * size.pow(@exponent) }
 
@@ -351,7 +365,7 @@ fn merge_close_sizes(points: [Point]) -> List<Point> {
     }
 
     last = merged.size - 1
-    if last >= 0 and point.size * 10 > merged[last].size * 9 {
+    if last >= 0 and not is_a_tenth_below(point.size, merged[last].size) {
       merged[last].cost = max(merged[last].cost, point.cost)
     } else {
       merged.push(point)

@@ -73,6 +73,12 @@ test "a fit rests on the largest sizes" {
   expect spread.points.map(point => point.size) == [1000, 900, 800, 700, 20, 10]
 }
 
+test "a fit covers its own sizes, and those less than a tenth below the smallest" {
+  found = fit(samples_of([10, 100, 150, 200, 300, 400], n => n)) else panic("these are spread")
+  expect found.smallest_size() == 100 and found.largest_size() == 400
+  expect up_to(500).filter(size => found.covers(size)) == up_to(400)[90..]
+}
+
 test "a square shows through large fixed and linear costs" {
   expect is_flagged(up_to(1000), n => 10_000 + 100 * n + n * n) == true
   expect is_flagged(doubling(2048), n => 10_000 + 100 * n + n * n) == true

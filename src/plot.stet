@@ -33,8 +33,8 @@ pub fn draw(samples: [Sample], fit: Fit?) -> Text {
 
 // The curve covers only the sizes that it was fitted to.
 fn Canvas.draw_curve(edit self, fit: Fit) {
-  largest = F64(fit.points[0].size)
-  smallest = F64(fit.points[fit.points.size - 1].size)
+  largest = F64(fit.largest_size())
+  smallest = F64(fit.smallest_size())
   for column in 0..columns {
     size = F64(@top_size) * F64(column) / F64(columns - 1)
     if smallest <= size <= largest { @mark(size, fit.cost_at(size), fit_mark) }
