@@ -1,4 +1,4 @@
-// The plain meaning of cost, which only claims use. Every step is added once to the total of each
+// The definition of cost, which only claims use. Every step is added once to the total of each
 // open call, and to the own steps of just the innermost.
 pub spec data Cost { total: Int = 0, own: Int = 0 }
 

@@ -1,6 +1,5 @@
-// The plain meaning of input size, which only claims use. Each open call has a record of how it
-// first used each cell, itself or through a callee. Its size is the number of cells that it first
-// read.
+// The definition of input size, which only claims use. Each open call has a record of how it first
+// used each cell, itself or through a callee. Its size is the number of cells that it first read.
 import ./line { Line }
 
 pub spec type Use = unused | loaded | stored

@@ -208,6 +208,7 @@ spec fn View.pauses_at(self, program: Program, later: View, pause: Pause?) -> Bo
   }
 }
 
+// Takes turns at single steps and a batch.
 fn Machine.run_until_pause(
   edit self,
   program: Program,
@@ -220,34 +221,80 @@ fn Machine.run_until_pause(
   claim if succeeds { first.pauses_at(program, @view(), result) }
   claim if fails Problem(problem) { first.ends_in(program, @view().stopped(program, problem)) }
 
-  var pass = Pass.new(), wait = min_wait, until_batch = wait
+  var pass = Pass.new(), wait = min_wait
   loop {
     invariant first.leads_to(program, @view())
 
-    // The inner loop can overrun its allowance, so the last steps before the limit are taken here.
-    allowance = min(@max_steps - @steps - program.code.size, until_batch)
-    is_quick = allowance > 0 and code.ops[@position].kind is not :slow
-    before = @steps
-    is_spent = if is_quick {
-      @run_quickly(program, code, allowance, on_call)
-    } else {
-      if @run_slowly(program, until_batch, on_print, on_call) is some(pause) { return pause }
-      @steps - before > until_batch
-    }
-
     proof first.goes_through(program, @view())
-    until_batch = max(until_batch - (@steps - before), 1)
-    if is_spent {
-      paid_off = @run_batch(edit pass, program) >= min_useful_batch
-      wait = if paid_off { max(wait / 16, min_wait) } else { min(wait * 2, max_wait) }
-      until_batch = wait
-    } else if is_quick and @run_slowly(program, 0, on_print, on_call) is some(pause) {
-      return pause
+    if @take_steps(program, code, wait, on_print, on_call) is some(pause) { return pause }
+    proof first.goes_through(program, @view())
+    wait = next_wait(wait, @run_batch(edit pass, program))
+  }
+}
+
+// The machine waits for so many steps before it tries a batch. It waits longer while they don't pay
+// off, so code that has no use for them loses almost nothing.
+const min_wait = 16
+const max_wait = 1 << 16
+const min_useful_batch = 128
+
+fn next_wait(wait: Int, batched_steps: Int) -> Int {
+  if batched_steps >= min_useful_batch { max(wait / 16, min_wait) } else { min(wait * 2, max_wait) }
+}
+
+// Takes about `count` single steps, in the inner loop wherever that can run them. Returns none if
+// it took them all.
+fn Machine.take_steps(
+  edit self,
+  program: Program,
+  code: QuickCode,
+  count: Int,
+  on_print: fn(Int),
+  on_call: fn(CallEvent),
+) -> Pause? {
+  spec first = (old self).view()
+  proved require first.is_sound(program) and code.is_for(program)
+  claim if succeeds { first.pauses_at(program, @view(), result) }
+  claim if fails Problem(problem) { first.ends_in(program, @view().stopped(program, problem)) }
+
+  var left = count
+  loop {
+    invariant first.leads_to(program, @view())
+
+    // The inner loop can overrun its allowance, so it doesn't get the last steps before the limit.
+    allowance = min(@max_steps - @steps - program.code.size, left)
+    before = @steps
+    proof first.goes_through(program, @view())
+    if allowance > 0 and code.ops[@position].kind is not :slow {
+      if @run_quickly(program, code, allowance, on_call) { return none }
+      left = max(left - (@steps - before), 1)
+      proof first.goes_through(program, @view())
+      if @get_unstuck(program, on_print, on_call) is some(pause) { return pause }
+    } else {
+      if @run_slowly(program, left, on_print, on_call) is some(pause) { return pause }
+      if @steps - before > left { return none }
+      left = max(left - (@steps - before), 1)
     }
   }
 }
 
-// Runs up to the first request, and carries that out.
+// Runs the instruction that the inner loop stopped at. With no allowance, this goes no further than
+// the first jump, so that the inner loop soon takes over again.
+inline fn Machine.get_unstuck(
+  edit self,
+  program: Program,
+  on_print: fn(Int),
+  on_call: fn(CallEvent),
+) -> Pause? {
+  spec first = (old self).view()
+  proved require first.is_sound(program)
+  claim if succeeds { first.pauses_at(program, @view(), result) }
+  claim if fails Problem(problem) { first.ends_in(program, @view().stopped(program, problem)) }
+
+  @run_slowly(program, allowance: 0, on_print, on_call)
+}
+
+// Takes steps without the inner loop, up to the first request, and carries that out.
 fn Machine.run_slowly(
   edit self,
   program: Program,
@@ -261,7 +308,7 @@ fn Machine.run_slowly(
   claim if succeeds { first.pauses_at(program, @view(), result) }
   claim if fails Problem(problem) { first.ends_in(program, @view().stopped(program, problem)) }
 
-  request = @run_plainly(program.code, allowance) catch problem {
+  request = @interpret(program.code, allowance) catch problem {
     proof first.fails_with(program, @view(), problem)
     fail problem
   }
@@ -344,12 +391,6 @@ fn Machine.try_renumbering(edit self) -> Bool {
   true
 }
 
-// The machine tries a batch every so many steps. It waits longer while they don't pay off, so code
-// that has no use for them loses almost nothing.
-const min_wait = 16
-const max_wait = 1 << 16
-const min_useful_batch = 128
-
 // Each try at a batch visits all of the routine's registers, so it isn't made with more than these.
 // A routine that isn't small may still have few, since its numbers take none.
 const max_batched_registers = 255
@@ -381,7 +422,7 @@ fn Machine.run_batch(edit self, edit pass: Pass, program: Program) -> Int {
   steps
 }
 
-// What `run_plainly` leaves to its caller. The first four are instructions that it has counted. The
+// What `interpret` leaves to its caller. The first four are instructions that it has counted. The
 // next two have to be done before the next instruction can run.
 type Request =
   | allocate(target: u32, count: Int)
@@ -410,7 +451,7 @@ spec fn Request.is_for(self, code: [Instruction], at: View) -> Bool {
 
 // Runs instructions in their original form, up to the first that needs a request. Once it has taken
 // more than `allowance` steps, it also stops after a jump, which is a good place to try a batch.
-fn Machine.run_plainly(edit self, code: [Instruction], allowance: Int) -> Request {
+fn Machine.interpret(edit self, code: [Instruction], allowance: Int) -> Request {
   spec first = (old self).view()
   spec width = first.registers.size - first.base
   proved require @steps <= @max_steps

@@ -38,7 +38,7 @@ pub type Meter<S: Word> {
   streak: Streak = Streak {},
   pub readonly renumbered: Int = 0,  // how many stamps `renumber` has visited, for tests
 
-  // What a plain meter would keep. These only exist in proofs.
+  // What the model keeps. These only exist in proofs.
   pub readonly records: ProofOnly<List<List<Use>>> = proof_only([]),
   pub readonly ledger: ProofOnly<Ledger> = proof_only(Ledger {}),
 }

@@ -1,5 +1,5 @@
 // The whole machine as README.md describes it, for claims. It takes one instruction at a time, and
-// measures each call in the plain way. The real machine is proved to end as this one does.
+// measures each call by the definitions. The real machine is proved to end as this one does.
 part proofs/model
 
 import ./assembler { Instruction, Operand, Program }
