@@ -152,51 +152,39 @@ fn Machine.run_to_end(
 
   spec paused = machine.view()
   proof if pause is not :ended(_) { first.goes_through(program, paused) }
-  Machine {
-    position,
-    steps,
-    spent_steps,
-    max_steps,
-    free_cells,
-    registers,
-    base,
-    memory,
-    meter,
-    shown,
-  } = take machine
-
   match pause {
-    :ended(ending) => Finish { outcome: Outcome { steps, ending }, shown }
-    :narrow_cells => {
-      wider = word.widened(memory)
-      Machine {
-        position,
-        steps,
-        spent_steps,
-        max_steps,
-        free_cells,
-        registers,
-        base,
-        memory: wider,
-        meter,
-        shown,
-      }.run_to_end(program, code, on_print, on_call)
+    :ended(ending) => Finish {
+      outcome: Outcome { steps: machine.steps, ending },
+      shown: machine.shown,
     }
-    :narrow_stamps => {
-      wider = meter.widened()
-      Machine {
-        position,
-        steps,
-        spent_steps,
-        max_steps,
-        free_cells,
-        registers,
-        base,
-        memory,
-        meter: wider,
-        shown,
-      }.run_to_end(program, code, on_print, on_call)
-    }
+    :narrow_cells => machine
+      .converted(memory => word.widened(memory), meter => meter)
+      .run_to_end(program, code, on_print, on_call)
+    :narrow_stamps => machine
+      .converted(memory => memory, meter => meter.widened())
+      .run_to_end(program, code, on_print, on_call)
+  }
+}
+
+// Moves a machine to other widths. That changes its type, so `..self` can't copy the other fields.
+inline fn Machine.converted<C: Word, S: Word, D: Word, T: Word>(
+  take self,
+  convert_memory: fn(take List<C>) -> List<D>,
+  convert_meter: fn(take Meter<S>) -> Meter<T>,
+) -> Machine<D, T> {
+  claim result.view() == (old self).view()
+
+  Machine {
+    position: @position,
+    steps: @steps,
+    spent_steps: @spent_steps,
+    max_steps: @max_steps,
+    free_cells: @free_cells,
+    registers: take @registers,
+    base: @base,
+    memory: convert_memory(take @memory),
+    meter: convert_meter(take @meter),
+    shown: @shown,
   }
 }
 
