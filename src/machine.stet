@@ -12,6 +12,7 @@ import ./meter { Measurement, Meter }
 import ./model { End, Event, State, Status }
 import ./pass { Irregular, Pass, Relation }
 import ./quick_code { Kind, Op, QuickCode, Site }
+import ./renumbering { Budget }
 import ./word { Word }
 
 // An open call takes up this many cells besides its routine's footprint, for the records that are
@@ -47,7 +48,7 @@ pub type CallEvent =
 type Machine<C: Word, S: Word> {
   position: Size,  // the next instruction
   steps: Int = 0,
-  spent_steps: Int = 0,  // those that have paid for renumbering, or took no time and so can't
+  instant_steps: Int = 0,  // those of the steps that a batch took in no time
   max_steps: Int,
   free_cells: Int,
 
@@ -57,6 +58,7 @@ type Machine<C: Word, S: Word> {
   base: Size = 0,
   memory: List<C>,
   meter: Meter<S>,
+  renumbering_budget: Budget = Budget.new(),
 
   // What `on_print` and `on_call` have been given. It only exists in proofs.
   shown: ProofOnly<List<Event>> = proof_only([]),
@@ -177,13 +179,14 @@ inline fn Machine.converted<C: Word, S: Word, D: Word, T: Word>(
   Machine {
     position: @position,
     steps: @steps,
-    spent_steps: @spent_steps,
+    instant_steps: @instant_steps,
     max_steps: @max_steps,
     free_cells: @free_cells,
     registers: take @registers,
     base: @base,
     memory: convert_memory(take @memory),
     meter: convert_meter(take @meter),
+    renumbering_budget: @renumbering_budget,
     shown: @shown,
   }
 }
@@ -361,20 +364,13 @@ inline fn Machine.finish_call(edit self, routine: Int, now: Int, on_call: fn(Cal
   )
 }
 
-// Renumbering the timestamps keeps them narrow, but visits them all. So it's only done while that's
-// a small part of the run's time, and has to be paid for with steps that took some. Only so many
-// can be saved up, or a long stretch without calls would slow down those that come after it.
-const steps_per_renumbered_stamp = 64
-const max_saved_steps = 1 << 32
-
 // Returns whether there's now a stamp for another call.
 fn Machine.try_renumbering(edit self) -> Bool {
   claim @view() == (old self).view()
 
-  saved = min(@steps - @spent_steps, max_saved_steps)
-  price = (@memory.size + @meter.depth()) * steps_per_renumbered_stamp
-  if @meter.depth() >= S.most or price > saved { return false }
-  @spent_steps = @steps - (saved - price)
+  if @meter.depth() >= S.most { return false }
+  stamp_count = @memory.size + @meter.depth()
+  if not @renumbering_budget.try_to_pay(stamp_count, @steps - @instant_steps) { return false }
   @meter.renumber()
   true
 }
@@ -399,7 +395,7 @@ fn Machine.run_batch(edit self, edit pass: Pass, program: Program) -> Int {
   @steps += steps
 
   // A pass that moves through memory is worth one step, and any others may take no time at all.
-  @spent_steps += steps - if pass.moves_through_memory() { count } else { 0 }
+  @instant_steps += steps - if pass.moves_through_memory() { count } else { 0 }
   proof pass.is_its_steps(
     program.code,
     count,

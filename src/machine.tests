@@ -215,23 +215,28 @@ test "random programs run as on the plain machine" (seed: u32) {
 }
 
 // Runs a program with 8-bit timestamps, which run out every hundred calls or so. The machine only
-// renumbers them if it has taken many steps, so it starts with `idle_steps` that aren't reported.
-fn run_with_tiny_stamps(program: Program, idle_steps: Int) -> plain.Run {
+// renumbers them if its steps can pay for that, so it starts with `earlier_steps`, which count as
+// having taken time but aren't reported.
+fn run_with_tiny_stamps(program: Program, earlier_steps: Int) -> plain.Run {
   var machine = Machine<i8, i8>.new(program, [], Limits {})
-  machine.steps = idle_steps
-  machine.meter.enter(idle_steps)
+  machine.steps = earlier_steps
+  machine.meter.enter(earlier_steps)
   var events = List<CallEvent>(), printed = List<Int>()
   outcome = machine.run_to_end(
     program,
     quick_code.prepare(program),
     n => printed.push(n),
     event => events.push(match event {
-      :began(site, now) => :began(site, now - idle_steps)
+      :began(site, now) => :began(site, now - earlier_steps)
       :finished(_, _) => event
     }),
   ).outcome
 
-  plain.Run { outcome: Outcome { ..outcome, steps: outcome.steps - idle_steps }, printed, events }
+  plain.Run {
+    outcome: Outcome { ..outcome, steps: outcome.steps - earlier_steps },
+    printed,
+    events,
+  }
 }
 
 test "long recursive programs run as on the plain machine, as timestamps run out" (seed: u32) {
@@ -241,8 +246,8 @@ test "long recursive programs run as on the plain machine, as timestamps run out
   expect expected.outcome.ending is :returned(_) and expected.calls().size > 300
 
   // The timestamps are widened at once, or renumbered once and then widened, or never widened.
-  for idle_steps in [0, 100_000, 1 << 40] {
-    expect run_with_tiny_stamps(program, idle_steps) == expected
+  for earlier_steps in [0, 100_000, 1 << 40] {
+    expect run_with_tiny_stamps(program, earlier_steps) == expected
   }
 }
 
@@ -356,11 +361,11 @@ fn calls_and_renumbered(text: Str) -> (Int, Int) {
 }
 
 // Loops whose steps take no time, since each of their passes reads the same cells, if any.
-const idle_bodies: List<Text> = ["", "x = [1];", "x = [2];y = i * 3;if y < x goto again;"]
+const instant_bodies: List<Text> = ["", "x = [1];", "x = [2];y = i * 3;if y < x goto again;"]
 
 test "steps that take no time don't make calls renumber more stamps" (depth: u8, cells: u16) {
   (before, between) = each((1 << 50, 1), (1, 1 << 40))
-  text = "routine spin(n);again:;{idle_bodies[each(0..idle_bodies.size)]}i = i + 1;"
+  text = "routine spin(n);again:;{instant_bodies[each(0..instant_bodies.size)]}i = i + 1;"
     + "if i < n goto again;end;"
     + "routine down(depth);if depth == 0 goto bottom;depth = depth - 1;call down(depth);return;"
     + "bottom:;call spin({between});i = i + 1;if i < 500 goto bottom;end;"
