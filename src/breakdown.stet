@@ -2,7 +2,7 @@
 // the routine's innermost open call: to its own steps if it's running, and otherwise to the line
 // where it waits. A call or a return only concerns two routines, however many calls are open.
 import ./assembler { Program }
-import ./machine { Limits }
+import ./job { Job }
 
 // A call that finished.
 pub data Call { routine: Int, began_at: Int, size: Int, cost: Int }
@@ -17,41 +17,33 @@ pub data Row {
 pub type Breakdown { pub readonly call: Call, pub readonly rows: List<Row> }
   claim @rows.sum(row => row.steps) == @call.cost
 
-// `calls` are from a run with these arguments and limits, and each is of a different routine.
-pub fn break_down(
-  program: Program,
-  arguments: [Int],
-  limits: Limits,
-  calls: [Call],
-) -> List<Breakdown> {
-  proved require program.is_well_formed()
+// `calls` are from a run of this job, and each is of a different routine.
+pub fn break_down(job: Job, calls: [Call]) -> List<Breakdown> {
   claim result.map(breakdown => breakdown.call) == calls
 
+  program = job.program
   var accounts = Accounts.new(program, calls)
-  var open = List<(Int, Int)>()  // each call's site and when it began, but for the first
-  _ = machine.run(
-    program,
-    arguments,
-    limits,
-    _ => {},
-    event => match event {
-      :began(site, now) => {
-        open.push((site, now))
-        if edit accounts.open_at(program.owners[site], now) is some(caller) {
-          caller.wait(site, now)
-        }
+  var open = List<(Int?, Int)>()  // each call's site, and when it began
+  job.rerun(event => match event {
+    :began(routine, called_at, now) => {
+      open.push((called_at, now))
+      if called_at is some(site)
+          and edit accounts.open_at(program.owners[site], now) is some(caller) {
+        caller.wait(site, now)
+      }
 
-        if edit accounts.open_at(program.callee_at(site), now) is some(callee) { callee.enter(now) }
+      if edit accounts.open_at(routine, now) is some(callee) { callee.enter(now) }
+    }
+    :finished(routine, call) => {
+      (called_at, began_at) = open.pop() else panic("a call is open")
+      now = began_at + call.cost
+      if edit accounts.open_at(routine, now) is some(callee) { callee.leave(now) }
+      if called_at is some(site)
+          and edit accounts.open_at(program.owners[site], now) is some(caller) {
+        caller.resume(call.size, now)
       }
-      :finished(routine, call) => if open.pop() is some((site, began_at)) {
-        now = began_at + call.cost
-        if edit accounts.open_at(routine, now) is some(callee) { callee.leave(now) }
-        if edit accounts.open_at(program.owners[site], now) is some(caller) {
-          caller.resume(call.size, now)
-        }
-      }
-    },
-  )
+    }
+  })
 
   calls.map(call => accounts.close(call))
 }

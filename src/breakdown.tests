@@ -3,7 +3,7 @@ import ./snippet
 // A row is listed as its line, calls, largest size and steps.
 fn rows_of(text: Str, calls: [Call]) -> List<List<(Int?, Int, Int, Int)>> {
   program = snippet.assemble(text)
-  break_down(program, [], Limits {}, calls).map(breakdown => breakdown.rows.map(row => {
+  break_down(Job.new(program), calls).map(breakdown => breakdown.rows.map(row => {
     (row.site.map(site => program.lines[site]), row.calls, row.largest, row.steps)
   }))
 }

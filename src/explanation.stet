@@ -6,7 +6,7 @@ import unicode
 import ./assembler { Program }
 import ./breakdown { Breakdown, Call, Row }
 import ./growth { Fit }
-import ./machine { Limits }
+import ./job { Job }
 import ./meter { Measurement }
 import ./recost { Recosted, Recoster }
 import ./report { SteepRoutine }
@@ -16,16 +16,8 @@ type Block { name: Str, is_culprit: Bool, breakdown: Breakdown }
 
 pub type Explanation { blocks: List<Block> }
 
-// `steep` are the steep routines of a run with these arguments and limits, in the table's order.
-pub fn explain(
-  program: Program,
-  arguments: [Int],
-  limits: Limits,
-  steep: [SteepRoutine],
-  threshold: F64,
-) -> Explanation uses nothing {
-  proved require program.is_well_formed()
-
+// `steep` are the steep routines of a run of this job, in the table's order.
+pub fn explain(job: Job, steep: [SteepRoutine], threshold: F64) -> Explanation uses nothing {
   // If anything is steep, something is named to mend, and only steep routines are.
   claim result.culprits().is_empty() == steep.is_empty()
   claim every name in result.culprits() {
@@ -33,9 +25,9 @@ pub fn explain(
   }
 
   if steep.is_empty() { return Explanation { blocks: [] } }
-  reviews = review_calls(program, arguments, limits, steep)
+  reviews = review_calls(job, steep)
   shown = reviews.map(review => review.shown else panic("a fit rests on sizes that calls had"))
-  breakdowns = breakdown.break_down(program, arguments, limits, shown)
+  breakdowns = breakdown.break_down(job, shown)
 
   var blocks = List<Block>()
   for i, review in take reviews {
@@ -91,34 +83,18 @@ fn Review.record(edit self, routine: Int, call: Measurement, recosted: Recosted)
   }
 }
 
-fn review_calls(
-  program: Program,
-  arguments: [Int],
-  limits: Limits,
-  steep: [SteepRoutine],
-) -> List<Review> {
-  proved require program.is_well_formed()
-
-  var places = List<Int?>.filled(program.routines.size, none)  // each routine's in `steep`
+fn review_calls(job: Job, steep: [SteepRoutine]) -> List<Review> {
+  var places = List<Int?>.filled(job.program.routines.size, none)  // each routine's in `steep`
   for place, suspect in steep { places[suspect.routine.index] = place }
 
   var reviews = steep.map(suspect => Review { fit: suspect.fit })
   var recoster = Recoster.new(steep.size)
-  if places[program.main] is some(place) { recoster.enter(place, 0) }
-  _ = machine.run(
-    program,
-    arguments,
-    limits,
-    _ => {},
-    event => match event {
-      :began(site, now) => if places[program.callee_at(site)] is some(place) {
-        recoster.enter(place, now)
-      }
-      :finished(routine, call) => if places[routine] is some(place) {
-        reviews[place].record(routine, call, recoster.leave(call))
-      }
-    },
-  )
+  job.rerun(event => match event {
+    :began(routine, _, now) => if places[routine] is some(place) { recoster.enter(place, now) }
+    :finished(routine, call) => if places[routine] is some(place) {
+      reviews[place].record(routine, call, recoster.leave(call))
+    }
+  })
 
   reviews
 }

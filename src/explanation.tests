@@ -1,6 +1,7 @@
 // Compares explanations with a slow model, which follows the words of README.md and visits every
 // open call at every turn. It shares only the fit with the real code.
 import ./assembler
+import ./machine { Limits }
 import ./plain
 import ./profile
 import ./random_programs
@@ -113,7 +114,8 @@ test "random programs are explained as the slow model explains them" (seed: u32)
   program = assembler.assemble(random_programs.growing_program(seed))
   limits = Limits { steps: if seed % 4 == 0 { 100_000 } else { Int.max_value() } }
   threshold = [1.5, 1.5, 0.9, 2.2, 1.2][seed % 5]
-  measured = profile.measure(program, [], limits, _ => {})
+  job = Job.new(program, [], limits)
+  measured = profile.measure(job, _ => {})
   findings = Report.new(measured, threshold)
   steep = findings.steep_routines()
 
@@ -130,7 +132,7 @@ test "random programs are explained as the slow model explains them" (seed: u32)
     culprits + blocks.filter(block => not block.is_culprit)
   }
 
-  expect expected == explain(program, [], limits, steep, threshold).blocks.map(block => PlainBlock {
+  expect expected == explain(job, steep, threshold).blocks.map(block => PlainBlock {
     name: block.name,
     is_culprit: block.is_culprit,
     call: block.breakdown.call,

@@ -4,6 +4,7 @@ import io
 import system
 import ./assembler
 import ./explanation
+import ./job { Job }
 import ./machine { Cells, Limits, Steps }
 import ./profile
 import ./report { Report }
@@ -62,25 +63,25 @@ fn load(file: cli.File) -> assembler.Program {
 }
 
 fn run(options: Options) -> Exit {
-  // The program runs with the user's numbers and limits.
-  claim before profile.measure(_, arguments, limits, _) {
-    arguments == options.arguments
-      and limits.memory == options.memory
-      and limits.steps == (options.max_steps else Int.max_value())
+  // The program runs with the user's numbers and job.limits.
+  claim before profile.measure(job, _) {
+    job.arguments == options.arguments
+      and job.limits.memory == options.memory
+      and job.limits.steps == (options.max_steps else Int.max_value())
   }
 
   // It's only run once aloud. An explanation is of the same run, and of just what's steep in it.
   claim profile.measure.calls.size <= 1
-  claim before explanation.explain(program, arguments, limits, steep, threshold) {
+  claim before explanation.explain(job, steep, threshold) {
     threshold == options.threshold
-      and last profile.measure(program, arguments, limits, _) returned measured
+      and last profile.measure(job, _) returned measured
       and steep.is_empty() == (verdict_on(measured, threshold) is :nothing_steep)
       and every suspect in steep { report.is_steep(suspect.routine, threshold) }
   }
 
   // The totals are of the same run too, and are only worked out if they were asked for.
-  claim before totals.total_steps(program, arguments, limits) {
-    options.totals and last profile.measure(program, arguments, limits, _) returned _
+  claim before totals.total_steps(job) {
+    options.totals and last profile.measure(job, _) returned _
   }
 
   // Only a program that ran to its end is passed or flagged, and by the user's threshold.
@@ -110,21 +111,19 @@ fn run(options: Options) -> Exit {
     fail Failure { exit: :bad_input, message }
   }
 
-  // What the program prints goes to standard error, so that it can't end up in the CSV.
   limits = Limits { memory: options.memory, steps: options.max_steps else Int.max_value() }
-  measured = profile.measure(program, options.arguments, limits, n => io.print_error("{n}"))
+  job = Job.new(program, options.arguments, limits)
+
+  // What the program prints goes to standard error, so that it can't end up in the CSV.
+  measured = profile.measure(job, n => io.print_error("{n}"))
   findings = Report.new(measured, options.threshold)
-  total_steps = if options.totals {
-    totals.total_steps(program, options.arguments, limits)
-  } else {
-    none
-  }
+  total_steps = if options.totals { totals.total_steps(job) } else { none }
 
   var output = if options.csv { measured.csv() } else { findings.text(total_steps) }
   if options.explain {
     steep = findings.steep_routines()
-    explained = explanation.explain(program, options.arguments, limits, steep, options.threshold)
-    output.add(explained.text(program))
+    explained = explanation.explain(job, steep, options.threshold)
+    output.add(explained.text(job.program))
   }
 
   if not (options.csv or options.no_plots) { output.add(findings.plots()) }

@@ -1,6 +1,6 @@
 // Sums up a run's calls, by routine and by input size.
-import ./assembler { Program }
-import ./machine { Limits, Outcome }
+import ./job { Job }
+import ./machine { Outcome }
 import ./tally { Sample, Tally }
 
 pub data RoutineProfile {
@@ -14,12 +14,12 @@ pub data RoutineProfile {
 // Only finished calls are counted, since one that was cut short has no true size or cost.
 pub data Profile { outcome: Outcome, routines: List<RoutineProfile> }
 
-pub fn measure(program: Program, arguments: [Int], limits: Limits, on_print: fn(Int)) -> Profile {
-  proved require program.is_well_formed()
+pub fn measure(job: Job, on_print: fn(Int)) -> Profile {
   claim every routine in result.routines { tally.is_in_order(routine.samples) }
 
+  program = job.program
   var tallies = List.filled(program.routines.size, Tally.new())
-  outcome = machine.run(program, arguments, limits, on_print, event => {
+  outcome = machine.run(program, job.arguments, job.limits, on_print, event => {
     if event is :finished(routine, call) { tallies[routine].record(call) }
   })
 

@@ -1,10 +1,11 @@
 import ./assembler
+import ./machine { Limits }
 import ./plain
 import ./random_programs
 import ./snippet
 
 fn profile_of(text: Str) -> Profile {
-  measure(snippet.assemble(text), [], Limits {}, _ => {})
+  measure(Job.new(snippet.assemble(text)), _ => {})
 }
 
 test "in a recursion, own costs add up to the run's steps" {
@@ -29,7 +30,7 @@ test "each routine's profile sums up its calls on the plain machine" (seed: u32)
   program = assembler.assemble(random_programs.long_program(seed, first_calls: 0))
   limits = Limits { steps: each(5000, Int.max_value()) }
   expected = plain.run(program, [], limits)
-  profile = measure(program, [], limits, _ => {})
+  profile = measure(Job.new(program, [], limits), _ => {})
   expect profile.outcome == expected.outcome
   expect profile.routines.map(routine => (routine.name, routine.line))
     == program.routines.map(routine => (routine.name, routine.line))

@@ -1,9 +1,10 @@
 import ./assembler
+import ./job { Job }
 import ./machine { Limits }
 import ./plain
 
 // A call of `outer`, which passes its work on to `inner`, or of `inner` itself.
-type Job { is_outer: Bool, cells: u8, doublings: Doublings }
+type Task { is_outer: Bool, cells: u8, doublings: Doublings }
 type Doublings = Int where 0 <= it <= 14
 
 const workers = """
@@ -23,7 +24,7 @@ const workers = """
   end
   """
 
-fn Job.line(self) -> Text {
+fn Task.line(self) -> Text {
   "call {if @is_outer { "outer" } else { "inner" }}({@cells}, {1 << @doublings})\n"
 }
 
@@ -32,13 +33,13 @@ fn is_unjudged(report: Str, name: Str) -> Bool {
 }
 
 test "a call that takes most of a run is pointed out just when its routine has five and no verdict" (
-  jobs: List<Job>,
+  tasks: List<Task>,
   is_stopped: Bool,
 ) {
-  body = jobs.map(job => job.line()).join("") + if is_stopped { "x = 1 / 0\n" } else { "" }
+  body = tasks.map(task => task.line()).join("") + if is_stopped { "x = 1 / 0\n" } else { "" }
   program = assembler.assemble("{workers}\nroutine main()\np = alloc 255\n{body}end")
   run = plain.run(program, [], Limits {})
-  measured = profile.measure(program, [], Limits {}, _ => {})
+  measured = profile.measure(Job.new(program), _ => {})
   text = Report.new(measured, 1.5).text(none)
 
   // `inner` has more steps of its own, so it comes first in the table.

@@ -2,26 +2,16 @@
 // run again for this, in silence, so that a run without --totals pays nothing for it.
 part totals_meaning
 
-import ./assembler { Program }
-import ./machine { Limits }
+import ./job { Job }
 import ./meter { Measurement }
 
 // Returns a total for each of the program's routines.
-pub fn total_steps(program: Program, arguments: [Int], limits: Limits) -> List<Int> uses nothing {
-  proved require program.is_well_formed()
-
-  var totals = Totals.new(program.routines.size)
-  totals.enter(program.main)
-  _ = machine.run(
-    program,
-    arguments,
-    limits,
-    _ => {},
-    event => match event {
-      :began(site, _) => totals.enter(program.callee_at(site))
-      :finished(routine, call) => totals.leave(routine, call)
-    },
-  )
+pub fn total_steps(job: Job) -> List<Int> uses nothing {
+  var totals = Totals.new(job.program.routines.size)
+  job.rerun(event => match event {
+    :began(routine, _, _) => totals.enter(routine)
+    :finished(routine, call) => totals.leave(routine, call)
+  })
 
   totals.steps
 }

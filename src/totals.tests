@@ -1,11 +1,12 @@
-import ./assembler
+import ./assembler { Program }
+import ./machine { Limits }
 import ./plain
 import ./profile
 import ./random_programs
 import ./snippet
 
 fn totals_of(text: Str, limits: Limits = Limits {}) -> List<Int> {
-  total_steps(snippet.assemble(text), [], limits)
+  total_steps(Job.new(snippet.assemble(text), [], limits))
 }
 
 // down(n) takes 4n + 2 steps.
@@ -70,10 +71,11 @@ test "random programs have the slow model's totals, which cover their own steps"
 
   program = assembler.assemble(text)
   limits = Limits { steps: each(4000 + Int(seed) * 61 % 20_000, most_steps) }
-  totals = total_steps(program, [], limits)
+  job = Job.new(program, [], limits)
+  totals = total_steps(job)
   expect totals == plain_totals(program, limits)
 
-  measured = profile.measure(program, [], limits, _ => {})
+  measured = profile.measure(job, _ => {})
   for i, routine in measured.routines {
     expect routine.own_cost <= totals[i] <= measured.outcome.steps
     if calls_nothing(program, i) { expect totals[i] == routine.own_cost }
@@ -83,5 +85,5 @@ test "random programs have the slow model's totals, which cover their own steps"
 test "a random program that loops until it's stopped has the slow model's totals" {
   program = assembler.assemble(random_programs.program(120))
   limits = Limits { steps: 50_000 }
-  expect total_steps(program, [], limits) == plain_totals(program, limits)
+  expect total_steps(Job.new(program, [], limits)) == plain_totals(program, limits)
 }

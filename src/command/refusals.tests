@@ -2,6 +2,7 @@
 import server/scenarios { CommandResult, run_command }
 import /src/assembler
 import /src/explanation
+import /src/job { Job }
 import /src/machine { Limits }
 import /src/main { with_program }
 import /src/profile
@@ -99,13 +100,13 @@ test "a damaged program never crashes the detector" (position: u16, source: u16?
   }
 
   arguments = List.filled(program.routines[program.main].parameter_count, 60)
-  limits = Limits { memory: 10_000, steps: 20_000 }
-  measured = profile.measure(program, arguments, limits, _ => {})
+  job = Job.new(program, arguments, Limits { memory: 10_000, steps: 20_000 })
+  measured = profile.measure(job, _ => {})
   findings = Report.new(measured, 1.5)
   expect measured.outcome.steps <= 20_000
   expect (findings.text(none) + findings.plots()).ends_with("\n")
-  expect findings.text(totals.total_steps(program, arguments, limits)).contains("total steps")
+  expect findings.text(totals.total_steps(job)).contains("total steps")
 
-  explained = explanation.explain(program, arguments, limits, findings.steep_routines(), 1.5)
+  explained = explanation.explain(job, findings.steep_routines(), 1.5)
   expect explained.text(program).contains("To mend: ") == findings.has_steep_routine()
 }
