@@ -116,10 +116,10 @@ fn run(options: Options) -> Exit {
 
   // What the program prints goes to standard error, so that it can't end up in the CSV.
   measured = profile.measure(job, n => io.print_error("{n}"))
-  findings = Report.new(measured, options.threshold)
-  total_steps = if options.totals { totals.total_steps(job) } else { none }
+  var findings = Report.new(measured, options.threshold)
+  if options.totals { findings.add_totals(totals.total_steps(job)) }
 
-  var output = if options.csv { measured.csv() } else { findings.text(total_steps) }
+  var output = if options.csv { measured.csv() } else { findings.text() }
   if options.explain {
     steep = findings.steep_routines()
     explained = explanation.explain(job, steep, options.threshold)

@@ -11,6 +11,8 @@ pub data RoutineProfile {
   samples: List<Sample>,  // in order of size
 }
 
+pub fn RoutineProfile.call_count(self) -> Int { @samples.sum(sample => sample.calls) }
+
 // Only finished calls are counted, since one that was cut short has no true size or cost.
 pub data Profile { outcome: Outcome, routines: List<RoutineProfile> }
 

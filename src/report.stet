@@ -8,7 +8,11 @@ import ./tally
 
 type Verdict = steep(Fit) | fine(Fit) | too_few_sizes
 
-type Finding { routine: read RoutineProfile, verdict: Verdict }
+type Finding {
+  routine: read RoutineProfile,
+  verdict: Verdict,
+  total_steps: Int? = none,  // until they're added, and for a routine with no finished calls
+}
   // A routine is only judged if five of its own sizes are spread.
   claim if @verdict is not :too_few_sizes { growth.has_five_sizes(@routine.samples, two_from: 4) }
 
@@ -22,7 +26,21 @@ type Finding { routine: read RoutineProfile, verdict: Verdict }
     growth.has_five_sizes(@routine.samples, two_from: 32) or fit.exponent >= 2.5
   }
 
-pub type Report { outcome: Outcome, findings: List<Finding> }
+// The table's columns, in order.
+table Column  | heading: Str  | alignment: unicode.Align {
+  routine     | "routine"     | :left
+  calls       | "calls"       | :right
+  own_steps   | "own steps"   | :right
+  total_steps | "total steps" | :right
+  share       | "share"       | :right
+  sizes       | "sizes"       | :right
+  largest     | "largest"     | :right
+  its_cost    | "its cost"    | :right
+  growth      | "growth"      | :left
+  verdict     | "verdict"     | :left
+}
+
+pub type Report { outcome: Outcome, findings: List<Finding>, has_totals: Bool = false }
 
 // The steep routines come first, and then those that took the most steps themselves.
 pub fn Report.new(profile: Profile, threshold: F64) -> Report {
@@ -80,9 +98,24 @@ pub fn Report.steep_routines(self) -> List<SteepRoutine> {
   })
 }
 
-// With `totals`, which are in the order of the program's routines, the table has two more columns.
-pub fn Report.text(self, totals: List<Int>?) -> Text {
-  "{ending_line(@outcome)}\n\n{@overview(totals)}\n{@conclusion()}{@warnings()}"
+// Gives the table two more columns. `totals` are in the order of the program's routines.
+pub fn Report.add_totals(edit self, totals: [Int]) {
+  // Each routine keeps its place, its figures and its verdict.
+  claim @has_totals and @outcome == old @outcome and @findings.size == old @findings.size
+  claim every i, finding in @findings {
+    identical(finding, Finding { ..(old @findings)[i], total_steps: finding.total_steps })
+  }
+
+  @has_totals = true
+  for edit finding in @findings {
+    if not finding.routine.samples.is_empty() {
+      finding.total_steps = totals[finding.routine.index]
+    }
+  }
+}
+
+pub fn Report.text(self) -> Text {
+  "{ending_line(@outcome)}\n\n{@overview()}\n{@conclusion()}{@warnings()}"
 }
 
 fn ending_line(outcome: Outcome) -> Text {
@@ -93,84 +126,66 @@ fn ending_line(outcome: Outcome) -> Text {
   }
 }
 
-fn Report.overview(self, totals: List<Int>?) -> Text {
-  var heading: List<Text> = [
-    "routine", "calls", "own steps", "sizes", "largest", "its cost", "growth", "verdict",
-  ]
-  var alignments: List<unicode.Align> = [
-    :left,
-    :right,
-    :right,
-    :right,
-    :right,
-    :right,
-    :left,
-    :left,
-  ]
-  if totals is not none {
-    heading = with_totals(heading, ["total steps", "share"])
-    alignments = with_totals(alignments, [:right, :right])
-  }
-
-  unicode.format_table([heading] + @rows(totals), alignments)
+fn Report.overview(self) -> Text {
+  shown = columns(@has_totals)
+  heading: List<Text> = shown.map(column => "{column.heading}")
+  unicode.format_table([heading] + @rows(), shown.map(column => column.alignment))
 }
 
-fn Report.rows(self, totals: List<Int>?) -> List<List<Text>> {
-  // The totals add two cells to each row, and leave its other cells and its place as they were.
+fn columns(has_totals: Bool) -> List<Column> {
+  Column.all.filter(column => has_totals or column is not :total_steps | :share)
+}
+
+fn Report.rows(self) -> List<List<Text>> {
   claim result.size == @findings.size
-  claim every i, row in result {
-    if totals is none {
-      row == @findings[i].row()
-    } else {
-      row.size == 10 and row[..3] + row[5..] == @findings[i].row()
+  claim every i, row in result { row == @findings[i].row(@has_totals, @outcome.steps) }
+
+  @findings.map(finding => finding.row(@has_totals, @outcome.steps))
+}
+
+fn Finding.row(self, has_totals: Bool, run_steps: Int) -> List<Text> {
+  // The last two columns are the growth and the verdict.
+  spec last = if has_totals { 9 } else { 7 }
+  claim result.size == last + 1 and result[0] == @routine.name
+  claim (result[last] == "STEEP") == (@verdict is :steep(_))
+  claim (result[last] == "fine") == (@verdict is :fine(_))
+  claim if @verdict is :too_few_sizes { result[last - 1] == "-" }
+
+  columns(has_totals).map(column => @cell(column, run_steps) else "-")
+}
+
+// The totals add two cells to a row, and leave its other cells as they were.
+pub proof fn totals_only_add_two_cells(finding: Finding, total_steps: Int?, run_steps: Int) {
+  claim if finding.row(false, run_steps) returns usual
+      and Finding { ..finding, total_steps }.row(true, run_steps) returns row {
+    row.size == 10 and row[..3] + row[5..] == usual
+  }
+}
+
+// Returns none if the routine has nothing to show in this column.
+fn Finding.cell(self, column: Column, run_steps: Int) -> Text? {
+  samples = @routine.samples
+  match column {
+    :routine => @routine.name
+    :calls => @routine.call_count().with_commas()
+    :own_steps | :sizes if samples.is_empty() => none
+    :own_steps => @routine.own_cost.with_commas()
+    :total_steps => (try @total_steps).with_commas()
+    :share => share(try @total_steps, run_steps)
+    :sizes => samples.size.with_commas()
+    :largest => (try samples.last()).size.with_commas()
+    :its_cost => (try samples.last()).worst_cost.with_commas()
+    :growth => if @verdict is :steep(fit) | :fine(fit) { formula(fit) } else { none }
+    :verdict => match @verdict {
+      :steep(_) => "STEEP"
+      :fine(_) => "fine"
+      :too_few_sizes => if samples.is_empty() { "no finished calls" } else { "too few sizes" }
     }
   }
-
-  @findings.map(finding => {
-    steps = totals else return finding.row()
-    with_totals(finding.row(), finding.total_cells(steps[finding.routine.index], @outcome.steps))
-  })
-}
-
-// They come just after the own steps.
-fn with_totals<T: Copy>(columns: [T], totals: [T]) -> List<T> {
-  columns[..3] + totals + columns[3..]
-}
-
-fn Finding.total_cells(self, total: Int, run_steps: Int) -> List<Text> {
-  if @routine.samples.is_empty() { return ["-", "-"] }
-  [total.with_commas(), share(total, run_steps)]
 }
 
 // It's rounded down.
 pub fn share(steps: Int, whole: Int) -> Text { "{i128(steps) * 100 / whole}%" }
-
-fn Finding.row(self) -> List<Text> {
-  // The last two columns are the growth and the verdict.
-  claim result.size == 8 and result[0] == @routine.name
-  claim (result[7] == "STEEP") == (@verdict is :steep(_))
-  claim (result[7] == "fine") == (@verdict is :fine(_))
-  claim if @verdict is :too_few_sizes { result[6] == "-" }
-
-  samples = @routine.samples
-  largest =
-    samples.last() else return [@routine.name, "0", "-", "-", "-", "-", "-", "no finished calls"]
-  measured: List<Text> = [
-    @routine.name,
-    samples.sum(sample => sample.calls).with_commas(),
-    @routine.own_cost.with_commas(),
-    samples.size.with_commas(),
-    largest.size.with_commas(),
-    largest.worst_cost.with_commas(),
-  ]
-  judged: List<Text> = match @verdict {
-    :steep(fit) => [formula(fit), "STEEP"]
-    :fine(fit) => [formula(fit), "fine"]
-    :too_few_sizes => ["-", "too few sizes"]
-  }
-
-  measured + judged
-}
 
 fn formula(fit: Fit) -> Text { "n^{fit.exponent.to_fixed(2)}" }
 
@@ -222,7 +237,7 @@ fn Finding.cost_to_warn_of(self, run_steps: Int) -> Int? {
   }
 
   if @verdict is not :too_few_sizes { return none }
-  if @routine.samples.sum(sample => sample.calls) < min_calls_to_warn { return none }
+  if @routine.call_count() < min_calls_to_warn { return none }
   costliest = try @routine.samples.max_by(sample => sample.worst_cost)
   if 2 * i128(costliest.worst_cost) > run_steps { costliest.worst_cost } else { none }
 }

@@ -40,7 +40,7 @@ test "a call that takes most of a run is pointed out just when its routine has f
   program = assembler.assemble("{workers}\nroutine main()\np = alloc 255\n{body}end")
   run = plain.run(program, [], Limits {})
   measured = profile.measure(Job.new(program), _ => {})
-  text = Report.new(measured, 1.5).text(none)
+  text = Report.new(measured, 1.5).text()
 
   // `inner` has more steps of its own, so it comes first in the table.
   var expected = List<Text>()
