@@ -21,7 +21,7 @@ pub fn explain(job: Job, steep: [SteepRoutine], threshold: F64) -> Explanation u
   // If anything is steep, something is named to mend, and only steep routines are.
   claim result.culprits().is_empty() == steep.is_empty()
   claim every name in result.culprits() {
-    any suspect in steep { suspect.routine.name == name }
+    any steep_routine in steep { steep_routine.routine.name == name }
   }
 
   if steep.is_empty() { return Explanation { blocks: [] } }
@@ -85,9 +85,9 @@ fn Review.record(edit self, routine: Int, call: Measurement, recosted: Recosted)
 
 fn review_calls(job: Job, steep: [SteepRoutine]) -> List<Review> {
   var places = List<Int?>.filled(job.program.routines.size, none)  // each routine's in `steep`
-  for place, suspect in steep { places[suspect.routine.index] = place }
+  for place, steep_routine in steep { places[steep_routine.routine.index] = place }
 
-  var reviews = steep.map(suspect => Review { fit: suspect.fit })
+  var reviews = steep.map(steep_routine => Review { fit: steep_routine.fit })
   var recoster = Recoster.new(steep.size)
   job.rerun(event => match event {
     :began(routine, _, now) => if places[routine] is some(place) { recoster.enter(place, now) }

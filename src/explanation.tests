@@ -116,13 +116,14 @@ test "random programs are explained as the slow model explains them" (seed: u32)
   threshold = [1.5, 1.5, 0.9, 2.2, 1.2][seed % 5]
   job = Job.new(program, [], limits)
   measured = profile.measure(job, _ => {})
-  findings = Report.new(measured, threshold)
-  steep = findings.steep_routines()
+  report = Report.new(measured, threshold)
+  steep = report.steep_routines()
 
-  calls = plain_calls(program, limits, steep.map(suspect => suspect.routine.index))
-  blocks = steep.map(suspect => {
-    own_calls = calls.filter(call => program.routines[call.routine].name == suspect.routine.name)
-    plain_block(program, suspect, own_calls, threshold)
+  calls = plain_calls(program, limits, steep.map(steep_routine => steep_routine.routine.index))
+  blocks = steep.map(steep_routine => {
+    own_calls =
+      calls.filter(call => program.routines[call.routine].name == steep_routine.routine.name)
+    plain_block(program, steep_routine, own_calls, threshold)
   })
 
   culprits = blocks.filter(block => block.is_culprit)

@@ -5,9 +5,9 @@ import system
 import ./assembler
 import ./explanation
 import ./job { Job }
-import ./machine { Cells, Limits, Steps }
+import ./machine { Cells, Ending, Limits, Steps }
 import ./profile
-import ./report { Report }
+import ./report { Report, describe, is_steep }
 import ./syntax
 import ./totals
 
@@ -48,17 +48,10 @@ table Exit      | code: u8 {
 type Failure { exit: Exit, message: Text }
 
 spec fn verdict_on(measured: profile.Profile, threshold: F64) -> Exit {
-  if any routine in measured.routines { report.is_steep(routine, threshold) } {
+  if any routine in measured.routines { is_steep(routine, threshold) } {
     :steep
   } else {
     :nothing_steep
-  }
-}
-
-fn load(file: cli.File) -> assembler.Program {
-  bytes = io.read(file.path()) catch e { fail Failure { exit: :bad_input, message: "{e}" } }
-  assembler.assemble(syntax.decode(bytes)) catch e {
-    fail Failure { exit: :bad_input, message: "{file.text()}:{e.line}: {e.message}" }
   }
 }
 
@@ -76,7 +69,7 @@ fn run(options: Options) -> Exit {
     threshold == options.threshold
       and last profile.measure(job, _) returned measured
       and steep.is_empty() == (verdict_on(measured, threshold) is :nothing_steep)
-      and every suspect in steep { report.is_steep(suspect.routine, threshold) }
+      and every steep_routine in steep { is_steep(steep_routine.routine, threshold) }
   }
 
   // The totals are of the same run too, and are only worked out if they were asked for.
@@ -103,7 +96,19 @@ fn run(options: Options) -> Exit {
     }
   }
 
-  program = load(options.file)
+  job = load_job(options)
+
+  // What the program prints goes to standard error, so that it can't end up in the CSV.
+  measured = profile.measure(job, n => io.print_error("{n}"))
+  report = Report.new(measured, options.threshold)
+  exit = if report.has_steep_routine() { Exit.steep } else { Exit.nothing_steep }
+  write_output(if options.csv { measured.csv() } else { write_up(report, job, options) })
+  fail_if_stopped(measured.outcome.ending, options.file)
+  exit
+}
+
+fn load_job(options: Options) -> Job {
+  program = load_program(options.file)
   wanted = program.routines[program.main].parameter_count
   if options.arguments.size != wanted {
     message =
@@ -112,32 +117,39 @@ fn run(options: Options) -> Exit {
   }
 
   limits = Limits { memory: options.memory, steps: options.max_steps else Int.max_value() }
-  job = Job.new(program, options.arguments, limits)
+  Job.new(program, options.arguments, limits)
+}
 
-  // What the program prints goes to standard error, so that it can't end up in the CSV.
-  measured = profile.measure(job, n => io.print_error("{n}"))
-  var findings = Report.new(measured, options.threshold)
-  if options.totals { findings.add_totals(totals.total_steps(job)) }
+fn load_program(file: cli.File) -> assembler.Program {
+  bytes = io.read(file.path()) catch e { fail Failure { exit: :bad_input, message: "{e}" } }
+  assembler.assemble(syntax.decode(bytes)) catch e {
+    fail Failure { exit: :bad_input, message: "{file.text()}:{e.line}: {e.message}" }
+  }
+}
 
-  var output = if options.csv { measured.csv() } else { findings.text() }
+// Returns the report with the parts that the options ask for, some of which rerun the job.
+fn write_up(take report: Report, job: Job, options: Options) -> Text {
+  if options.totals { report.add_totals(totals.total_steps(job)) }
+  var text = report.text()
   if options.explain {
-    steep = findings.steep_routines()
-    explained = explanation.explain(job, steep, options.threshold)
-    output.add(explained.text(job.program))
+    explained = explanation.explain(job, report.steep_routines(), options.threshold)
+    text.add(explained.text(job.program))
   }
 
-  if not (options.csv or options.no_plots) { output.add(findings.plots()) }
+  if not options.no_plots { text.add(report.plots()) }
+  text
+}
 
-  io.with_stdout(add => add(output)) catch e {
+fn write_output(text: Str) {
+  io.with_stdout(add => add(text)) catch e {
     fail Failure { exit: :output_lost, message: "the output is incomplete: {e}" }
   }
+}
 
-  if measured.outcome.ending is :stopped(line, problem) {
-    message = "{options.file.text()}:{line}: {report.describe(problem)}"
-    fail Failure { exit: :stopped, message }
+fn fail_if_stopped(ending: Ending, file: cli.File) {
+  if ending is :stopped(line, problem) {
+    fail Failure { exit: :stopped, message: "{file.text()}:{line}: {describe(problem)}" }
   }
-
-  if findings.has_steep_routine() { :steep } else { :nothing_steep }
 }
 
 fn main() -> u8 {

@@ -102,12 +102,12 @@ test "a damaged program never crashes the detector" (position: u16, source: u16?
   arguments = List.filled(program.routines[program.main].parameter_count, 60)
   job = Job.new(program, arguments, Limits { memory: 10_000, steps: 20_000 })
   measured = profile.measure(job, _ => {})
-  var findings = Report.new(measured, 1.5)
+  var report = Report.new(measured, 1.5)
   expect measured.outcome.steps <= 20_000
-  expect (findings.text() + findings.plots()).ends_with("\n")
-  findings.add_totals(totals.total_steps(job))
-  expect findings.text().contains("total steps")
+  expect (report.text() + report.plots()).ends_with("\n")
+  report.add_totals(totals.total_steps(job))
+  expect report.text().contains("total steps")
 
-  explained = explanation.explain(job, findings.steep_routines(), 1.5)
-  expect explained.text(program).contains("To mend: ") == findings.has_steep_routine()
+  explained = explanation.explain(job, report.steep_routines(), 1.5)
+  expect explained.text(program).contains("To mend: ") == report.has_steep_routine()
 }
