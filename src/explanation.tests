@@ -8,7 +8,7 @@ import ./random_programs
 import ./report { Report }
 import ./tally { Sample }
 
-type PlainCall {
+type SlowCall {
   routine: Int,
   site: Int?,
   began_at: Int,
@@ -18,18 +18,18 @@ type PlainCall {
   rows: Map<Int?, Row> = Map(),
 }
 
-fn PlainCall.row(edit self, site: Int?) -> edit Row { @rows.get_or_insert(site, Row { site }) }
+fn SlowCall.row(edit self, site: Int?) -> edit Row { @rows.get_or_insert(site, Row { site }) }
 
 // Returns the steep routines' finished calls, in the order that they finished.
-fn plain_calls(program: Program, limits: Limits, steep: [Int]) -> List<PlainCall> {
-  var open: List<PlainCall> = [PlainCall { routine: program.main, site: none, began_at: 0 }]
-  var finished = List<PlainCall>(), now = 0
+fn slow_calls(program: Program, limits: Limits, steep: [Int]) -> List<SlowCall> {
+  var open: List<SlowCall> = [SlowCall { routine: program.main, site: none, began_at: 0 }]
+  var finished = List<SlowCall>(), now = 0
   for event in plain.run(program, [], limits).events {
     match event {
       :began(site, began_at) => {
         take_steps(edit open, began_at - now, steep)
         now = began_at
-        open.push(PlainCall { routine: program.code[site].callee, site, began_at })
+        open.push(SlowCall { routine: program.code[site].callee, site, began_at })
       }
       :finished(_, measured) => {
         ended_at = open[open.size - 1].began_at + measured.cost
@@ -38,7 +38,7 @@ fn plain_calls(program: Program, limits: Limits, steep: [Int]) -> List<PlainCall
         call = open.pop() else panic("a call is open")
         count_call(edit open, call, measured.size, steep)
         if steep.has(call.routine) {
-          finished.push(PlainCall { ..call, size: measured.size, cost: measured.cost })
+          finished.push(SlowCall { ..call, size: measured.size, cost: measured.cost })
         }
       }
     }
@@ -47,11 +47,11 @@ fn plain_calls(program: Program, limits: Limits, steep: [Int]) -> List<PlainCall
   finished
 }
 
-fn innermost_steep(open: [PlainCall], steep: [Int]) -> Int? {
+fn innermost_steep(open: [SlowCall], steep: [Int]) -> Int? {
   open.last_where(call => steep.has(call.routine))?.routine
 }
 
-fn take_steps(edit open: [PlainCall], steps: Int, steep: [Int]) {
+fn take_steps(edit open: [SlowCall], steps: Int, steep: [Int]) {
   for depth in 0..open.size {
     routine = open[depth].routine
     if innermost_steep(open, steep) == routine { open[depth].new_cost += steps }
@@ -61,7 +61,7 @@ fn take_steps(edit open: [PlainCall], steps: Int, steep: [Int]) {
   }
 }
 
-fn count_call(edit open: [PlainCall], callee: PlainCall, size: Int, steep: [Int]) {
+fn count_call(edit open: [SlowCall], callee: SlowCall, size: Int, steep: [Int]) {
   for depth in 0..open.size {
     routine = open[depth].routine
     calls_another = steep.has(callee.routine) and callee.routine != routine
@@ -74,14 +74,14 @@ fn count_call(edit open: [PlainCall], callee: PlainCall, size: Int, steep: [Int]
   }
 }
 
-data PlainBlock { name: Text, is_culprit: Bool, call: Call, rows: List<Row> }
+data SlowBlock { name: Text, is_culprit: Bool, call: Call, rows: List<Row> }
 
-fn plain_block(
+fn slow_block(
   program: Program,
   steep: SteepRoutine,
-  calls: [PlainCall],
+  calls: [SlowCall],
   threshold: F64,
-) -> PlainBlock {
+) -> SlowBlock {
   samples = steep.routine.samples.map(sample => {
     costs = calls.filter(call => call.size == sample.size).map(call => call.new_cost).sorted()
     Sample { ..sample, least_cost: costs[0], worst_cost: costs[costs.size - 1] }
@@ -94,7 +94,7 @@ fn plain_block(
 
   // Whatever the rule, a block mustn't show an easier call than those that made the routine steep.
   expect steep.fit.points.all(point => point.cost <= shown.cost)
-  PlainBlock {
+  SlowBlock {
     name: steep.routine.name,
     is_culprit: growth.fit(samples) is some(fit) and fit.exponent >= threshold,
     call: Call {
@@ -119,21 +119,21 @@ test "random programs are explained as the slow model explains them" (seed: u32)
   report = Report.new(measured, threshold)
   steep = report.steep_routines()
 
-  calls = plain_calls(program, limits, steep.map(steep_routine => steep_routine.routine.index))
+  calls = slow_calls(program, limits, steep.map(steep_routine => steep_routine.routine.index))
   blocks = steep.map(steep_routine => {
     own_calls =
       calls.filter(call => program.routines[call.routine].name == steep_routine.routine.name)
-    plain_block(program, steep_routine, own_calls, threshold)
+    slow_block(program, steep_routine, own_calls, threshold)
   })
 
   culprits = blocks.filter(block => block.is_culprit)
   expected = if culprits.is_empty() {
-    blocks.map(block => PlainBlock { ..block, is_culprit: true })
+    blocks.map(block => SlowBlock { ..block, is_culprit: true })
   } else {
     culprits + blocks.filter(block => not block.is_culprit)
   }
 
-  expect expected == explain(job, steep, threshold).blocks.map(block => PlainBlock {
+  expect expected == explain(job, steep, threshold).blocks.map(block => SlowBlock {
     name: block.name,
     is_culprit: block.is_culprit,
     call: block.breakdown.call,

@@ -145,7 +145,7 @@ fn routine_text(callee: Callee, actions: [Action]) -> Text {
     + "done:;end;"
 }
 
-// The plain version writes down every step, and then measures a call from its part of that record.
+// The slow model writes down every step, and then measures a call from its part of that record.
 type Step = read_of(Int) | write_of(Int) | other
 type Model { trace: List<Step> = [], calls: List<(Text, Int, Int)> = [], cells: Int = 4 }
 

@@ -64,8 +64,8 @@ test "a caller's cost has its callees' once" {
   expect meter.leave(111) == Measurement { size: 0, cost: 111, own_cost: 1 }
 }
 
-// The plain way to measure: every open call keeps its own sets, and hears of every event.
-type PlainCall {
+// The slow model: every open call keeps its own sets, and hears of every event.
+type SlowCall {
   inputs: Set<Int> = Set(),
   written: Set<Int> = Set(),
   cost: Int = 0,
@@ -73,13 +73,13 @@ type PlainCall {
 }
 
 fn expect_same_measurements(events: [Event]) {
-  var meter = meter_with_cells(), open = List<PlainCall>(), cells = cell_count, now = 0
+  var meter = meter_with_cells(), open = List<SlowCall>(), cells = cell_count, now = 0
   for event in events + List.filled(events.size, Event.leave) {
     if open.is_empty() and event is not :enter { continue }
     match event {
       :enter => {
         meter.enter(now)
-        open.push(PlainCall {})
+        open.push(SlowCall {})
       }
       :leave => {
         call = open.pop() else panic("a call is open")

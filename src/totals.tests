@@ -36,7 +36,7 @@ test "the calls that finished inside a stopped recursion are counted, once" {
 }
 
 // The slow model marks every step of every finished call, and counts each routine's marks.
-fn plain_totals(program: Program, limits: Limits) -> List<Int> {
+fn slow_totals(program: Program, limits: Limits) -> List<Int> {
   run = plain.run(program, [], limits)
   var marks = List.filled(program.routines.size, List.filled(run.outcome.steps, false))
   var starts: List<Int> = [0]
@@ -73,7 +73,7 @@ test "random programs have the slow model's totals, which cover their own steps"
   limits = Limits { steps: each(4000 + Int(seed) * 61 % 20_000, most_steps) }
   job = Job.new(program, [], limits)
   totals = total_steps(job)
-  expect totals == plain_totals(program, limits)
+  expect totals == slow_totals(program, limits)
 
   measured = profile.measure(job, _ => {})
   for i, routine in measured.routines {
@@ -85,5 +85,5 @@ test "random programs have the slow model's totals, which cover their own steps"
 test "a random program that loops until it's stopped has the slow model's totals" {
   program = assembler.assemble(random_programs.program(120))
   limits = Limits { steps: 50_000 }
-  expect total_steps(Job.new(program, [], limits)) == plain_totals(program, limits)
+  expect total_steps(Job.new(program, [], limits)) == slow_totals(program, limits)
 }
