@@ -35,15 +35,10 @@
   narrow to show.
 - `--explain` fits a routine's new costs afresh, at all of its sizes, so another of its fits may
   decide. If none counts, it only inherits. A new cost above 2^63 - 1 is taken as that.
-- The exponent is rounded to hundredths before it's compared with the threshold.
-- The report lists steep routines first, and then goes by own steps. A routine with a single size
-  has no plot.
 - A call that hadn't finished when the program was stopped counts for nothing, even in own steps.
   The calls that finished inside it still count, and add to their own routines' total steps.
 - Without `--max-steps` the limit is 2^63 - 1 steps. An endless loop that only counts, and can be
   batched, reaches that at once, and is stopped with the step limit's message.
-- A stopped program exits with 3 even if a routine was flagged.
-- The `call` instruction is the caller's step, and the `return` is the callee's.
 - An open call takes 8 cells of the machine's memory, and one for each of its routine's registers
   and different numbers.
 - A program is refused if a routine reads a register that none of its lines sets, if a name is one of

@@ -1,51 +1,153 @@
 # quadratic
 
-Finds accidentally quadratic code. It runs a program on an invented machine, measures each call's
-input as the distinct memory cells that it reads before writing them, and flags the routines whose
-cost grows much faster than that input. The program needs no annotations.
+Code that feels quick on a short list may crawl on a long one. `quadratic` finds such code. It runs a
+program on an invented machine, measures how much data each call reads and how much work it does, and
+flags the routines whose work grows much faster than their input. The program is written in the
+machine's own small assembly language, and needs no annotations.
+
+## A first run
+
+Save this program as `repeats.asm`.
+
+```asm
+# Counts the repeats in lists of 8, 16, 32 and more items, up to the longest.
+routine main(longest)
+  n = 8
+again:
+  list = call make_list(n)
+  call count_repeats(list, n)
+  n = n * 2
+  if n <= longest goto again
+end
+
+routine make_list(n)
+  list = alloc n
+next:
+  [list + i] = i
+  i = i + 1
+  if i < n goto next
+  return list
+end
+
+# This has only one loop. The other is hidden in the call.
+routine count_repeats(list, n)
+next:
+  item = [list + i]
+  seen = call contains(list, i, item)
+  repeats = repeats + seen
+  i = i + 1
+  if i < n goto next
+  return repeats
+end
+
+routine contains(list, n, wanted)
+next:
+  if i >= n goto missing
+  item = [list + i]
+  i = i + 1
+  if item != wanted goto next
+  return 1
+missing:
+  return 0
+end
+```
+
+Then build the command and run it. The numbers after the file's name go to the program's `main`.
 
     stet build -o tmp/quadratic
-    tmp/quadratic examples/mailing_list.asm 2000
+    tmp/quadratic repeats.asm 1024 --no-plots
 
-```text
-main returned 0 after 7,354,581 steps.
+```report
+main returned 0 after 2,814,578 steps.
 
 routine        calls  own steps  sizes  largest   its cost  growth  verdict
-dedupe            14     35,145     14    1,531  4,007,644  n^1.97  STEEP
-contains       4,582  7,183,347  1,353    1,352      5,410  n^1.00  fine
-make_list         14     50,458      1        0     16,845  -       too few sizes
-dedupe_hashed     14     44,337     14    1,531     27,073  n^0.99  fine
-set_add        4,582     36,598      9       13         79  -       too few sizes
-main               1      4,696      1        0  7,354,581  -       too few sizes
+count_repeats      8     10,208      8    1,024  2,102,273  n^1.99  STEEP
+contains       2,040  2,796,160  1,024    1,023      4,094  n^1.00  fine
+make_list          8      8,176      1        0      4,098  -       too few sizes
+main               1         34      1        0  2,814,578  -       too few sizes
 
-dedupe (line 39) is steep: twice the input costs about 3.9 times as much.
+count_repeats (line 21) is steep: twice the input costs about 4.0 times as much.
+```
 
+`contains` takes the most steps, but its cost only doubles when its list does. The routine to mend is
+`count_repeats`, whose cost goes up fourfold. There are longer programs in examples/, which you can
+try with 4096.
+
+## Reading the report
+
+- A **step** is the unit of work. Each instruction is one step, and `alloc` takes one more for each
+  cell of memory that it makes.
+- A call's **cost** is the steps that it takes, with those of the calls inside it. Its **own steps**
+  leave those out. A `call` is the caller's step, and a `return` is the callee's.
+- A call's **size** is the number of distinct cells that it or its callees read before any of them
+  wrote there. `alloc` counts as writing, so `make_list` has size 0. Registers aren't cells, so a
+  routine that only works on its arguments has size 0 too.
+- A routine's **growth** says how its worst cost rises with size. `n^1.00` is linear, and `n^2.00` is
+  a square. It's found by fitting a curve, cost = scale × size^exponent, to the routine's calls.
+- Its **verdict** is `STEEP` if that exponent, rounded to hundredths, reaches the threshold, and
+  otherwise `fine`. The threshold is 1.5 unless you set it. A routine has `too few sizes` for a verdict
+  unless its calls had at least five that are well spread. "How a verdict is reached" has the rules.
+
+The table has a row for each routine. Steep ones come first, and then those with the most own steps.
+`calls` and `own steps` add up all of its calls, and `sizes` counts the different sizes that they had.
+`largest` is the largest of those, and `its cost` is the worst cost at that size.
+
+Without `--no-plots`, the report ends with a plot for each routine that had more than one size. Here
+is the first.
+
+```text
 Worst cost in steps, by input size in cells: * is measured and . is fitted.
 
-dedupe: n^1.97, steep
-4,007,644 +                                                            *
-          |                                                         ...
+count_repeats: n^1.99, steep
+2,102,273 +                                                           .*
+          |                                                         ..
           |                                                      ...
           |                                                   ...
           |                                                ...
           |                                             ...
-2,003,822 +                                         ....
-          |                                     ...*
+1,051,136 +                                         ....
+          |                                     ....
           |                                 ....
-          |                            .....
-          |                      .....*
-          |             .....*...
-        0 +*** **  *   *
+          |                            ..*..
+          |                      ......
+          |             ..*......
+        0 +*** *...*....
            +-----------------------------+-----------------------------+
-           0                           765                         1,531
+           0                           512                         1,024
 ```
 
-The other routines' plots follow. `sizes` counts the different input sizes that a routine had, and
-`its cost` is the worst cost at the largest of them. `own steps` leaves out callees. Here `contains`
-takes the most steps, but it's linear, and the routine to mend is `dedupe`.
+A verdict only describes the inputs that were run, and a poor choice of them can make it wrong. So
+have `main` keep doubling the size until it's well past the small ones, and include hard inputs at
+the largest sizes. Build the data outside the routine that you want judged, since what a routine
+writes itself isn't its input. Even so, a linear routine can be flagged, as "Limits" explains.
 
-Try the other programs in examples/ too, each with 4096. The numbers after the file go to the
-program's `main`.
+## Writing a program
+
+A program is a list of routines, with one statement on each line, and it starts at `main`. Each call
+has its own variables, called registers, which start at 0 and are named with ASCII letters, digits and
+underscores. All calls share the memory, which is a row of cells. Registers and cells hold signed
+64-bit numbers, which wrap. Below, `a` and `b` are registers or decimal numbers.
+
+| Statement | What it does |
+|-|-|
+| `routine f(p, q)` … `end` | Defines a routine. Reaching `end` returns 0. |
+| `x = a` | Copies a value. |
+| `x = a + b` | Computes, with `+ - * / % & \| ^ << >>`. `/` rounds toward 0, and `>>` keeps the sign. |
+| `x = alloc a` | Makes `a` new cells that hold 0, and gives the first one's address. They're never freed. |
+| `x = [a]`, `x = [a + b]` | Reads a cell. |
+| `[a] = x`, `[a + b] = x` | Writes a register or a number to a cell. |
+| `again:`, `goto again` | Names a place in this routine, and jumps to it. |
+| `if a < b goto again` | Jumps if a comparison holds: `== != < <= > >=`. |
+| `call f(a, b)`, `x = call f(a, b)` | Calls a routine. |
+| `return`, `return a` | Returns 0, or a value. |
+| `print a` | Prints a number on standard error. |
+| `# words` | Is a comment. |
+
+Addresses begin at 1, so 0 can end a list. A program is stopped if it uses an address that it hasn't
+allocated, divides by 0, shifts by a count outside 0 to 63, or runs out of memory. It still gets a
+report, of the calls that had finished.
+
+## Options and exit codes
 
 | Option | What it does |
 |-|-|
@@ -57,8 +159,27 @@ program's `main`.
 | `--totals` | Adds each routine's total steps and share of the run to the table. It can't be used with `--csv`. |
 | `--csv` | Prints each routine's calls and costs for each size, in place of the report. |
 
-It exits with 0 if nothing was flagged (even if nothing could be judged), 1 if something was, 2 for a
-bad command line or program, 3 if the program was stopped, and 4 if the report couldn't be written.
+The command exits with 0 if nothing was flagged, even if nothing could be judged, and with 1 if
+something was. It exits with 2 for a bad command line or program, with 3 if the program was stopped,
+even if something was flagged, and with 4 if the report couldn't be written.
+
+## How a verdict is reached
+
+- **A fit** is a power law that's fitted to a routine's worst cost at each size. Sizes below 4 are
+  ignored, and those within a tenth of a larger one are merged with it.
+- **A fit needs five sizes that are spread.** They're a tenth apart and span a factor of four. They
+  also span a factor of two without the smallest, and without the largest. Any five will do, however
+  they were merged, and the fit rests on the largest sizes that are enough.
+- **A routine has several fits,** since easy inputs can hide how the hard ones grow. The first is of
+  all its sizes. The second is of its *records*, the sizes that cost more than every smaller one of 4
+  or more. A *jump* is a record of 100 cells or more whose next is at least 16 times as large. At
+  each jump, the records up to and including it are also fitted by themselves.
+- **A fit counts** only if two of its five sizes are 32 or more, or its rounded exponent is 2.5 or
+  more, whatever `--threshold` is. So a good sort isn't judged on tiny lists, but an exponential
+  routine is. A routine has a verdict just when one of its fits counts.
+- **The steepest fit that counts decides.** If rounded exponents tie, the first two fits come first,
+  and then the highest jump. Where a jump's fit decides a steep verdict, the routine's sentence ends
+  with that size, as in "up to 512 cells".
 
 ## Costly routines that couldn't be judged
 
@@ -134,60 +255,6 @@ main              1      8,234    2,837,090   100%      1        0  2,837,090  -
 A routine with no finished calls has `-` in both. A stopped program gets them from its finished calls.
 The program is run once more, without its prints, which takes about twice as long in all.
 
-## The machine
-
-A program is a list of routines, with one statement on each line, and it starts at `main`. Each call
-has its own registers, which start at 0 and are named with ASCII letters, digits and underscores.
-Registers and cells hold signed 64-bit numbers, which wrap. Below, `a` and `b` are registers or
-decimal numbers.
-
-| Statement | What it does |
-|-|-|
-| `routine f(p, q)` … `end` | Defines a routine. Reaching `end` returns 0. |
-| `x = a` | Copies a value. |
-| `x = a + b` | Computes, with `+ - * / % & \| ^ << >>`. `/` rounds toward 0, and `>>` keeps the sign. |
-| `x = alloc a` | Makes `a` new cells that hold 0, and gives the first one's address. They're never freed. |
-| `x = [a]`, `x = [a + b]` | Reads a cell. |
-| `[a] = x`, `[a + b] = x` | Writes a register or a number to a cell. |
-| `again:`, `goto again` | Names a place in this routine, and jumps to it. |
-| `if a < b goto again` | Jumps if a comparison holds: `== != < <= > >=`. |
-| `call f(a, b)`, `x = call f(a, b)` | Calls a routine. |
-| `return`, `return a` | Returns 0, or a value. |
-| `print a` | Prints a number on standard error. |
-| `# words` | Is a comment. |
-
-Addresses begin at 1, so 0 can end a list. A program is stopped if it uses an address that it hasn't
-allocated, divides by 0, shifts by a count outside 0 to 63, or runs out of memory.
-
-## How it measures
-
-- **Cost** is the steps that a call takes, with its callees'. Each instruction is one step, and
-  `alloc` takes one more for each cell.
-- **Input size** is the distinct cells that a call or its callees read before any of them wrote
-  there. `alloc` counts as writing. Registers aren't cells, so a routine that only works on its
-  arguments has size 0, and gets no verdict. src/meter.stet explains the timestamps and the shadow
-  stack, with which a read takes at most one binary search however many calls are open.
-- **Growth** is the exponent of a power law that's fitted to the worst cost at each size. Sizes below
-  4 are ignored, and those within a tenth of a larger one are merged with it.
-- **A fit needs five sizes that are spread.** They're a tenth apart and span a factor of four. They
-  also span a factor of two without the smallest, and without the largest. Any five will do, however
-  they were merged, and the fit rests on the largest sizes that are enough.
-- **A routine has several fits,** since easy inputs can hide how the hard ones grow. The first is of
-  all its sizes. The second is of its *records*, the sizes that cost more than every smaller one of 4
-  or more. A *jump* is a record of 100 cells or more whose next is at least 16 times as large. At
-  each jump, the records up to and including it are also fitted by themselves.
-- **A fit counts** only if two of its five sizes are 32 or more, or its rounded exponent is 2.5 or
-  more, whatever `--threshold` is. So a good sort isn't judged on tiny lists, but an exponential
-  routine is. A routine has a verdict just when one of its fits counts.
-- **The steepest fit that counts decides.** If rounded exponents tie, the first two fits come first,
-  and then the highest jump. Where a jump's fit decides a steep verdict, the routine's sentence ends
-  with that size, as in "up to 512 cells".
-
-A verdict only describes the inputs that were run, and a poor choice of them can make it wrong. So
-have `main` keep doubling the size until it's well past the small ones, and include hard inputs at
-the largest sizes. Build the data outside the routine that you want judged, since what a routine
-writes itself isn't its input. Even so, a linear routine can be flagged, as "Limits" explains.
-
 ## Limits
 
 - Easy inputs can still hide a square where there's no jump, as when one small call costs most of
@@ -227,17 +294,19 @@ A routine can hold a large table of numbers. The first few hundred make its call
 take up to about twice as long, and more add nothing. But a call does have to clear all of its
 routine's registers, so one with thousands of those is slow to call.
 
-Cells start at one byte and timestamps at two, and all of them are widened when a number doesn't fit.
-Timestamps are renumbered instead while that's a small part of the run's time. However many steps came
-before a series of calls, they add at most a moment of renumbering to it.
+To measure sizes, the machine keeps a timestamp for each cell and a stack of the open calls, so a read
+takes at most one binary search however many calls are open. Cells start at one byte and timestamps at
+two, and all of them are widened when a number doesn't fit. Timestamps are renumbered instead while
+that's a small part of the run's time. However many steps came before a series of calls, they add at
+most a moment of renumbering to it.
 
-| Run | Steps | Time | Memory | Before tuning |
-|-|-|-|-|-|
-| `mailing_list.asm 50000` | 4.7 billion | 0.22 s | 6 MB | 16 s, 10 MB |
-| `sorts.asm 32768` | 7.9 billion | 0.27 s | 9 MB | 27 s, 12 MB |
-| `linked_list.asm 32768` | 2.9 billion | 0.23 s | 8 MB | 8.9 s, 10 MB |
-| `search_tree.asm 1048576` | 0.9 billion | 7.2 s | 84 MB | 10 s, 165 MB |
-| `join.asm 8000` | 0.3 billion | 0.04 s | 129 MB | 1.6 s, 672 MB |
+| Run | Steps | Time | Memory |
+|-|-|-|-|
+| `mailing_list.asm 50000` | 4.7 billion | 0.22 s | 6 MB |
+| `sorts.asm 32768` | 7.9 billion | 0.27 s | 9 MB |
+| `linked_list.asm 32768` | 2.9 billion | 0.23 s | 8 MB |
+| `search_tree.asm 1048576` | 0.9 billion | 7.2 s | 84 MB |
+| `join.asm 8000` | 0.3 billion | 0.04 s | 129 MB |
 
 Those were timed together on a busy server with AVX-512, whose speed varies twofold. With only AVX2,
 the first three take 1.3 to 2.3 times as long.

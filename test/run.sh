@@ -2,11 +2,21 @@
 # Tests the output and exit codes of the built program, $PROGRAM.
 . "$(dirname "$0")/checks.sh"
 
+# Prints the block of README.md that's marked with this word.
+readme_block() {
+  awk -v start="\`\`\`$1" '/^```/ { is_inside = $0 == start; next } is_inside' "$examples/../README.md"
+}
+
+# README.md's first program gives the report that it shows.
+readme_block asm > repeats.asm
+run 1 repeats.asm 1024 --no-plots
+readme_block report | diff - out || fail "the report isn't the one in README.md"
+
 run 1 "$examples/mailing_list.asm" 5000
 expect out 'main returned 0'
 expect_steep dedupe
 
-# This is the example in README.md.
+# This is README.md's example of --explain.
 run 1 "$examples/mailing_list.asm" 2000 --explain
 expect out '  44  contains   1,531    1,352  3,995,928    99%'
 expect out 'To mend: dedupe.'
@@ -19,7 +29,7 @@ run 1 "$examples/linked_list.asm" 4096
 expect out 'main returned 0'
 expect_steep sum_by_index
 
-# This is README.md's example of totals.
+# This is README.md's example of --totals.
 run 1 "$examples/linked_list.asm" 1024 --totals
 expect out 'sum_by_index      8     12,264    2,816,600    99%'
 
