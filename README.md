@@ -313,30 +313,29 @@ the first three take 1.3 to 2.3 times as long.
 
 ## What's proved
 
-The proofs cover programs that are stopped, as well as those that return. They share two gaps:
+`quadratic` is written in Stet, whose compiler can prove that code keeps a rule for every input. A
+test only tries some inputs. The proofs below cover programs that are stopped, as well as those that
+return. They share two gaps:
 - They don't rule out a crash or a hang in the detector itself.
 - The machine and the code that sums up its calls are proved separately, and the link between them
   is only tested. That is, it isn't proved that the machine is started with your numbers and limits,
   or that its prints, calls and ending are passed on unchanged. The same goes for the extra runs of
   `--explain` and `--totals`.
 
-**The machine gives a plain machine's answers.** src/model.stet is a machine that takes one
-instruction at a time on 64-bit cells, and only proofs use it. For every assembled program, with any
-numbers and limits, the real machine ends as that one does: with the same result, or the same fault
-at the same line, after the same number of steps. It prints the same numbers, begins the same calls
-at the same lines and steps, and finishes them in the same order, each with the same size, cost and
-own steps. That covers the inner loop, the batches and their vector code, and widening or
-renumbering. So a change to what an instruction does has to be made in src/model.stet or
-src/core.stet too.
+**The machine's shortcuts change no answer.** It's proved against a model, which takes one instruction
+at a time on 64-bit cells. For every program that's accepted, with any numbers and limits, the machine
+ends as the model does: with the same result, or the same fault at the same line, after the same number
+of steps. It prints the same numbers, begins the same calls at the same lines and steps, and finishes
+them in the same order, each with the same size, cost and own steps. That covers the shortcuts in
+"Speed", such as taking many passes of a loop at once, and widening or renumbering.
 
-**Sizes and costs mean what this page says,** at any depth of calls (src/first_use.stet and
-src/cost.stet).
+**Sizes and costs mean what this page says,** at any depth of calls.
 - A call's size is the number of distinct cells that it or its callees read before any of them wrote
   there. Rereading a cell never increases it, and neither does reading its own earlier writes.
 - Each step is added once to the cost of every open call, and to the own steps of just the
   innermost.
 
-**An assembled program is well formed.** No instruction names a register that its routine hasn't
+**A program that's accepted is well formed.** No instruction names a register that its routine hasn't
 got, and no jump leaves its routine.
 
 **A routine's calls are summed up exactly.** Each input size, however large, has one entry, with the
@@ -370,49 +369,62 @@ some routine is steep by your threshold.
 - If anything is steep, there's a culprit, and every culprit is steep.
 - When a call is costed again to find the culprits, its new cost follows the rule in "What to mend",
   up to 2^63 - 1. A call that never leads to another steep routine keeps its whole cost.
-- Its two runs can't print anything, and the command still ends as the first run's measurements say.
+- Its two extra runs can't print anything, and the command still ends as the first run's measurements
+  say.
 
-**`--totals` stays within two bounds.** They take it as given that calls finish innermost first, and
-that each costs its own steps and those of the calls inside it. The exact totals and the shares are
+**`--totals` stays within two bounds.** The proof takes it as given that calls finish innermost first,
+and that each costs its own steps and those of the calls inside it. The exact totals and the shares are
 only tested.
 - A routine's total is never below the own steps of its finished calls, and is the same if it has
   called nothing.
 - It's never above the steps that all the finished calls took between them, even in recursion.
 
 **`--totals` leaves each routine's other figures alone.**
-- Each routine's row gains two columns, and keeps its other columns and its place.
+- Adding the totals gives each routine's row two more columns, and the row keeps its other columns
+  and its place.
 - The extra run only happens if you ask for it, and can't print anything. The command still ends as
   the first run's measurements say.
 
 ## What's only tested
 
-- Reading the command line.
-- That the assembler accepts a valid program, turns each line into the right instruction, and gives
-  it the right line number. Also that it counts a routine's registers and different numbers, which
-  decide how much memory an open call takes.
-- The link between the machine and the report. The machine's proof stops at three short functions,
-  `Machine.print`, `Machine.begin_call` and `Machine.finish_call`, which pass on what's printed and
-  measured. That each call then reaches its own routine's tally is tested on random programs.
-- The exponent itself, and so that a square is flagged and a good sort isn't.
-- That a fit rests on the largest sizes, that one of tiny sizes does count from 2.5 up, that the
-  first fit wins when it's the steepest, and which fit wins a tie.
-- For `--explain`: that the right calls are costed again and judged, and so which routines are
-  culprits, even one that never leads to another. Also which call wins a tie, which row each step
-  goes to, the other columns and the order. Those are compared with a slow model on random programs,
-  in src/explanation.tests. Examples test its text, and that the rest of the report stays the same.
-- For `--totals`: that the machine's calls reach the right totals in that way, and that a total is
-  exactly the steps within the routine's finished calls. Those are compared with a slow model on
-  random programs, in src/totals.tests. Examples test the shares, that each total is in its routine's
+- **Reading your input.** Tests check that the command line is read rightly, that a valid program is
+  accepted, and that each line becomes the right instruction with the right line number. They also
+  check the count of a routine's registers and different numbers, which decides how much memory an
+  open call takes.
+- **The link between the machine and the report.** The machine's proof ends where it hands over a print
+  or a call. Random programs test that each call is then counted for its own routine.
+- **The exponent.** So it's only tested that a square is flagged and a good sort isn't.
+- **The choice of fit.** Tests check that a fit rests on the largest sizes, that one of tiny sizes does
+  count from 2.5 up, that the first fit wins when it's the steepest, and which fit wins a tie.
+- **The rest of `--explain`.** Random programs are compared with a slow and simple version of it. That
+  tests that the right calls are costed again and judged, and so which routines are culprits, even one
+  that never leads to another. It also tests which call wins a tie, which row each step goes to, the
+  other columns and the order. Examples test the text, and that the rest of the report stays the same.
+- **The rest of `--totals`.** Random programs are compared with a slow and simple version of this too.
+  That tests that the machine's calls reach the right totals, and that a total is exactly the steps
+  within the routine's finished calls. Examples test the shares, that each total is in its routine's
   row, and that the rest of the report stays the same.
-- Which exit code stands for which ending, laying out the report's rows, its other columns and
-  sentences, the plots and the CSV.
-- That a damaged program doesn't crash the detector, and that a run ends. Indexes and sums are
-  checked as it runs.
-- That loops are batched at all. A machine that never batched would meet the claims, but would never
-  finish the test of a loop that only counts.
-- A million nested calls, a full memory and 100,000 routines, in test/large.sh.
-- That calls stay quick in routines with many numbers, and after long loops, in test/calls.sh.
+- **The output.** Examples test which exit code stands for which ending, the table's layout and its
+  other columns, the report's sentences, the plots and the CSV.
+- **Crashes and hangs.** Tests check that a damaged program doesn't crash the detector, and that a run
+  ends. Indexes and sums are checked as it runs.
+- **Speed and scale.** A machine that took no shortcuts would meet the proofs, so a test has a counting
+  loop that only ends if they're taken. Others run a million nested calls, a full memory and 100,000
+  routines, and check that calls stay quick in routines with many numbers, and after long loops.
 
-The tests also compare the machine with a second plain one, in src/plain.tests, which guards against
+The tests also compare the machine with a second, plain one, which guards against
 a mistake that the model shares. They use the examples, overlapping loops, short random programs that
 often fault, and long recursive ones whose timestamps run out.
+
+## Changing the code
+
+`stet prove --thorough` checks the proofs, and `stet test --thorough --scripts` runs all the tests.
+NOTES.md has the rules that must always hold, and a few details that this page leaves out.
+
+- src/main.stet is the command, and is the place to start reading.
+- The model is src/model.stet, with src/core.stet, src/first_use.stet and src/cost.stet. Only proofs
+  use it, and a change to what an instruction does has to be made there too. The tests' plain machine
+  is src/plain.tests.
+- src/meter.stet explains how the timestamps and the stack measure sizes.
+- A module's tests are beside it. Those of the whole command are in src/command/, with a file for each
+  subject, and the scripts in test/ try the built program.
