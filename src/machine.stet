@@ -214,11 +214,11 @@ fn Machine.run_until_pause(
 
   var pass = Pass.new(), wait = min_wait
   loop {
+    // The model can follow all that the machine has done so far.
     invariant first.leads_to(program, @view())
 
     proof first.goes_through(program, @view())
     if @take_steps(program, code, wait, on_print, on_call) is some(pause) { return pause }
-    proof first.goes_through(program, @view())
     wait = next_wait(wait, @run_batch(edit pass, program))
   }
 }
@@ -255,7 +255,6 @@ fn Machine.take_steps(
     // The inner loop can overrun its allowance, so it doesn't get the last steps before the limit.
     allowance = min(@max_steps - @steps - program.code.size, left)
     before = @steps
-    proof first.goes_through(program, @view())
     if allowance > 0 and code.ops[@position].kind is not :slow {
       if @run_quickly(program, code, allowance, on_call) { return none }
       left = max(left - (@steps - before), 1)
