@@ -56,7 +56,7 @@ spec fn verdict_on(measured: profile.Profile, threshold: F64) -> Exit {
 }
 
 fn run(options: Options) -> Exit {
-  // The program runs with the user's numbers and job.limits.
+  // The program runs with the user's numbers and limits.
   claim before profile.measure(job, _) {
     job.arguments == options.arguments
       and job.limits.memory == options.memory
